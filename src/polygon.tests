@@ -1,0 +1,44 @@
+import vectors { vec2 }
+
+fn outline(corners: [(F64, F64)]) -> Polygon? {
+  Polygon.of(corners.map(((x, y)) => vec2(x, y)), 0.01)
+}
+
+fn square(x: F64, y: F64, side: F64) -> Polygon {
+  outline([(x, y), (x + side, y), (x + side, y + side), (x, y + side)]) else panic("it's convex")
+}
+
+test "corners may run either way, repeat, or lie along an edge" {
+  expected = square(0.0, 0.0, 4.0)
+  expect outline([(0, 0), (0, 4), (4, 4), (4, 0)]) == expected
+  expect outline([(0, 0), (4, 0), (4, 4), (0, 4), (0, 0)]) == expected
+  expect outline([(0, 0), (2, 0.005), (4, 0), (4, 4), (0, 4)]) == expected
+  expect outline([(0, 0), (4, 0), (4, 4), (-0.0, 4), (0, 2)]) == expected
+}
+
+test "a dent, a slit, a crossing and a line are refused" {
+  expect outline([(0, 0), (2, 0.02), (4, 0), (4, 4), (0, 4)]) is none
+  expect outline([(0, 0), (2, 0), (2, 3), (2, 0), (4, 0), (4, 4), (0, 4)]) is none
+  expect outline([(0, 0), (4, 4), (4, 0), (0, 4)]) is none
+  expect outline([(0, 0), (4, 0), (8, 0.001)]) is none
+  expect outline([(1, 1), (1, 1), (1, 1)]) is none
+  expect outline([]) is none
+}
+
+test "depth is the distance to the nearest edge" {
+  expect square(0.0, 0.0, 4.0).depth(vec2(1.0, 2.0)) == 1.0
+  expect square(0.0, 0.0, 4.0).depth(vec2(2.0, 7.0)) == -3.0
+}
+
+expect outline([(0, 0), (3, 0), (3, 4), (0, 4)])?.diameter() == 5.0
+
+test "polygons meet along all or part of an edge" {
+  neighbor = each(square(4.0, 0.0, 4.0), square(4.0, 1.0, 1.0), square(4.0, 3.0, 9.0))
+  edge = square(0.0, 0.0, 4.0).shared_edge(neighbor, 0.01) else panic("they meet")
+  expect edge.start.x == 4.0 and edge.direction == vec2(0.0, 1.0)
+}
+
+test "a corner, a gap and an overlap aren't a shared edge" {
+  neighbor = each(square(4.0, 4.0, 4.0), square(4.1, 0.0, 4.0), square(0.0, 0.0, 4.0))
+  expect square(0.0, 0.0, 4.0).shared_edge(neighbor, 0.01) is none
+}
