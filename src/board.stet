@@ -1,0 +1,27 @@
+// The board's thickness, and the tolerances that follow from it.
+
+import vectors { vec2 }
+import ./design { Point }
+import ./polygon { Polygon }
+
+pub type Board { pub readonly thickness: F64 }
+
+// The range allows any sensible unit, and keeps squares of lengths far from a float's limits.
+pub fn Board.of(thickness: F64) -> Board? {
+  if 1e-9 <= thickness <= 1e9 { Board { thickness } } else { none }
+}
+
+// Lengths that differ by less than this are the same, so panels that overlap by less only touch.
+pub fn Board.tolerance(self) -> F64 { @thickness / 40.0 }
+
+// Beyond this range, rounding errors could grow to rival the tolerance. A NaN is out of range.
+pub fn Board.is_in_range(self, length: F64) -> Bool { length.abs() <= @thickness * 1e7 }
+
+pub fn Board.can_hold(self, outline: [Point]) -> Bool {
+  outline.all(point => @is_in_range(point.x) and @is_in_range(point.y))
+}
+
+// Returns none unless the outline is convex.
+pub fn Board.polygon(self, outline: [Point]) -> Polygon? {
+  Polygon.of(outline.map(point => vec2(point.x, point.y)), @tolerance())
+}

@@ -1,0 +1,57 @@
+// What the editor supplies, and why it may be refused. Lengths are in any one unit. A panel, a
+// crease, a joint or a fold is named by its position in its list.
+
+// One degree, in the units of an Angle.
+export const degree = 1_000_000
+
+// How far a crease is bent, in millionths of a degree. At 0 it's flat. A positive angle brings the
+// fronts of its two panels together, and a negative one their backs.
+pub type Angle = Int where -180 * degree <= it <= 180 * degree
+
+// A point on the flat sheet, as seen from the front.
+pub data Point { x: F64, y: F64 }
+
+// A convex piece of board. Its corners may run in either direction.
+pub data Panel { outline: List<Point> }
+
+// Joins two panels along the edge that they share.
+pub data Crease {
+  panels: (Size, Size),
+  // The inside radius of the bend, which makes room for other layers. At 90 degrees a flap clears
+  // what would be its inner face by this much, and at 180 by twice as much.
+  radius: F64 = 0.0,
+}
+
+pub data Design {
+  thickness: F64,
+  panels: List<Panel>,
+  // These have to connect all the panels, without forming a ring.
+  creases: List<Crease>,
+  // The panel that's held still while the others swing.
+  base: Size = 0,
+}
+
+pub type DesignError =
+  | bad_thickness
+  | unknown_panel(Size)
+  | panel_out_of_range(Size)
+  | panel_not_convex(Size)
+  | panel_detached(Size)
+  | bad_radius(Size)
+  | no_shared_edge(Size)
+  | crease_ring(Size)
+
+pub DesignError is Shown {
+  fn text(self) -> Text {
+    match self {
+      :bad_thickness => "the thickness has to be from 1e-9 to 1e9"
+      :unknown_panel(panel) => "there's no panel {panel}"
+      :panel_out_of_range(panel) => "panel {panel} isn't within 1e7 thicknesses of the origin"
+      :panel_not_convex(panel) => "panel {panel} isn't a convex polygon"
+      :panel_detached(panel) => "no creases lead from the base to panel {panel}"
+      :bad_radius(crease) => "the radius of crease {crease} has to be from 0 to 1e7 thicknesses"
+      :no_shared_edge(crease) => "the panels of crease {crease} don't share an edge"
+      :crease_ring(crease) => "crease {crease} closes a ring of panels on the flat sheet"
+    }
+  }
+}

@@ -1,0 +1,73 @@
+// A checked design, as a tree of panels that hangs from the base.
+
+import ./board { Board }
+import ./design { Design, DesignError }
+import ./polygon { Edge, Polygon }
+
+// A crease in the tree. Its parent is the panel nearer the base, and lies to the left of `line`.
+pub data Hinge { crease: Size, parent: Size, line: Edge, radius: F64 }
+
+pub type Sheet {
+  pub readonly board: Board,
+  pub readonly outlines: List<Polygon>,
+  // The hinge that each panel hangs from. Only the base has none.
+  pub readonly hinges: List<Hinge?>,
+  // All the panels, with each after its parent.
+  order: List<Size>,
+}
+
+pub fn Sheet.new(design: Design) -> Sheet fails DesignError {
+  board = Board.of(design.thickness) else fail :bad_thickness
+  outlines = cut_panels(design, board)
+  if design.base >= outlines.size { fail :unknown_panel(design.base) }
+
+  creases_at = creases_by_panel(design)
+  var hinges = List<Hinge?>.filled(outlines.size, none)
+  var order: List<Size> = [design.base], visited = 0
+  while visited < order.size {
+    parent = order[visited]
+    visited += 1
+    for (crease, child) in creases_at[parent] {
+      if hinges[parent]?.crease == crease { continue }
+
+      line = outlines[parent].shared_edge(outlines[child], board.tolerance())
+        else fail :no_shared_edge(crease)
+      if child == design.base or hinges[child] is not none { fail :crease_ring(crease) }
+
+      radius = design.creases[crease].radius
+      if radius < 0.0 or not board.is_in_range(radius) { fail :bad_radius(crease) }
+
+      hinges[child] = Hinge { crease, parent, line, radius }
+      order.push(child)
+    }
+  }
+
+  for panel, hinge in hinges {
+    if hinge is none and panel != design.base { fail :panel_detached(panel) }
+  }
+
+  Sheet { board, outlines, hinges, order }
+}
+
+fn cut_panels(design: Design, board: Board) -> List<Polygon> fails DesignError {
+  var outlines = List<Polygon>()
+  for index, panel in design.panels {
+    if not board.can_hold(panel.outline) { fail :panel_out_of_range(index) }
+    outlines.push(board.polygon(panel.outline) else fail :panel_not_convex(index))
+  }
+
+  outlines
+}
+
+// For each panel, lists its creases, each with the panel on its other side.
+fn creases_by_panel(design: Design) -> List<List<(Size, Size)>> fails DesignError {
+  var creases = List.filled(design.panels.size, List<(Size, Size)>())
+  for index, crease in design.creases {
+    (a, b) = crease.panels
+    if max(a, b) >= creases.size { fail :unknown_panel(max(a, b)) }
+    creases[a].push((index, b))
+    creases[b].push((index, a))
+  }
+
+  creases
+}

@@ -1,0 +1,58 @@
+import ./design { Crease, Panel, Point }
+import ./samples { rectangle, strip }
+
+test "panels hang from the base, whichever it is" {
+  sheet = Sheet.new(Design { ..strip([10, 20, 30, 40]), base: 2 })
+  expect sheet.hinges.map(hinge => hinge?.parent) == [1, 2, none, 2]
+}
+
+test "a thickness has to be a positive number" {
+  thickness = each(0.0, -1.0, 0.0 / 0.0, F64.infinity())
+  expect Sheet.new(Design { ..strip([10]), thickness }) fails :bad_thickness
+}
+
+test "a corner has to be in range" {
+  var design = strip([10, 10])
+  design.panels[1].outline[2].y = each(0.0 / 0.0, F64.infinity(), 1.1e7)
+  expect Sheet.new(design) fails :panel_out_of_range(1)
+}
+
+test "a panel has to be convex" {
+  var design = strip([10, 10])
+  design.panels[1].outline.push(Point { x: 15.0, y: 25.0 })
+  expect Sheet.new(design) fails :panel_not_convex(1)
+}
+
+test "a radius has to be in range" {
+  var design = strip([10, 10])
+  design.creases[0].radius = each(-0.1, 0.0 / 0.0, 1.1e7)
+  expect Sheet.new(design) fails :bad_radius(0)
+}
+
+fn creased(pairs: [(Size, Size)]) -> Sheet {
+  Sheet.new(Design { ..strip([10, 10, 10]), creases: pairs.map(panels => Crease { panels }) })
+}
+
+test "creases have to join all the panels, edge to edge" {
+  expect creased([(2, 1), (1, 0)]) succeeds
+  expect creased([(0, 1)]) fails :panel_detached(2)
+  expect creased([(0, 1), (1, 3)]) fails :unknown_panel(3)
+  expect creased([(0, 1), (0, 2)]) fails :no_shared_edge(1)
+  expect creased([(0, 1), (1, 2), (1, 1)]) fails :no_shared_edge(2)
+  expect creased([(0, 1), (1, 2), (1, 0)]) fails :crease_ring(2)
+  expect Sheet.new(strip([])) fails :unknown_panel(0)
+}
+
+test "four creases around a corner are refused" {
+  var design = strip([10, 10])
+  for x in [0.0, 10.0] {
+    design.panels.push(Panel { outline: rectangle(x, 50.0, 10.0, 10.0) })
+  }
+
+  design.creases += [
+    Crease { panels: (0, 2) },
+    Crease { panels: (1, 3) },
+    Crease { panels: (2, 3) },
+  ]
+  expect Sheet.new(design) fails :crease_ring(3)
+}
