@@ -1,11 +1,9 @@
 // A checked design, as a tree of panels that hangs from the base.
 
 import ./board { Board }
-import ./design { Design, DesignError }
-import ./polygon { Edge, Polygon }
-
-// A crease in the tree. Its parent is the panel nearer the base, and lies to the left of `line`.
-pub data Hinge { crease: Size, parent: Size, line: Edge, radius: F64 }
+import ./design { Angle, Design, DesignError }
+import ./hinge { Hinge, Placement, in_degrees }
+import ./polygon { Polygon }
 
 pub type Sheet {
   pub readonly board: Board,
@@ -37,7 +35,7 @@ pub fn Sheet.new(design: Design) -> Sheet fails DesignError {
       radius = design.creases[crease].radius
       if radius < 0.0 or not board.is_in_range(radius) { fail :bad_radius(crease) }
 
-      hinges[child] = Hinge { crease, parent, line, radius }
+      hinges[child] = Hinge { crease, parent, line, lift: board.thickness / 2.0 + radius }
       order.push(child)
     }
   }
@@ -47,6 +45,17 @@ pub fn Sheet.new(design: Design) -> Sheet fails DesignError {
   }
 
   Sheet { board, outlines, hinges, order }
+}
+
+// Places every panel relative to the base, given each crease's angle.
+pub fn Sheet.place(self, angles: [Angle]) -> List<Placement> {
+  var placements = List.filled(@outlines.size, Placement.identity())
+  for panel in @order {
+    hinge = @hinges[panel] else continue
+    placements[panel] = placements[hinge.parent].times(hinge.turn(in_degrees(angles[hinge.crease])))
+  }
+
+  placements
 }
 
 fn cut_panels(design: Design, board: Board) -> List<Polygon> fails DesignError {

@@ -1,4 +1,5 @@
-import ./design { Crease, Panel, Point }
+import vectors { vec3 }
+import ./design { Crease, Panel, Point, degree }
 import ./samples { rectangle, strip }
 
 test "panels hang from the base, whichever it is" {
@@ -55,4 +56,27 @@ test "four creases around a corner are refused" {
     Crease { panels: (2, 3) },
   ]
   expect Sheet.new(design) fails :crease_ring(3)
+}
+
+test "a panel swings with everything that's attached to it" {
+  placements = Sheet.new(strip([10, 20, 30])).place([90 * degree, 0])
+  expect placements[0] == Placement.identity()
+  expect placements[1].transform_point(vec3(30.0, 7.0, 0.5)) == vec3(10.0, 7.0, 20.5)
+  expect placements[2].transform_point(vec3(60.0, 7.0, 0.5)) == vec3(10.0, 7.0, 50.5)
+}
+
+test "the sign of an angle means the same on either side of the base" {
+  sheet = Sheet.new(Design { ..strip([10, 20, 30]), base: 1 })
+  sign = each(1, -1)
+  placements = sheet.place([sign * 90 * degree, sign * 90 * degree])
+  expect placements[0].transform_point(vec3(0.0, 0.0, 0.0)) == vec3(9.5, 0.0, F64(sign) * 10.5)
+  expect placements[2].transform_point(vec3(60.0, 0.0, 0.0)) == vec3(30.5, 0.0, F64(sign) * 30.5)
+}
+
+test "a flap that's folded flat lies on its parent, or twice its radius above it" {
+  var design = strip([10, 4])
+  radius = each(0.0, 1.5)
+  design.creases[0].radius = radius
+  flap = Sheet.new(design).place([180 * degree])[1]
+  expect flap.transform_point(vec3(14.0, 0.0, 0.5)) == vec3(6.0, 0.0, 0.5 + 2.0 * radius)
 }
