@@ -1,1 +1,43 @@
 // Folds a flat carton design crease by crease, and reports what goes wrong on the way.
+
+import ./src/design { Angle, Design, DesignError, Fold }
+import ./src/plan { Plan }
+import ./src/report { Pose }
+import ./src/sheet { Sheet }
+
+// A carton that's being folded.
+pub type Folding { sheet: Sheet, plan: Plan, angles: List<Angle>, ticks_done: Int = 0 }
+
+// Checks a design and its folds, and lays the carton flat at tick 0.
+export fn Folding.new(design: Design, folds: [Fold]) -> Folding fails DesignError {
+  Folding {
+    sheet: Sheet.new(design),
+    plan: Plan.new(folds, design.creases.size),
+    angles: List<Angle>.filled(design.creases.size, 0),
+  }
+}
+
+// Runs one tick.
+export fn Folding.step(edit self) {
+  @ticks_done += 1
+  @angles = @plan.advance(@ticks_done, @angles)
+}
+
+// Whether further ticks would change nothing.
+export fn Folding.is_finished(self) -> Bool { @ticks_done >= @plan.end }
+
+// Runs ticks until it's finished.
+export fn Folding.finish(edit self) {
+  while not @is_finished() { @step() }
+}
+
+// How many ticks have run.
+export fn Folding.tick(self) -> Int { @ticks_done }
+
+// The angle of each crease.
+export fn Folding.crease_angles(self) -> List<Angle> { @angles }
+
+// Where each panel is.
+export fn Folding.poses(self) -> List<Pose> {
+  @sheet.place(@angles).map(placement => Pose { columns: placement.to_mat4().columns })
+}

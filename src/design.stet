@@ -8,6 +8,8 @@ export const degree = 1_000_000
 // fronts of its two panels together, and a negative one their backs.
 pub type Angle = Int where -180 * degree <= it <= 180 * degree
 
+pub type TickCount = u32 where it >= 1
+
 // A point on the flat sheet, as seen from the front.
 pub data Point { x: F64, y: F64 }
 
@@ -31,6 +33,18 @@ pub data Design {
   base: Size = 0,
 }
 
+// Turns a crease at an even speed, from whatever angle it has when the fold begins.
+pub data Fold {
+  crease: Size,
+  to: Angle,
+  // How many ticks pass before it begins.
+  start: u32,
+  // How many ticks it turns for.
+  ticks: TickCount,
+  // How many more ticks it keeps the crease still, before it lets go.
+  hold: u32 = 0,
+}
+
 pub type DesignError =
   | bad_thickness
   | unknown_panel(Size)
@@ -40,6 +54,8 @@ pub type DesignError =
   | bad_radius(Size)
   | no_shared_edge(Size)
   | crease_ring(Size)
+  | unknown_crease(Size)
+  | folds_overlap(Size, Size)
 
 pub DesignError is Shown {
   fn text(self) -> Text {
@@ -52,6 +68,8 @@ pub DesignError is Shown {
       :bad_radius(crease) => "the radius of crease {crease} has to be from 0 to 1e7 thicknesses"
       :no_shared_edge(crease) => "the panels of crease {crease} don't share an edge"
       :crease_ring(crease) => "crease {crease} closes a ring of panels on the flat sheet"
+      :unknown_crease(crease) => "there's no crease {crease}"
+      :folds_overlap(a, b) => "folds {a} and {b} need the same crease at the same time"
     }
   }
 }

@@ -1,0 +1,74 @@
+// The timed folds, and how far each has come.
+
+import ./design { Angle, DesignError, Fold }
+
+// A fold that has begun remembers the angle that its crease had then.
+type Progress = waiting | began(Angle)
+
+pub type Plan {
+  pub readonly folds: List<Fold>,
+  progress: List<Progress>,
+  // Each crease's folds, in order of time.
+  by_crease: List<List<Size>>,
+  // The last tick in which any fold has its crease.
+  pub readonly end: Int,
+}
+
+pub fn Plan.new(folds: [Fold], crease_count: Size) -> Plan fails DesignError {
+  var by_crease = List.filled(crease_count, List<Size>())
+  for index, fold in folds {
+    if fold.crease >= crease_count { fail :unknown_crease(fold.crease) }
+    by_crease[fold.crease].push(index)
+  }
+
+  for edit turns in by_crease {
+    turns.sort_by(fold => folds[fold].start)
+    for i in 1..turns.size {
+      (earlier, later) = (turns[i - 1], turns[i])
+      if folds[later].start < release(folds[earlier]) { fail :folds_overlap(earlier, later) }
+    }
+  }
+
+  progress = List.filled(folds.size, Progress.waiting)
+  Plan { folds, progress, by_crease, end: folds.map(release).max() else 0 }
+}
+
+// The last tick in which a fold has its crease.
+fn release(fold: Fold) -> Int { Int(fold.start) + fold.ticks + fold.hold }
+
+// The last fold of a crease to have begun by this tick.
+pub fn Plan.latest(self, crease: Size, tick: Int) -> Size? {
+  turns = @by_crease[crease]
+  turns.get(turns.partition_point(fold => @folds[fold].start < tick) - 1)
+}
+
+// The fold that turns or holds a crease during this tick.
+pub fn Plan.holder(self, crease: Size, tick: Int) -> Size? {
+  fold = try @latest(crease, tick)
+  if tick <= release(@folds[fold]) { fold } else { none }
+}
+
+// Begins the folds that are due, and returns the angles that the folds ask for by the end of this
+// tick. A crease that no fold turns keeps its angle.
+pub fn Plan.advance(edit self, tick: Int, angles: [Angle]) -> List<Angle> {
+  var wanted = copy angles
+  for crease, angle in angles {
+    index = @holder(crease, tick) else continue
+    fold = @folds[index]
+    if @progress[index] is :waiting { @progress[index] = :began(angle) }
+    if @progress[index] is :began(from) {
+      wanted[crease] = angle_after(fold, from, tick - fold.start)
+    }
+  }
+
+  wanted
+}
+
+fn angle_after(fold: Fold, from: Angle, elapsed: Size) -> Angle {
+  // A fold never overshoots, and it arrives exactly and on time.
+  claim min(from, fold.to) <= result <= max(from, fold.to)
+  claim if elapsed >= fold.ticks { result == fold.to }
+  claim never panics
+
+  if elapsed >= fold.ticks { fold.to } else { from + (fold.to - from) * elapsed / fold.ticks }
+}
