@@ -1,6 +1,6 @@
 // Designs that several tests use. All are on board of thickness 1.
 
-import ./design { Crease, Design, Panel, Point }
+import ./design { Angle, Crease, Design, Panel, Point, degree }
 
 pub fn rectangle(x: F64, y: F64, width: F64, height: F64) -> List<Point> {
   [
@@ -22,3 +22,27 @@ pub fn strip(widths: [F64]) -> Design {
 
   design
 }
+
+// A floor 40 by 50 with four walls 20 high, which are panels 1 to 4. The right wall has a lid, 5,
+// which closes over the far wall's dust flap, 6. Panel n hangs from crease n - 1.
+pub fn tray() -> Design {
+  var design = strip([40])
+  for (parent, outline) in [
+    (0, rectangle(40.0, 0.0, 20.0, 50.0)),
+    (0, rectangle(0.0, 50.0, 40.0, 20.0)),
+    (0, rectangle(-20.0, 0.0, 20.0, 50.0)),
+    (0, rectangle(0.0, -20.0, 40.0, 20.0)),
+    (1, rectangle(60.0, 0.0, 40.0, 50.0)),
+    (2, rectangle(0.0, 70.0, 40.0, 15.0)),
+  ] {
+    design.creases.push(Crease { panels: (parent, design.panels.size) })
+    design.panels.push(Panel { outline })
+  }
+
+  design.creases[4].radius = 1.0
+  design
+}
+
+pub type Degrees = Int where -180 <= it <= 180
+
+pub fn in_angles(degrees: [Degrees]) -> List<Angle> { degrees.map(whole => Angle(whole * degree)) }

@@ -4,15 +4,23 @@ import ./board { Board }
 import ./design { Angle, Design, DesignError }
 import ./hinge { Hinge, Placement, in_degrees }
 import ./polygon { Polygon }
+import ./slab { Slab }
 
 pub type Sheet {
   pub readonly board: Board,
-  pub readonly outlines: List<Polygon>,
+  pub readonly slabs: List<Slab>,
+  // No two points of a panel are farther apart than its span.
+  pub readonly spans: List<F64>,
   // The hinge that each panel hangs from. Only the base has none.
   pub readonly hinges: List<Hinge?>,
   // All the panels, with each after its parent.
   order: List<Size>,
+  // How many creases lie between each panel and the base.
+  depths: List<Int>,
 }
+
+// A hinge on the way from one panel to another.
+pub data Link { hinge: Hinge, is_toward_base: Bool }
 
 pub fn Sheet.new(design: Design) -> Sheet fails DesignError {
   board = Board.of(design.thickness) else fail :bad_thickness
@@ -20,7 +28,7 @@ pub fn Sheet.new(design: Design) -> Sheet fails DesignError {
   if design.base >= outlines.size { fail :unknown_panel(design.base) }
 
   creases_at = creases_by_panel(design)
-  var hinges = List<Hinge?>.filled(outlines.size, none)
+  var hinges = List<Hinge?>.filled(outlines.size, none), depths = List.filled(outlines.size, 0)
   var order: List<Size> = [design.base], visited = 0
   while visited < order.size {
     parent = order[visited]
@@ -36,6 +44,7 @@ pub fn Sheet.new(design: Design) -> Sheet fails DesignError {
       if radius < 0.0 or not board.is_in_range(radius) { fail :bad_radius(crease) }
 
       hinges[child] = Hinge { crease, parent, line, lift: board.thickness / 2.0 + radius }
+      depths[child] = depths[parent] + 1
       order.push(child)
     }
   }
@@ -44,18 +53,39 @@ pub fn Sheet.new(design: Design) -> Sheet fails DesignError {
     if hinge is none and panel != design.base { fail :panel_detached(panel) }
   }
 
-  Sheet { board, outlines, hinges, order }
+  slabs = outlines.map(outline => Slab { outline, half_thickness: board.thickness / 2.0 })
+  spans = outlines.map(outline => outline.diameter() + board.thickness)
+  Sheet { board, slabs, spans, hinges, order, depths }
 }
 
 // Places every panel relative to the base, given each crease's angle.
 pub fn Sheet.place(self, angles: [Angle]) -> List<Placement> {
-  var placements = List.filled(@outlines.size, Placement.identity())
+  var placements = List.filled(@slabs.size, Placement.identity())
   for panel in @order {
     hinge = @hinges[panel] else continue
     placements[panel] = placements[hinge.parent].times(hinge.turn(in_degrees(angles[hinge.crease])))
   }
 
   placements
+}
+
+// The hinges on the way from one panel to another, in order.
+pub fn Sheet.path(self, from: Size, to: Size) -> List<Link> {
+  var inward = List<Link>(), outward = List<Link>(), a = from, b = to
+  while a != b {
+    is_toward_base = @depths[a] >= @depths[b]
+    hinge = @hinges[if is_toward_base { a } else { b }] else panic("the deeper isn't the base")
+    if is_toward_base {
+      inward.push(Link { hinge, is_toward_base })
+      a = hinge.parent
+    } else {
+      outward.push(Link { hinge, is_toward_base })
+      b = hinge.parent
+    }
+  }
+
+  outward.reverse()
+  inward + outward
 }
 
 fn cut_panels(design: Design, board: Board) -> List<Polygon> fails DesignError {
