@@ -1,5 +1,6 @@
 // Folds a flat carton design crease by crease, and reports what goes wrong on the way.
 
+import ./src/collision
 import ./src/design { Angle, Design, DesignError, Fold }
 import ./src/plan { Plan }
 import ./src/report { Pose }
@@ -10,8 +11,11 @@ pub type Folding { sheet: Sheet, plan: Plan, angles: List<Angle>, ticks_done: In
 
 // Checks a design and its folds, and lays the carton flat at tick 0.
 export fn Folding.new(design: Design, folds: [Fold]) -> Folding fails DesignError {
+  sheet = Sheet.new(design)
+  if collision.overlap_when_flat(sheet) is some((a, b)) { fail :panels_overlap(a, b) }
+
   Folding {
-    sheet: Sheet.new(design),
+    sheet,
     plan: Plan.new(folds, design.creases.size),
     angles: List<Angle>.filled(design.creases.size, 0),
   }

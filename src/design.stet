@@ -51,6 +51,7 @@ pub type DesignError =
   | panel_out_of_range(Size)
   | panel_not_convex(Size)
   | panel_detached(Size)
+  | panels_overlap(Size, Size)
   | bad_radius(Size)
   | no_shared_edge(Size)
   | crease_ring(Size)
@@ -65,6 +66,7 @@ pub DesignError is Shown {
       :panel_out_of_range(panel) => "panel {panel} isn't within 1e7 thicknesses of the origin"
       :panel_not_convex(panel) => "panel {panel} isn't a convex polygon"
       :panel_detached(panel) => "no creases lead from the base to panel {panel}"
+      :panels_overlap(a, b) => "panels {a} and {b} overlap on the flat sheet"
       :bad_radius(crease) => "the radius of crease {crease} has to be from 0 to 1e7 thicknesses"
       :no_shared_edge(crease) => "the panels of crease {crease} don't share an edge"
       :crease_ring(crease) => "crease {crease} closes a ring of panels on the flat sheet"

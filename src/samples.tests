@@ -33,7 +33,7 @@ pub fn tray() -> Design {
     (0, rectangle(-20.0, 0.0, 20.0, 50.0)),
     (0, rectangle(0.0, -20.0, 40.0, 20.0)),
     (1, rectangle(60.0, 0.0, 40.0, 50.0)),
-    (2, rectangle(0.0, 70.0, 40.0, 15.0)),
+    (2, rectangle(0.0, 70.0, 39.0, 15.0)),  // It's cut back to clear the lid's bend.
   ] {
     design.creases.push(Crease { panels: (parent, design.panels.size) })
     design.panels.push(Panel { outline })

@@ -58,6 +58,8 @@ pub fn Sheet.new(design: Design) -> Sheet fails DesignError {
   Sheet { board, slabs, spans, hinges, order, depths }
 }
 
+pub fn Sheet.base(self) -> Size { @order[0] }
+
 // Places every panel relative to the base, given each crease's angle.
 pub fn Sheet.place(self, angles: [Angle]) -> List<Placement> {
   var placements = List.filled(@slabs.size, Placement.identity())

@@ -38,6 +38,11 @@ pub fn Slab.gap(self, other: Slab, placement: Placement, direction: Vec3) -> F64
   direction.dot(placement.at) - other.extent(back) - @extent(direction)
 }
 
+// Whether two slabs overlap by more than `depth`.
+pub fn Slab.overlaps(self, other: Slab, placement: Placement, depth: F64) -> Bool {
+  not @any_direction(other, placement, direction => @gap(other, placement, direction) >= -depth)
+}
+
 // Whether `accepts` holds for any of the unit directions that might part two slabs. By the
 // separating axis theorem, one of them has a positive gap if the slabs are apart, and otherwise the
 // widest gap is minus the depth of their overlap.

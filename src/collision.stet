@@ -1,0 +1,97 @@
+// Finds where panels would pass through each other. It checks all of a step and not just its end,
+// since a fast flap could otherwise jump over a thin panel.
+
+import extra/space { Bounds }
+import extra/space/bvh
+import ./design { Angle }
+import ./hinge { Placement }
+import ./sheet { Sheet }
+import ./slab { Slab }
+import ./swing { Swing }
+
+// Two panels that collide, at a time from 0 to 1 in the step.
+pub data Hit { a: Size, b: Size, time: F64 }
+
+// The earliest collision as the creases go from one set of angles, which is clear, to another.
+pub fn first_hit(sheet: Sheet, from: [Angle], to: [Angle]) -> Hit? {
+  (before, after) = (sheet.place(from), sheet.place(to))
+  swept = List.filled_by(sheet.slabs.size, panel => {
+    slab = sheet.slabs[panel]
+    sag = Swing.new(sheet, sheet.base(), panel, from, to).sag(1.0)
+    slab.bounds(before[panel]).union(slab.bounds(after[panel])).expand(sag)
+  })
+
+  near_pairs(swept)
+    .filter_map(((a, b)) => Hit { a, b, time: try hit_time(sheet, a, b, from, to) })
+    .min_by(hit => hit.time)
+}
+
+// When two panels collide during a step. It only returns a time if they overlap by more than the
+// tolerance, and it only returns none if they never overlap by more than twice that.
+pub fn hit_time(sheet: Sheet, a: Size, b: Size, from: [Angle], to: [Angle]) -> F64? {
+  swing = Swing.new(sheet, a, b, from, to)
+  if swing.speed == 0.0 { return none }
+
+  tolerance = sheet.board.tolerance()
+  ours = sheet.slabs[a]
+  theirs = sheet.slabs[b]
+
+  // Go forward in strides that grow while the way is plainly clear, and shrink where it may not be.
+  var time = 0.0, stride = 1.0, start = swing.at(0.0)
+  while time < 1.0 {
+    stride = min(stride, 1.0 - time)
+    end = swing.at(time + stride)
+    if swing.speed * stride <= tolerance {
+      if ours.overlaps(theirs, end, tolerance) { return time }
+    } else if not stay_parted(ours, theirs, start, end, swing.sag(stride), tolerance) {
+      stride /= 2.0
+      continue
+    }
+
+    time += stride
+    stride *= 2.0
+    start = end
+  }
+
+  none
+}
+
+// Whether one plane parts two slabs at both ends of a stride, with room for the sag between them.
+// The plane may travel with either slab.
+fn stay_parted(
+  a: Slab,
+  b: Slab,
+  start: Placement,
+  end: Placement,
+  sag: F64,
+  tolerance: F64,
+) -> Bool {
+  needed = sag - 2.0 * tolerance
+  rewind = start.linear.times(end.linear.transpose())
+  a.any_direction(b, end, direction => {
+    a.gap(b, end, direction) >= max(needed, -tolerance)
+      and max(a.gap(b, start, direction), a.gap(b, start, rewind.apply(direction))) >= needed
+  })
+}
+
+// Two panels that would be cut from the same part of the sheet.
+pub fn overlap_when_flat(sheet: Sheet) -> (Size, Size)? {
+  flat = Placement.identity()
+  near_pairs(sheet.slabs.map(slab => slab.bounds(flat)))
+    .first_where(((a, b)) => sheet.slabs[a].overlaps(sheet.slabs[b], flat, sheet.board.tolerance()))
+}
+
+// The pairs of boxes that touch, in order, with the lower number first in each.
+pub fn near_pairs(boxes: [Bounds<F64>]) -> List<(Size, Size)> {
+  tree = bvh.new(boxes)
+  var pairs = List<(Size, Size)>(), found = List<Int>()
+  for a, box in boxes {
+    tree.query_box(box, edit found)
+    found.sort()
+    for b in found {
+      if a < b { pairs.push((a, b)) }
+    }
+  }
+
+  pairs
+}

@@ -1,0 +1,42 @@
+import ./samples { Degrees, in_angles, strip, tray }
+
+fn hit(sheet: Sheet, from: [Degrees], to: [Degrees]) -> (Size, Size)? {
+  first_hit(sheet, in_angles(from), in_angles(to)).map(found => (found.a, found.b))
+}
+
+test "walls that meet at the corners, and a lid that lands on a flap, only touch" {
+  sheet = Sheet.new(tray())
+  expect hit(sheet, [0, 0, 0, 0, 0, 0], [90, 90, 90, 90, 0, 0]) is none
+  expect hit(sheet, [90, 90, 90, 90, 0, 0], [90, 90, 90, 90, 0, 90]) is none
+  expect hit(sheet, [90, 90, 90, 90, 0, 90], [90, 90, 90, 90, 90, 90]) is none
+  expect hit(sheet, [90, 90, 90, 90, 0, 90], [90, 90, 90, 90, 91, 90]) == (5, 6)
+}
+
+test "a flap may slide along a wall that it touches" {
+  expect hit(Sheet.new(tray()), [90, 90, 90, 90, 0, 0], [90, 90, 90, 90, 0, 180]) is none
+}
+
+test "a flap can't jump through a lid in one step" {
+  sheet = Sheet.new(tray())
+  expect hit(sheet, [90, 90, 90, 90, 0, 170], [90, 90, 90, 90, 90, 170]) is none
+  expect hit(sheet, [90, 90, 90, 90, 90, 0], [90, 90, 90, 90, 90, 170]) == (5, 6)
+}
+
+test "of several panels in the way, the nearest is the one that's hit" {
+  expect hit(Sheet.new(tray()), [90, 90, 90, 90, 0, 90], [90, 90, 90, 90, 180, 90]) == (5, 6)
+}
+
+test "the search agrees with trying many moments" (to: [Degrees; 3]) {
+  sheet = Sheet.new(strip([30, 6, 8, 40]))
+  (from, target) = (in_angles([0, 0, 0]), in_angles(to))
+  swing = Swing.new(sheet, 0, 3, from, target)
+  found = hit_time(sheet, 0, 3, from, target)
+  for i in 0..=100 {
+    time = (found else 1.0) * F64(i) / 100.0
+    expect not sheet.slabs[0].overlaps(sheet.slabs[3], swing.at(time), 0.05)
+  }
+
+  if found is some(time) {
+    expect sheet.slabs[0].overlaps(sheet.slabs[3], swing.at(time), -1e-9)
+  }
+}
