@@ -2,12 +2,19 @@
 
 import ./src/collision
 import ./src/design { Angle, Design, DesignError, Fold }
+import ./src/motion
 import ./src/plan { Plan }
-import ./src/report { Pose }
+import ./src/report { Cause, Obstruction, Pose, Report }
 import ./src/sheet { Sheet }
 
 // A carton that's being folded.
-pub type Folding { sheet: Sheet, plan: Plan, angles: List<Angle>, ticks_done: Int = 0 }
+pub type Folding {
+  sheet: Sheet,
+  plan: Plan,
+  angles: List<Angle>,
+  ticks_done: Int = 0,
+  obstructions: List<Obstruction> = [],
+}
 
 // Checks a design and its folds, and lays the carton flat at tick 0.
 export fn Folding.new(design: Design, folds: [Fold]) -> Folding fails DesignError {
@@ -24,7 +31,20 @@ export fn Folding.new(design: Design, folds: [Fold]) -> Folding fails DesignErro
 // Runs one tick.
 export fn Folding.step(edit self) {
   @ticks_done += 1
-  @angles = @plan.advance(@ticks_done, @angles)
+  @turn_folds()
+}
+
+fn Folding.turn_folds(edit self) {
+  wanted = @plan.advance(@ticks_done, @angles)
+  moved = motion.step(@sheet, @angles, wanted)
+  for stop in moved.stops {
+    fold = @plan.holder(stop.crease, @ticks_done) else panic("only a fold was turning a crease")
+    cause: Cause = :collision(stop.panel, stop.blocker)
+    @obstructions.push(Obstruction { fold, tick: @ticks_done, angle: @angles[stop.crease], cause })
+    @plan.stop(fold)
+  }
+
+  @angles = moved.angles
 }
 
 // Whether further ticks would change nothing.
@@ -45,3 +65,6 @@ export fn Folding.crease_angles(self) -> List<Angle> { @angles }
 export fn Folding.poses(self) -> List<Pose> {
   @sheet.place(@angles).map(placement => Pose { columns: placement.to_mat4().columns })
 }
+
+// What has happened so far.
+export fn Folding.report(self) -> Report { Report { obstructions: @obstructions } }

@@ -1,5 +1,5 @@
 import ./src/design { Crease, Panel, degree }
-import ./src/samples { rectangle, strip }
+import ./src/samples { rectangle, strip, tray }
 
 fn fold(crease: Size, degrees: Int, start: u32 = 0, ticks: u32 = 10, hold: u32 = 0) -> Fold {
   Fold { crease, to: degrees * degree, start, ticks, hold }
@@ -29,4 +29,56 @@ test "panels that overlap on the flat sheet are refused" {
   design.panels.push(Panel { outline: rectangle(10.0, 45.0, 5.0, 20.0) })
   design.creases.push(Crease { panels: (0, 2) })
   expect Folding.new(design, []) fails :panels_overlap(1, 2)
+}
+
+// Folds 0 to 3, which raise the tray's walls in the first ten ticks.
+fn walls() -> List<Fold> { List.filled_by(4, crease => fold(crease, 90)) }
+
+test "a tray closes if its flap goes before its lid" {
+  folding = finished(tray(), walls() + [fold(5, 90, start: 10), fold(4, 90, start: 20)])
+  expect folding.report().first_obstruction() is none
+  expect folding.degrees() == [90, 90, 90, 90, 90, 90]
+}
+
+test "a fold stops at its last clear step, however long its steps are" {
+  (ticks, clear_steps) = each((1, 0), (2, 1), (7, 4), (140, 90))
+  folding = finished(tray(), walls() + [fold(5, 90, 10), fold(4, 140, 20, u32(ticks))])
+  angle = clear_steps * 140 * degree / ticks
+  expect folding.crease_angles()[4] == angle
+  expect folding.report().obstructions
+    == [Obstruction { fold: 5, tick: 21 + clear_steps, angle, cause: :collision(5, 6) }]
+}
+
+test "other folds go on, but a stopped one doesn't resume when its way clears" {
+  folding = finished(strip([30, 10, 30]), [
+    fold(0, 90),
+    fold(1, 180, start: 10, ticks: 180),
+    fold(0, 0, start: 140),
+  ])
+  expect folding.degrees() == [0, 109]
+  expect folding.report().obstructions.map(stop => stop.fold) == [1]
+}
+
+test "a later fold takes a stopped crease from where it is" {
+  var folding = Folding.new(strip([30, 10, 30]), [fold(0, 90), fold(1, 180, 10), fold(1, 8, 20)])
+  for _ in 0..21 { folding.step() }
+  expect folding.degrees() == [90, 98]
+}
+
+test "two flaps that meet head on both stop" {
+  design = Design { ..strip([30, 10, 30]), base: 1 }
+  folding = finished(design, [fold(0, 180, ticks: 180), fold(1, 180, ticks: 180)])
+  expect folding.degrees() == [99, 99]
+  expect folding.report().obstructions.map(stop => stop.cause)
+    == [:collision(0, 2), :collision(2, 0)]
+}
+
+test "a flap isn't stopped by one that catches up with it" {
+  folding = finished(strip([30, 40, 30]), [
+    fold(0, 140),
+    fold(0, 150, start: 10, ticks: 100),
+    fold(1, 180, start: 10, ticks: 30),
+  ])
+  expect folding.degrees()[0] == 150
+  expect folding.report().obstructions.map(stop => stop.fold) == [2]
 }

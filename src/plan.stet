@@ -3,7 +3,7 @@
 import ./design { Angle, DesignError, Fold }
 
 // A fold that has begun remembers the angle that its crease had then.
-type Progress = waiting | began(Angle)
+type Progress = waiting | began(Angle) | stopped
 
 pub type Plan {
   pub readonly folds: List<Fold>,
@@ -63,6 +63,9 @@ pub fn Plan.advance(edit self, tick: Int, angles: [Angle]) -> List<Angle> {
 
   wanted
 }
+
+// A stopped fold never turns again, but it holds its crease for as long as it would have.
+pub fn Plan.stop(edit self, fold: Size) { @progress[fold] = :stopped }
 
 fn angle_after(fold: Fold, from: Angle, elapsed: Size) -> Angle {
   // A fold never overshoots, and it arrives exactly and on time.
