@@ -6,12 +6,14 @@ import ./src/motion
 import ./src/plan { Plan }
 import ./src/report { Cause, Obstruction, Pose, Report }
 import ./src/sheet { Sheet }
+import ./src/spring { Spring }
 
 // A carton that's being folded.
 pub type Folding {
   sheet: Sheet,
   plan: Plan,
   angles: List<Angle>,
+  springs: List<Spring>,
   ticks_done: Int = 0,
   obstructions: List<Obstruction> = [],
 }
@@ -25,13 +27,15 @@ export fn Folding.new(design: Design, folds: [Fold]) -> Folding fails DesignErro
     sheet,
     plan: Plan.new(folds, design.creases.size),
     angles: List<Angle>.filled(design.creases.size, 0),
+    springs: design.creases.map(Spring.new),
   }
 }
 
-// Runs one tick.
+// Runs one tick, in which the folds move and then the free creases spring back.
 export fn Folding.step(edit self) {
   @ticks_done += 1
   @turn_folds()
+  @angles = @after_springing(@ticks_done)
 }
 
 fn Folding.turn_folds(edit self) {
@@ -45,10 +49,29 @@ fn Folding.turn_folds(edit self) {
   }
 
   @angles = moved.angles
+  for crease, angle in @angles { @springs[crease].bend_to(angle) }
+}
+
+// The angles once the free creases have sprung back for a tick. One that's blocked just leans on
+// what's in its way, which isn't an obstruction.
+fn Folding.after_springing(self, tick: Int) -> List<Angle> {
+  claim result.size == @angles.size
+  claim every crease, angle in @angles {
+    if @plan.holder(crease, tick) is not none { result[crease] == angle }
+  }
+
+  wanted = List<Angle>.filled_by(@angles.size, crease => {
+    is_free = @plan.holder(crease, tick) is none
+    if is_free { @springs[crease].relax(@angles[crease]) } else { @angles[crease] }
+  })
+
+  motion.step(@sheet, @angles, wanted).angles
 }
 
 // Whether further ticks would change nothing.
-export fn Folding.is_finished(self) -> Bool { @ticks_done >= @plan.end }
+export fn Folding.is_finished(self) -> Bool {
+  @ticks_done >= @plan.end and @after_springing(@ticks_done + 1) == @angles
+}
 
 // Runs ticks until it's finished.
 export fn Folding.finish(edit self) {

@@ -82,3 +82,40 @@ test "a flap isn't stopped by one that catches up with it" {
   expect folding.degrees()[0] == 150
   expect folding.report().obstructions.map(stop => stop.fold) == [2]
 }
+
+fn springy(take design: Design, crease: Size, degrees: Int) -> Design {
+  design.creases[crease].spring_back = degrees * degree
+  design
+}
+
+test "a crease springs back once its fold lets go" {
+  var folding = Folding.new(springy(strip([10, 10]), 0, 3), [fold(0, 90, ticks: 2, hold: 2)])
+  var seen = List<F64>()
+  while not folding.is_finished() {
+    folding.step()
+    seen += folding.degrees()
+  }
+
+  expect seen == [45, 90, 90, 90, 89, 88, 87]
+}
+
+test "a crease springs toward where it came from, and no farther" {
+  design = springy(strip([10, 10]), 0, 10)
+  expect finished(design, [fold(0, -90)]).degrees() == [-80]
+  expect finished(design, [fold(0, 6)]).degrees() == [0]
+  expect finished(design, [fold(0, 90), fold(0, 0, start: 10)]).degrees() == [10]
+  expect finished(design, [fold(0, 90), fold(0, 85, start: 50)]).degrees() == [80]
+}
+
+test "a springy flap leans on the lid, and rises when the lid is opened" {
+  design = springy(tray(), 5, 30)
+  closing = walls() + [fold(5, 90, start: 10, hold: 10), fold(4, 90, start: 20)]
+  closed = finished(design, closing)
+  expect closed.degrees()[5] == 90 and closed.report().obstructions == []
+  expect finished(design, closing + [fold(4, 0, start: 60)]).degrees()[5] == 60
+}
+
+test "a flap that's let go too soon springs into the lid's way" {
+  folding = finished(springy(tray(), 5, 30), walls() + [fold(5, 90, 10), fold(4, 90, 60)])
+  expect folding.report().first_obstruction()?.cause == :collision(5, 6)
+}

@@ -8,6 +8,8 @@ export const degree = 1_000_000
 // fronts of its two panels together, and a negative one their backs.
 pub type Angle = Int where -180 * degree <= it <= 180 * degree
 
+pub type SpringBack = Int where 0 <= it <= 180 * degree
+pub type SpringRate = Int where 1 <= it <= 180 * degree
 pub type TickCount = u32 where it >= 1
 
 // A point on the flat sheet, as seen from the front.
@@ -22,6 +24,10 @@ pub data Crease {
   // The inside radius of the bend, which makes room for other layers. At 90 degrees a flap clears
   // what would be its inner face by this much, and at 180 by twice as much.
   radius: F64 = 0.0,
+  // How much of a fold it undoes once it's let go, in the units of an Angle.
+  spring_back: SpringBack = 0,
+  // How far it springs in each tick.
+  spring_rate: SpringRate = degree,
 }
 
 pub data Design {
