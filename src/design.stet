@@ -15,6 +15,8 @@ pub type TickCount = u32 where it >= 1
 // A point on the flat sheet, as seen from the front.
 pub data Point { x: F64, y: F64 }
 
+pub type Face = front | back
+
 // A convex piece of board. Its corners may run in either direction.
 pub data Panel { outline: List<Point> }
 

@@ -1,0 +1,54 @@
+// Measures the space between two surfaces that face each other.
+
+import ./board { Board }
+import ./design { Face }
+import ./hinge { Placement, inverse }
+import ./polygon { Edge, Polygon, Vec3 }
+
+// All or part of one face of a panel.
+pub data Surface { panel: Size, face: Face, outline: Polygon }
+
+// The gaps are measured only where the two surfaces overlap. `tilt` is in degrees from parallel.
+pub data Facing { tilt: F64, narrowest_gap: F64, widest_gap: F64 }
+
+// Returns none unless each surface is turned toward the other, and part of `b` lies over `a`.
+pub fn facing(board: Board, a: Surface, b: Surface, placements: [Placement]) -> Facing? {
+  relative = inverse(placements[a.panel]).times(placements[b.panel])
+  alignment = -outward(a.face) * outward(b.face) * relative.linear.z.z
+  if alignment <= 0.0 { return none }
+
+  half = board.thickness / 2.0
+  var overlap = b.outline.edges.map(edge => {
+    relative.transform_point(Vec3.of(edge.start, outward(b.face) * half))
+  })
+
+  // The inset keeps surfaces that only meet at their edges from counting.
+  for edge in a.outline.edges { overlap = clip(overlap, edge, board.tolerance()) }
+
+  gaps = overlap.map(corner => outward(a.face) * corner.z - half)
+  (narrowest_gap, widest_gap) = (try gaps.min(), try gaps.max())
+  if narrowest_gap < -half { return none }  // They're back to back.
+
+  tilt = relative.linear.z.xy().length().atan2(alignment).to_degrees()
+  Facing { tilt, narrowest_gap, widest_gap }
+}
+
+table outward(face: Face) -> F64 {
+  :front => 1.0
+  :back  => -1.0
+}
+
+// The part of a convex polygon in space that lies at least `inset` inside an edge, seen along z.
+fn clip(corners: [Vec3], edge: Edge, inset: F64) -> List<Vec3> {
+  var kept = List<Vec3>()
+  for i, corner in corners {
+    next = corners[(i + 1) % corners.size]
+    (depth, next_depth) = (edge.depth(corner.xy()) - inset, edge.depth(next.xy()) - inset)
+    if depth >= 0.0 { kept.push(corner) }
+    if (depth >= 0.0) != (next_depth >= 0.0) {
+      kept.push(corner.mix(next, depth / (depth - next_depth)))
+    }
+  }
+
+  kept
+}
