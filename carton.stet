@@ -2,9 +2,10 @@
 
 import ./src/collision
 import ./src/design { Angle, Design, DesignError, Fold }
+import ./src/glue { Seam }
 import ./src/motion
 import ./src/plan { Plan }
-import ./src/report { Cause, Obstruction, Pose, Report }
+import ./src/report { BondedJoint, Cause, MissedJoint, Obstruction, Pose, Report }
 import ./src/sheet { Sheet }
 import ./src/spring { Spring }
 
@@ -14,6 +15,7 @@ pub type Folding {
   plan: Plan,
   angles: List<Angle>,
   springs: List<Spring>,
+  seams: List<Seam>,
   ticks_done: Int = 0,
   obstructions: List<Obstruction> = [],
 }
@@ -28,14 +30,18 @@ export fn Folding.new(design: Design, folds: [Fold]) -> Folding fails DesignErro
     plan: Plan.new(folds, design.creases.size),
     angles: List<Angle>.filled(design.creases.size, 0),
     springs: design.creases.map(Spring.new),
+    seams: glue.seams(sheet, design.joints),
   }
 }
 
-// Runs one tick, in which the folds move and then the free creases spring back.
+// Runs one tick, in which the folds move, then the free creases spring back, and then glue sets.
 export fn Folding.step(edit self) {
   @ticks_done += 1
   @turn_folds()
   @angles = @after_springing(@ticks_done)
+
+  placements = @sheet.place(@angles)
+  for edit seam in @seams { seam.observe(@sheet.board, placements, @ticks_done) }
 }
 
 fn Folding.turn_folds(edit self) {
@@ -70,7 +76,9 @@ fn Folding.after_springing(self, tick: Int) -> List<Angle> {
 
 // Whether further ticks would change nothing.
 export fn Folding.is_finished(self) -> Bool {
-  @ticks_done >= @plan.end and @after_springing(@ticks_done + 1) == @angles
+  @ticks_done >= @plan.end
+    and not @seams.any(seam => seam.cure.is_under_way())
+    and @after_springing(@ticks_done + 1) == @angles
 }
 
 // Runs ticks until it's finished.
@@ -90,4 +98,24 @@ export fn Folding.poses(self) -> List<Pose> {
 }
 
 // What has happened so far.
-export fn Folding.report(self) -> Report { Report { obstructions: @obstructions } }
+export fn Folding.report(self) -> Report {
+  // Every joint is reported, as bonded if it is and as missed if it isn't.
+  claim result.bonded.size + result.missed.size == @seams.size
+  claim every joint, seam in @seams {
+    if seam.is_bonded() {
+      result.bonded.any(bond => bond.joint == joint)
+    } else {
+      result.missed.any(miss => miss.joint == joint)
+    }
+  }
+
+  var bonded = List<BondedJoint>(), missed = List<MissedJoint>()
+  for joint, seam in @seams {
+    match seam.cure.bonded_at {
+      some(tick) => bonded.push(BondedJoint { joint, tick })
+      none => missed.push(MissedJoint { joint, longest_touch: seam.cure.longest_touch() })
+    }
+  }
+
+  Report { obstructions: @obstructions, bonded, missed }
+}

@@ -1,4 +1,4 @@
-import ./src/design { Crease, Panel, degree }
+import ./src/design { Crease, Face, Joint, Panel, Patch, degree }
 import ./src/samples { rectangle, strip, tray }
 
 fn fold(crease: Size, degrees: Int, start: u32 = 0, ticks: u32 = 10, hold: u32 = 0) -> Fold {
@@ -118,4 +118,61 @@ test "a springy flap leans on the lid, and rises when the lid is opened" {
 test "a flap that's let go too soon springs into the lid's way" {
   folding = finished(springy(tray(), 5, 30), walls() + [fold(5, 90, 10), fold(4, 90, 60)])
   expect folding.report().first_obstruction()?.cause == :collision(5, 6)
+}
+
+fn patch(panel: Size, face: Face, x: F64) -> Patch {
+  Patch { panel, face, outline: rectangle(x, 10.0, 4.0, 30.0) }
+}
+
+// A flap whose patch lands on its parent's when it's folded flat, and bonds in five ticks.
+fn hem() -> Design {
+  joint = Joint { tab: patch(1, :front, 55.0), landing: patch(0, :front, 1.0), ticks: 5 }
+  Design { ..strip([30, 30]), joints: [joint] }
+}
+
+test "glue bonds after the full count of ticks, and the run waits for it" {
+  folding = finished(hem(), [fold(0, 180)])
+  expect folding.report().bonded == [BondedJoint { joint: 0, tick: 15 }]
+  expect folding.report().missed == [] and folding.tick() == 15
+}
+
+test "a tab that springs away one tick early is missed" {
+  report = finished(springy(hem(), 0, 20), [fold(0, 180, hold: 4)]).report()
+  expect report.bonded == [] and report.missed == [MissedJoint { joint: 0, longest_touch: 4 }]
+}
+
+test "two short touches don't add up" {
+  presses = [fold(0, 180, hold: 3), fold(0, 180, start: 20, hold: 2)]
+  expect finished(springy(hem(), 0, 20), presses).report().missed
+    == [MissedJoint { joint: 0, longest_touch: 3 }]
+}
+
+type Mistake = wrong_face | off_target | wide_crease | underfolded
+
+test "patches that don't meet squarely never touch" {
+  var design = hem(), degrees = 180
+  match each(Mistake.all) {
+    :wrong_face => design.joints[0].tab.face = :back
+    :off_target => design.joints[0].landing = patch(0, :front, 5.0)
+    :wide_crease => design.creases[0].radius = 0.13
+    :underfolded => degrees = 179
+  }
+
+  expect finished(design, [fold(0, degrees, hold: 50)]).report().missed
+    == [MissedJoint { joint: 0, longest_touch: none }]
+}
+
+fn hem_with_tab(take tab: Patch) -> Folding {
+  var design = hem()
+  design.joints[0].tab = tab
+  Folding.new(design, [])
+}
+
+test "a patch has to be a convex area inside another panel" {
+  expect hem_with_tab(patch(1, :front, 56.0)) succeeds
+  expect hem_with_tab(patch(1, :front, 56.1)) fails :patch_off_panel(0)
+  expect hem_with_tab(patch(1, :front, 0.0 / 0.0)) fails :patch_off_panel(0)
+  expect hem_with_tab(patch(2, :front, 55.0)) fails :unknown_panel(2)
+  expect hem_with_tab(patch(0, :front, 20.0)) fails :joint_on_one_panel(0)
+  expect hem_with_tab(Patch { panel: 1, face: :front, outline: [] }) fails :patch_not_convex(0)
 }

@@ -14,6 +14,9 @@ pub fn Board.of(thickness: F64) -> Board? {
 // Lengths that differ by less than this are the same, so panels that overlap by less only touch.
 pub fn Board.tolerance(self) -> F64 { @thickness / 40.0 }
 
+// The widest gap that glue can bridge.
+pub fn Board.glue_film(self) -> F64 { @thickness / 4.0 }
+
 // Beyond this range, rounding errors could grow to rival the tolerance. A NaN is out of range.
 pub fn Board.is_in_range(self, length: F64) -> Bool { length.abs() <= @thickness * 1e7 }
 

@@ -32,11 +32,18 @@ pub data Crease {
   spring_rate: SpringRate = degree,
 }
 
+// A convex area on one face of a panel. On either face, it's in the sheet's own coordinates.
+pub data Patch { panel: Size, face: Face, outline: List<Point> }
+
+// Two patches that are meant to bond, which takes this many ticks of unbroken touch.
+pub data Joint { tab: Patch, landing: Patch, ticks: TickCount }
+
 pub data Design {
   thickness: F64,
   panels: List<Panel>,
   // These have to connect all the panels, without forming a ring.
   creases: List<Crease>,
+  joints: List<Joint> = [],
   // The panel that's held still while the others swing.
   base: Size = 0,
 }
@@ -63,6 +70,9 @@ pub type DesignError =
   | bad_radius(Size)
   | no_shared_edge(Size)
   | crease_ring(Size)
+  | patch_not_convex(Size)
+  | patch_off_panel(Size)
+  | joint_on_one_panel(Size)
   | unknown_crease(Size)
   | folds_overlap(Size, Size)
 
@@ -78,6 +88,9 @@ pub DesignError is Shown {
       :bad_radius(crease) => "the radius of crease {crease} has to be from 0 to 1e7 thicknesses"
       :no_shared_edge(crease) => "the panels of crease {crease} don't share an edge"
       :crease_ring(crease) => "crease {crease} closes a ring of panels on the flat sheet"
+      :patch_not_convex(joint) => "a patch of joint {joint} isn't a convex polygon"
+      :patch_off_panel(joint) => "a patch of joint {joint} isn't inside its panel"
+      :joint_on_one_panel(joint) => "both patches of joint {joint} are on the same panel"
       :unknown_crease(crease) => "there's no crease {crease}"
       :folds_overlap(a, b) => "folds {a} and {b} need the same crease at the same time"
     }

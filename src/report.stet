@@ -10,6 +10,26 @@ pub data Pose { columns: [[F64; 4]; 4] }
 pub data Report {
   // Each fold that has been stopped, earliest first. The later ones may be due to the first.
   obstructions: List<Obstruction>,
+  // Each of the design's joints is in just one of these two lists.
+  bonded: List<BondedJoint>,
+  missed: List<MissedJoint>,
+}
+
+// A joint that bonded at the end of this tick.
+pub data BondedJoint { joint: Size, tick: Int }
+
+// A joint that hasn't bonded. Until the folding is finished, it still may.
+pub data MissedJoint {
+  joint: Size,
+  // The most ticks in a row that its patches touched for, or none if they never met.
+  longest_touch: Size?,
+}
+
+pub MissedJoint is Shown {
+  fn text(self) -> Text {
+    ticks = @longest_touch else return "the patches of joint {@joint} never touched"
+    "the patches of joint {@joint} touched for only {ticks.with_noun("tick", "ticks")}"
+  }
 }
 
 export fn Report.first_obstruction(self) -> Obstruction? { @obstructions.first() }
