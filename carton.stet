@@ -1,11 +1,12 @@
 // Folds a flat carton design crease by crease, and reports what goes wrong on the way.
 
+import ./src/bond { Bond }
 import ./src/collision
 import ./src/design { Angle, Design, DesignError, Fold }
 import ./src/glue { Seam }
 import ./src/motion
 import ./src/plan { Plan }
-import ./src/report { BondedJoint, Cause, MissedJoint, Obstruction, Pose, Report }
+import ./src/report { BondedJoint, MissedJoint, Obstruction, Pose, Report }
 import ./src/sheet { Sheet }
 import ./src/spring { Spring }
 
@@ -41,16 +42,21 @@ export fn Folding.step(edit self) {
   @angles = @after_springing(@ticks_done)
 
   placements = @sheet.place(@angles)
-  for edit seam in @seams { seam.observe(@sheet.board, placements, @ticks_done) }
+  for edit seam in @seams { seam.observe(@sheet, placements, @ticks_done) }
 }
 
 fn Folding.turn_folds(edit self) {
   wanted = @plan.advance(@ticks_done, @angles)
-  moved = motion.step(@sheet, @angles, wanted)
+  moved = motion.step(@sheet, @bonds(), @angles, wanted)
   for stop in moved.stops {
     fold = @plan.holder(stop.crease, @ticks_done) else panic("only a fold was turning a crease")
-    cause: Cause = :collision(stop.panel, stop.blocker)
-    @obstructions.push(Obstruction { fold, tick: @ticks_done, angle: @angles[stop.crease], cause })
+    @obstructions.push(Obstruction {
+      fold,
+      tick: @ticks_done,
+      angle: @angles[stop.crease],
+      cause: stop.cause,
+    })
+
     @plan.stop(fold)
   }
 
@@ -63,15 +69,21 @@ fn Folding.turn_folds(edit self) {
 fn Folding.after_springing(self, tick: Int) -> List<Angle> {
   claim result.size == @angles.size
   claim every crease, angle in @angles {
-    if @plan.holder(crease, tick) is not none { result[crease] == angle }
+    if @plan.holder(crease, tick) is not none or @is_glued(crease) { result[crease] == angle }
   }
 
   wanted = List<Angle>.filled_by(@angles.size, crease => {
-    is_free = @plan.holder(crease, tick) is none
+    is_free = @plan.holder(crease, tick) is none and not @is_glued(crease)
     if is_free { @springs[crease].relax(@angles[crease]) } else { @angles[crease] }
   })
 
-  motion.step(@sheet, @angles, wanted).angles
+  motion.step(@sheet, @bonds(), @angles, wanted).angles
+}
+
+fn Folding.bonds(self) -> List<Bond> { @seams.filter_map(seam => seam.bond) }
+
+fn Folding.is_glued(self, crease: Size) -> Bool {
+  @seams.any(seam => seam.bond is some(bond) and bond.ring.has(crease))
 }
 
 // Whether further ticks would change nothing.

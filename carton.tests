@@ -176,3 +176,36 @@ test "a patch has to be a convex area inside another panel" {
   expect hem_with_tab(patch(0, :front, 20.0)) fails :joint_on_one_panel(0)
   expect hem_with_tab(Patch { panel: 1, face: :front, outline: [] }) fails :patch_not_convex(0)
 }
+
+test "a glued crease doesn't spring back, but one beyond the bond does" {
+  design = springy(springy(Design { ..strip([30, 30, 10]), joints: hem().joints }, 0, 20), 1, 20)
+  expect finished(design, [fold(0, 180, hold: 5), fold(1, -90, start: 30)]).degrees() == [180, -70]
+}
+
+test "a fold can't tear a bond, even slowly" {
+  ticks = each(u32(1), 10_000)
+  folding = finished(hem(), [fold(0, 180, hold: 5), fold(0, 0, 15, ticks)])
+  expect folding.degrees()[0] > 179.5 and folding.report().bonded.size == 1
+  expect folding.report().obstructions.map(stop => (stop.fold, stop.cause)) == [(1, :glued(0))]
+}
+
+// A tab and four walls, which folds 0 and 1 press flat and glue by tick 25.
+fn flat_tube() -> (Design, List<Fold>) {
+  joint = Joint { tab: patch(0, :back, 1.0), landing: patch(4, :front, 101.0), ticks: 5 }
+  var design = Design { ..strip([8, 20, 30, 20, 30]), base: 2, joints: [joint] }
+  for crease in [2, 3] { design.creases[crease].radius = 0.5 }
+  (design, [fold(1, 180), fold(3, 180, start: 10)])
+}
+
+test "a tube that was glued flat opens out if its four creases turn together" {
+  (design, gluing) = flat_tube()
+  ticks = each(u32(1), 45)
+  folding = finished(design, gluing + List.filled_by(4, crease => fold(crease, 90, 25, ticks)))
+  expect folding.report().bonded.size == 1 and folding.degrees() == [90, 90, 90, 90]
+}
+
+test "a tube stays flat if one of its creases is left out" {
+  (design, gluing) = flat_tube()
+  folding = finished(design, gluing + [fold(1, 90, 25), fold(2, 90, 25), fold(3, 90, 25)])
+  expect folding.degrees() == [0, 180, 0, 180]
+}

@@ -29,31 +29,14 @@ pub fn first_hit(sheet: Sheet, from: [Angle], to: [Angle]) -> Hit? {
 // When two panels collide during a step. It only returns a time if they overlap by more than the
 // tolerance, and it only returns none if they never overlap by more than twice that.
 pub fn hit_time(sheet: Sheet, a: Size, b: Size, from: [Angle], to: [Angle]) -> F64? {
-  swing = Swing.new(sheet, a, b, from, to)
-  if swing.speed == 0.0 { return none }
-
   tolerance = sheet.board.tolerance()
   ours = sheet.slabs[a]
   theirs = sheet.slabs[b]
-
-  // Go forward in strides that grow while the way is plainly clear, and shrink where it may not be.
-  var time = 0.0, stride = 1.0, start = swing.at(0.0)
-  while time < 1.0 {
-    stride = min(stride, 1.0 - time)
-    end = swing.at(time + stride)
-    if swing.speed * stride <= tolerance {
-      if ours.overlaps(theirs, end, tolerance) { return time }
-    } else if not stay_parted(ours, theirs, start, end, swing.sag(stride), tolerance) {
-      stride /= 2.0
-      continue
-    }
-
-    time += stride
-    stride *= 2.0
-    start = end
-  }
-
-  none
+  Swing.new(sheet, a, b, from, to).first_failure(
+    tolerance,
+    placement => not ours.overlaps(theirs, placement, tolerance),
+    (start, end, sag) => stay_parted(ours, theirs, start, end, sag, tolerance),
+  )
 }
 
 // Whether one plane parts two slabs at both ends of a stride, with room for the sag between them.

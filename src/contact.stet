@@ -8,6 +8,11 @@ import ./polygon { Edge, Polygon, Vec3 }
 // All or part of one face of a panel.
 pub data Surface { panel: Size, face: Face, outline: Polygon }
 
+// Its corners in the flat sheet.
+pub fn Surface.corners(self, board: Board) -> List<Vec3> {
+  @outline.edges.map(edge => Vec3.of(edge.start, outward(@face) * board.thickness / 2.0))
+}
+
 // The gaps are measured only where the two surfaces overlap. `tilt` is in degrees from parallel.
 pub data Facing { tilt: F64, narrowest_gap: F64, widest_gap: F64 }
 
@@ -17,14 +22,12 @@ pub fn facing(board: Board, a: Surface, b: Surface, placements: [Placement]) -> 
   alignment = -outward(a.face) * outward(b.face) * relative.linear.z.z
   if alignment <= 0.0 { return none }
 
-  half = board.thickness / 2.0
-  var overlap = b.outline.edges.map(edge => {
-    relative.transform_point(Vec3.of(edge.start, outward(b.face) * half))
-  })
+  var overlap = b.corners(board).map(corner => relative.transform_point(corner))
 
   // The inset keeps surfaces that only meet at their edges from counting.
   for edge in a.outline.edges { overlap = clip(overlap, edge, board.tolerance()) }
 
+  half = board.thickness / 2.0
   gaps = overlap.map(corner => outward(a.face) * corner.z - half)
   (narrowest_gap, widest_gap) = (try gaps.min(), try gaps.max())
   if narrowest_gap < -half { return none }  // They're back to back.

@@ -1,6 +1,6 @@
 // The design's joints, and when each one bonds.
 
-import ./board { Board }
+import ./bond { Bond }
 import ./contact { Surface }
 import ./cure { Cure }
 import ./design { DesignError, Joint, Patch }
@@ -11,14 +11,21 @@ import ./sheet { Sheet }
 const max_tilt_degrees = 5.0
 
 // A checked joint.
-pub type Seam { tab: Surface, landing: Surface, pub readonly cure: Cure }
+pub type Seam {
+  joint: Size,
+  tab: Surface,
+  landing: Surface,
+  pub readonly cure: Cure,
+  pub readonly bond: Bond? = none,
+}
+  claim (@bond is not none) == (@cure.bonded_at is not none)
 
 pub fn seams(sheet: Sheet, joints: [Joint]) -> List<Seam> fails DesignError {
   var checked = List<Seam>()
   for index, joint in joints {
     (tab, landing) = (surface(sheet, joint.tab, index), surface(sheet, joint.landing, index))
     if tab.panel == landing.panel { fail :joint_on_one_panel(index) }
-    checked.push(Seam { tab, landing, cure: Cure.new(joint.ticks) })
+    checked.push(Seam { joint: index, tab, landing, cure: Cure.new(joint.ticks) })
   }
 
   checked
@@ -40,9 +47,15 @@ fn surface(sheet: Sheet, patch: Patch, joint: Size) -> Surface fails DesignError
 pub fn Seam.is_bonded(self) -> Bool { @cure.bonded_at is not none }
 
 // Call this at the end of every tick.
-pub fn Seam.observe(edit self, board: Board, placements: [Placement], tick: Int) {
-  is_touching = contact.facing(board, @landing, @tab, placements) is some(facing)
+pub fn Seam.observe(edit self, sheet: Sheet, placements: [Placement], tick: Int) {
+  // A bond is never undone, or made again somewhere else.
+  claim if old @bond is not none { identical(@bond, old @bond) }
+
+  if @is_bonded() { return }
+
+  is_touching = contact.facing(sheet.board, @landing, @tab, placements) is some(facing)
     and facing.tilt <= max_tilt_degrees
-    and facing.widest_gap <= board.glue_film()
+    and facing.widest_gap <= sheet.board.glue_film()
   @cure.observe(is_touching, tick)
+  if @cure.bonded_at is not none { @bond = Bond.new(sheet, @joint, @landing, @tab, placements) }
 }

@@ -1,29 +1,37 @@
 // Moves the creases by one step, apart from those that are blocked.
 
+import ./bond { Bond }
 import ./collision
 import ./design { Angle }
+import ./report { Cause }
 import ./sheet { Sheet }
 
-// A crease that couldn't turn, since `panel`, which it carries, would have hit `blocker`.
-pub data Stop { crease: Size, panel: Size, blocker: Size }
+// A crease that couldn't turn.
+pub data Stop { crease: Size, cause: Cause }
 
 // The stops are in the order that they happened.
 pub data Step { angles: List<Angle>, stops: List<Stop> }
 
-pub fn step(sheet: Sheet, from: [Angle], wanted: [Angle]) -> Step {
+// Two panels that can't go on past this time in a step. They'd tear the bond at this index, or if
+// there's none, they'd collide.
+data Block { a: Size, b: Size, time: F64, bond: Size? }
+
+pub fn step(sheet: Sheet, bonds: [Bond], from: [Angle], wanted: [Angle]) -> Step {
   require from.size == wanted.size
 
-  // No crease moves unless the step that's finally taken was found clear.
+  // No crease moves unless the step that's finally taken was found clear, and tears no bond.
   claim result.angles == from or collision.first_hit(sheet, from, result.angles) is none
+  claim result.angles == from
+    or every bond in bonds { bond.tear_time(sheet, from, result.angles) is none }
 
   // A crease that's stopped stays where it was, and each other takes its whole step.
   claim is_all_or_nothing(from, wanted, result.angles, result.stops)
 
   var angles = copy wanted, stops = List<Stop>()
-  while angles != from and collision.first_hit(sheet, from, angles) is some(hit) {
+  while angles != from and first_block(sheet, bonds, from, angles) is some(block) {
     invariant is_all_or_nothing(from, wanted, angles, stops)
 
-    for stop in culprits(sheet, hit, from, angles) {
+    for stop in culprits(sheet, bonds, block, from, angles) {
       invariant is_all_or_nothing(from, wanted, angles, stops)
 
       angles[stop.crease] = from[stop.crease]
@@ -40,20 +48,39 @@ spec fn is_all_or_nothing(from: [Angle], wanted: [Angle], angles: [Angle], stops
   }
 }
 
-// Of the creases that are turning between two panels, blames those that would cause their collision
-// alone, so that a flap isn't stopped by another that catches up with it. If it takes several to
-// cause it, all are blamed.
-fn culprits(sheet: Sheet, hit: collision.Hit, from: [Angle], to: [Angle]) -> List<Stop> {
+fn first_block(sheet: Sheet, bonds: [Bond], from: [Angle], to: [Angle]) -> Block? {
+  var first = collision.first_hit(sheet, from, to)
+    .map(hit => Block { a: hit.a, b: hit.b, time: hit.time, bond: none })
+  for index, bond in bonds {
+    time = bond.tear_time(sheet, from, to) else continue
+    if first is some(block) and block.time <= time { continue }
+    first = Block { a: bond.landing_panel, b: bond.tab_panel, time, bond: index }
+  }
+
+  first
+}
+
+// Of the creases that are turning between two panels, blames those that would be blocked alone, so
+// that a flap isn't stopped by another that catches up with it. If none would, all are blamed.
+fn culprits(sheet: Sheet, bonds: [Bond], block: Block, from: [Angle], to: [Angle]) -> List<Stop> {
   var turning = List<Stop>()
-  for link in sheet.path(hit.a, hit.b) {
+  for link in sheet.path(block.a, block.b) {
     crease = link.hinge.crease
-    (panel, blocker) = if link.is_toward_base { (hit.a, hit.b) } else { (hit.b, hit.a) }
-    if from[crease] != to[crease] { turning.push(Stop { crease, panel, blocker }) }
+    cause: Cause = match block.bond {
+      some(index) => :glued(bonds[index].joint)
+      none if link.is_toward_base => :collision(block.a, block.b)
+      none => :collision(block.b, block.a)
+    }
+
+    if from[crease] != to[crease] { turning.push(Stop { crease, cause }) }
   }
 
   enough_alone = turning.filter(stop => {
     alone = with_angle(from, stop.crease, to[stop.crease])
-    collision.hit_time(sheet, hit.a, hit.b, from, alone) is not none
+    match block.bond {
+      some(index) => bonds[index].tear_time(sheet, from, alone) is not none
+      none => collision.hit_time(sheet, block.a, block.b, from, alone) is not none
+    }
   })
 
   if enough_alone.is_empty() { turning } else { enough_alone }

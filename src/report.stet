@@ -37,13 +37,17 @@ export fn Report.first_obstruction(self) -> Obstruction? { @obstructions.first()
 // A fold that couldn't take its step in this tick, and so stopped at this angle.
 pub data Obstruction { fold: Size, tick: Int, angle: Angle, cause: Cause }
 
-// `panel` is one that the fold carries, and `blocker` is in its way.
-pub type Cause = collision(panel: Size, blocker: Size)
+pub type Cause =
+  // `panel` is one that the fold carries, and `blocker` is in its way.
+  | collision(panel: Size, blocker: Size)
+  // The fold would tear a bonded joint.
+  | glued(joint: Size)
 
 pub Obstruction is Shown {
   fn text(self) -> Text {
     reason = match @cause {
       :collision(panel, blocker) => "panel {panel} would pass through panel {blocker}"
+      :glued(joint) => "it would tear joint {joint}"
     }
 
     "fold {@fold} stopped at {in_degrees(@angle).to_fixed(1)} degrees in tick {@tick}: {reason}"

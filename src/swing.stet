@@ -53,3 +53,34 @@ pub fn Swing.at(self, time: F64) -> Placement {
 pub fn Swing.sag(self, duration: F64) -> F64 {
   @acceleration * duration * duration / 8.0 + @jolt * duration / 4.0
 }
+
+// Returns the last time before the panels' placement stops being allowed, to within `precision` of
+// travel, or none if it's allowed to the end. `allows_stride` is given a stride's two ends and its
+// sag, and says whether all of it is surely allowed.
+pub fn Swing.first_failure(
+  self,
+  precision: F64,
+  allows: fn(Placement) -> Bool,
+  allows_stride: fn(Placement, Placement, F64) -> Bool,
+) -> F64? {
+  if @speed == 0.0 { return none }
+
+  // Strides grow while the way is plainly clear, and shrink where it may not be.
+  var time = 0.0, stride = 1.0, start = @at(0.0)
+  while time < 1.0 {
+    stride = min(stride, 1.0 - time)
+    end = @at(time + stride)
+    if @speed * stride <= precision {
+      if not allows(end) { return time }
+    } else if not allows_stride(start, end, @sag(stride)) {
+      stride /= 2.0
+      continue
+    }
+
+    time += stride
+    stride *= 2.0
+    start = end
+  }
+
+  none
+}
