@@ -4,9 +4,10 @@ import ./src/bond { Bond }
 import ./src/collision
 import ./src/design { Angle, Design, DesignError, Fold }
 import ./src/glue { Seam }
+import ./src/layers { Layers }
 import ./src/motion
 import ./src/plan { Plan }
-import ./src/report { BondedJoint, MissedJoint, Obstruction, Pose, Report }
+import ./src/report { BondedJoint, MissedJoint, Obstruction, Pose, Report, Stacking }
 import ./src/sheet { Sheet }
 import ./src/spring { Spring }
 
@@ -17,6 +18,7 @@ pub type Folding {
   angles: List<Angle>,
   springs: List<Spring>,
   seams: List<Seam>,
+  layers: Layers = Layers.new(),
   ticks_done: Int = 0,
   obstructions: List<Obstruction> = [],
 }
@@ -38,11 +40,21 @@ export fn Folding.new(design: Design, folds: [Fold]) -> Folding fails DesignErro
 // Runs one tick, in which the folds move, then the free creases spring back, and then glue sets.
 export fn Folding.step(edit self) {
   @ticks_done += 1
+  before = copy @angles
   @turn_folds()
+  folded = @angles
   @angles = @after_springing(@ticks_done)
 
   placements = @sheet.place(@angles)
   for edit seam in @seams { seam.observe(@sheet, placements, @ticks_done) }
+
+  if @angles != before {
+    unfolded = @layers.stackings.filter(stacking => {
+      layers.is_unfolded(@sheet, stacking, placements, crease => folded[crease] != before[crease])
+    })
+
+    @layers.update(unfolded, layers.touching(@sheet, @angles, placements))
+  }
 }
 
 fn Folding.turn_folds(edit self) {
@@ -108,6 +120,9 @@ export fn Folding.crease_angles(self) -> List<Angle> { @angles }
 export fn Folding.poses(self) -> List<Pose> {
   @sheet.place(@angles).map(placement => Pose { columns: placement.to_mat4().columns })
 }
+
+// Which panels lie on which, in the order that they met.
+export fn Folding.stackings(self) -> List<Stacking> { @layers.stackings }
 
 // What has happened so far.
 export fn Folding.report(self) -> Report {

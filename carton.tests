@@ -209,3 +209,47 @@ test "a tube stays flat if one of its creases is left out" {
   folding = finished(design, gluing + [fold(1, 90, 25), fold(2, 90, 25), fold(3, 90, 25)])
   expect folding.degrees() == [0, 180, 0, 180]
 }
+
+// Each stacking as (upper, lower).
+fn Folding.order(self) -> List<(Size, Size)> { @stackings().map(each => (each.upper, each.lower)) }
+
+test "a lid lies on the flap under it, until it's opened" {
+  closing = walls() + [fold(5, 90, 10), fold(4, 90, 20)]
+  expect finished(tray(), closing).stackings()
+    == [Stacking { upper: 5, upper_face: :front, lower: 6, lower_face: :back }]
+  expect finished(tray(), closing + [fold(4, 45, 30)]).stackings() == []
+}
+
+test "three layers are listed as two pairs of neighbors, on either face" {
+  var design = Design { ..strip([25, 30, 25]), base: 1 }
+  design.creases[0].radius = 0.5
+  degrees = each(180, -180)
+  expect finished(design, [fold(1, degrees), fold(0, degrees, 10)]).order() == [(2, 1), (0, 2)]
+}
+
+test "a stack keeps its order while it's carried" {
+  var folding = Folding.new(strip([30, 20, 10]), [fold(1, 180), fold(0, 90, 10), fold(0, -90, 20)])
+  while not folding.is_finished() {
+    folding.step()
+    if folding.tick() >= 10 { expect folding.order() == [(2, 1)] }
+  }
+}
+
+test "a flap that's raised against a lid from inside is still the lower" {
+  folds = walls() + [fold(5, 120, 10), fold(4, 90, 20), fold(5, 90, 30)]
+  expect finished(tray(), folds).order() == [(5, 6)]
+}
+
+test "springing a little way open isn't unfolding" {
+  var design = tray()
+  design.panels[6].outline = rectangle(0.0, 70.0, 20.0, 15.0)
+  closing = walls() + [fold(5, 90, 10), fold(4, 90, 20)]
+  expect finished(springy(design, 4, 10), closing).order() == [(5, 6)]
+  expect finished(springy(design, 4, 40), closing).order() == []
+  expect finished(design, closing + [fold(4, 80, 30)]).order() == []
+}
+
+test "a flap that's flipped in one tick changes faces" {
+  expect finished(strip([30, 20]), [fold(0, 180), fold(0, -180, 10, ticks: 1)]).stackings()
+    == [Stacking { upper: 1, upper_face: :back, lower: 0, lower_face: :back }]
+}

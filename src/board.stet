@@ -17,6 +17,9 @@ pub fn Board.tolerance(self) -> F64 { @thickness / 40.0 }
 // The widest gap that glue can bridge.
 pub fn Board.glue_film(self) -> F64 { @thickness / 4.0 }
 
+// The widest gap between stacked panels. No other panel could fit in it.
+pub fn Board.stacking_gap(self) -> F64 { @thickness * 0.75 }
+
 // Beyond this range, rounding errors could grow to rival the tolerance. A NaN is out of range.
 pub fn Board.is_in_range(self, length: F64) -> Bool { length.abs() <= @thickness * 1e7 }
 

@@ -1,11 +1,15 @@
 // What the editor gets back.
 
-import ./design { Angle }
+import ./design { Angle, Face }
 import ./hinge { in_degrees }
 
 // A rigid motion, as the columns of a 4 by 4 matrix. It takes (x, y, z, 1) on the flat sheet to its
 // place in the carton. The middle of the board is at z = 0, and its front at half the thickness.
 pub data Pose { columns: [[F64; 4]; 4] }
+
+// A panel that lies directly on another, with these faces together. The upper one is the one that's
+// folded toward the other, such as the outer of two flaps, whichever way up the carton is.
+pub data Stacking { upper: Size, upper_face: Face, lower: Size, lower_face: Face }
 
 pub data Report {
   // Each fold that has been stopped, earliest first. The later ones may be due to the first.

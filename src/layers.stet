@@ -1,0 +1,95 @@
+// Keeps track of which panels lie on top of which.
+
+import ./collision
+import ./contact { Surface }
+import ./design { Angle, Face }
+import ./hinge { Placement }
+import ./report { Stacking }
+import ./sheet { Sheet }
+
+// A flap that has sprung open by more than this no longer lies on anything.
+const max_tilt_degrees = 30.0
+
+pub type Layers { pub readonly stackings: List<Stacking> }
+  // Two panels have just one order.
+  claim every i, stacking in @stackings {
+    every j in 0..i { not same_panels(@stackings[j], stacking) }
+  }
+
+pub fn Layers.new() -> Layers { Layers { stackings: [] } }
+
+fn same_panels(a: Stacking, b: Stacking) -> Bool {
+  (a.upper, a.lower) == (b.upper, b.lower) or (a.upper, a.lower) == (b.lower, b.upper)
+}
+
+pub fn Layers.update(edit self, unfolded: [Stacking], touching: [Stacking]) {
+  // Stacked panels keep their order until one is unfolded, whatever order they seem to have now.
+  claim every stacking in old @stackings { unfolded.has(stacking) or @stackings.has(stacking) }
+
+  var kept = @stackings.filter(stacking => not unfolded.has(stacking))
+  for stacking in touching {
+    if not kept.any(other => same_panels(other, stacking)) { kept.push(stacking) }
+  }
+
+  @stackings = kept
+}
+
+// The panels that lie on each other now.
+pub fn touching(sheet: Sheet, angles: [Angle], placements: [Placement]) -> List<Stacking> {
+  reach = sheet.board.stacking_gap()
+  boxes = List.filled_by(placements.size, i => sheet.slabs[i].bounds(placements[i]).expand(reach))
+  var found = List<Stacking>()
+  for (a, b) in collision.near_pairs(boxes) {
+    are_alike = placements[a].linear.z.dot(placements[b].linear.z) > 0.0
+    for a_face in Face.all {
+      b_face: Face = if are_alike == (a_face == :front) { :back } else { :front }
+      stacking = if approach(sheet, angles, a, a_face, b) > approach(sheet, angles, b, b_face, a) {
+        Stacking { upper: a, upper_face: a_face, lower: b, lower_face: b_face }
+      } else {
+        Stacking { upper: b, upper_face: b_face, lower: a, lower_face: a_face }
+      }
+
+      if gap(sheet, stacking, placements) is some(width) and width <= reach { found.push(stacking) }
+    }
+  }
+
+  found
+}
+
+// Ranks how a panel was brought to face another, and the higher of the two is on top: 2 if it was
+// folded toward that face, 1 if it was folded away from it, and 0 if it wasn't folded.
+fn approach(sheet: Sheet, angles: [Angle], panel: Size, face: Face, other: Size) -> Int {
+  for link in sheet.path(panel, other) {
+    angle = angles[link.hinge.crease]
+    if link.is_toward_base and angle != 0 {
+      return if (angle > 0) == (face == :front) { 2 } else { 1 }
+    }
+  }
+
+  0
+}
+
+// Whether two panels have stopped being stacked. Springing a little way apart isn't enough, but any
+// gap that a fold opens is. `was_folded` says whether a fold has just turned a crease.
+pub fn is_unfolded(
+  sheet: Sheet,
+  stacking: Stacking,
+  placements: [Placement],
+  was_folded: fn(Size) -> Bool,
+) -> Bool {
+  width = gap(sheet, stacking, placements) else return true
+  width > sheet.board.stacking_gap()
+    and sheet.path(stacking.upper, stacking.lower).any(link => was_folded(link.hinge.crease))
+}
+
+// The narrowest gap between two faces, or none if they aren't lying over each other.
+fn gap(sheet: Sheet, stacking: Stacking, placements: [Placement]) -> F64? {
+  lower = whole_face(sheet, stacking.lower, stacking.lower_face)
+  upper = whole_face(sheet, stacking.upper, stacking.upper_face)
+  facing = try contact.facing(sheet.board, lower, upper, placements)
+  if facing.tilt <= max_tilt_degrees { facing.narrowest_gap } else { none }
+}
+
+fn whole_face(sheet: Sheet, panel: Size, face: Face) -> Surface {
+  Surface { panel, face, outline: sheet.slabs[panel].outline }
+}
