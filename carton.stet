@@ -6,6 +6,7 @@ import ./src/design { Angle, Design, DesignError, Fold }
 import ./src/glue { Seam }
 import ./src/layers { Layers }
 import ./src/motion
+import ./src/order
 import ./src/plan { Plan }
 import ./src/report { BondedJoint, MissedJoint, Obstruction, Pose, Report, Stacking }
 import ./src/sheet { Sheet }
@@ -62,13 +63,8 @@ fn Folding.turn_folds(edit self) {
   moved = motion.step(@sheet, @bonds(), @angles, wanted)
   for stop in moved.stops {
     fold = @plan.holder(stop.crease, @ticks_done) else panic("only a fold was turning a crease")
-    @obstructions.push(Obstruction {
-      fold,
-      tick: @ticks_done,
-      angle: @angles[stop.crease],
-      cause: stop.cause,
-    })
-
+    cause = order.explain(@sheet, @plan, @angles, fold, stop.cause)
+    @obstructions.push(Obstruction { fold, tick: @ticks_done, angle: @angles[stop.crease], cause })
     @plan.stop(fold)
   }
 

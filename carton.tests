@@ -1,4 +1,5 @@
 import ./src/design { Crease, Face, Joint, Panel, Patch, degree }
+import ./src/report { Cause }
 import ./src/samples { rectangle, strip, tray }
 
 fn fold(crease: Size, degrees: Int, start: u32 = 0, ticks: u32 = 10, hold: u32 = 0) -> Fold {
@@ -252,4 +253,30 @@ test "springing a little way open isn't unfolding" {
 test "a flap that's flipped in one tick changes faces" {
   expect finished(strip([30, 20]), [fold(0, 180), fold(0, -180, 10, ticks: 1)]).stackings()
     == [Stacking { upper: 1, upper_face: :back, lower: 0, lower_face: :back }]
+}
+
+fn first_cause(design: Design, folds: [Fold]) -> Cause? {
+  finished(design, folds).report().first_obstruction()?.cause
+}
+
+test "a flap that's closed after its lid is in the wrong order" {
+  expect first_cause(tray(), walls() + [fold(4, 90, 10), fold(5, 90, 20)]) == :wrong_order(6, 5, 4)
+}
+
+test "the order is traced back through a lid that closed in stages" {
+  folds = walls() + [fold(4, 70, 10), fold(4, 90, 20), fold(5, 90, 30)]
+  expect first_cause(tray(), folds) == :wrong_order(6, 5, 4)
+}
+
+test "a covered flap can't be opened, and stays underneath" {
+  folding = finished(tray(), walls() + [fold(5, 90, 10), fold(4, 90, 20), fold(5, 0, 30)])
+  expect folding.report().first_obstruction()?.cause == :wrong_order(6, 5, 5)
+  expect folding.degrees()[5] == 90 and folding.order() == [(5, 6)]
+}
+
+test "a lid with no room for its flap collides in either order" {
+  var design = tray()
+  design.creases[4].radius = 0.0
+  expect first_cause(design, walls() + [fold(5, 90, 10), fold(4, 90, 20)]) == :collision(5, 6)
+  expect first_cause(design, walls() + [fold(4, 90, 10), fold(5, 90, 20)]) == :collision(6, 5)
 }

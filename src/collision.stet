@@ -39,6 +39,18 @@ pub fn hit_time(sheet: Sheet, a: Size, b: Size, from: [Angle], to: [Angle]) -> F
   )
 }
 
+// Whether two panels are clear of each other at the first set of angles, and through all the rest.
+pub fn is_clear_route(sheet: Sheet, a: Size, b: Size, route: [List<Angle>]) -> Bool {
+  start = Swing.new(sheet, a, b, route[0], route[0]).at(0.0)
+  if sheet.slabs[a].overlaps(sheet.slabs[b], start, sheet.board.tolerance()) { return false }
+
+  for i in 1..route.size {
+    if hit_time(sheet, a, b, route[i - 1], route[i]) is not none { return false }
+  }
+
+  true
+}
+
 // Whether one plane parts two slabs at both ends of a stride, with room for the sag between them.
 // The plane may travel with either slab.
 fn stay_parted(

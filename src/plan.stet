@@ -3,7 +3,7 @@
 import ./design { Angle, DesignError, Fold }
 
 // A fold that has begun remembers the angle that its crease had then.
-type Progress = waiting | began(Angle) | stopped
+type Progress = waiting | began(Angle) | stopped(Angle)
 
 pub type Plan {
   pub readonly folds: List<Fold>,
@@ -36,15 +36,10 @@ pub fn Plan.new(folds: [Fold], crease_count: Size) -> Plan fails DesignError {
 // The last tick in which a fold has its crease.
 fn release(fold: Fold) -> Int { Int(fold.start) + fold.ticks + fold.hold }
 
-// The last fold of a crease to have begun by this tick.
-pub fn Plan.latest(self, crease: Size, tick: Int) -> Size? {
-  turns = @by_crease[crease]
-  turns.get(turns.partition_point(fold => @folds[fold].start < tick) - 1)
-}
-
 // The fold that turns or holds a crease during this tick.
 pub fn Plan.holder(self, crease: Size, tick: Int) -> Size? {
-  fold = try @latest(crease, tick)
+  turns = @by_crease[crease]
+  fold = try turns.get(turns.partition_point(turn => @folds[turn].start < tick) - 1)
   if tick <= release(@folds[fold]) { fold } else { none }
 }
 
@@ -65,7 +60,19 @@ pub fn Plan.advance(edit self, tick: Int, angles: [Angle]) -> List<Angle> {
 }
 
 // A stopped fold never turns again, but it holds its crease for as long as it would have.
-pub fn Plan.stop(edit self, fold: Size) { @progress[fold] = :stopped }
+pub fn Plan.stop(edit self, fold: Size) { @progress[fold] = :stopped(@start_angle(fold)) }
+
+// The folds of a crease that have begun, in order of time.
+pub fn Plan.begun(self, crease: Size) -> List<Size> {
+  @by_crease[crease].filter(fold => @progress[fold] is not :waiting)
+}
+
+pub fn Plan.start_angle(self, fold: Size) -> Angle {
+  match @progress[fold] {
+    :began(angle) | :stopped(angle) => angle
+    :waiting => panic("the fold has begun")
+  }
+}
 
 fn angle_after(fold: Fold, from: Angle, elapsed: Size) -> Angle {
   // A fold never overshoots, and it arrives exactly and on time.

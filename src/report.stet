@@ -44,6 +44,9 @@ pub data Obstruction { fold: Size, tick: Int, angle: Angle, cause: Cause }
 pub type Cause =
   // `panel` is one that the fold carries, and `blocker` is in its way.
   | collision(panel: Size, blocker: Size)
+  // The same, but those two would have cleared each other had this fold been made before the fold
+  // that `should_precede` names.
+  | wrong_order(panel: Size, blocker: Size, should_precede: Size)
   // The fold would tear a bonded joint.
   | glued(joint: Size)
 
@@ -51,6 +54,8 @@ pub Obstruction is Shown {
   fn text(self) -> Text {
     reason = match @cause {
       :collision(panel, blocker) => "panel {panel} would pass through panel {blocker}"
+      :wrong_order(panel, blocker, other) =>
+        "panel {blocker} blocks panel {panel}, so it should come before fold {other}"
       :glued(joint) => "it would tear joint {joint}"
     }
 
