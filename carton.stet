@@ -40,25 +40,33 @@ export fn Folding.new(design: Design, folds: [Fold]) -> Folding fails DesignErro
 
 // Runs one tick, in which the folds move, then the free creases spring back, and then glue sets.
 export fn Folding.step(edit self) {
-  @ticks_done += 1
-  before = copy @angles
-  @turn_folds()
-  folded = @angles
-  @angles = @after_springing(@ticks_done)
-
-  placements = @sheet.place(@angles)
-  for edit seam in @seams { seam.observe(@sheet, placements, @ticks_done) }
-
-  if @angles != before {
-    unfolded = @layers.stackings.filter(stacking => {
-      layers.is_unfolded(@sheet, stacking, placements, crease => folded[crease] != before[crease])
-    })
-
-    @layers.update(unfolded, layers.touching(@sheet, @angles, placements))
+  // The first obstruction stays the first, and a joint that has bonded stays bonded.
+  claim @obstructions.size >= old @obstructions.size
+  claim every i, obstruction in old @obstructions { @obstructions[i] == obstruction }
+  claim @seams.size == old @seams.size
+  claim every i, seam in old @seams {
+    if seam.is_bonded() { identical(@seams[i].bond, seam.bond) }
   }
+
+  @ticks_done += 1
+  folded = @turn_folds()
+  for crease, angle in folded { @springs[crease].bend_to(angle) }
+  sprung = @after_springing(folded, @ticks_done)
+
+  placements = @sheet.place(sprung)
+  for edit seam in @seams { seam.observe(@sheet, placements, @ticks_done) }
+  if sprung == @angles { return }
+
+  unfolded = @layers.stackings.filter(stacking => {
+    layers.is_unfolded(@sheet, stacking, placements, crease => folded[crease] != @angles[crease])
+  })
+
+  @layers.update(unfolded, layers.touching(@sheet, sprung, placements))
+  @angles = sprung
 }
 
-fn Folding.turn_folds(edit self) {
+// Stops and reports the folds that are blocked, and returns the angles that the others reach.
+fn Folding.turn_folds(edit self) -> List<Angle> {
   wanted = @plan.advance(@ticks_done, @angles)
   moved = motion.step(@sheet, @bonds(), @angles, wanted)
   for stop in moved.stops {
@@ -68,24 +76,24 @@ fn Folding.turn_folds(edit self) {
     @plan.stop(fold)
   }
 
-  @angles = moved.angles
-  for crease, angle in @angles { @springs[crease].bend_to(angle) }
+  moved.angles
 }
 
 // The angles once the free creases have sprung back for a tick. One that's blocked just leans on
 // what's in its way, which isn't an obstruction.
-fn Folding.after_springing(self, tick: Int) -> List<Angle> {
-  claim result.size == @angles.size
-  claim every crease, angle in @angles {
+fn Folding.after_springing(self, angles: [Angle], tick: Int) -> List<Angle> {
+  // A crease doesn't spring while a fold or glue holds it.
+  claim result.size == angles.size
+  claim every crease, angle in angles {
     if @plan.holder(crease, tick) is not none or @is_glued(crease) { result[crease] == angle }
   }
 
-  wanted = List<Angle>.filled_by(@angles.size, crease => {
+  wanted = List<Angle>.filled_by(angles.size, crease => {
     is_free = @plan.holder(crease, tick) is none and not @is_glued(crease)
-    if is_free { @springs[crease].relax(@angles[crease]) } else { @angles[crease] }
+    if is_free { @springs[crease].relax(angles[crease]) } else { angles[crease] }
   })
 
-  motion.step(@sheet, @bonds(), @angles, wanted).angles
+  motion.step(@sheet, @bonds(), angles, wanted).angles
 }
 
 fn Folding.bonds(self) -> List<Bond> { @seams.filter_map(seam => seam.bond) }
@@ -98,7 +106,7 @@ fn Folding.is_glued(self, crease: Size) -> Bool {
 export fn Folding.is_finished(self) -> Bool {
   @ticks_done >= @plan.end
     and not @seams.any(seam => seam.cure.is_under_way())
-    and @after_springing(@ticks_done + 1) == @angles
+    and @after_springing(@angles, @ticks_done + 1) == @angles
 }
 
 // Runs ticks until it's finished.
