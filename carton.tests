@@ -280,3 +280,9 @@ test "a lid with no room for its flap collides in either order" {
   expect first_cause(design, walls() + [fold(5, 90, 10), fold(4, 90, 20)]) == :collision(5, 6)
   expect first_cause(design, walls() + [fold(4, 90, 10), fold(5, 90, 20)]) == :collision(6, 5)
 }
+
+test "flaps that are too long to meet aren't blamed on the order of their walls" {
+  design = Design { ..strip([21, 30, 40, 30, 21]), base: 2 }
+  folds = [fold(1, 90), fold(2, 90), fold(0, 90, 10), fold(3, 90, 10)]
+  expect first_cause(design, folds) == :collision(0, 4)
+}

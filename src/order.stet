@@ -13,28 +13,43 @@ import ./sheet { Sheet }
 pub fn explain(sheet: Sheet, plan: Plan, angles: [Angle], fold: Size, cause: Cause) -> Cause {
   :collision(panel, blocker) = cause else return cause
 
-  crease = plan.folds[fold].crease
-  var earlier = sheet.path(panel, blocker)
-    .filter(link => link.hinge.crease != crease)
-    .flat_map(link => plan.begun(link.hinge.crease))
+  between = sheet.path(panel, blocker).map(link => link.hinge.crease)
+  var earlier = between
+    .filter(crease => crease != plan.folds[fold].crease)
+    .flat_map(crease => plan.begun(crease))
   earlier.sort_by(other => -Int(plan.folds[other].start))
 
-  precedes = earlier.first_where(other => {
-    collision.is_clear_route(sheet, panel, blocker, swapped_route(plan, angles, fold, other))
-  }) else return cause
+  // A swap only helps if the panels can end up where all the folds so far were taking them.
+  var goal = copy angles
+  for crease in between {
+    if plan.begun(crease).last() is some(last) { goal[crease] = plan.folds[last].to }
+  }
 
-  :wrong_order(panel, blocker, precedes)
+  for other in earlier {
+    route = swapped_route(plan, angles, goal, fold, other)
+    if collision.is_clear_route(sheet, panel, blocker, route) {
+      return :wrong_order(panel, blocker, other)
+    }
+  }
+
+  cause
 }
 
-// The angles before either fold, then after `first`, and then after all that's been asked of
-// `second`'s crease.
-fn swapped_route(plan: Plan, angles: [Angle], first: Size, second: Size) -> List<List<Angle>> {
+// The angles before either fold, then as each one's crease reaches its goal, and then as the rest
+// do.
+fn swapped_route(
+  plan: Plan,
+  angles: [Angle],
+  goal: [Angle],
+  first: Size,
+  second: Size,
+) -> List<List<Angle>> {
   (ours, theirs) = (plan.folds[first].crease, plan.folds[second].crease)
-  last = plan.begun(theirs).last() else panic("the second fold has begun")
+  var neither = copy angles
+  neither[ours] = plan.start_angle(first)
+  neither[theirs] = plan.start_angle(second)
 
-  neither =
-    with_angle(with_angle(angles, ours, plan.start_angle(first)), theirs, plan.start_angle(second))
-  one = with_angle(neither, ours, plan.folds[first].to)
-  both = with_angle(one, theirs, plan.folds[last].to)
-  [neither, one, both]
+  one = with_angle(neither, ours, goal[ours])
+  both = with_angle(one, theirs, goal[theirs])
+  [neither, one, both, goal]
 }

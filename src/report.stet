@@ -55,7 +55,7 @@ pub Obstruction is Shown {
     reason = match @cause {
       :collision(panel, blocker) => "panel {panel} would pass through panel {blocker}"
       :wrong_order(panel, blocker, other) =>
-        "panel {blocker} blocks panel {panel}, so it should come before fold {other}"
+        "panel {blocker} blocks panel {panel}, unless this fold comes before fold {other}"
       :glued(joint) => "it would tear joint {joint}"
     }
 
