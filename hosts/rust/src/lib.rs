@@ -1,7 +1,7 @@
 //! A regular slotted shipping case, as an editor would describe it. Lengths are in millimetres, and
 //! the front of the sheet ends up inside.
 
-use stet_carton::{Crease, Design, Fold, Panel, Point, DEGREE};
+use stet_carton::{Crease, Design, Face, Fold, Joint, Panel, Patch, Point, DEGREE};
 
 pub const LENGTH: f64 = 300.0;
 pub const WIDTH: f64 = 200.0;
@@ -9,6 +9,8 @@ pub const HEIGHT: f64 = 150.0;
 pub const THICKNESS: f64 = 3.0;
 const TAB: f64 = 30.0;
 const SLOT: f64 = 4.0;
+/// A bend carries a flap inward by its radius, and the long flaps still have to clear each other.
+const FLAP: f64 = WIDTH / 2.0 - THICKNESS - 1.0;
 
 /// The names of the panels. Panel n hangs from crease n - 1.
 pub const PANELS: [&str; 9] = [
@@ -63,10 +65,25 @@ pub fn design() -> Design {
     );
 
     for (wall, &(x, width)) in walls.iter().enumerate() {
-        let flap = rectangle(x + SLOT, HEIGHT, width - 2.0 * SLOT, WIDTH / 2.0 - 1.0);
+        let flap = rectangle(x + SLOT, HEIGHT, width - 2.0 * SLOT, FLAP);
         // The long flaps bend wide enough to close over the short ones.
         attach(&mut design, wall, flap).radius = if width > WIDTH { THICKNESS } else { 0.0 };
     }
+
+    for crease in &mut design.creases {
+        crease.spring_back = 8 * DEGREE;
+    }
+
+    let stripe = |name, face, x| Patch {
+        panel: panel(name),
+        face,
+        outline: rectangle(x, 10.0, TAB - 10.0, HEIGHT - 20.0),
+    };
+    design.joints.push(Joint {
+        tab: stripe("glue tab", Face::Back, 5.0 - TAB),
+        landing: stripe("left wall", Face::Front, walls[3].0 + WIDTH + 5.0 - TAB),
+        ticks: 40,
+    });
     design
 }
 

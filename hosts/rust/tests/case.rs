@@ -10,7 +10,11 @@ fn finished(design: &Design, folds: &[Fold]) -> Folding {
 #[test]
 fn the_long_flaps_close_one_thickness_above_the_short_ones() {
     let design = design();
-    let poses = finished(&design, &plan(&STAGES, 120)).poses().unwrap();
+    let mut folding = Folding::new(&design, &plan(&STAGES, 120)).unwrap();
+    while folding.tick().unwrap() < 120 {
+        folding.step().unwrap();
+    }
+    let poses = folding.poses().unwrap();
     for (name, layers) in [
         ("left flap", 0.5),
         ("right flap", 0.5),
@@ -41,5 +45,116 @@ fn a_number_out_of_range_is_rejected_before_the_call() {
     for (to, ticks) in [(180 * DEGREE + 1, 1), (0, 0)] {
         let result = Folding::new(&design(), &[Fold::with_defaults(0, to, 0, ticks)]);
         assert!(matches!(result, Err(stet::Error::Call(_))));
+    }
+}
+
+#[test]
+fn the_glued_walls_stay_square_and_the_flaps_spring_up() {
+    let folding = finished(&design(), &plan(&STAGES, 120));
+    let report = folding.report().unwrap();
+    assert_eq!(report.first_obstruction().unwrap(), None);
+    assert_eq!(
+        report.bonded,
+        [BondedJoint {
+            joint: 0,
+            tick: 100
+        }]
+    );
+    assert_eq!(report.missed, []);
+
+    let angles = folding.crease_angles().unwrap();
+    assert_eq!(angles[..4], [90 * DEGREE; 4]);
+    assert_eq!(angles[panel("front flap") - 1], 82 * DEGREE);
+
+    let stackings = folding.stackings().unwrap();
+    let mut order: Vec<_> = stackings
+        .iter()
+        .map(|each| (PANELS[each.upper], PANELS[each.lower]))
+        .collect();
+    order.sort();
+    assert_eq!(
+        order,
+        [
+            ("back flap", "left flap"),
+            ("back flap", "right flap"),
+            ("front flap", "left flap"),
+            ("front flap", "right flap"),
+            ("left wall", "glue tab")
+        ]
+    );
+}
+
+#[test]
+fn closing_a_long_flap_first_is_the_wrong_order() {
+    let [tab, walls, short, long] = STAGES;
+    let first_obstruction = |closed_first| {
+        let folding = finished(
+            &design(),
+            &plan(&[tab, walls, closed_first, &short[..1]], 120),
+        );
+        folding.report().unwrap().obstructions.remove(0)
+    };
+
+    for flap in long.chunks(1) {
+        let expected = Cause::WrongOrder {
+            panel: panel("right flap"),
+            blocker: panel(flap[0]),
+            should_precede: 4,
+        };
+        assert_eq!(first_obstruction(flap).cause, expected);
+    }
+
+    // With both closed, a short flap meets the two at the same instant.
+    let first = first_obstruction(long);
+    assert!(matches!(first.cause, Cause::WrongOrder { panel: 6, .. }));
+    assert_eq!((first.fold, first.tick, first.angle), (6, 102, 33 * DEGREE));
+}
+
+#[test]
+fn letting_go_before_the_glue_sets_misses_the_tab() {
+    let run = |release| {
+        finished(&design(), &plan(&STAGES[..2], release))
+            .report()
+            .unwrap()
+    };
+    assert_eq!(
+        run(99).missed,
+        [MissedJoint {
+            joint: 0,
+            longest_touch: Some(39)
+        }]
+    );
+    assert_eq!(run(100).missed, []);
+}
+
+#[test]
+fn the_case_still_closes_when_turned_rounded_and_in_other_units() {
+    for (scale, radians) in [(1.0, 0.3), (1.0 / 25.4, 2.0), (1e-3, 4.1), (1e3, 5.0_f64)] {
+        let mut design = design();
+        design.thickness *= scale;
+        design.base = panel("left flap");
+        design
+            .creases
+            .iter_mut()
+            .for_each(|crease| crease.radius *= scale);
+
+        let joint = &mut design.joints[0];
+        let outlines = design.panels.iter_mut().map(|panel| &mut panel.outline);
+        let (sin, cos) = radians.sin_cos();
+        let convert = |millimetres: f64| (millimetres * 1e3).round() / 1e3 * scale;
+        for point in outlines
+            .chain([&mut joint.tab.outline, &mut joint.landing.outline])
+            .flatten()
+        {
+            *point = Point {
+                x: convert(point.x * cos - point.y * sin + 1e6),
+                y: convert(point.x * sin + point.y * cos),
+            };
+        }
+
+        let folding = finished(&design, &plan(&STAGES, 120));
+        let report = folding.report().unwrap();
+        assert_eq!((report.obstructions, report.missed), (vec![], vec![]));
+        assert_eq!(folding.stackings().unwrap().len(), 5);
     }
 }
