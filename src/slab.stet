@@ -64,17 +64,46 @@ pub fn Slab.any_direction(
     if accepts(-placement.transform_vector(outward)) { return true }
   }
 
-  other.any_edge(edge => {
-    theirs = placement.transform_vector(edge)
-    @any_edge(
-      ours => ours.cross(theirs).normalize() is some(normal) and either_way(normal, accepts)
-    )
-  })
+  // An edge that runs through one board may cross the rim of the other.
+  for edge in @outline.edges {
+    normal = Vec3.of(edge.direction, 0.0).cross(placement.linear.z).normalize() else continue
+    if either_way(normal, accepts) { return true }
+  }
+
+  for edge in other.outline.edges {
+    along = placement.transform_vector(Vec3.of(edge.direction, 0.0))
+    if along.cross(up).normalize() is some(normal) and either_way(normal, accepts) { return true }
+  }
+
+  @widest_between_rims(other, placement) is some(normal) and accepts(normal)
 }
 
-// Tries the direction of each edge, including those that run through the board.
-fn Slab.any_edge(self, accepts: fn(Vec3) -> Bool) -> Bool {
-  accepts(up) or @outline.edges.any(edge => accepts(Vec3.of(edge.direction, 0.0)))
+// Of the directions at right angles to an edge of each outline, returns the one with the widest
+// gap. Rounded flaps have thousands of these, so each is measured from its own two edges, which are
+// the slabs' extremes if it points out of one and into the other.
+fn Slab.widest_between_rims(self, other: Slab, placement: Placement) -> Vec3? {
+  var best: Vec3? = none, widest = -F64.infinity()
+  for theirs in other.outline.edges {
+    start = placement.transform_point(Vec3.of(theirs.start, 0.0))
+    along = placement.transform_vector(Vec3.of(theirs.direction, 0.0))
+    inward = placement.linear.z.cross(along)
+    for ours in @outline.edges {
+      across = Vec3.of(ours.direction, 0.0).cross(along)
+      outward = if ours.direction.cross(across.xy()) > 0.0 { -across } else { across }
+      if outward.dot(inward) < 0.0 { continue }
+
+      // Between edges that are all but parallel, rounding would choose the direction.
+      length = outward.length()
+      if length < 1e-9 { continue }
+
+      board = outward.z.abs() * @half_thickness
+        + outward.dot(placement.linear.z).abs() * other.half_thickness
+      gap = (outward.dot(start - Vec3.of(ours.start, 0.0)) - board) / length
+      if gap > widest { (best, widest) = (outward / length, gap) }
+    }
+  }
+
+  best
 }
 
 fn either_way(direction: Vec3, accepts: fn(Vec3) -> Bool) -> Bool {

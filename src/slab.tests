@@ -42,3 +42,31 @@ test "bounds include the thickness" {
   bounds = square().bounds(placed(vec3(0.0, 1.0, 0.0), 90.0, up))
   expect bounds == Bounds { low: vec3(-0.5, -5.0, -4.0), high: vec3(0.5, 5.0, 6.0) }
 }
+
+fn hexagon() -> Slab {
+  corners = List.filled_by(6, i => space.direction_from_degrees(F64(i * i * 11)) * 5.0)
+  Slab { outline: Polygon.of(corners, 0.01) else panic("it's convex"), half_thickness: 2.0 }
+}
+
+type Offset = Int where -8 <= it <= 8
+
+test "the depth of an overlap is what trying every pair of edges gives" (
+  axis: [i8; 2],
+  degrees: u8,
+  at: [Offset; 3],
+) {
+  slab = hexagon()
+  placement = placed(
+    vec3(F64(axis[0]), F64(axis[1]), 1.0),
+    F64(degrees),
+    vec3(F64(at[0]), F64(at[1]), F64(at[2])),
+  )
+  ours = slab.outline.edges.map(edge => Vec3.of(edge.direction, 0.0)) + [up]
+  edges = ours + ours.map(edge => placement.transform_vector(edge))
+  gaps = edges.flat_map(
+    a => edges.filter_map(b => slab.gap(slab, placement, try a.cross(b).normalize()))
+  )
+  depth = -(gaps.max() else panic("some edges cross"))
+  expect slab.overlaps(slab, placement, depth - 1e-6)
+  expect not slab.overlaps(slab, placement, max(depth, 0.0) + 1e-6)
+}

@@ -158,3 +158,24 @@ fn the_case_still_closes_when_turned_rounded_and_in_other_units() {
         assert_eq!(folding.stackings().unwrap().len(), 5);
     }
 }
+
+#[test]
+fn flaps_with_finely_rounded_corners_close() {
+    let mut design = design();
+    for flap in &mut design.panels[panel("front flap")..] {
+        let tips = flap.outline.split_off(2);
+        for (quarter, x) in [(0, tips[0].x - 20.0), (1, tips[1].x + 20.0)] {
+            flap.outline.extend((0..=30).map(|i| {
+                let (sin, cos) = f64::from(90 * quarter + 3 * i).to_radians().sin_cos();
+                Point {
+                    x: x + 20.0 * cos,
+                    y: tips[0].y - 20.0 + 20.0 * sin,
+                }
+            }));
+        }
+    }
+
+    let folding = finished(&design, &plan(&STAGES, 120));
+    assert_eq!(folding.report().unwrap().obstructions, []);
+    assert_eq!(folding.stackings().unwrap().len(), 5);
+}
