@@ -94,7 +94,8 @@ fn convex_hull(points: [Vec2]) -> List<Vec2> {
 fn half_hull(sorted: [Vec2]) -> List<Vec2> {
   var chain = List<Vec2>()
   for point in sorted {
-    while chain is [.., a, b] and (b - a).cross(point - a) <= 0.0 { _ = chain.pop() }
+    // Measuring both sides from `b` keeps the sign right when one of them is only a rounding error.
+    while chain is [.., a, b] and (b - a).cross(point - b) <= 0.0 { _ = chain.pop() }
     chain.push(point)
   }
 

@@ -42,3 +42,21 @@ test "a corner, a gap and an overlap aren't a shared edge" {
   neighbor = each(square(4.0, 4.0, 4.0), square(4.1, 0.0, 4.0), square(0.0, 0.0, 4.0))
   expect square(0.0, 0.0, 4.0).shared_edge(neighbor, 0.01) is none
 }
+
+test "a mirrored zero along an edge is just a zero" {
+  expect outline([(0, 0), (4, 0), (4, 4), (0, 4), (-0.0, 2)]) == square(0.0, 0.0, 4.0)
+}
+
+test "a corner that's repeated with a rounding error doesn't cut into the polygon" {
+  for turn in 0..360 {
+    corners = List.filled_by(5, i => {
+      radians = F64(turn + 72 * i).to_radians()
+      vec2(radians.cos(), radians.sin()) * 100.0
+    })
+
+    for error in [vec2(1.0, 1.0), vec2(1.0, -1.0), vec2(1.0, 0.0), vec2(0.0, 1.0)] {
+      polygon = Polygon.of(corners + [corners[0] + error * 1e-14], 0.01) else panic("it's convex")
+      expect corners.all(corner => polygon.depth(corner) > -1e-9)
+    }
+  }
+}
