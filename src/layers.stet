@@ -26,6 +26,12 @@ pub fn Layers.update(edit self, unfolded: [Stacking], touching: [Stacking]) {
   // Stacked panels keep their order until one is unfolded, whatever order they seem to have now.
   claim every stacking in old @stackings { unfolded.has(stacking) or @stackings.has(stacking) }
 
+  // Every pair that touches is listed, and nothing else is added or outlasts its unfolding.
+  claim every stacking in touching { @stackings.any(listed => same_panels(listed, stacking)) }
+  claim every listed in @stackings {
+    touching.has(listed) or ((old @stackings).has(listed) and not unfolded.has(listed))
+  }
+
   var kept = @stackings.filter(stacking => not unfolded.has(stacking))
   for stacking in touching {
     if not kept.any(other => same_panels(other, stacking)) { kept.push(stacking) }

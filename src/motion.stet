@@ -27,9 +27,14 @@ pub fn step(sheet: Sheet, bonds: [Bond], from: [Angle], wanted: [Angle]) -> Step
   // A crease that's stopped stays where it was, and each other takes its whole step.
   claim is_all_or_nothing(from, wanted, result.angles, result.stops)
 
+  // Nothing is stopped unless something was found in the way.
+  claim result.stops.is_empty() or first_block(sheet, bonds, from, wanted) is not none
+
   var angles = copy wanted, stops = List<Stop>()
   while angles != from and first_block(sheet, bonds, from, angles) is some(block) {
     invariant is_all_or_nothing(from, wanted, angles, stops)
+    invariant (stops.is_empty() and angles == wanted)
+      or first_block(sheet, bonds, from, wanted) is not none
 
     for stop in culprits(sheet, bonds, block, from, angles) {
       invariant is_all_or_nothing(from, wanted, angles, stops)
@@ -49,6 +54,10 @@ spec fn is_all_or_nothing(from: [Angle], wanted: [Angle], angles: [Angle], stops
 }
 
 fn first_block(sheet: Sheet, bonds: [Bond], from: [Angle], to: [Angle]) -> Block? {
+  claim (result is none)
+    == (collision.first_hit(sheet, from, to) is none
+      and every bond in bonds { bond.tear_time(sheet, from, to) is none })
+
   var first = collision.first_hit(sheet, from, to)
     .map(hit => Block { a: hit.a, b: hit.b, time: hit.time, bond: none })
   for index, bond in bonds {
