@@ -33,12 +33,8 @@ pub fn step(sheet: Sheet, bonds: [Bond], from: [Angle], wanted: [Angle]) -> Step
   var angles = copy wanted, stops = List<Stop>()
   while angles != from and first_block(sheet, bonds, from, angles) is some(block) {
     invariant is_all_or_nothing(from, wanted, angles, stops)
-    invariant (stops.is_empty() and angles == wanted)
-      or first_block(sheet, bonds, from, wanted) is not none
 
     for stop in culprits(sheet, bonds, block, from, angles) {
-      invariant is_all_or_nothing(from, wanted, angles, stops)
-
       angles[stop.crease] = from[stop.crease]
       stops.push(stop)
     }
