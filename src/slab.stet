@@ -64,7 +64,11 @@ pub fn Slab.any_direction(
     if accepts(-placement.transform_vector(outward)) { return true }
   }
 
-  // An edge that runs through one board may cross the rim of the other.
+  // An edge that runs through one board may cross one of the same kind, or the other's rim.
+  if up.cross(placement.linear.z).normalize() is some(normal) and either_way(normal, accepts) {
+    return true
+  }
+
   for edge in @outline.edges {
     normal = Vec3.of(edge.direction, 0.0).cross(placement.linear.z).normalize() else continue
     if either_way(normal, accepts) { return true }

@@ -50,11 +50,7 @@ fn hexagon() -> Slab {
 
 type Offset = Int where -8 <= it <= 8
 
-test "the depth of an overlap is what trying every pair of edges gives" (
-  axis: [i8; 2],
-  degrees: u8,
-  at: [Offset; 3],
-) {
+fn check_depth(axis: [i8; 2], degrees: u8, at: [Offset; 3]) {
   slab = hexagon()
   placement = placed(
     vec3(F64(axis[0]), F64(axis[1]), 1.0),
@@ -69,4 +65,16 @@ test "the depth of an overlap is what trying every pair of edges gives" (
   depth = -(gaps.max() else panic("some edges cross"))
   expect slab.overlaps(slab, placement, depth - 1e-6)
   expect not slab.overlaps(slab, placement, max(depth, 0.0) + 1e-6)
+}
+
+test "the depth of an overlap is what trying every pair of edges gives" (
+  axis: [i8; 2],
+  degrees: u8,
+  at: [Offset; 3],
+) {
+  check_depth(axis, degrees, at)
+}
+
+test "two corners may be parted only across the edges that run through the boards" {
+  check_depth([-54, -28], 16, [6, 2, 1])
 }
