@@ -163,6 +163,30 @@ test "patches that don't meet squarely never touch" {
     == [MissedJoint { joint: 0, longest_touch: none }]
 }
 
+// A fold of crease 0 that ends this many hundredths of a degree short of flat.
+fn nearly_shut(hundredths: Int) -> Fold {
+  Fold { ..fold(0, 180), to: 180 * degree - hundredths * degree / 100 }
+}
+
+// Its patches are so near the crease that glue could bridge their gap at 9 degrees.
+fn narrow_hem() -> Design {
+  stripe = Patch { panel: 0, face: :front, outline: rectangle(28.5, 10.0, 1.0, 30.0) }
+  tab = Patch { ..stripe, panel: 1, outline: rectangle(30.5, 10.0, 1.0, 30.0) }
+  Design { ..hem(), joints: [Joint { tab, landing: stripe, ticks: 5 }] }
+}
+
+test "patches touch only within 5 degrees of parallel" {
+  (hundredths, bonds) = each((499, 1), (501, 0))
+  expect finished(narrow_hem(), [nearly_shut(hundredths)]).report().bonded.size == bonds
+}
+
+test "glue bridges a quarter of the thickness" {
+  (gap, bonds) = each((0.249, 1), (0.251, 0))
+  var design = Design { ..hem(), thickness: each(0.3, 1.0, 4.0) }
+  design.creases[0].radius = gap * design.thickness / 2.0
+  expect finished(design, [fold(0, 180)]).report().bonded.size == bonds
+}
+
 fn hem_with_tab(take tab: Patch) -> Folding {
   var design = hem()
   design.joints[0].tab = tab
@@ -188,6 +212,18 @@ test "a fold can't tear a bond, even slowly" {
   folding = finished(hem(), [fold(0, 180, hold: 5), fold(0, 0, 15, ticks)])
   expect folding.degrees()[0] > 179.5 and folding.report().bonded.size == 1
   expect folding.report().obstructions.map(stop => (stop.fold, stop.cause)) == [(1, :glued(0))]
+}
+
+test "a bond stretches by a quarter of the thickness, and no more" {
+  // The tab's far edge is 29 from the crease, so it has risen by 0.25 at 0.494 degrees.
+  opening = Fold { ..nearly_shut(100), start: 15, ticks: 100 }
+  expect finished(hem(), [fold(0, 180), opening]).degrees() == [179.51]
+}
+
+test "a fold that would tear a bond names its joint, though an earlier joint was missed" {
+  var design = hem()
+  design.joints.insert(0, Joint { ..design.joints[0], tab: patch(1, :back, 55.0) })
+  expect first_cause(design, [fold(0, 180), fold(0, 0, 15)]) == :glued(1)
 }
 
 // A tab and four walls, which folds 0 and 1 press flat and glue by tick 25.
@@ -226,6 +262,19 @@ test "three layers are listed as two pairs of neighbors, on either face" {
   design.creases[0].radius = 0.5
   degrees = each(180, -180)
   expect finished(design, [fold(1, degrees), fold(0, degrees, 10)]).order() == [(2, 1), (0, 2)]
+}
+
+test "panels are stacked within three quarters of the thickness" {
+  (gap, stacks) = each((0.749, 1), (0.751, 0))
+  var design = Design { ..strip([30, 20]), thickness: each(0.3, 1.0, 4.0) }
+  design.creases[0].radius = gap * design.thickness / 2.0
+  expect finished(design, [fold(0, 180)]).stackings().size == stacks
+}
+
+test "panels are stacked within 30 degrees of parallel, whether they're closing or opening" {
+  (hundredths, stacks) = each((2999, 1), (3001, 0))
+  last = Fold { ..nearly_shut(hundredths), start: 10 }
+  expect finished(strip([30, 20]), [fold(0, each(90, 180)), last]).stackings().size == stacks
 }
 
 test "a stack keeps its order while it's carried" {

@@ -1,3 +1,4 @@
+import ./design { Design }
 import ./samples { Degrees, in_angles, strip, tray }
 
 fn hit(sheet: Sheet, from: [Degrees], to: [Degrees]) -> (Size, Size)? {
@@ -10,6 +11,13 @@ test "walls that meet at the corners, and a lid that lands on a flap, only touch
   expect hit(sheet, [90, 90, 90, 90, 0, 0], [90, 90, 90, 90, 0, 90]) is none
   expect hit(sheet, [90, 90, 90, 90, 0, 90], [90, 90, 90, 90, 90, 90]) is none
   expect hit(sheet, [90, 90, 90, 90, 0, 90], [90, 90, 90, 90, 91, 90]) == (5, 6)
+}
+
+test "panels may overlap by a fortieth of the thickness, but never by more than a twentieth" {
+  (depth, expected) = each((0.024, none), (0.051, (5, 6)))
+  var design = Design { ..tray(), thickness: each(0.3, 1.0) }
+  design.creases[4].radius = design.thickness * (1.0 - depth)
+  expect hit(Sheet.new(design), [90, 90, 90, 90, 0, 90], [90, 90, 90, 90, 90, 90]) == expected
 }
 
 test "a flap may slide along a wall that it touches" {
