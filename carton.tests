@@ -176,15 +176,23 @@ fn narrow_hem() -> Design {
 }
 
 test "patches touch only within 5 degrees of parallel" {
-  (hundredths, bonds) = each((499, 1), (501, 0))
+  (hundredths, bonds) = each((499, 1), (500, 1), (501, 0))
   expect finished(narrow_hem(), [nearly_shut(hundredths)]).report().bonded.size == bonds
 }
 
 test "glue bridges a quarter of the thickness" {
-  (gap, bonds) = each((0.249, 1), (0.251, 0))
+  (gap, bonds) = each((0.249, 1), (0.25, 1), (0.251, 0))
   var design = Design { ..hem(), thickness: each(0.3, 1.0, 4.0) }
   design.creases[0].radius = gap * design.thickness / 2.0
   expect finished(design, [fold(0, 180)]).report().bonded.size == bonds
+}
+
+test "patches that are carried at the widest gap go on touching" {
+  joint = Joint { tab: patch(2, :front, 85.0), landing: patch(1, :front, 31.0), ticks: 20 }
+  var design = Design { ..strip([30, 30, 30]), joints: [joint] }
+  design.creases[1].radius = 0.125
+  expect finished(design, [fold(1, 180), fold(0, -90, 10, 37)]).report().bonded
+    == [BondedJoint { joint: 0, tick: 30 }]
 }
 
 fn hem_with_tab(take tab: Patch) -> Folding {
@@ -265,20 +273,29 @@ test "three layers are listed as two pairs of neighbors, on either face" {
 }
 
 test "panels are stacked within three quarters of the thickness" {
-  (gap, stacks) = each((0.749, 1), (0.751, 0))
+  (gap, stacks) = each((0.749, 1), (0.75, 1), (0.751, 0))
   var design = Design { ..strip([30, 20]), thickness: each(0.3, 1.0, 4.0) }
   design.creases[0].radius = gap * design.thickness / 2.0
   expect finished(design, [fold(0, 180)]).stackings().size == stacks
 }
 
 test "panels are stacked within 30 degrees of parallel, whether they're closing or opening" {
-  (hundredths, stacks) = each((2999, 1), (3001, 0))
+  (hundredths, stacks) = each((2999, 1), (3000, 1), (3001, 0))
   last = Fold { ..nearly_shut(hundredths), start: 10 }
   expect finished(strip([30, 20]), [fold(0, each(90, 180)), last]).stackings().size == stacks
 }
 
 test "a stack keeps its order while it's carried" {
   var folding = Folding.new(strip([30, 20, 10]), [fold(1, 180), fold(0, 90, 10), fold(0, -90, 20)])
+  while not folding.is_finished() {
+    folding.step()
+    if folding.tick() >= 10 { expect folding.order() == [(2, 1)] }
+  }
+}
+
+test "a flap that has sprung open by just 30 degrees stays stacked while it's carried" {
+  design = springy(strip([30, 20, 10]), 1, 30)
+  var folding = Folding.new(design, [fold(1, 180), fold(0, 90, 50, 37)])
   while not folding.is_finished() {
     folding.step()
     if folding.tick() >= 10 { expect folding.order() == [(2, 1)] }

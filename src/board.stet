@@ -20,6 +20,12 @@ pub fn Board.glue_film(self) -> F64 { @thickness / 4.0 }
 // The widest gap between stacked panels. No other panel could fit in it.
 pub fn Board.stacking_gap(self) -> F64 { @thickness * 0.75 }
 
+// More than rounding can add to a length. A design may be drawn exactly at a limit, and without
+// this allowance it would fall on either side, from one tick to the next, as it's carried about.
+pub fn Board.rounding(self) -> F64 { @thickness * 1e-6 }
+
+pub fn Board.is_within(self, length: F64, limit: F64) -> Bool { length <= limit + @rounding() }
+
 // Beyond this range, rounding errors could grow to rival the tolerance. A NaN is out of range.
 pub fn Board.is_in_range(self, length: F64) -> Bool { length.abs() <= @thickness * 1e7 }
 

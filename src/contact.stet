@@ -2,7 +2,7 @@
 
 import ./board { Board }
 import ./design { Face }
-import ./hinge { Placement, inverse }
+import ./hinge { Placement, in_degrees, inverse }
 import ./polygon { Edge, Polygon, Vec3 }
 
 // All or part of one face of a panel.
@@ -16,6 +16,9 @@ pub fn Surface.corners(self, board: Board) -> List<Vec3> {
 // The gaps are measured only where the two surfaces overlap. `tilt` is in degrees from parallel.
 pub data Facing { tilt: F64, narrowest_gap: F64, widest_gap: F64 }
 
+// It allows half of an Angle's unit for rounding, since a crease may rest exactly at the limit.
+pub fn Facing.is_within_tilt(self, degrees: F64) -> Bool { @tilt <= degrees + in_degrees(1) / 2.0 }
+
 // Returns none unless each surface is turned toward the other, and part of `b` lies over `a`.
 pub fn facing(board: Board, a: Surface, b: Surface, placements: [Placement]) -> Facing? {
   relative = inverse(placements[a.panel]).times(placements[b.panel])
@@ -25,7 +28,8 @@ pub fn facing(board: Board, a: Surface, b: Surface, placements: [Placement]) -> 
   var overlap = b.corners(board).map(corner => relative.transform_point(corner))
 
   // The inset keeps surfaces that only meet at their edges from counting.
-  for edge in a.outline.edges { overlap = clip(overlap, edge, board.tolerance()) }
+  inset = board.tolerance() + board.rounding()
+  for edge in a.outline.edges { overlap = clip(overlap, edge, inset) }
 
   half = board.thickness / 2.0
   gaps = overlap.map(corner => outward(a.face) * corner.z - half)

@@ -25,6 +25,7 @@ test "only the two faces that are turned to each other face" {
 
 test "surfaces have to overlap, and not just meet at an edge" {
   expect measure(180, (:front, :front), 29.9) is not none
+  expect measure(180, (:front, :front), 29.975) is none
   expect measure(180, (:front, :front), 30.0) is none
 }
 

@@ -54,8 +54,8 @@ pub fn Seam.observe(edit self, sheet: Sheet, placements: [Placement], tick: Int)
   if @is_bonded() { return }
 
   is_touching = contact.facing(sheet.board, @landing, @tab, placements) is some(facing)
-    and facing.tilt <= max_tilt_degrees
-    and facing.widest_gap <= sheet.board.glue_film()
+    and facing.is_within_tilt(max_tilt_degrees)
+    and sheet.board.is_within(facing.widest_gap, sheet.board.glue_film())
   @cure.observe(is_touching, tick)
   if @cure.bonded_at is not none { @bond = Bond.new(sheet, @joint, @landing, @tab, placements) }
 }

@@ -55,7 +55,8 @@ pub fn touching(sheet: Sheet, angles: [Angle], placements: [Placement]) -> List<
         Stacking { upper: b, upper_face: b_face, lower: a, lower_face: a_face }
       }
 
-      if gap(sheet, stacking, placements) is some(width) and width <= reach { found.push(stacking) }
+      width = gap(sheet, stacking, placements) else continue
+      if sheet.board.is_within(width, reach) { found.push(stacking) }
     }
   }
 
@@ -84,7 +85,7 @@ pub fn is_unfolded(
   was_folded: fn(Size) -> Bool,
 ) -> Bool {
   width = gap(sheet, stacking, placements) else return true
-  width > sheet.board.stacking_gap()
+  not sheet.board.is_within(width, sheet.board.stacking_gap())
     and sheet.path(stacking.upper, stacking.lower).any(link => was_folded(link.hinge.crease))
 }
 
@@ -93,7 +94,7 @@ fn gap(sheet: Sheet, stacking: Stacking, placements: [Placement]) -> F64? {
   lower = whole_face(sheet, stacking.lower, stacking.lower_face)
   upper = whole_face(sheet, stacking.upper, stacking.upper_face)
   facing = try contact.facing(sheet.board, lower, upper, placements)
-  if facing.tilt <= max_tilt_degrees { facing.narrowest_gap } else { none }
+  if facing.is_within_tilt(max_tilt_degrees) { facing.narrowest_gap } else { none }
 }
 
 fn whole_face(sheet: Sheet, panel: Size, face: Face) -> Surface {
