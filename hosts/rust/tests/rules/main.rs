@@ -1,0 +1,8 @@
+//! Checks the rules in NOTES.md on every tick of many random cartons.
+
+mod glue;
+mod motion;
+mod plain;
+mod random;
+mod run;
+mod stacks;

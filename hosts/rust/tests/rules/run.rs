@@ -1,0 +1,153 @@
+//! Folds each random carton, and records what the library says after every tick.
+
+use crate::plain::{carry, overlap, Vector};
+use crate::random::random_carton;
+use stet_carton::*;
+
+/// What the library says after one tick.
+pub struct Frame {
+    pub degrees: Vec<f64>,
+    pub poses: Vec<Pose>,
+    pub stackings: Vec<Stacking>,
+}
+
+pub struct Run {
+    pub design: Design,
+    pub folds: Vec<Fold>,
+    pub frames: Vec<Frame>,
+    pub report: Report,
+}
+
+/// `check` returns how many cases of its rule a run had, which shows that the rule was exercised.
+pub fn check_runs(check: fn(&Run) -> usize) {
+    let mut cases = 0;
+    for seed in 0..3000 {
+        let (design, folds) = random_carton(seed);
+        let mut folding = match Folding::new(&design, &folds) {
+            Err(stet::Error::Failed(DesignError::PanelsOverlap(a, b))) => {
+                assert!(overlap(
+                    &design,
+                    &vec![0.0; design.creases.len()],
+                    a,
+                    b,
+                    0.0
+                ));
+                continue;
+            }
+            other => other.unwrap(),
+        };
+
+        let mut frames = vec![frame(&folding)];
+        while !folding.is_finished().unwrap() {
+            folding.step().unwrap();
+            frames.push(frame(&folding));
+        }
+
+        let run = Run {
+            design,
+            folds,
+            frames,
+            report: folding.report().unwrap(),
+        };
+        cases += std::panic::catch_unwind(|| check(&run)).unwrap_or_else(|_| panic!("seed {seed}"));
+    }
+    assert!(cases >= 100, "only {cases} cases");
+}
+
+fn frame(folding: &Folding) -> Frame {
+    Frame {
+        degrees: folding
+            .crease_angles()
+            .unwrap()
+            .into_iter()
+            .map(in_degrees)
+            .collect(),
+        poses: folding.poses().unwrap(),
+        stackings: folding.stackings().unwrap(),
+    }
+}
+
+pub fn in_degrees(angle: i64) -> f64 {
+    angle as f64 / DEGREE as f64
+}
+
+pub fn outward(face: Face) -> f64 {
+    if face == Face::Front {
+        1.0
+    } else {
+        -1.0
+    }
+}
+
+/// Evenly spaced moments on the way from one set of angles to another.
+pub fn moments<'a>(
+    from: &'a [f64],
+    to: &'a [f64],
+    count: u32,
+) -> impl Iterator<Item = Vec<f64>> + 'a {
+    (1..=count).map(move |i| {
+        let part = f64::from(i) / f64::from(count);
+        from.iter()
+            .zip(to)
+            .map(|(a, b)| a + (b - a) * part)
+            .collect()
+    })
+}
+
+impl Run {
+    /// Where the folds take the creases in a tick, if those stopped before `cutoff` are left out.
+    pub fn folded(&self, tick: usize, cutoff: usize) -> Vec<f64> {
+        let mut degrees = self.frames[tick - 1].degrees.clone();
+        for (index, fold) in self.folds.iter().enumerate() {
+            let part = (tick as f64 - f64::from(fold.start)) / f64::from(fold.ticks);
+            let is_stopped = self
+                .report
+                .obstructions
+                .iter()
+                .any(|stop| stop.fold == index && stop.tick < cutoff as i64);
+            if 0.0 < part && part <= 1.0 && !is_stopped {
+                let from = self.frames[fold.start as usize].degrees[fold.crease];
+                degrees[fold.crease] = from + (in_degrees(fold.to) - from) * part;
+            }
+        }
+        degrees
+    }
+
+    pub fn hangs_from(&self, panel: usize, crease: usize) -> bool {
+        panel == crease + 1
+            || panel > 0 && self.hangs_from(self.design.creases[panel - 1].panels.0, crease)
+    }
+
+    pub fn is_held(&self, crease: usize, tick: usize) -> bool {
+        let by_fold = self.folds.iter().any(|fold| {
+            fold.crease == crease
+                && (fold.start + 1..=fold.start + fold.ticks + fold.hold).contains(&(tick as u32))
+        });
+        by_fold
+            || self.report.bonded.iter().any(|bond| {
+                let Joint { tab, landing, .. } = &self.design.joints[bond.joint];
+                bond.tick < tick as i64
+                    && self.hangs_from(tab.panel, crease) != self.hangs_from(landing.panel, crease)
+            })
+    }
+
+    /// The corners of a joint's tab, as seen from its landing.
+    pub fn tab_corners(&self, Joint { tab, landing, .. }: &Joint, frame: &Frame) -> Vec<Vector> {
+        let place = |p: &Point| {
+            carry(
+                &self.design,
+                &frame.degrees,
+                tab.panel,
+                landing.panel,
+                [p.x, p.y, outward(tab.face) / 2.0],
+            )
+        };
+        tab.outline.iter().map(place).collect()
+    }
+
+    /// The cosine of the tilt between two faces, which is negative unless they point opposite ways.
+    pub fn opposition(&self, frame: &Frame, a: (usize, Face), b: (usize, Face)) -> f64 {
+        let height = |z| carry(&self.design, &frame.degrees, a.0, b.0, [0.0, 0.0, z])[2];
+        (height(0.0) - height(outward(a.1))) * outward(b.1)
+    }
+}
