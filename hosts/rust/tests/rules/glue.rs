@@ -1,6 +1,6 @@
 //! When joints bond, and that they then hold.
 
-use crate::plain::{distance, overlap};
+use crate::plain::distance;
 use crate::run::check_runs;
 use stet_carton::*;
 
@@ -12,16 +12,12 @@ fn glue_bonds_only_after_a_full_touch_and_then_holds() {
                 tab,
                 landing,
                 ticks,
-            } = &run.design.joints[bond.joint];
+            } = &run.shape.design.joints[bond.joint];
             let tick = bond.tick as usize;
             for frame in &run.frames[tick - *ticks as usize..=tick] {
-                assert!(overlap(
-                    &run.design,
-                    &frame.degrees,
-                    tab.panel,
-                    landing.panel,
-                    -0.25
-                ));
+                assert!(run
+                    .shape
+                    .overlap(&frame.degrees, tab.panel, landing.panel, -0.25));
                 assert!(
                     run.opposition(frame, (tab.panel, tab.face), (landing.panel, landing.face))
                         > 0.99

@@ -1,6 +1,6 @@
 //! Where panels go, and what stops them.
 
-use crate::plain::{carry, distance, overlap};
+use crate::plain::distance;
 use crate::run::{check_runs, in_degrees, moments};
 use stet_carton::*;
 
@@ -21,10 +21,15 @@ fn panels_keep_their_shape_and_stay_on_their_creases() {
                     [0.0, 99.0, 0.0],
                     [0.0, 0.0, 99.0],
                 ] {
-                    let posed =
-                        [0, 1, 2].map(|i| x[i] * p[0] + y[i] * p[1] + z[i] * p[2] + origin[i]);
+                    let posed = [0, 1, 2].map(|i| {
+                        x[i] * p[0] + y[i] * p[1] + z[i] * p[2] + origin[i] / run.thickness
+                    });
                     assert!(
-                        distance(posed, carry(&run.design, &frame.degrees, panel, 0, p)) < 1e-9
+                        distance(
+                            posed,
+                            run.shape
+                                .carry(&frame.degrees, panel, run.shape.design.base, p)
+                        ) < 1e-9
                     );
                 }
             }
@@ -44,8 +49,8 @@ fn no_panel_passes_through_another() {
             ];
             for (from, to) in phases.into_iter().filter(|(from, to)| from != to) {
                 for degrees in moments(from, to, 24) {
-                    for a in 0..run.design.panels.len() {
-                        assert!(!(0..a).any(|b| overlap(&run.design, &degrees, a, b, 0.05)));
+                    for a in 0..run.shape.design.panels.len() {
+                        assert!(!(0..a).any(|b| run.shape.overlap(&degrees, a, b, 0.05)));
                     }
                 }
             }
@@ -70,8 +75,8 @@ fn the_first_obstruction_is_really_in_the_way() {
         assert!([50, 1000, 20_000]
             .into_iter()
             .flat_map(|count| moments(from, &wanted, count))
-            .any(|degrees| overlap(&run.design, &degrees, panel, blocker, 1e-3)));
-        assert!(run.hangs_from(panel, run.folds[first.fold].crease));
+            .any(|degrees| run.shape.overlap(&degrees, panel, blocker, 1e-3)));
+        assert!(run.shape.hangs_from(panel, run.folds[first.fold].crease));
         1
     });
 }

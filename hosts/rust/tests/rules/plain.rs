@@ -17,8 +17,15 @@ pub fn distance(a: Vector, b: Vector) -> f64 {
     dot(difference, difference).sqrt()
 }
 
-/// A point on a counterclockwise outline's edge, and the unit vector that points out across it.
-pub fn side(outline: &[Point], index: usize) -> (Vector, Vector) {
+/// A point on a plane, and the unit vector that points out across it.
+type Plane = (Vector, Vector);
+
+fn height((on_plane, outward): Plane, point: Vector) -> f64 {
+    dot(add(point, on_plane, -1.0), outward)
+}
+
+/// The plane that stands on one edge of a counterclockwise outline.
+pub fn side(outline: &[Point], index: usize) -> Plane {
     let (a, b) = (&outline[index], &outline[(index + 1) % outline.len()]);
     let length = (b.x - a.x).hypot(b.y - a.y);
     (
@@ -27,81 +34,150 @@ pub fn side(outline: &[Point], index: usize) -> (Vector, Vector) {
     )
 }
 
-/// Bends a point about the crease that `panel` hangs from, or undoes that if `way` is -1.
-fn bend(design: &Design, degrees: &[f64], panel: usize, way: f64, point: Vector) -> Vector {
-    let angle = degrees[panel - 1];
-    let (mut pivot, to_parent) = side(&design.panels[panel].outline, 0);
-    pivot[2] = (0.5 + design.creases[panel - 1].radius) * angle.signum();
-
-    let (out, up) = (
-        -dot(add(point, pivot, -1.0), to_parent),
-        point[2] - pivot[2],
-    );
-    let (sin, cos) = (angle * way).to_radians().sin_cos();
-    let mut bent = add(point, to_parent, out - (out * cos - up * sin));
-    bent[2] = pivot[2] + out * sin + up * cos;
-    bent
+fn sides(outline: &[Point]) -> impl Iterator<Item = Plane> + '_ {
+    (0..outline.len()).map(|i| side(outline, i))
 }
 
-/// Where a point of panel `from` is, as seen from panel `to`.
-pub fn carry(design: &Design, degrees: &[f64], from: usize, to: usize, point: Vector) -> Vector {
-    let parent = |panel: usize| design.creases[panel - 1].panels.0;
-    if from > to {
-        carry(
+/// A crease on the way from one panel to another. Its plane points the way that we're going.
+#[derive(Clone, Copy)]
+struct Crossing {
+    crease: usize,
+    plane: Plane,
+}
+
+/// A design's shape.
+pub struct Shape {
+    /// The design, with its lengths in thicknesses and its outlines counterclockwise.
+    pub design: Design,
+    faces: Vec<Vec<Plane>>,
+    /// The way from each panel to each other.
+    routes: Vec<Vec<Vec<Crossing>>>,
+}
+
+impl Shape {
+    pub fn new(design: &Design) -> Shape {
+        let mut design = design.clone();
+        let scale = 1.0 / design.thickness;
+        rescale(&mut design, scale);
+        for outline in outlines(&mut design) {
+            let third = [outline[2].x, outline[2].y, 0.0];
+            if height(side(outline, 0), third) > 0.0 {
+                outline.reverse();
+            }
+        }
+
+        let routes = (0..design.panels.len())
+            .map(|from| routes_from(&design, from))
+            .collect();
+        let faces = design
+            .panels
+            .iter()
+            .map(|panel| faces(&panel.outline))
+            .collect();
+        Shape {
             design,
-            degrees,
-            parent(from),
-            to,
-            bend(design, degrees, from, 1.0, point),
-        )
-    } else if from < to {
-        bend(
-            design,
-            degrees,
-            to,
-            -1.0,
-            carry(design, degrees, from, parent(to), point),
-        )
-    } else {
+            faces,
+            routes,
+        }
+    }
+
+    pub fn is_between(&self, crease: usize, a: usize, b: usize) -> bool {
+        self.routes[a][b].iter().any(|each| each.crease == crease)
+    }
+
+    /// Whether a panel swings when a crease turns.
+    pub fn hangs_from(&self, panel: usize, crease: usize) -> bool {
+        self.is_between(crease, panel, self.design.base)
+    }
+
+    /// Where a point of panel `from` is, as seen from panel `to`.
+    pub fn carry(&self, degrees: &[f64], from: usize, to: usize, mut point: Vector) -> Vector {
+        for &Crossing { crease, plane } in &self.routes[from][to] {
+            let lift = (0.5 + self.design.creases[crease].radius) * degrees[crease].signum();
+            let (out, up) = (-height(plane, point), point[2] - lift);
+            let (sin, cos) = degrees[crease].to_radians().sin_cos();
+            point = add(point, plane.1, out - (out * cos - up * sin));
+            point[2] = lift + out * sin + up * cos;
+        }
         point
+    }
+
+    /// Whether a line on the rim of either panel reaches more than `depth` inside the other.
+    pub fn overlap(&self, degrees: &[f64], a: usize, b: usize, depth: f64) -> bool {
+        [(a, b), (b, a)].into_iter().any(|(from, to)| {
+            let [origin, x, y, z] = [[0.0; 3], [1.0, 0.0, 0.0], [0.0, 1.0, 0.0], [0.0, 0.0, 1.0]]
+                .map(|point| self.carry(degrees, from, to, point));
+            let [x, y, z] = [x, y, z].map(|tip| add(tip, origin, -1.0));
+            let outline = &self.design.panels[from].outline;
+            let corner = |i: usize, height| {
+                let point = &outline[i % outline.len()];
+                add(add(add(origin, x, point.x), y, point.y), z, height)
+            };
+
+            let enters = |start, end| pierces(&self.faces[to], start, end, depth);
+            (0..outline.len()).any(|i| {
+                enters(corner(i, -0.5), corner(i, 0.5))
+                    || [-0.5, 0.0, 0.5]
+                        .into_iter()
+                        .any(|z| enters(corner(i, z), corner(i + 1, z)))
+            })
+        })
     }
 }
 
-/// Whether a line on the rim of either panel reaches more than `depth` inside the other.
-pub fn overlap(design: &Design, degrees: &[f64], a: usize, b: usize, depth: f64) -> bool {
-    [(a, b), (b, a)].into_iter().any(|(from, to)| {
-        let [origin, x, y, z] = [[0.0; 3], [1.0, 0.0, 0.0], [0.0, 1.0, 0.0], [0.0, 0.0, 1.0]]
-            .map(|point| carry(design, degrees, from, to, point));
-        let [x, y, z] = [x, y, z].map(|tip| add(tip, origin, -1.0));
-        let outline = &design.panels[from].outline;
-        let corner = |i: usize, height| {
-            let point = &outline[i % outline.len()];
-            add(add(add(origin, x, point.x), y, point.y), z, height)
-        };
-
-        let faces = faces(&design.panels[to].outline);
-        let enters = |start, end| pierces(&faces, start, end, depth);
-        (0..outline.len()).any(|i| {
-            enters(corner(i, -0.5), corner(i, 0.5))
-                || [-0.5, 0.0, 0.5]
-                    .into_iter()
-                    .any(|z| enters(corner(i, z), corner(i + 1, z)))
-        })
-    })
+/// The outlines of all the panels and patches.
+pub fn outlines(design: &mut Design) -> impl Iterator<Item = &mut Vec<Point>> {
+    let panels = design.panels.iter_mut().map(|panel| &mut panel.outline);
+    let joints = design.joints.iter_mut();
+    panels.chain(joints.flat_map(|joint| [&mut joint.tab.outline, &mut joint.landing.outline]))
 }
 
-/// A point on each face of a panel, with that face's outward direction.
-fn faces(outline: &[Point]) -> Vec<(Vector, Vector)> {
+pub fn rescale(design: &mut Design, scale: f64) {
+    design.thickness *= scale;
+    for crease in &mut design.creases {
+        crease.radius *= scale;
+    }
+    for point in outlines(design).flatten() {
+        (point.x, point.y) = (point.x * scale, point.y * scale);
+    }
+}
+
+fn routes_from(design: &Design, from: usize) -> Vec<Vec<Crossing>> {
+    let mut routes = vec![vec![]; design.panels.len()];
+    let mut reached = vec![from];
+    while reached.len() < routes.len() {
+        for (crease, &Crease { panels: (a, b), .. }) in design.creases.iter().enumerate() {
+            let (near, far) = if reached.contains(&a) { (a, b) } else { (b, a) };
+            if reached.contains(&near) && !reached.contains(&far) {
+                let plane = shared_side(&design.panels[near].outline, &design.panels[far].outline);
+                routes[far] = [&routes[near][..], &[Crossing { crease, plane }]].concat();
+                reached.push(far);
+            }
+        }
+    }
+    routes
+}
+
+/// The side of `near` that `far` stands on.
+fn shared_side(near: &[Point], far: &[Point]) -> Plane {
+    let is_shared = |&plane: &Plane| {
+        let mut heights: Vec<_> = far.iter().map(|p| height(plane, [p.x, p.y, 0.0])).collect();
+        heights.sort_by(f64::total_cmp);
+        heights[..2].iter().all(|height| height.abs() < 1e-6)
+    };
+    sides(near).find(is_shared).expect("a shared edge")
+}
+
+fn faces(outline: &[Point]) -> Vec<Plane> {
     let flats = [1.0, -1.0].map(|z| ([0.0, 0.0, z / 2.0], [0.0, 0.0, z]));
-    let sides = (0..outline.len()).map(|i| side(outline, i));
-    flats.into_iter().chain(sides).collect()
+    flats.into_iter().chain(sides(outline)).collect()
 }
 
 /// Cuts a segment by each face of a panel, and sees whether any of it is left.
-fn pierces(faces: &[(Vector, Vector)], start: Vector, end: Vector, depth: f64) -> bool {
+fn pierces(faces: &[Plane], start: Vector, end: Vector, depth: f64) -> bool {
     let (mut low, mut high) = (0.0_f64, 1.0_f64);
-    for &(on_face, outward) in faces {
-        let [a, b] = [start, end].map(|point| dot(add(point, on_face, -1.0), outward) + depth);
+    for &face in faces {
+        let [a, b] = [start, end].map(|point| height(face, point) + depth);
         match (a > 0.0, b > 0.0) {
             (true, true) => return false,
             (true, false) => low = low.max(a / (a - b)),

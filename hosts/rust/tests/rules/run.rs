@@ -1,7 +1,9 @@
 //! Folds each random carton, and records what the library says after every tick.
 
-use crate::plain::{carry, overlap, Vector};
+use crate::plain::{Shape, Vector};
 use crate::random::random_carton;
+use std::panic::catch_unwind;
+use std::sync::LazyLock;
 use stet_carton::*;
 
 /// What the library says after one tick.
@@ -12,46 +14,53 @@ pub struct Frame {
 }
 
 pub struct Run {
-    pub design: Design,
+    seed: u64,
+    /// The thickness that the library was given. In `shape`, it's 1.
+    pub thickness: f64,
+    pub shape: Shape,
     pub folds: Vec<Fold>,
     pub frames: Vec<Frame>,
     pub report: Report,
 }
 
+static RUNS: LazyLock<Vec<Run>> = LazyLock::new(|| (0..3000).filter_map(run).collect());
+
 /// `check` returns how many cases of its rule a run had, which shows that the rule was exercised.
 pub fn check_runs(check: fn(&Run) -> usize) {
     let mut cases = 0;
-    for seed in 0..3000 {
-        let (design, folds) = random_carton(seed);
-        let mut folding = match Folding::new(&design, &folds) {
-            Err(stet::Error::Failed(DesignError::PanelsOverlap(a, b))) => {
-                assert!(overlap(
-                    &design,
-                    &vec![0.0; design.creases.len()],
-                    a,
-                    b,
-                    0.0
-                ));
-                continue;
-            }
-            other => other.unwrap(),
-        };
-
-        let mut frames = vec![frame(&folding)];
-        while !folding.is_finished().unwrap() {
-            folding.step().unwrap();
-            frames.push(frame(&folding));
-        }
-
-        let run = Run {
-            design,
-            folds,
-            frames,
-            report: folding.report().unwrap(),
-        };
-        cases += std::panic::catch_unwind(|| check(&run)).unwrap_or_else(|_| panic!("seed {seed}"));
+    for run in RUNS.iter() {
+        cases += catch_unwind(|| check(run)).unwrap_or_else(|_| panic!("seed {}", run.seed));
     }
     assert!(cases >= 100, "only {cases} cases");
+}
+
+/// Returns `None` if the carton's panels overlap on the flat sheet.
+fn run(seed: u64) -> Option<Run> {
+    let (design, folds) = random_carton(seed);
+    let shape = Shape::new(&design);
+    let mut folding = match Folding::new(&design, &folds) {
+        Err(stet::Error::Failed(DesignError::PanelsOverlap(a, b))) => {
+            let flat = vec![0.0; design.creases.len()];
+            assert!(shape.overlap(&flat, a, b, 0.0), "seed {seed}");
+            return None;
+        }
+        other => other.unwrap_or_else(|error| panic!("seed {seed}: {error}")),
+    };
+
+    let mut frames = vec![frame(&folding)];
+    while !folding.is_finished().unwrap() {
+        folding.step().unwrap();
+        frames.push(frame(&folding));
+    }
+
+    Some(Run {
+        seed,
+        thickness: design.thickness,
+        shape,
+        folds,
+        frames,
+        report: folding.report().unwrap(),
+    })
 }
 
 fn frame(folding: &Folding) -> Frame {
@@ -113,11 +122,6 @@ impl Run {
         degrees
     }
 
-    pub fn hangs_from(&self, panel: usize, crease: usize) -> bool {
-        panel == crease + 1
-            || panel > 0 && self.hangs_from(self.design.creases[panel - 1].panels.0, crease)
-    }
-
     pub fn is_held(&self, crease: usize, tick: usize) -> bool {
         let by_fold = self.folds.iter().any(|fold| {
             fold.crease == crease
@@ -125,17 +129,15 @@ impl Run {
         });
         by_fold
             || self.report.bonded.iter().any(|bond| {
-                let Joint { tab, landing, .. } = &self.design.joints[bond.joint];
-                bond.tick < tick as i64
-                    && self.hangs_from(tab.panel, crease) != self.hangs_from(landing.panel, crease)
+                let Joint { tab, landing, .. } = &self.shape.design.joints[bond.joint];
+                bond.tick < tick as i64 && self.shape.is_between(crease, tab.panel, landing.panel)
             })
     }
 
     /// The corners of a joint's tab, as seen from its landing.
     pub fn tab_corners(&self, Joint { tab, landing, .. }: &Joint, frame: &Frame) -> Vec<Vector> {
         let place = |p: &Point| {
-            carry(
-                &self.design,
+            self.shape.carry(
                 &frame.degrees,
                 tab.panel,
                 landing.panel,
@@ -147,7 +149,7 @@ impl Run {
 
     /// The cosine of the tilt between two faces, which is negative unless they point opposite ways.
     pub fn opposition(&self, frame: &Frame, a: (usize, Face), b: (usize, Face)) -> f64 {
-        let height = |z| carry(&self.design, &frame.degrees, a.0, b.0, [0.0, 0.0, z])[2];
+        let height = |z| self.shape.carry(&frame.degrees, a.0, b.0, [0.0, 0.0, z])[2];
         (height(0.0) - height(outward(a.1))) * outward(b.1)
     }
 }

@@ -30,8 +30,8 @@ fn stacked_flaps_face_each_other_and_never_trade_places() {
                 .iter()
                 .filter(|each| !pair[1].stackings.contains(each))
             {
-                assert!((0..run.design.creases.len()).any(|crease| {
-                    run.hangs_from(dropped.upper, crease) != run.hangs_from(dropped.lower, crease)
+                assert!((0..run.shape.design.creases.len()).any(|crease| {
+                    run.shape.is_between(crease, dropped.upper, dropped.lower)
                         && pair[0].degrees[crease] != pair[1].degrees[crease]
                 }));
             }
