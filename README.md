@@ -80,4 +80,4 @@ Proved:
 
 Checked on every step: creases move only after the search for collisions and torn bonds has passed that very step.
 
-Only tested: all the geometry, and the code that feeds it to those rules. That covers poses, the search for collisions and tears, whether patches touch, which fold or bond holds a crease, which flap is on top or unfolded, the finding of a wrong order, and the checks on a design. Beside the examples in the .tests files, hosts/rust/tests/rules/ tries 3,000 random designs against separate, plain geometry.
+Only tested: all the geometry, and the code that feeds it to those rules. That covers poses, the search for collisions and tears, whether patches touch, which fold or bond holds a crease, which flap is on top or unfolded, the finding of a wrong order, and the checks on a design. Beside the examples in the .tests files, hosts/rust/tests/rules/ tries 8,000 random designs against separate, plain geometry.

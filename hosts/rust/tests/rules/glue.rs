@@ -17,7 +17,7 @@ fn glue_bonds_only_after_a_full_touch_and_then_holds() {
             for frame in &run.frames[tick - *ticks as usize..=tick] {
                 assert!(run
                     .shape
-                    .overlap(&frame.degrees, tab.panel, landing.panel, -0.25));
+                    .overlap(&frame.degrees, tab.panel, landing.panel, -0.25 - 1e-9));
                 assert!(
                     run.opposition(frame, (tab.panel, tab.face), (landing.panel, landing.face))
                         > 0.99

@@ -6,3 +6,4 @@ mod plain;
 mod random;
 mod run;
 mod stacks;
+mod vary;

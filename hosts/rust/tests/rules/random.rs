@@ -1,13 +1,14 @@
 //! Random cartons.
 
 use crate::plain::{add, side};
+use crate::vary::vary;
 use shipping_case::{attach, rectangle};
 use stet_carton::*;
 
-struct Random(u64);
+pub struct Random(u64);
 
 impl Random {
-    fn below(&mut self, limit: usize) -> usize {
+    pub fn below(&mut self, limit: usize) -> usize {
         self.0 = self
             .0
             .wrapping_mul(6364136223846793005)
@@ -15,15 +16,24 @@ impl Random {
         (self.0 >> 33) as usize % limit
     }
 
-    fn pick<T: Copy>(&mut self, choices: &[T]) -> T {
+    pub fn pick<T: Copy>(&mut self, choices: &[T]) -> T {
         choices[self.below(choices.len())]
     }
 }
 
-/// A tree of trapezoids of thickness 1, in which panel n hangs by its first edge from crease n - 1.
-/// Round sizes and angles are common, so that panels often touch exactly.
+/// The first 3,000 are tidy, and the rest are varied.
 pub fn random_carton(seed: u64) -> (Design, Vec<Fold>) {
     let mut random = Random(seed);
+    let (mut design, mut folds) = tidy_carton(&mut random);
+    if seed >= 3000 {
+        vary(&mut random, &mut design, &mut folds);
+    }
+    (design, folds)
+}
+
+/// A tree of trapezoids of thickness 1, in which panel n hangs by its first edge from crease n - 1.
+/// Round sizes and angles are common, so that panels often touch exactly.
+fn tidy_carton(random: &mut Random) -> (Design, Vec<Fold>) {
     let base = Panel {
         outline: rectangle(0.0, 0.0, 30.0, 20.0),
     };
@@ -33,7 +43,7 @@ pub fn random_carton(seed: u64) -> (Design, Vec<Fold>) {
     for panel in 1..3 + random.below(6) {
         let (parent, edge) = free_edges.swap_remove(random.below(free_edges.len()));
         free_edges.extend([(panel, 1), (panel, 2), (panel, 3)]);
-        let outline = random_flap(&mut random, &design.panels[parent].outline, edge);
+        let outline = random_flap(random, &design.panels[parent].outline, edge);
         let crease = attach(&mut design, parent, outline);
         crease.radius = random.pick(&[0.0, 0.0, 0.5, 1.0, 3.0]);
         crease.spring_back = random.pick(&[0, 0, 10, 60]) * DEGREE;

@@ -23,15 +23,33 @@ pub struct Run {
     pub report: Report,
 }
 
-static RUNS: LazyLock<Vec<Run>> = LazyLock::new(|| (0..3000).filter_map(run).collect());
+static RUNS: LazyLock<Vec<Run>> = LazyLock::new(|| {
+    let seeds: Vec<_> = (0..8000).collect();
+    let runs = in_parallel(&seeds, |&seed| run(seed));
+    runs.into_iter().flatten().collect()
+});
 
 /// `check` returns how many cases of its rule a run had, which shows that the rule was exercised.
 pub fn check_runs(check: fn(&Run) -> usize) {
-    let mut cases = 0;
-    for run in RUNS.iter() {
-        cases += catch_unwind(|| check(run)).unwrap_or_else(|_| panic!("seed {}", run.seed));
-    }
+    let counts = in_parallel(&RUNS, |run| {
+        catch_unwind(|| check(run)).unwrap_or_else(|_| panic!("seed {}", run.seed))
+    });
+    let cases: usize = counts.iter().sum();
+    println!("{cases} cases");
     assert!(cases >= 100, "only {cases} cases");
+}
+
+fn in_parallel<T: Sync, R: Send>(items: &[T], work: impl Fn(&T) -> R + Sync) -> Vec<R> {
+    std::thread::scope(|scope| {
+        let threads: Vec<_> = items
+            .chunks(1000)
+            .map(|chunk| scope.spawn(|| chunk.iter().map(&work).collect::<Vec<_>>()))
+            .collect();
+        threads
+            .into_iter()
+            .flat_map(|thread| thread.join().unwrap())
+            .collect()
+    })
 }
 
 /// Returns `None` if the carton's panels overlap on the flat sheet.
