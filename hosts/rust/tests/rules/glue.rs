@@ -1,14 +1,14 @@
 //! When joints bond, and that they then hold.
 
-use crate::plain::distance;
-use crate::run::check_runs;
+use crate::plain::{distance, ROUNDING};
+use crate::run::{check_runs, Run};
 use stet_carton::*;
 
 #[test]
 fn glue_bonds_only_after_a_full_touch_and_then_holds() {
     check_runs(|run| {
         for bond in &run.report.bonded {
-            let joint @ Joint {
+            let Joint {
                 tab,
                 landing,
                 ticks,
@@ -19,14 +19,19 @@ fn glue_bonds_only_after_a_full_touch_and_then_holds() {
                     .shape
                     .overlap(&frame.degrees, tab.panel, landing.panel, -0.25 - 1e-9));
                 assert!(
-                    run.opposition(frame, (tab.panel, tab.face), (landing.panel, landing.face))
-                        > 0.99
+                    run.shape.opposition(
+                        &frame.degrees,
+                        (tab.panel, tab.face),
+                        (landing.panel, landing.face)
+                    ) > 0.99
                 );
             }
 
-            let anchors = run.tab_corners(joint, &run.frames[tick]);
+            let anchors = run
+                .shape
+                .corners(&run.frames[tick].degrees, tab, landing.panel);
             for frame in &run.frames[tick..] {
-                let corners = run.tab_corners(joint, frame);
+                let corners = run.shape.corners(&frame.degrees, tab, landing.panel);
                 assert!(corners
                     .iter()
                     .zip(&anchors)
@@ -34,5 +39,57 @@ fn glue_bonds_only_after_a_full_touch_and_then_holds() {
             }
         }
         run.report.bonded.len()
+    });
+}
+
+/// For the end of each tick, how many whole ticks the patches have touched for, if they touch.
+fn touch_lengths(run: &Run, Joint { tab, landing, .. }: &Joint) -> Vec<Option<usize>> {
+    let mut length = None;
+    let mut lengths = Vec::new();
+    for frame in &run.frames {
+        let gaps = run.shape.gaps(&frame.degrees, tab, landing, 5.0);
+        let is_touching = gaps.is_some_and(|(_, widest)| widest <= 0.25 + ROUNDING);
+        length = is_touching.then(|| length.map_or(0, |ticks| ticks + 1));
+        lengths.push(length);
+    }
+    lengths
+}
+
+/// What the report should say of the joints, going by the creases' angles alone.
+fn expected_joints(run: &Run) -> (Vec<BondedJoint>, Vec<MissedJoint>) {
+    let (mut bonded, mut missed) = (vec![], vec![]);
+    for (joint, design) in run.shape.design.joints.iter().enumerate() {
+        let lengths = touch_lengths(run, design);
+        match lengths
+            .iter()
+            .position(|&length| length == Some(design.ticks as usize))
+        {
+            Some(tick) => bonded.push(BondedJoint {
+                joint,
+                tick: tick as i64,
+            }),
+            None => missed.push(MissedJoint {
+                joint,
+                longest_touch: lengths.into_iter().flatten().max(),
+            }),
+        }
+    }
+    (bonded, missed)
+}
+
+#[test]
+fn a_joint_bonds_in_the_very_tick_that_its_patches_have_touched_for_the_full_count() {
+    check_runs(|run| {
+        assert_eq!(run.report.bonded, expected_joints(run).0);
+        run.report.bonded.len()
+    });
+}
+
+#[test]
+fn every_other_joint_is_missed_with_its_longest_touch() {
+    check_runs(|run| {
+        assert_eq!(run.report.missed, expected_joints(run).1);
+        let missed = run.report.missed.iter();
+        missed.filter(|miss| miss.longest_touch.is_some()).count()
     });
 }

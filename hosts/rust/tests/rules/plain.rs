@@ -4,6 +4,9 @@ use stet_carton::*;
 
 pub type Vector = [f64; 3];
 
+/// A gap or a tilt that's exactly at a limit is within it, though rounding may add this much.
+pub const ROUNDING: f64 = 1e-7;
+
 pub fn add(a: Vector, b: Vector, times: f64) -> Vector {
     [0, 1, 2].map(|i| a[i] + b[i] * times)
 }
@@ -60,10 +63,7 @@ impl Shape {
         let scale = 1.0 / design.thickness;
         rescale(&mut design, scale);
         for outline in outlines(&mut design) {
-            let third = [outline[2].x, outline[2].y, 0.0];
-            if height(side(outline, 0), third) > 0.0 {
-                outline.reverse();
-            }
+            wind_counterclockwise(outline);
         }
 
         let routes = (0..design.panels.len())
@@ -122,6 +122,90 @@ impl Shape {
                         .any(|z| enters(corner(i, z), corner(i + 1, z)))
             })
         })
+    }
+
+    /// The corners of a patch, as seen from a panel.
+    pub fn corners(&self, degrees: &[f64], patch: &Patch, seen_from: usize) -> Vec<Vector> {
+        let z = outward(patch.face) / 2.0;
+        let place = |p: &Point| self.carry(degrees, patch.panel, seen_from, [p.x, p.y, z]);
+        patch.outline.iter().map(place).collect()
+    }
+
+    /// The cosine of the tilt between two faces, which is negative unless they point opposite ways.
+    pub fn opposition(&self, degrees: &[f64], a: (usize, Face), b: (usize, Face)) -> f64 {
+        let height = |z| self.carry(degrees, a.0, b.0, [0.0, 0.0, z])[2];
+        (height(0.0) - height(outward(a.1))) * outward(b.1)
+    }
+
+    /// The narrowest and widest gaps where one patch lies over another, if it does so within
+    /// `max_tilt` degrees of parallel.
+    pub fn gaps(
+        &self,
+        degrees: &[f64],
+        over: &Patch,
+        under: &Patch,
+        max_tilt: f64,
+    ) -> Option<(f64, f64)> {
+        let cosine = self.opposition(degrees, (over.panel, over.face), (under.panel, under.face));
+        if cosine < (max_tilt + ROUNDING).to_radians().cos() {
+            return None;
+        }
+
+        let corners = self.corners(degrees, over, under.panel);
+        let mut shadow: Vec<_> = corners.iter().map(|&[x, y, _]| Point { x, y }).collect();
+        wind_counterclockwise(&mut shadow);
+        let inset = |(point, out): Plane| (add(point, out, -0.025 - ROUNDING), out);
+        let walls: Vec<_> = sides(&under.outline)
+            .map(inset)
+            .chain(sides(&shadow))
+            .collect();
+
+        // The gap is measured square to `under`, and so at a slant to `over`.
+        let gap_at = |[x, y, _]: Vector| {
+            let seen = self.carry(
+                degrees,
+                under.panel,
+                over.panel,
+                [x, y, outward(under.face) / 2.0],
+            );
+            (seen[2] * outward(over.face) - 0.5) / cosine
+        };
+        let mut gaps: Vec<_> = corners_within(&walls).into_iter().map(gap_at).collect();
+        gaps.sort_by(f64::total_cmp);
+        let is_behind = *gaps.first()? < -0.5;
+        (!is_behind).then(|| (gaps[0], gaps[gaps.len() - 1]))
+    }
+}
+
+fn outward(face: Face) -> f64 {
+    if face == Face::Front {
+        1.0
+    } else {
+        -1.0
+    }
+}
+
+/// The corners of the area that's behind all of some upright planes, found by trying every pair.
+fn corners_within(walls: &[Plane]) -> Vec<Vector> {
+    let mut corners = Vec::new();
+    for (i, &(start, [x, y, _])) in walls.iter().enumerate() {
+        let along = [-y, x, 0.0];
+        for &other in walls[..i]
+            .iter()
+            .filter(|other| dot(along, other.1).abs() > 1e-9)
+        {
+            let corner = add(start, along, -height(other, start) / dot(along, other.1));
+            if walls.iter().all(|&wall| height(wall, corner) < 1e-10) {
+                corners.push(corner);
+            }
+        }
+    }
+    corners
+}
+
+fn wind_counterclockwise(outline: &mut [Point]) {
+    if height(side(outline, 0), [outline[2].x, outline[2].y, 0.0]) > 0.0 {
+        outline.reverse();
     }
 }
 

@@ -1,6 +1,6 @@
 //! Folds each random carton, and records what the library says after every tick.
 
-use crate::plain::{Shape, Vector};
+use crate::plain::Shape;
 use crate::random::random_carton;
 use std::panic::catch_unwind;
 use std::sync::LazyLock;
@@ -98,14 +98,6 @@ pub fn in_degrees(angle: i64) -> f64 {
     angle as f64 / DEGREE as f64
 }
 
-pub fn outward(face: Face) -> f64 {
-    if face == Face::Front {
-        1.0
-    } else {
-        -1.0
-    }
-}
-
 /// Evenly spaced moments on the way from one set of angles to another.
 pub fn moments<'a>(
     from: &'a [f64],
@@ -150,24 +142,5 @@ impl Run {
                 let Joint { tab, landing, .. } = &self.shape.design.joints[bond.joint];
                 bond.tick < tick as i64 && self.shape.is_between(crease, tab.panel, landing.panel)
             })
-    }
-
-    /// The corners of a joint's tab, as seen from its landing.
-    pub fn tab_corners(&self, Joint { tab, landing, .. }: &Joint, frame: &Frame) -> Vec<Vector> {
-        let place = |p: &Point| {
-            self.shape.carry(
-                &frame.degrees,
-                tab.panel,
-                landing.panel,
-                [p.x, p.y, outward(tab.face) / 2.0],
-            )
-        };
-        tab.outline.iter().map(place).collect()
-    }
-
-    /// The cosine of the tilt between two faces, which is negative unless they point opposite ways.
-    pub fn opposition(&self, frame: &Frame, a: (usize, Face), b: (usize, Face)) -> f64 {
-        let height = |z| self.shape.carry(&frame.degrees, a.0, b.0, [0.0, 0.0, z])[2];
-        (height(0.0) - height(outward(a.1))) * outward(b.1)
     }
 }

@@ -14,7 +14,13 @@ fn stacked_flaps_face_each_other_and_never_trade_places() {
                 lower_face,
             } in &pair[0].stackings
             {
-                assert!(run.opposition(&pair[0], (upper, upper_face), (lower, lower_face)) > 0.866);
+                assert!(
+                    run.shape.opposition(
+                        &pair[0].degrees,
+                        (upper, upper_face),
+                        (lower, lower_face)
+                    ) > 0.866
+                );
                 let swapped = Stacking {
                     upper: lower,
                     upper_face: lower_face,
