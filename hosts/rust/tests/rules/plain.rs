@@ -82,7 +82,12 @@ impl Shape {
     }
 
     pub fn is_between(&self, crease: usize, a: usize, b: usize) -> bool {
-        self.routes[a][b].iter().any(|each| each.crease == crease)
+        self.between(a, b).any(|each| each == crease)
+    }
+
+    /// The creases on the way from one panel to another, in order.
+    pub fn between(&self, from: usize, to: usize) -> impl Iterator<Item = usize> + '_ {
+        self.routes[from][to].iter().map(|each| each.crease)
     }
 
     /// Whether a panel swings when a crease turns.
@@ -177,7 +182,7 @@ impl Shape {
     }
 }
 
-fn outward(face: Face) -> f64 {
+pub fn outward(face: Face) -> f64 {
     if face == Face::Front {
         1.0
     } else {
