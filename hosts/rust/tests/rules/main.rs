@@ -2,6 +2,7 @@
 
 mod glue;
 mod motion;
+mod obstacle;
 mod plain;
 mod random;
 mod run;

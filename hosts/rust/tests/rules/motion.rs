@@ -1,7 +1,8 @@
 //! Where panels go, and what stops them.
 
+use crate::obstacle::{look_closely, with_angle, Obstacle, NEARLY, REALLY, SURELY};
 use crate::plain::distance;
-use crate::run::{check_runs, in_degrees, moments};
+use crate::run::{check_runs, in_degrees, moments, Run};
 use stet_carton::*;
 
 #[test]
@@ -39,7 +40,7 @@ fn panels_keep_their_shape_and_stay_on_their_creases() {
 }
 
 #[test]
-fn no_panel_passes_through_another() {
+fn no_panel_passes_through_another_and_no_bond_tears() {
     check_runs(|run| {
         for tick in 1..run.frames.len() {
             let folded = run.folded(tick, tick + 1);
@@ -48,10 +49,14 @@ fn no_panel_passes_through_another() {
                 (&folded, &run.frames[tick].degrees),
             ];
             for (from, to) in phases.into_iter().filter(|(from, to)| from != to) {
-                for degrees in moments(from, to, 24) {
-                    for a in 0..run.shape.design.panels.len() {
-                        assert!(!(0..a).any(|b| run.shape.overlap(&degrees, a, b, 0.05)));
-                    }
+                for obstacle in Obstacle::all(run, tick) {
+                    let is_moving =
+                        (0..to.len()).any(|c| from[c] != to[c] && obstacle.spans(run, c));
+                    let count = if is_moving { 24 } else { 1 };
+                    assert!(
+                        !obstacle.blocks(run, from, to, SURELY, count),
+                        "{obstacle:?}"
+                    );
                 }
             }
         }
@@ -59,25 +64,111 @@ fn no_panel_passes_through_another() {
     });
 }
 
+/// The steps that may have been tried when a fold was stopped: all of the tick's folds together,
+/// and then without each of those that were stopped before it, in turn.
+fn steps_tried(run: &Run, stop: &Obstruction) -> Vec<Vec<f64>> {
+    let tick = stop.tick as usize;
+    let mut steps = vec![run.folded(tick, tick)];
+    let earlier = run
+        .report
+        .obstructions
+        .iter()
+        .take_while(|&each| each != stop);
+    for other in earlier.filter(|other| other.tick == stop.tick) {
+        let crease = run.folds[other.fold].crease;
+        steps.push(with_angle(
+            &steps[steps.len() - 1],
+            crease,
+            in_degrees(other.angle),
+        ));
+    }
+    steps
+}
+
+/// Whether a step meets the obstacle, and this crease is one of those to blame: it would meet it
+/// alone, or else none would.
+fn is_to_blame(
+    run: &Run,
+    obstacle: Obstacle,
+    crease: usize,
+    from: &[f64],
+    to: &[f64],
+    count: u32,
+) -> bool {
+    let alone = |crease, limits, count| {
+        obstacle.blocks(
+            run,
+            from,
+            &with_angle(from, crease, to[crease]),
+            limits,
+            count,
+        )
+    };
+    from[crease] != to[crease]
+        && obstacle.spans(run, crease)
+        && obstacle.blocks(run, from, to, REALLY, count)
+        && (alone(crease, REALLY, count) || !(0..to.len()).any(|other| alone(other, SURELY, 50)))
+}
+
+fn check_stop(run: &Run, stop: &Obstruction) {
+    let (tick, crease) = (stop.tick as usize, run.folds[stop.fold].crease);
+    let (from, obstacle) = (&run.frames[tick - 1].degrees, Obstacle::named_by(run, stop));
+    assert_eq!(
+        [from[crease], run.frames[tick].degrees[crease]],
+        [in_degrees(stop.angle); 2]
+    );
+    assert!(run.folds[stop.fold].start < tick as u32);
+    if let Obstacle::Panels(panel, _) = obstacle {
+        assert!(run.shape.hangs_from(panel, crease));
+    }
+
+    let steps = steps_tried(run, stop);
+    let is_justified = |count| {
+        steps
+            .iter()
+            .any(|to| is_to_blame(run, obstacle, crease, from, to, count))
+    };
+    assert!(look_closely(is_justified), "{stop:?}");
+}
+
 #[test]
-fn the_first_obstruction_is_really_in_the_way() {
+fn every_stopped_fold_really_had_that_panel_or_bond_in_its_way() {
     check_runs(|run| {
-        let Some(first) = run.report.obstructions.first() else {
-            return 0;
-        };
-        let (Cause::Collision { panel, blocker } | Cause::WrongOrder { panel, blocker, .. }) =
-            first.cause
-        else {
-            return 0;
-        };
-        let tick = first.tick as usize;
-        let (from, wanted) = (&run.frames[tick - 1].degrees, run.folded(tick, tick));
-        assert!([50, 1000, 20_000]
-            .into_iter()
-            .flat_map(|count| moments(from, &wanted, count))
-            .any(|degrees| run.shape.overlap(&degrees, panel, blocker, 1e-3)));
-        assert!(run.shape.hangs_from(panel, run.folds[first.fold].crease));
-        1
+        let stops = &run.report.obstructions;
+        for (index, stop) in stops.iter().enumerate() {
+            check_stop(run, stop);
+            assert!(stops[..index]
+                .iter()
+                .all(|earlier| earlier.fold != stop.fold && earlier.tick <= stop.tick));
+        }
+        stops
+            .iter()
+            .filter(|stop| matches!(stop.cause, Cause::Glued { .. }))
+            .count()
+    });
+}
+
+#[test]
+fn the_first_obstruction_in_a_tick_is_the_one_that_is_met_first() {
+    check_runs(|run| {
+        let mut contested = 0;
+        for stops in run.report.obstructions.chunk_by(|a, b| a.tick == b.tick) {
+            let (tick, first) = (stops[0].tick as usize, Obstacle::named_by(run, &stops[0]));
+            let (from, wanted) = (&run.frames[tick - 1].degrees, run.folded(tick, tick));
+            let obstacles = Obstacle::all(run, tick);
+            let too_far = moments(from, &wanted, 50).find(|degrees| {
+                obstacles
+                    .iter()
+                    .any(|each| each.is_met(run, degrees, SURELY))
+            });
+            if let Some(to) = too_far {
+                assert!(look_closely(
+                    |count| first.blocks(run, from, &to, NEARLY, count)
+                ));
+                contested += usize::from(stops.len() > 1);
+            }
+        }
+        contested
     });
 }
 

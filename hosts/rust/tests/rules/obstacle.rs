@@ -1,0 +1,104 @@
+//! What may be in a crease's way, found by trying many moments of a step.
+
+use crate::plain::distance;
+use crate::run::{moments, Run};
+use stet_carton::*;
+
+#[derive(Clone, Copy, Debug, PartialEq)]
+pub enum Obstacle {
+    Panels(usize, usize),
+    Bond(BondedJoint),
+}
+
+/// How far two panels overlap, or a bond stretches, when it's counted as being in the way.
+#[derive(Clone, Copy)]
+pub struct Limits {
+    depth: f64,
+    stretch: f64,
+}
+
+/// The library must never let a step go past these.
+pub const SURELY: Limits = Limits {
+    depth: 0.05,
+    stretch: 0.275,
+};
+/// The library may only stop a step that goes past these.
+pub const REALLY: Limits = Limits {
+    depth: 1e-3,
+    stretch: 0.2499,
+};
+/// The library times an obstacle to within a tolerance, so these are passed by the time it gives.
+pub const NEARLY: Limits = Limits {
+    depth: -1e-3,
+    stretch: 0.2249,
+};
+
+impl Obstacle {
+    /// Every pair of panels, and every joint that bonded before this tick.
+    pub fn all(run: &Run, tick: usize) -> Vec<Obstacle> {
+        let panels = 0..run.shape.design.panels.len();
+        let pairs = panels.flat_map(|b| (0..b).map(move |a| Obstacle::Panels(a, b)));
+        let bonds = run
+            .report
+            .bonded
+            .iter()
+            .filter(|bond| bond.tick < tick as i64);
+        pairs.chain(bonds.copied().map(Obstacle::Bond)).collect()
+    }
+
+    pub fn named_by(run: &Run, stop: &Obstruction) -> Obstacle {
+        match stop.cause {
+            Cause::Collision { panel, blocker } | Cause::WrongOrder { panel, blocker, .. } => {
+                Obstacle::Panels(panel, blocker)
+            }
+            Cause::Glued { joint } => {
+                let mut bonds = run.report.bonded.iter();
+                let bond = bonds.find(|bond| bond.joint == joint && bond.tick < stop.tick);
+                Obstacle::Bond(*bond.expect("the joint has bonded"))
+            }
+        }
+    }
+
+    /// Whether turning a crease moves one of its two panels relative to the other.
+    pub fn spans(self, run: &Run, crease: usize) -> bool {
+        match self {
+            Obstacle::Panels(a, b) => run.shape.is_between(crease, a, b),
+            Obstacle::Bond(bond) => {
+                let Joint { tab, landing, .. } = &run.shape.design.joints[bond.joint];
+                run.shape.is_between(crease, tab.panel, landing.panel)
+            }
+        }
+    }
+
+    pub fn is_met(self, run: &Run, degrees: &[f64], limits: Limits) -> bool {
+        match self {
+            Obstacle::Panels(a, b) => run.shape.overlap(degrees, a, b, limits.depth),
+            Obstacle::Bond(bond) => {
+                let Joint { tab, landing, .. } = &run.shape.design.joints[bond.joint];
+                let [anchors, corners] = [&run.frames[bond.tick as usize].degrees, degrees]
+                    .map(|degrees| run.shape.corners(degrees, tab, landing.panel));
+                let mut stretches = anchors
+                    .into_iter()
+                    .zip(corners)
+                    .map(|(a, b)| distance(a, b));
+                stretches.any(|stretch| stretch > limits.stretch)
+            }
+        }
+    }
+
+    /// Whether it's met at any of `count` moments on the way from one set of angles to another.
+    pub fn blocks(self, run: &Run, from: &[f64], to: &[f64], limits: Limits, count: u32) -> bool {
+        moments(from, to, count).any(|degrees| self.is_met(run, &degrees, limits))
+    }
+}
+
+/// Tries a search with more and more moments, since two panels may only graze.
+pub fn look_closely(search: impl FnMut(u32) -> bool) -> bool {
+    [50, 1000, 20_000].into_iter().any(search)
+}
+
+pub fn with_angle(degrees: &[f64], crease: usize, angle: f64) -> Vec<f64> {
+    let mut changed = degrees.to_vec();
+    changed[crease] = angle;
+    changed
+}
