@@ -6,5 +6,6 @@ mod obstacle;
 mod plain;
 mod random;
 mod run;
+mod springs;
 mod stacks;
 mod vary;

@@ -7,6 +7,7 @@ use std::sync::LazyLock;
 use stet_carton::*;
 
 /// What the library says after one tick.
+#[derive(PartialEq)]
 pub struct Frame {
     pub degrees: Vec<f64>,
     pub poses: Vec<Pose>,
@@ -19,7 +20,9 @@ pub struct Run {
     pub thickness: f64,
     pub shape: Shape,
     pub folds: Vec<Fold>,
+    /// One for each tick from 0, going on until a little after the folding said it was finished.
     pub frames: Vec<Frame>,
+    pub finished_at: usize,
     pub report: Report,
 }
 
@@ -71,13 +74,21 @@ fn run(seed: u64) -> Option<Run> {
         frames.push(frame(&folding));
     }
 
+    let (finished_at, report) = (frames.len() - 1, folding.report().unwrap());
+    for _ in 0..3 {
+        folding.step().unwrap();
+        frames.push(frame(&folding));
+    }
+    assert_eq!(folding.report().unwrap(), report, "seed {seed}");
+
     Some(Run {
         seed,
         thickness: design.thickness,
         shape,
         folds,
         frames,
-        report: folding.report().unwrap(),
+        finished_at,
+        report,
     })
 }
 
