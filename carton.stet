@@ -71,7 +71,7 @@ fn Folding.turn_folds(edit self) -> List<Angle> {
   moved = motion.step(@sheet, @bonds(), @angles, wanted)
   for stop in moved.stops {
     fold = @plan.holder(stop.crease, @ticks_done) else panic("only a fold was turning a crease")
-    cause = order.explain(@sheet, @plan, @angles, fold, stop.cause)
+    cause = order.explain(@sheet, @plan, @angles, wanted, fold, stop.cause)
     @obstructions.push(Obstruction { fold, tick: @ticks_done, angle: @angles[stop.crease], cause })
     @plan.stop(fold)
   }

@@ -334,6 +334,13 @@ test "the order is traced back through a lid that closed in stages" {
   expect first_cause(tray(), folds) == :wrong_order(6, 5, 4)
 }
 
+test "a flap that races its lid is told to precede the lid, and not a fold that holds a wall" {
+  race = [fold(4, 90, 10, ticks: 1), fold(5, 90, 10, ticks: 1)]
+  folding = finished(tray(), walls() + race + [fold(1, 90, 10)])
+  expect folding.report().obstructions.map(stop => stop.cause)
+    == [:collision(5, 6), :wrong_order(6, 5, 4)]
+}
+
 test "a covered flap can't be opened, and stays underneath" {
   folding = finished(tray(), walls() + [fold(5, 90, 10), fold(4, 90, 20), fold(5, 0, 30)])
   expect folding.report().first_obstruction()?.cause == :wrong_order(6, 5, 5)
