@@ -3,6 +3,7 @@
 mod glue;
 mod motion;
 mod obstacle;
+mod order;
 mod plain;
 mod random;
 mod run;
