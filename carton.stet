@@ -2,6 +2,7 @@
 
 import ./src/bond { Bond }
 import ./src/collision
+import ./src/cure
 import ./src/design { Angle, Design, DesignError, Fold }
 import ./src/glue { Seam }
 import ./src/layers { Layers }
@@ -23,9 +24,17 @@ pub type Folding {
   ticks_done: Int = 0,
   obstructions: List<Obstruction> = [],
 }
+  // There's a seam for each joint, in order, and it has counted every tick until it bonded.
+  claim every joint, seam in @seams { seam.joint == joint and seam.is_up_to(@ticks_done) }
 
 // Checks a design and its folds, and lays the carton flat at tick 0.
 export fn Folding.new(design: Design, folds: [Fold]) -> Folding fails DesignError {
+  // Each joint needs the count of ticks that its design gives.
+  claim if succeeds {
+    result.ticks_done == 0
+      and result.seams.map(seam => seam.cure.needed) == design.joints.map(joint => joint.ticks)
+  }
+
   sheet = Sheet.new(design)
   if collision.overlap_when_flat(sheet) is some((a, b)) { fail :panels_overlap(a, b) }
 
@@ -45,16 +54,23 @@ export fn Folding.step(edit self) {
   claim every i, obstruction in old @obstructions { @obstructions[i] == obstruction }
   claim @seams.size == old @seams.size
   claim every i, seam in old @seams {
-    if seam.is_bonded() { identical(@seams[i].bond, seam.bond) }
+    if seam.is_bonded() { identical(@seams[i], seam) }
   }
 
-  @ticks_done += 1
-  folded = @turn_folds()
+  // Each other joint is observed just once, at the angles that the tick ends with.
+  claim @ticks_done == old @ticks_done + 1 and identical(@sheet, old @sheet)
+  claim every i, seam in old @seams {
+    @seams[i].is_after_observing(seam, @sheet.board, @sheet.place(@angles))
+  }
+
+  tick = @ticks_done + 1
+  folded = @turn_folds(tick)
   for crease, angle in folded { @springs[crease].bend_to(angle) }
-  sprung = @after_springing(folded, @ticks_done)
+  sprung = @after_springing(folded, tick)
 
   placements = @sheet.place(sprung)
-  for edit seam in @seams { seam.observe(@sheet, placements, @ticks_done) }
+  for edit seam in @seams { seam.observe(@sheet, placements, tick) }
+  @ticks_done = tick
   if sprung == @angles { return }
 
   unfolded = @layers.stackings.filter(stacking => {
@@ -66,13 +82,13 @@ export fn Folding.step(edit self) {
 }
 
 // Stops and reports the folds that are blocked, and returns the angles that the others reach.
-fn Folding.turn_folds(edit self) -> List<Angle> {
-  wanted = @plan.advance(@ticks_done, @angles)
+fn Folding.turn_folds(edit self, tick: Int) -> List<Angle> {
+  wanted = @plan.advance(tick, @angles)
   moved = motion.step(@sheet, @bonds(), @angles, wanted)
   for stop in moved.stops {
-    fold = @plan.holder(stop.crease, @ticks_done) else panic("only a fold was turning a crease")
+    fold = @plan.holder(stop.crease, tick) else panic("only a fold was turning a crease")
     cause = order.explain(@sheet, @plan, @angles, wanted, fold, stop.cause)
-    @obstructions.push(Obstruction { fold, tick: @ticks_done, angle: @angles[stop.crease], cause })
+    @obstructions.push(Obstruction { fold, tick, angle: @angles[stop.crease], cause })
     @plan.stop(fold)
   }
 
@@ -138,6 +154,19 @@ export fn Folding.report(self) -> Report {
     } else {
       result.missed.any(miss => miss.joint == joint)
     }
+  }
+
+  // A bond's tick is the first that completed its count, and a missed joint never had such a tick.
+  claim every bond in result.bonded {
+    @seams.get(bond.joint) is some(seam)
+      and cure.first_lasted(seam.cure.touches, seam.cure.needed, bond.tick)
+      and bond.tick <= @ticks_done
+  }
+
+  claim every miss in result.missed {
+    @seams.get(miss.joint) is some(seam)
+      and not cure.has_lasted(seam.cure.touches, seam.cure.needed)
+      and miss.longest_touch == seam.cure.longest_touch()
   }
 
   var bonded = List<BondedJoint>(), missed = List<MissedJoint>()

@@ -9,15 +9,31 @@ pub type Cure {
   // How many observations in a row have found a touch, now and at most.
   streak: Size = 0,
   longest_streak: Size = 0,
-  touches: ProofOnly<List<Bool>> = proof_only([]),
+  // Whether they touched at the end of each tick, from tick 1.
+  pub readonly touches: ProofOnly<List<Bool>> = proof_only([]),
 }
   // It's bonded exactly if the patches have at some time touched for the full count, unbroken.
-  claim (@bonded_at is not none) == any first in 0..@touches.size - @needed {
-    every i in first..=first + @needed { @touches[i] }
-  }
+  claim (@bonded_at is not none) == has_lasted(@touches, @needed)
+  // It bonded in the first tick that completed the count.
+  claim if @bonded_at is some(tick) { first_lasted(@touches, @needed, tick) }
   claim @streak <= @touches.size
   claim every i in @touches.size - @streak..@touches.size { @touches[i] }
   claim @streak == @touches.size or not @touches[@touches.size - @streak - 1]
+  claim @longest_streak == 0 or has_lasted(@touches, @longest_streak - 1)
+  claim not has_lasted(@touches, @longest_streak)
+
+// Whether there was an unbroken touch through this many ticks, of which `last` was the last.
+pub spec fn lasted(touches: [Bool], ticks: Int, last: Int) -> Bool {
+  0 <= ticks < last <= touches.size and every i in last - ticks - 1..last { touches[i] }
+}
+
+pub spec fn has_lasted(touches: [Bool], ticks: Int) -> Bool {
+  any last in 0..=touches.size { lasted(touches, ticks, last) }
+}
+
+pub spec fn first_lasted(touches: [Bool], ticks: Int, last: Int) -> Bool {
+  lasted(touches, ticks, last) and every earlier in 0..last { not lasted(touches, ticks, earlier) }
+}
 
 pub fn Cure.new(needed: TickCount) -> Cure {
   claim result.needed == needed and result.touches.is_empty()
@@ -27,6 +43,8 @@ pub fn Cure.new(needed: TickCount) -> Cure {
 
 // Call this at the end of every tick.
 pub fn Cure.observe(edit self, is_touching: Bool, tick: Int) {
+  proved require tick == @touches.size + 1
+
   claim @touches == old @touches + [is_touching] and @needed == old @needed
   claim if old @bonded_at is not none { @bonded_at == old @bonded_at }
 
@@ -40,4 +58,12 @@ pub fn Cure.observe(edit self, is_touching: Bool, tick: Int) {
 pub fn Cure.is_under_way(self) -> Bool { @bonded_at is none and @streak > 0 }
 
 // The longest unbroken touch, in ticks, or none if the patches never touched.
-pub fn Cure.longest_touch(self) -> Size? { Size.of(@longest_streak - 1) }
+pub fn Cure.longest_touch(self) -> Size? {
+  claim (result is none) == not @touches.has(true)
+  claim if result is some(ticks) {
+    has_lasted(@touches, ticks) and not has_lasted(@touches, ticks + 1)
+  }
+
+  prove every i, is_touching in @touches { is_touching == lasted(@touches, 0, i + 1) }
+  Size.of(@longest_streak - 1)
+}

@@ -1,5 +1,6 @@
 // The design's joints, and when each one bonds.
 
+import ./board { Board }
 import ./bond { Bond }
 import ./contact { Surface }
 import ./cure { Cure }
@@ -12,15 +13,24 @@ const max_tilt_degrees = 5.0
 
 // A checked joint.
 pub type Seam {
-  joint: Size,
+  pub readonly joint: Size,
   tab: Surface,
   landing: Surface,
   pub readonly cure: Cure,
   pub readonly bond: Bond? = none,
 }
   claim (@bond is not none) == (@cure.bonded_at is not none)
+  claim if @bond is some(bond) { bond.joint == @joint }
 
 pub fn seams(sheet: Sheet, joints: [Joint]) -> List<Seam> fails DesignError {
+  claim if succeeds {
+    result.size == joints.size and every index, seam in result {
+      seam.joint == index
+        and seam.cure.needed == joints[index].ticks
+        and seam.cure.touches.is_empty()
+    }
+  }
+
   var checked = List<Seam>()
   for index, joint in joints {
     (tab, landing) = (surface(sheet, joint.tab, index), surface(sheet, joint.landing, index))
@@ -46,16 +56,44 @@ fn surface(sheet: Sheet, patch: Patch, joint: Size) -> Surface fails DesignError
 
 pub fn Seam.is_bonded(self) -> Bool { @cure.bonded_at is not none }
 
+// Whether glue could bridge the patches.
+pub fn Seam.is_touching(self, board: Board, placements: [Placement]) -> Bool {
+  contact.facing(board, @landing, @tab, placements) is some(facing)
+    and facing.is_within_tilt(max_tilt_degrees)
+    and board.is_within(facing.widest_gap, board.glue_film())
+}
+
+// Whether its cure has counted each of this many ticks, or else has no more need to.
+pub spec fn Seam.is_up_to(self, tick: Int) -> Bool {
+  @cure.touches.size == tick or (@cure.bonded_at is not none and @cure.touches.size < tick)
+}
+
+// Whether it has counted just one more tick than `before`, unless that had bonded.
+pub spec fn Seam.is_after_observing(
+  self,
+  before: Seam,
+  board: Board,
+  placements: [Placement],
+) -> Bool {
+  if before.cure.bonded_at is not none { return identical(self, before) }
+
+  @joint == before.joint
+    and identical(@tab, before.tab)
+    and identical(@landing, before.landing)
+    and @cure.needed == before.cure.needed
+    and @cure.touches == before.cure.touches + [before.is_touching(board, placements)]
+}
+
 // Call this at the end of every tick.
 pub fn Seam.observe(edit self, sheet: Sheet, placements: [Placement], tick: Int) {
+  proved require @is_up_to(tick - 1)
+
   // A bond is never undone, or made again somewhere else.
-  claim if old @bond is not none { identical(@bond, old @bond) }
+  claim if old @bond is not none { identical(self, old self) }
+  claim @is_after_observing(old self, sheet.board, placements) and @is_up_to(tick)
 
   if @is_bonded() { return }
 
-  is_touching = contact.facing(sheet.board, @landing, @tab, placements) is some(facing)
-    and facing.is_within_tilt(max_tilt_degrees)
-    and sheet.board.is_within(facing.widest_gap, sheet.board.glue_film())
-  @cure.observe(is_touching, tick)
+  @cure.observe(@is_touching(sheet.board, placements), tick)
   if @cure.bonded_at is not none { @bond = Bond.new(sheet, @joint, @landing, @tab, placements) }
 }
