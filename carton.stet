@@ -23,6 +23,8 @@ pub type Folding {
   layers: Layers = Layers.new(),
   ticks_done: Int = 0,
   obstructions: List<Obstruction> = [],
+  // The angles partway through the last tick, after the folds moved and before the springs did.
+  folded: ProofOnly<List<Angle>> = proof_only([]),
 }
   // There's a seam for each joint, in order, and it has counted every tick until it bonded.
   claim every joint, seam in @seams { seam.joint == joint and seam.is_up_to(@ticks_done) }
@@ -57,6 +59,10 @@ export fn Folding.step(edit self) {
     if seam.is_bonded() { identical(@seams[i], seam) }
   }
 
+  // The folds' move and the springs' were each found clear, and tore none of the bonds.
+  claim is_cleared(@sheet, old @seams, old @angles, @folded)
+  claim is_cleared(@sheet, old @seams, @folded, @angles)
+
   // Each other joint is observed just once, at the angles that the tick ends with.
   claim @ticks_done == old @ticks_done + 1 and identical(@sheet, old @sheet)
   claim every i, seam in old @seams {
@@ -66,6 +72,7 @@ export fn Folding.step(edit self) {
   tick = @ticks_done + 1
   folded = @turn_folds(tick)
   for crease, angle in folded { @springs[crease].bend_to(angle) }
+  @folded = proof_only(folded)
   sprung = @after_springing(folded, tick)
 
   placements = @sheet.place(sprung)
@@ -81,8 +88,18 @@ export fn Folding.step(edit self) {
   @angles = sprung
 }
 
+// Whether nothing moves, or else the searches find no collision and no torn bond on the way.
+spec fn is_cleared(sheet: Sheet, seams: [Seam], from: [Angle], to: [Angle]) -> Bool {
+  to == from
+    or (collision.first_hit(sheet, from, to) is none and every seam in seams {
+      if seam.bond is some(bond) { bond.tear_time(sheet, from, to) is none }
+    })
+}
+
 // Stops and reports the folds that are blocked, and returns the angles that the others reach.
 fn Folding.turn_folds(edit self, tick: Int) -> List<Angle> {
+  claim is_cleared(@sheet, @seams, @angles, result)
+
   wanted = @plan.advance(tick, @angles)
   moved = motion.step(@sheet, @bonds(), @angles, wanted)
   for stop in moved.stops {
@@ -103,6 +120,8 @@ fn Folding.after_springing(self, angles: [Angle], tick: Int) -> List<Angle> {
   claim every crease, angle in angles {
     if @plan.holder(crease, tick) is not none or @is_glued(crease) { result[crease] == angle }
   }
+
+  claim is_cleared(@sheet, @seams, angles, result)
 
   wanted = List<Angle>.filled_by(angles.size, crease => {
     is_free = @plan.holder(crease, tick) is none and not @is_glued(crease)

@@ -27,6 +27,11 @@ pub fn step(sheet: Sheet, bonds: [Bond], from: [Angle], wanted: [Angle]) -> Step
   // A crease that's stopped stays where it was, and each other takes its whole step.
   claim is_all_or_nothing(from, wanted, result.angles, result.stops)
 
+  // A stop that's put down to glue names the joint of one of the bonds.
+  claim every stop in result.stops {
+    if stop.cause is :glued(joint) { bonds.any(bond => bond.joint == joint) }
+  }
+
   // Nothing is stopped unless something was found in the way.
   claim result.stops.is_empty() or first_block(sheet, bonds, from, wanted) is not none
 
