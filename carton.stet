@@ -63,6 +63,15 @@ export fn Folding.step(edit self) {
   claim is_cleared(@sheet, old @seams, old @angles, @folded)
   claim is_cleared(@sheet, old @seams, @folded, @angles)
 
+  // Only a fold turns a crease that a fold or a bond holds, and only its spring turns any other.
+  claim @plan.folds == old @plan.folds and @angles.size == @folded.size == old @angles.size
+  claim every crease, angle in @folded {
+    (@plan.is_holding(crease, @ticks_done) or angle == (old @angles)[crease])
+      and if @plan.is_holding(crease, @ticks_done) or (old self).is_glued(crease) {
+        @angles[crease] == angle
+      }
+  }
+
   // Each other joint is observed just once, at the angles that the tick ends with.
   claim @ticks_done == old @ticks_done + 1 and identical(@sheet, old @sheet)
   claim every i, seam in old @seams {
@@ -99,6 +108,8 @@ spec fn is_cleared(sheet: Sheet, seams: [Seam], from: [Angle], to: [Angle]) -> B
 // Stops and reports the folds that are blocked, and returns the angles that the others reach.
 fn Folding.turn_folds(edit self, tick: Int) -> List<Angle> {
   claim is_cleared(@sheet, @seams, @angles, result)
+  claim result.size == @angles.size and @plan.folds == old @plan.folds
+  claim every crease, angle in @angles { @plan.is_holding(crease, tick) or result[crease] == angle }
 
   wanted = @plan.advance(tick, @angles)
   moved = motion.step(@sheet, @bonds(), @angles, wanted)
@@ -118,7 +129,13 @@ fn Folding.after_springing(self, angles: [Angle], tick: Int) -> List<Angle> {
   // A crease doesn't spring while a fold or glue holds it.
   claim result.size == angles.size
   claim every crease, angle in angles {
-    if @plan.holder(crease, tick) is not none or @is_glued(crease) { result[crease] == angle }
+    if @plan.is_holding(crease, tick) or @is_glued(crease) { result[crease] == angle }
+  }
+
+  // One that does move takes its spring's step.
+  claim every crease, angle in angles {
+    result[crease] == angle
+      or (crease < @springs.size and result[crease] == @springs[crease].relax(angle))
   }
 
   claim is_cleared(@sheet, @seams, angles, result)

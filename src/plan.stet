@@ -13,8 +13,37 @@ pub type Plan {
   // The last tick in which any fold has its crease.
   pub readonly end: Int,
 }
+  claim @progress.size == @folds.size
+  claim is_index(@by_crease, @folds)
+  claim every turns in @by_crease { is_in_turn(turns, @folds) }
+
+// Whether each crease's list has all of that crease's folds, and no others.
+spec fn is_index(by_crease: [List<Size>], folds: [Fold]) -> Bool {
+  every index, fold in folds {
+    fold.crease < by_crease.size and by_crease[fold.crease].has(index)
+  }
+    and every crease, turns in by_crease {
+      every index in turns { index < folds.size and folds[index].crease == crease }
+    }
+}
+
+// Whether each of these folds lets go before the later ones begin.
+spec fn is_in_turn(turns: [Size], folds: [Fold]) -> Bool {
+  every j, later in turns {
+    later < folds.size and every i in 0..j {
+      turns[i] < folds.size and release(folds[turns[i]]) <= folds[later].start
+    }
+  }
+}
+
+// Whether a fold is turning or holding its crease during this tick.
+pub spec fn is_active(fold: Fold, tick: Int) -> Bool {
+  fold.start < tick <= fold.start + fold.ticks + fold.hold
+}
 
 pub fn Plan.new(folds: [Fold], crease_count: Size) -> Plan fails DesignError {
+  claim if succeeds { result.folds == folds }
+
   var by_crease = List.filled(crease_count, List<Size>())
   for index, fold in folds {
     if fold.crease >= crease_count { fail :unknown_crease(fold.crease) }
@@ -36,8 +65,17 @@ pub fn Plan.new(folds: [Fold], crease_count: Size) -> Plan fails DesignError {
 // The last tick in which a fold has its crease.
 fn release(fold: Fold) -> Int { Int(fold.start) + fold.ticks + fold.hold }
 
+pub spec fn Plan.is_holding(self, crease: Int, tick: Int) -> Bool {
+  any fold in @folds { fold.crease == crease and is_active(fold, tick) }
+}
+
 // The fold that turns or holds a crease during this tick.
 pub fn Plan.holder(self, crease: Size, tick: Int) -> Size? {
+  claim if result is some(index) { index < @folds.size }
+  claim every index, fold in @folds {
+    (result == index) == (fold.crease == crease and is_active(fold, tick))
+  }
+
   turns = @by_crease[crease]
   fold = try turns.get(turns.partition_point(turn => @folds[turn].start < tick) - 1)
   if tick <= release(@folds[fold]) { fold } else { none }
@@ -46,6 +84,9 @@ pub fn Plan.holder(self, crease: Size, tick: Int) -> Size? {
 // Begins the folds that are due, and returns the angles that the folds ask for by the end of this
 // tick. A crease that no fold turns keeps its angle.
 pub fn Plan.advance(edit self, tick: Int, angles: [Angle]) -> List<Angle> {
+  claim result.size == angles.size and @folds == old @folds
+  claim every crease, angle in angles { @is_holding(crease, tick) or result[crease] == angle }
+
   var wanted = copy angles
   for crease, angle in angles {
     index = @holder(crease, tick) else continue
