@@ -8,7 +8,7 @@ import ./src/glue { Seam }
 import ./src/layers { Layers }
 import ./src/motion
 import ./src/order
-import ./src/plan { Plan }
+import ./src/plan { Plan, is_active }
 import ./src/report { BondedJoint, MissedJoint, Obstruction, Pose, Report, Stacking }
 import ./src/sheet { Sheet }
 import ./src/spring { Spring }
@@ -28,6 +28,10 @@ pub type Folding {
 }
   // There's a seam for each joint, in order, and it has counted every tick until it bonded.
   claim every joint, seam in @seams { seam.joint == joint and seam.is_up_to(@ticks_done) }
+  // A fold is stopped exactly if an obstruction has been reported for it.
+  claim every fold in 0..@plan.folds.size {
+    @plan.is_stopped(fold) == @obstructions.any(obstruction => obstruction.fold == fold)
+  }
 
 // Checks a design and its folds, and lays the carton flat at tick 0.
 export fn Folding.new(design: Design, folds: [Fold]) -> Folding fails DesignError {
@@ -62,6 +66,13 @@ export fn Folding.step(edit self) {
   // The folds' move and the springs' were each found clear, and tore none of the bonds.
   claim is_cleared(@sheet, old @seams, old @angles, @folded)
   claim is_cleared(@sheet, old @seams, @folded, @angles)
+
+  // A fold arrives on time unless it's stopped, and then it's reported with the angle that it
+  // keeps.
+  claim @plan.may_move(@ticks_done, old @angles, @angles)
+  claim every i in old @obstructions.size..@obstructions.size {
+    (old self).is_about(@obstructions[i], @ticks_done)
+  }
 
   // Only a fold turns a crease that a fold or a bond holds, and only its spring turns any other.
   claim @plan.folds == old @plan.folds and @angles.size == @folded.size == old @angles.size
@@ -105,15 +116,43 @@ spec fn is_cleared(sheet: Sheet, seams: [Seam], from: [Angle], to: [Angle]) -> B
     })
 }
 
+// Whether an obstruction gives this tick, a fold that's under way in it, and the angle of that
+// fold's crease. Any joint that it blames has to be bonded.
+spec fn Folding.is_about(self, obstruction: Obstruction, tick: Int) -> Bool {
+  obstruction.tick == tick
+    and @plan.folds.get(obstruction.fold) is some(fold)
+    and is_active(fold, tick)
+    and @angles.get(fold.crease) == obstruction.angle
+    and if obstruction.cause is :glued(joint) {
+      @seams.get(joint) is some(seam) and seam.bond is not none
+    }
+}
+
 // Stops and reports the folds that are blocked, and returns the angles that the others reach.
 fn Folding.turn_folds(edit self, tick: Int) -> List<Angle> {
   claim is_cleared(@sheet, @seams, @angles, result)
   claim result.size == @angles.size and @plan.folds == old @plan.folds
   claim every crease, angle in @angles { @plan.is_holding(crease, tick) or result[crease] == angle }
+  claim @plan.may_move(tick, @angles, result)
+  claim (old @obstructions).is_prefix_of(@obstructions)
+  claim every i in old @obstructions.size..@obstructions.size {
+    (old self).is_about(@obstructions[i], tick)
+  }
 
   wanted = @plan.advance(tick, @angles)
   moved = motion.step(@sheet, @bonds(), @angles, wanted)
-  for stop in moved.stops {
+  for at, stop in moved.stops {
+    invariant @plan.folds == old @plan.folds and (old @obstructions).is_prefix_of(@obstructions)
+    invariant every index, fold in @plan.folds {
+      @plan.is_stopped(index)
+        == ((old @plan).is_stopped(index)
+          or (is_active(fold, tick) and moved.stops[..at].any(done => done.crease == fold.crease)))
+    }
+
+    invariant every i in old @obstructions.size..@obstructions.size {
+      (old self).is_about(@obstructions[i], tick)
+    }
+
     fold = @plan.holder(stop.crease, tick) else panic("only a fold was turning a crease")
     cause = order.explain(@sheet, @plan, @angles, wanted, fold, stop.cause)
     @obstructions.push(Obstruction { fold, tick, angle: @angles[stop.crease], cause })

@@ -18,6 +18,9 @@ pub fn explain(
   fold: Size,
   cause: Cause,
 ) -> Cause {
+  claim result == cause
+    or (cause is :collision(a, b) and result is :wrong_order(c, d, _) and (a, b) == (c, d))
+
   :collision(panel, blocker) = cause else return cause
 
   ours = plan.folds[fold].crease

@@ -43,6 +43,9 @@ pub spec fn is_active(fold: Fold, tick: Int) -> Bool {
 
 pub fn Plan.new(folds: [Fold], crease_count: Size) -> Plan fails DesignError {
   claim if succeeds { result.folds == folds }
+  claim if succeeds {
+    every index in 0..folds.size { not result.is_stopped(index) }
+  }
 
   var by_crease = List.filled(crease_count, List<Size>())
   for index, fold in folds {
@@ -69,6 +72,22 @@ pub spec fn Plan.is_holding(self, crease: Int, tick: Int) -> Bool {
   any fold in @folds { fold.crease == crease and is_active(fold, tick) }
 }
 
+pub spec fn Plan.is_stopped(self, fold: Int) -> Bool { @progress.get(fold) is some(:stopped(_)) }
+
+// Whether a tick's move keeps to the plan: a stopped fold leaves its crease as it was, and any
+// other has its crease at the target from when it's due until it lets go.
+pub spec fn Plan.may_move(self, tick: Int, from: [Angle], to: [Angle]) -> Bool {
+  from.size == to.size and every index, fold in @folds {
+    if is_active(fold, tick) and fold.crease < to.size {
+      if @is_stopped(index) {
+        to[fold.crease] == from[fold.crease]
+      } else {
+        tick < fold.start + fold.ticks or to[fold.crease] == fold.to
+      }
+    }
+  }
+}
+
 // The fold that turns or holds a crease during this tick.
 pub fn Plan.holder(self, crease: Size, tick: Int) -> Size? {
   claim if result is some(index) { index < @folds.size }
@@ -86,6 +105,8 @@ pub fn Plan.holder(self, crease: Size, tick: Int) -> Size? {
 pub fn Plan.advance(edit self, tick: Int, angles: [Angle]) -> List<Angle> {
   claim result.size == angles.size and @folds == old @folds
   claim every crease, angle in angles { @is_holding(crease, tick) or result[crease] == angle }
+  claim every index in 0..@folds.size { @is_stopped(index) == (old self).is_stopped(index) }
+  claim @may_move(tick, angles, result)
 
   var wanted = copy angles
   for crease, angle in angles {
@@ -101,7 +122,14 @@ pub fn Plan.advance(edit self, tick: Int, angles: [Angle]) -> List<Angle> {
 }
 
 // A stopped fold never turns again, but it holds its crease for as long as it would have.
-pub fn Plan.stop(edit self, fold: Size) { @progress[fold] = :stopped(@start_angle(fold)) }
+pub fn Plan.stop(edit self, fold: Size) {
+  claim @folds == old @folds
+  claim every index in 0..@folds.size {
+    @is_stopped(index) == (index == fold or (old self).is_stopped(index))
+  }
+
+  @progress[fold] = :stopped(@start_angle(fold))
+}
 
 // The folds of a crease that have begun, in order of time.
 pub fn Plan.begun(self, crease: Size) -> List<Size> {
