@@ -83,10 +83,18 @@ export fn Folding.step(edit self) {
       }
   }
 
-  // Each other joint is observed just once, at the angles that the tick ends with.
+  // Each joint that hasn't bonded is observed just once, at the angles that the tick ends with.
   claim @ticks_done == old @ticks_done + 1 and identical(@sheet, old @sheet)
   claim every i, seam in old @seams {
     @seams[i].is_after_observing(seam, @sheet.board, @sheet.place(@angles))
+  }
+
+  // Stacked pairs keep their order until they're unfolded, and new ones are listed as they meet.
+  claim @layers.keeps_order_of(old @layers, @sheet, old @angles, @folded, @angles)
+  claim if @angles == old @angles {
+    @layers.stackings == old @layers.stackings
+  } else {
+    @layers.adds_touching_to(old @layers, @sheet, @angles)
   }
 
   tick = @ticks_done + 1
@@ -101,7 +109,7 @@ export fn Folding.step(edit self) {
   if sprung == @angles { return }
 
   unfolded = @layers.stackings.filter(stacking => {
-    layers.is_unfolded(@sheet, stacking, placements, crease => folded[crease] != @angles[crease])
+    layers.is_unfolded(@sheet, stacking, @angles, folded, sprung, placements)
   })
 
   @layers.update(unfolded, layers.touching(@sheet, sprung, placements))

@@ -40,6 +40,30 @@ pub fn Layers.update(edit self, unfolded: [Stacking], touching: [Stacking]) {
   @stackings = kept
 }
 
+// Whether it still has each earlier pair, unless a crease between the two has turned in this tick,
+// and they were then found to be unfolded.
+pub spec fn Layers.keeps_order_of(
+  self,
+  earlier: Layers,
+  sheet: Sheet,
+  before: [Angle],
+  folded: [Angle],
+  after: [Angle],
+) -> Bool {
+  every stacking in earlier.stackings {
+    @stackings.has(stacking)
+      or (is_turned(sheet, stacking, before, after)
+        and is_unfolded(sheet, stacking, before, folded, after, sheet.place(after)))
+  }
+}
+
+// Whether it lists each pair that's found together at these angles, and has gained no other.
+pub spec fn Layers.adds_touching_to(self, earlier: Layers, sheet: Sheet, angles: [Angle]) -> Bool {
+  found = touching(sheet, angles, sheet.place(angles))
+  every stacking in found { @stackings.any(listed => same_panels(listed, stacking)) }
+    and every listed in @stackings { earlier.stackings.has(listed) or found.has(listed) }
+}
+
 // The panels that lie on each other now.
 pub fn touching(sheet: Sheet, angles: [Angle], placements: [Placement]) -> List<Stacking> {
   reach = sheet.board.stacking_gap()
@@ -76,17 +100,28 @@ fn approach(sheet: Sheet, angles: [Angle], panel: Size, face: Face, other: Size)
   0
 }
 
-// Whether two panels have stopped being stacked. Springing a little way apart isn't enough, but any
-// gap that a fold opens is. `was_folded` says whether a fold has just turned a crease.
+// Whether two panels have stopped being stacked, in a tick whose folds took the creases from
+// `before` to `folded`, and whose springs took them on to `after`, which gives these placements.
+// Springing a little way apart isn't enough, but any gap that a fold opens is.
 pub fn is_unfolded(
   sheet: Sheet,
   stacking: Stacking,
+  before: [Angle],
+  folded: [Angle],
+  after: [Angle],
   placements: [Placement],
-  was_folded: fn(Size) -> Bool,
 ) -> Bool {
+  if not is_turned(sheet, stacking, before, after) { return false }
+
   width = gap(sheet, stacking, placements) else return true
   not sheet.board.is_within(width, sheet.board.stacking_gap())
-    and sheet.path(stacking.upper, stacking.lower).any(link => was_folded(link.hinge.crease))
+    and is_turned(sheet, stacking, before, folded)
+}
+
+// Whether any crease between two panels differs from one set of angles to another.
+fn is_turned(sheet: Sheet, stacking: Stacking, from: [Angle], to: [Angle]) -> Bool {
+  sheet.path(stacking.upper, stacking.lower)
+    .any(link => from[link.hinge.crease] != to[link.hinge.crease])
 }
 
 // The narrowest gap between two faces, or none if they aren't lying over each other.
