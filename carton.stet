@@ -35,9 +35,10 @@ pub type Folding {
 
 // Checks a design and its folds, and lays the carton flat at tick 0.
 export fn Folding.new(design: Design, folds: [Fold]) -> Folding fails DesignError {
-  // Each joint needs the count of ticks that its design gives.
+  // It has the folds that it was given, and each joint needs the ticks that its design gives.
   claim if succeeds {
     result.ticks_done == 0
+      and result.plan.folds == folds
       and result.seams.map(seam => seam.cure.needed) == design.joints.map(joint => joint.ticks)
   }
 
@@ -73,6 +74,12 @@ export fn Folding.step(edit self) {
   claim every i in old @obstructions.size..@obstructions.size {
     (old self).is_about(@obstructions[i], @ticks_done)
   }
+
+  // No fold is stopped unless the move that the plan asked for wasn't clear.
+  claim @obstructions.size == old @obstructions.size
+    or any Plan.advance(_, _, _) returned wanted {
+      not is_cleared(@sheet, old @seams, old @angles, wanted)
+    }
 
   // Only a fold turns a crease that a fold or a bond holds, and only its spring turns any other.
   claim @plan.folds == old @plan.folds and @angles.size == @folded.size == old @angles.size
@@ -229,6 +236,8 @@ export fn Folding.stackings(self) -> List<Stacking> { @layers.stackings }
 
 // What has happened so far.
 export fn Folding.report(self) -> Report {
+  claim result.obstructions == @obstructions
+
   // Every joint is reported, as bonded if it is and as missed if it isn't.
   claim result.bonded.size + result.missed.size == @seams.size
   claim every joint, seam in @seams {

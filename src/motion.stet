@@ -33,7 +33,8 @@ pub fn step(sheet: Sheet, bonds: [Bond], from: [Angle], wanted: [Angle]) -> Step
   }
 
   // Nothing is stopped unless something was found in the way.
-  claim result.stops.is_empty() or first_block(sheet, bonds, from, wanted) is not none
+  claim result.stops.is_empty()
+    or (wanted != from and first_block(sheet, bonds, from, wanted) is not none)
 
   var angles = copy wanted, stops = List<Stop>()
   while angles != from and first_block(sheet, bonds, from, angles) is some(block) {
