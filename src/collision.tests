@@ -48,3 +48,9 @@ test "the search agrees with trying many moments" (to: [Degrees; 3]) {
     expect sheet.slabs[0].overlaps(sheet.slabs[3], swing.at(time), -1e-9)
   }
 }
+
+test "a route isn't clear if its panels already overlap, though they never move" {
+  (flap, is_clear) = each((90, true), (45, false))
+  angles = in_angles([90, 90, 90, 90, 90, flap])
+  expect is_clear_route(Sheet.new(tray()), 5, 6, [angles, angles]) == is_clear
+}
