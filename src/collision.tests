@@ -30,8 +30,43 @@ test "a flap can't jump through a lid in one step" {
   expect hit(sheet, [90, 90, 90, 90, 90, 0], [90, 90, 90, 90, 90, 170]) == (5, 6)
 }
 
+test "a flap that only grazes a roof on its way past is caught, wherever its step begins and ends" {
+  (depth, expected) = each((0.024, none), (0.051, (0, 3)))
+
+  // The far corner of the flap's tip, 200 out and 1 across, is what reaches highest.
+  height = (200.0 * 200.0 + 1.0).sqrt() - depth
+  sheet = Sheet.new(Design { ..strip([200, 300, height, 400]), base: 1 })
+  for from in 60..88 {
+    for to in 94..120 by 3 { expect hit(sheet, [from, 90, 90], [to, 90, 90]) == expected }
+  }
+}
+
+test "two panels that touch may take a stride only if it sags by no more than a twentieth" {
+  (sag, is_parted) = each((0.049, true), (0.051, false))
+  (slabs, flat) = (Sheet.new(strip([10, 10])).slabs, Placement.identity())
+  expect stay_parted(slabs[0], slabs[1], flat, flat, sag, 0.025) == is_parted
+}
+
 test "of several panels in the way, the nearest is the one that's hit" {
   expect hit(Sheet.new(tray()), [90, 90, 90, 90, 0, 90], [90, 90, 90, 90, 180, 90]) == (5, 6)
+}
+
+type TrayPanel = Int where 0 <= it < 7
+
+test "leaving out the pairs that are far apart loses no collision" (
+  base: TrayPanel,
+  to: [Degrees; 6],
+) {
+  sheet = Sheet.new(Design { ..tray(), base })
+  (from, target) = (in_angles([90, 90, 90, 90, 0, 0]), in_angles(to))
+  var times = List<F64>()
+  for b in 0..7 {
+    for a in 0..b {
+      if hit_time(sheet, a, b, from, target) is some(time) { times.push(time) }
+    }
+  }
+
+  expect first_hit(sheet, from, target)?.time == times.min()
 }
 
 test "the search agrees with trying many moments" (to: [Degrees; 3]) {

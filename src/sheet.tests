@@ -7,6 +7,10 @@ test "panels hang from the base, whichever it is" {
   expect sheet.hinges.map(hinge => hinge?.parent) == [1, 2, none, 2]
 }
 
+test "a panel's span reaches from a corner of one face to the far corner of the other" {
+  expect Sheet.new(strip([10])).spans[0] >= vec3(10.0, 50.0, 1.0).length()
+}
+
 test "a thickness has to be a positive number" {
   thickness = each(0.0, -1.0, 0.0 / 0.0, F64.infinity())
   expect Sheet.new(Design { ..strip([10]), thickness }) fails :bad_thickness

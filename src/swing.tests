@@ -1,6 +1,6 @@
 import vectors { vec3 }
 import ./design { degree }
-import ./samples { Degrees, in_angles, tray }
+import ./samples { Degrees, in_angles, strip, tray }
 
 type TrayPanel = Int where 0 <= it < 7
 
@@ -30,4 +30,18 @@ test "the sag covers a wide crease that passes through flat" {
   (from, to) = (in_angles([-1, 0, 0, 0, 0, 0]), in_angles([1, 0, 0, 0, 0, 0]))
   swing = Swing.new(Sheet.new(design), 0, 1, from, to)
   expect (swing.at(0.5).at - swing.at(0.0).at.mix(swing.at(1.0).at, 0.5)).length() <= swing.sag(1.0)
+}
+
+test "the bounds cover tiny panels that a long one, or a wide crease, swings far" {
+  (middle, radius) = each((500.0, 0.0), (1.0, 500.0))
+  var design = strip([1, middle, 1, 1])
+  for edit panel in design.panels {
+    for edit corner in panel.outline { corner.y /= 50.0 }
+  }
+
+  design.creases[0].radius = radius
+  swing = Swing.new(Sheet.new(design), 0, 3, in_angles([80, 0, 0]), in_angles([100, 0, 0]))
+  track = [0.0, 0.5, 1.0].map(time => swing.at(time).transform_point(vec3(middle + 3.0, 0.0, -0.5)))
+  expect (track[2] - track[0]).length() <= swing.speed
+  expect (track[1] - track[0].mix(track[2], 0.5)).length() <= swing.sag(1.0)
 }
