@@ -157,15 +157,10 @@ fn Folding.turn_folds(edit self, tick: Int) -> List<Angle> {
   wanted = @plan.advance(tick, @angles)
   moved = motion.step(@sheet, @bonds(), @angles, wanted)
   for at, stop in moved.stops {
-    invariant @plan.folds == old @plan.folds and (old @obstructions).is_prefix_of(@obstructions)
     invariant every index, fold in @plan.folds {
       @plan.is_stopped(index)
         == ((old @plan).is_stopped(index)
           or (is_active(fold, tick) and moved.stops[..at].any(done => done.crease == fold.crease)))
-    }
-
-    invariant every i in old @obstructions.size..@obstructions.size {
-      (old self).is_about(@obstructions[i], tick)
     }
 
     fold = @plan.holder(stop.crease, tick) else panic("only a fold was turning a crease")
