@@ -133,7 +133,8 @@ fn shuffle<T: Clone>(random: &mut Random, items: &mut [T]) -> Vec<usize> {
     for i in 1..places.len() {
         places.swap(i, random.below(i + 1));
     }
-    for (item, &place) in items.to_vec().into_iter().zip(&places) {
+    let unshuffled = items.to_vec();
+    for (item, &place) in unshuffled.into_iter().zip(&places) {
         items[place] = item;
     }
     places
