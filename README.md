@@ -70,14 +70,20 @@ The shipping case takes about 10 ms in all, or 0.2 s with rounded flaps of 68 co
 
 ## What's proved, and what isn't
 
-Proved:
-- A joint bonds exactly when its patches have been seen touching for the full count of ticks without a break. It then stays bonded. Every joint is reported as bonded or as missed.
-- In each step, a crease either takes the whole step or is stopped where it was. If no collision or torn bond is found, nothing is stopped.
-- The angle that's worked out for a fold never overshoots, and reaches the target exactly and on time.
-- A crease doesn't spring while it's counted as held by a fold or by glue. A spring's step goes toward its rest angle, and never past it.
-- A stacked pair keeps its order until it's found to be unfolded, and is never listed twice or both ways round.
-- Later ticks don't change an obstruction that has been reported, so the first stays the first.
+The proofs cover what each tick does with the geometry's answers, whatever those are. The geometry itself is only tested.
 
-Checked on every step: creases move only after the search for collisions and torn bonds has passed that very step.
+| Rule | Proved | Only tested |
+|-|-|-|
+| Poses | Nothing | That panels keep their shape, and stay on their creases |
+| Collisions and tears | The angles that a tick keeps are reached by two moves, the folds' and the springs'. The search passed each move that turns anything, for all the panels and every bond | That the search misses nothing |
+| Folds | A fold is at its target from when it's due until it lets go, unless an obstruction is reported for it. From that tick on it leaves its crease as it was. No fold is stopped in a tick whose planned move was found clear. The formula for a fold's angle never overshoots | That a fold turns evenly from where its crease was, that what's found is really in the way, and which folds are blamed for it |
+| Obstructions | Each gives its own tick, a fold that had its crease then, and the angle that the crease kept. `Glued` names a joint that had already bonded. Later ticks don't change one, so the first stays the first | Which panels or which bonded joint it names, the order within a tick, and the finding of a wrong order |
+| Glue | Until it bonds, each joint is observed once in every tick, at the angles that the tick ends with. It bonds in the first tick that completes its count of unbroken touch, and stays bonded. The report gives that tick, or else lists the joint as missed, with its longest touch | Whether two patches touch |
+| Stacks | A pair keeps its order unless a crease between the two turns and they're found to be unfolded. After a tick that moves anything, each pair that's found together is listed, and no other is added. None is listed twice, or both ways round | Which creases lie between two panels, whether they're together or unfolded, and which is on top |
+| Springs | A crease doesn't spring while one of the plan's folds turns or holds it, or while a bond holds it. A spring's step goes toward its rest angle at its own rate, and never past it | Which creases a bond holds, that the rest angle follows each fold, and that a free spring moves unless it's blocked |
 
-Only tested: all the geometry, and the code that feeds it to those rules. That covers poses, the search for collisions and tears, whether patches touch, which fold or bond holds a crease, which flap is on top or unfolded, the finding of a wrong order, and the checks on a design. Beside the examples in the .tests files, hosts/rust/tests/rules/ tries 8,000 random designs against separate, plain geometry.
+The second row is a check that's made on every step: the library runs the search, and stops creases until it passes. What's proved is that no move gets around it.
+
+The proofs are about calls that return. That no call panics, that `finish` ends, and the checks on a design are only tested.
+
+Beside the examples in the .tests files, hosts/rust/tests/rules/ folds 8,000 random designs, less the quarter whose panels overlap when flat, and compares every tick with separate, plain geometry. They vary in thickness, base, outlines, patches and numbering. Each rule is checked both ways: what's reported really happened, and what happened is reported. A wrong order's swap is tried on its two panels. The plain geometry samples moments of a step, so a brief graze can slip past it, and src/collision.tests has examples of those.
