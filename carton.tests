@@ -307,13 +307,25 @@ test "a flap that's raised against a lid from inside is still the lower" {
   expect finished(tray(), folds).order() == [(5, 6)]
 }
 
-test "springing a little way open isn't unfolding" {
+// The flap ends far from the lid's crease, so a lid that opens a little leaves a wide gap.
+fn tray_with_narrow_flap() -> Design {
   var design = tray()
   design.panels[6].outline = rectangle(0.0, 70.0, 20.0, 15.0)
+  design
+}
+
+test "springing a little way open isn't unfolding" {
+  design = tray_with_narrow_flap()
   closing = walls() + [fold(5, 90, 10), fold(4, 90, 20)]
   expect finished(springy(design, 4, 10), closing).order() == [(5, 6)]
   expect finished(springy(design, 4, 40), closing).order() == []
   expect finished(design, closing + [fold(4, 80, 30)]).order() == []
+}
+
+test "a lid that has sprung open isn't unfolded by pressing it partway back" {
+  design = springy(tray_with_narrow_flap(), 4, 10)
+  folds = walls() + [fold(5, 90, 10), fold(4, 90, 20), fold(4, 85, 50)]
+  expect finished(design, folds).order() == [(5, 6)]
 }
 
 test "a flap that's flipped in one tick changes faces" {
