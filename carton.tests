@@ -328,6 +328,22 @@ test "a lid that has sprung open isn't unfolded by pressing it partway back" {
   expect finished(design, folds).order() == [(5, 6)]
 }
 
+type Sprung = Int where 0 <= it <= 30
+type Pace = u32 where 1 <= it <= 40
+
+test "a fold unstacks a sprung lid only by opening it" (sprung: Sprung, gape: Sprung, ticks: Pace) {
+  design = springy(tray_with_narrow_flap(), 4, sprung)
+  folds = walls() + [fold(5, 90, 10), fold(4, 90, 20), fold(4, 90 - gape, 60, ticks)]
+  var folding = Folding.new(design, folds)
+  while folding.tick() < 60 + ticks {
+    folding.step()
+    if folding.tick() >= 30 and gape <= sprung { expect folding.order() == [(5, 6)] }
+  }
+
+  // The flap's edge is 20 from the lid's crease, so the gap passes 0.75 at 2.1 degrees.
+  if gape > sprung { expect folding.order().is_empty() == (gape > 2) }
+}
+
 test "a flap that's flipped in one tick changes faces" {
   expect finished(strip([30, 20]), [fold(0, 180), fold(0, -180, 10, ticks: 1)]).stackings()
     == [Stacking { upper: 1, upper_face: :back, lower: 0, lower_face: :back }]
