@@ -102,7 +102,8 @@ fn approach(sheet: Sheet, angles: [Angle], panel: Size, face: Face, other: Size)
 
 // Whether two panels have stopped being stacked, in a tick whose folds took the creases from
 // `before` to `folded`, and whose springs took them on to `after`, which gives these placements.
-// Springing a little way apart isn't enough, but any gap that a fold opens is.
+// A gap that's too wide for a stack only counts if the folds widened it, so a flap may spring a
+// little way open and be pressed back.
 pub fn is_unfolded(
   sheet: Sheet,
   stacking: Stacking,
@@ -115,7 +116,13 @@ pub fn is_unfolded(
 
   width = gap(sheet, stacking, placements) else return true
   not sheet.board.is_within(width, sheet.board.stacking_gap())
-    and is_turned(sheet, stacking, before, folded)
+    and is_widened(sheet, stacking, before, folded)
+}
+
+fn is_widened(sheet: Sheet, stacking: Stacking, from: [Angle], to: [Angle]) -> Bool {
+  earlier = gap(sheet, stacking, sheet.place(from)) else F64.infinity()
+  later = gap(sheet, stacking, sheet.place(to)) else F64.infinity()
+  later > earlier + sheet.board.rounding()
 }
 
 // Whether any crease between two panels differs from one set of angles to another.

@@ -136,10 +136,11 @@ fn a_pair_is_dropped_exactly_when_it_is_unfolded() {
             let (before, after) = (&run.frames[tick - 1], &run.frames[tick]);
             let folded = run.folded(tick, tick + 1);
             for &pair in &before.stackings {
-                let mut between = run.shape.between(pair.upper, pair.lower);
-                let was_folded = between.any(|crease| folded[crease] != before.degrees[crease]);
+                let [gap_before, gap_folded] = [&before.degrees, &folded]
+                    .map(|degrees| gap(&run.shape, degrees, pair).unwrap_or(f64::INFINITY));
+                let was_opened = gap_folded > gap_before + ROUNDING;
                 let is_unfolded = gap(&run.shape, &after.degrees, pair)
-                    .is_none_or(|gap| was_folded && !is_close(gap));
+                    .is_none_or(|gap| was_opened && !is_close(gap));
                 assert_eq!(
                     after.stackings.contains(&pair),
                     !is_unfolded,
