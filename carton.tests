@@ -228,6 +228,13 @@ test "a bond stretches by a quarter of the thickness, and no more" {
   expect finished(hem(), [fold(0, 180), opening]).degrees() == [179.51]
 }
 
+test "a bond isn't torn by the part of its tab that has landed on no glue" {
+  var design = narrow_hem()
+  design.joints[0].tab.outline = design.panels[1].outline
+  design.joints[0].ticks = 2
+  expect finished(design, [fold(0, 180, ticks: 180)]).report().obstructions == []
+}
+
 test "a fold that would tear a bond names its joint, though an earlier joint was missed" {
   var design = hem()
   design.joints.insert(0, Joint { ..design.joints[0], tab: patch(1, :back, 55.0) })
