@@ -235,6 +235,32 @@ test "a bond isn't torn by the part of its tab that has landed on no glue" {
   expect finished(design, [fold(0, 180, ticks: 180)]).report().obstructions == []
 }
 
+type Reach = Int where 2 <= it <= 30
+
+// A hem whose patches reach this far from its crease, with either one as the tab.
+fn uneven_hem(on_flap: Reach, on_parent: Reach, is_swapped: Bool) -> Design {
+  flap = Patch { panel: 1, face: :front, outline: rectangle(30.0, 10.0, F64(on_flap), 30.0) }
+  outline = rectangle(30.0 - F64(on_parent), 10.0, F64(on_parent), 30.0)
+  parent = Patch { panel: 0, face: :front, outline }
+  (tab, landing) = if is_swapped { (parent, flap) } else { (flap, parent) }
+  Design { ..hem(), joints: [Joint { tab, landing, ticks: 1 }] }
+}
+
+test "a bond holds just where its patches overlap, whichever of them is the tab" (
+  on_flap: Reach,
+  on_parent: Reach,
+  is_swapped: Bool,
+) {
+  design = uneven_hem(on_flap, on_parent, is_swapped)
+  pressed = finished(design, [fold(0, 170), fold(0, 180, 10, ticks: 100)]).report()
+  expect pressed.bonded.size == 1 and pressed.obstructions == []
+
+  // Pulled open, it stops when the overlap's far edge has risen by a quarter of the thickness.
+  pulled = finished(design, [fold(0, 180, hold: 1), fold(0, 170, 11, ticks: 1000)])
+  rise = (180.0 - pulled.degrees()[0]).to_radians() * F64(min(on_flap, on_parent))
+  expect 0.24 < rise < 0.26
+}
+
 test "a fold that would tear a bond names its joint, though an earlier joint was missed" {
   var design = hem()
   design.joints.insert(0, Joint { ..design.joints[0], tab: patch(1, :back, 55.0) })
