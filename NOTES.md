@@ -21,6 +21,7 @@
 - Only panels collide. The curved board in a bend, and the machine's table and tools, aren't modeled.
 - A crease that's let go undoes up to `spring_back` of its last bend, so one that's unfolded doesn't stay quite flat. A spring whose step is blocked waits, and tries again in the next tick.
 - Only the two patches of one joint bond. They touch if they overlap at all, are within 5 degrees of parallel, and glue can bridge the whole overlap. A tick counts if they touch at its start and its end, so a `hold` of n ticks sets a glue of n ticks.
+- A bond holds just where its two patches overlapped, and its stretch is measured there.
 - A bond stops every crease between its two panels from springing. Folds may still turn those creases together, as when a tube that was glued flat is opened out, but the plan has to turn each of them.
 - Two panels become stacked when they come close within 30 degrees of parallel. They're unfolded when they tilt past that or stop overlapping, or when a fold widens the gap between them beyond what a stack allows. Springing a little apart isn't unfolding, and nor is being pressed back.
 - If two stacked panels were both folded toward each other, or both away, the one with the higher number is called the upper.

@@ -7,7 +7,7 @@ import ./polygon { Vec3 }
 import ./sheet { Sheet }
 import ./swing { Swing }
 
-// A corner of the tab, and where it bonded relative to the landing's panel.
+// A corner of the part of the tab that bonded, and where it did so relative to the landing's panel.
 data Pin { corner: Vec3, anchor: Vec3 }
 
 pub type Bond {
@@ -32,8 +32,8 @@ pub fn Bond.new(
     landing_panel: landing.panel,
     tab_panel: tab.panel,
     ring: sheet.path(landing.panel, tab.panel).map(link => link.hinge.crease),
-    pins: tab.corners(sheet.board)
-      .map(corner => Pin { corner, anchor: relative.transform_point(corner) }),
+    pins: contact.overlap(sheet.board, landing, tab, relative)
+      .map(anchor => Pin { corner: inverse(relative).transform_point(anchor), anchor }),
   }
 }
 
@@ -49,7 +49,7 @@ pub fn Bond.tear_time(self, sheet: Sheet, from: [Angle], to: [Angle]) -> F64? {
   )
 }
 
-// The farthest that any corner of the tab is from where it bonded.
+// The farthest that any pin is from where it bonded.
 fn Bond.stretch(self, relative: Placement) -> F64 {
   var farthest = 0.0
   for pin in @pins {

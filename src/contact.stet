@@ -9,7 +9,7 @@ import ./polygon { Edge, Polygon, Vec3 }
 pub data Surface { panel: Size, face: Face, outline: Polygon }
 
 // Its corners in the flat sheet.
-pub fn Surface.corners(self, board: Board) -> List<Vec3> {
+fn Surface.corners(self, board: Board) -> List<Vec3> {
   @outline.edges.map(edge => Vec3.of(edge.start, outward(@face) * board.thickness / 2.0))
 }
 
@@ -25,19 +25,23 @@ pub fn facing(board: Board, a: Surface, b: Surface, placements: [Placement]) -> 
   alignment = -outward(a.face) * outward(b.face) * relative.linear.z.z
   if alignment <= 0.0 { return none }
 
-  var overlap = b.corners(board).map(corner => relative.transform_point(corner))
-
-  // The inset keeps surfaces that only meet at their edges from counting.
-  inset = board.tolerance() + board.rounding()
-  for edge in a.outline.edges { overlap = clip(overlap, edge, inset) }
-
   half = board.thickness / 2.0
-  gaps = overlap.map(corner => outward(a.face) * corner.z - half)
+  gaps = overlap(board, a, b, relative).map(corner => outward(a.face) * corner.z - half)
   (narrowest_gap, widest_gap) = (try gaps.min(), try gaps.max())
   if narrowest_gap < -half { return none }  // They're back to back.
 
   tilt = relative.linear.z.xy().length().atan2(alignment).to_degrees()
   Facing { tilt, narrowest_gap, widest_gap }
+}
+
+// The corners of the part of `b` that lies over `a`, once `relative` has placed it on `a`'s panel.
+pub fn overlap(board: Board, a: Surface, b: Surface, relative: Placement) -> List<Vec3> {
+  var corners = b.corners(board).map(corner => relative.transform_point(corner))
+
+  // The inset keeps surfaces that only meet at their edges from counting.
+  inset = board.tolerance() + board.rounding()
+  for edge in a.outline.edges { corners = clip(corners, edge, inset) }
+  corners
 }
 
 table outward(face: Face) -> F64 {

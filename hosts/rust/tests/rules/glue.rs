@@ -1,6 +1,6 @@
 //! When joints bond, and that they then hold.
 
-use crate::plain::{distance, ROUNDING};
+use crate::plain::ROUNDING;
 use crate::run::{check_runs, Run};
 use stet_carton::*;
 
@@ -27,15 +27,8 @@ fn glue_bonds_only_after_a_full_touch_and_then_holds() {
                 );
             }
 
-            let anchors = run
-                .shape
-                .corners(&run.frames[tick].degrees, tab, landing.panel);
             for frame in &run.frames[tick..] {
-                let corners = run.shape.corners(&frame.degrees, tab, landing.panel);
-                assert!(corners
-                    .iter()
-                    .zip(&anchors)
-                    .all(|(a, b)| distance(*a, *b) <= 0.25));
+                assert!(run.stretch(*bond, &frame.degrees) <= 0.25);
             }
         }
         run.report.bonded.len()

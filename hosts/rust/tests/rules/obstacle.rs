@@ -1,6 +1,5 @@
 //! What may be in a crease's way, found by trying many moments of a step.
 
-use crate::plain::distance;
 use crate::run::{moments, Run};
 use stet_carton::*;
 
@@ -73,16 +72,7 @@ impl Obstacle {
     pub fn is_met(self, run: &Run, degrees: &[f64], limits: Limits) -> bool {
         match self {
             Obstacle::Panels(a, b) => run.shape.overlap(degrees, a, b, limits.depth),
-            Obstacle::Bond(bond) => {
-                let Joint { tab, landing, .. } = &run.shape.design.joints[bond.joint];
-                let [anchors, corners] = [&run.frames[bond.tick as usize].degrees, degrees]
-                    .map(|degrees| run.shape.corners(degrees, tab, landing.panel));
-                let mut stretches = anchors
-                    .into_iter()
-                    .zip(corners)
-                    .map(|(a, b)| distance(a, b));
-                stretches.any(|stretch| stretch > limits.stretch)
-            }
+            Obstacle::Bond(bond) => run.stretch(bond, degrees) > limits.stretch,
         }
     }
 

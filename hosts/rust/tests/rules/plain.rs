@@ -130,7 +130,7 @@ impl Shape {
     }
 
     /// The corners of a patch, as seen from a panel.
-    pub fn corners(&self, degrees: &[f64], patch: &Patch, seen_from: usize) -> Vec<Vector> {
+    fn corners(&self, degrees: &[f64], patch: &Patch, seen_from: usize) -> Vec<Vector> {
         let z = outward(patch.face) / 2.0;
         let place = |p: &Point| self.carry(degrees, patch.panel, seen_from, [p.x, p.y, z]);
         patch.outline.iter().map(place).collect()
@@ -156,6 +156,18 @@ impl Shape {
             return None;
         }
 
+        let spots = self.lying_over(degrees, over, under).into_iter();
+        let mut gaps: Vec<_> = spots
+            .map(|[_, _, z]| z * outward(under.face) - 0.5)
+            .collect();
+        gaps.sort_by(f64::total_cmp);
+        let is_behind = *gaps.first()? < -0.5;
+        (!is_behind).then(|| (gaps[0], gaps[gaps.len() - 1]))
+    }
+
+    /// The corners of the part of one patch that lies over another, as seen from the other.
+    pub fn lying_over(&self, degrees: &[f64], over: &Patch, under: &Patch) -> Vec<Vector> {
+        let cosine = self.opposition(degrees, (over.panel, over.face), (under.panel, under.face));
         let corners = self.corners(degrees, over, under.panel);
         let mut shadow: Vec<_> = corners.iter().map(|&[x, y, _]| Point { x, y }).collect();
         wind_counterclockwise(&mut shadow);
@@ -166,19 +178,17 @@ impl Shape {
             .collect();
 
         // The gap is measured square to `under`, and so at a slant to `over`.
-        let gap_at = |[x, y, _]: Vector| {
+        let raise = |[x, y, _]: Vector| {
             let seen = self.carry(
                 degrees,
                 under.panel,
                 over.panel,
                 [x, y, outward(under.face) / 2.0],
             );
-            (seen[2] * outward(over.face) - 0.5) / cosine
+            let gap = (seen[2] * outward(over.face) - 0.5) / cosine;
+            [x, y, (0.5 + gap) * outward(under.face)]
         };
-        let mut gaps: Vec<_> = corners_within(&walls).into_iter().map(gap_at).collect();
-        gaps.sort_by(f64::total_cmp);
-        let is_behind = *gaps.first()? < -0.5;
-        (!is_behind).then(|| (gaps[0], gaps[gaps.len() - 1]))
+        corners_within(&walls).into_iter().map(raise).collect()
     }
 }
 

@@ -1,6 +1,6 @@
 //! Folds each random carton, and records what the library says after every tick.
 
-use crate::plain::Shape;
+use crate::plain::{distance, Shape};
 use crate::random::random_carton;
 use std::panic::catch_unwind;
 use std::sync::LazyLock;
@@ -141,6 +141,19 @@ impl Run {
             }
         }
         degrees
+    }
+
+    /// How far the part of a tab that bonded has moved on its landing since then.
+    pub fn stretch(&self, bond: BondedJoint, degrees: &[f64]) -> f64 {
+        let Joint { tab, landing, .. } = &self.shape.design.joints[bond.joint];
+        let then = &self.frames[bond.tick as usize].degrees;
+        let moved = |anchor| {
+            let on_tab = self.shape.carry(then, landing.panel, tab.panel, anchor);
+            let now = self.shape.carry(degrees, tab.panel, landing.panel, on_tab);
+            distance(anchor, now)
+        };
+        let anchors = self.shape.lying_over(then, tab, landing).into_iter();
+        anchors.map(moved).reduce(f64::max).expect("an overlap")
     }
 
     pub fn is_held(&self, crease: usize, tick: usize) -> bool {
