@@ -420,3 +420,15 @@ test "flaps that are too long to meet aren't blamed on the order of their walls"
   folds = [fold(1, 90), fold(2, 90), fold(0, 90, 10), fold(3, 90, 10)]
   expect first_cause(design, folds) == :collision(0, 4)
 }
+
+test "on board of 0.4, edges that were rounded 0.01 apart are the same" {
+  var design = Design { ..strip([20, 10]), thickness: 0.4 }
+  design.panels[1].outline = rectangle(20.01, 0.0, 10.0, 50.0)
+  expect Folding.new(design, []) succeeds
+}
+
+test "a lid that overlaps its flap by just a fortieth of the thickness closes" {
+  var design = tray()
+  design.creases[4].radius = 0.975
+  expect first_cause(design, walls() + [fold(5, 90, 10), fold(4, 90, 20)]) is none
+}
