@@ -1,4 +1,4 @@
-import ./src/design { Crease, Face, Joint, Panel, Patch, degree }
+import ./src/design { Crease, Face, Joint, Panel, Patch, Point, degree }
 import ./src/report { Cause }
 import ./src/samples { rectangle, strip, tray }
 
@@ -431,4 +431,83 @@ test "a lid that overlaps its flap by just a fortieth of the thickness closes" {
   var design = tray()
   design.creases[4].radius = 0.975
   expect first_cause(design, walls() + [fold(5, 90, 10), fold(4, 90, 20)]) is none
+}
+
+table Limit       | share: F64 {
+  edges_apart     | 0.025
+  edges_overlap   | 0.025
+  dent            | 0.025
+  patch_over_edge | 0.025
+  lid_overlap     | 0.025
+  glue_gap        | 0.25
+  bond_stretch    | 0.25
+  stacking_gap    | 0.75
+}
+
+// A design on board of thickness 1 and its folds, in which this limit is met by this length.
+fn drawn_to(limit: Limit, length: F64) -> (Design, List<Fold>) {
+  var design = hem(), folds: List<Fold> = [fold(0, 180, hold: 5)]
+  match limit {
+    :edges_apart => design.panels[1].outline = rectangle(30.0 + length, 0.0, 30.0, 50.0)
+    :edges_overlap => design.panels[1].outline = rectangle(30.0 - length, 0.0, 30.0, 50.0)
+    :dent => design.panels[0].outline.insert(1, Point { x: 15.0, y: length })
+    :patch_over_edge => design.joints[0].tab = patch(1, :front, 56.0 + length)
+    :glue_gap | :stacking_gap => design.creases[0].radius = length / 2.0
+    :bond_stretch => {
+      // At 60 degrees open, a point has moved by as much as its distance from the crease.
+      design = uneven_hem(30, 30, false)
+      design.joints[0].tab.outline = rectangle(30.0, 10.0, length, 30.0)
+      folds.push(fold(0, 120, 15))
+    }
+    :lid_overlap => {
+      design = tray()
+      design.creases[4].radius = 1.0 - length
+      folds = walls() + [fold(5, 90, 10), fold(4, 90, 20)]
+    }
+  }
+
+  (design, folds)
+}
+
+// Draws a design of thickness 1 on other board, and elsewhere on the sheet.
+fn redrawn(take design: Design, thickness: F64, shift: F64) -> Design {
+  design.thickness = thickness
+  for edit crease in design.creases { crease.radius *= thickness }
+  for edit panel in design.panels { redraw(edit panel.outline, thickness, shift) }
+  for edit joint in design.joints {
+    redraw(edit joint.tab.outline, thickness, shift)
+    redraw(edit joint.landing.outline, thickness, shift)
+  }
+
+  design
+}
+
+fn redraw(edit outline: List<Point>, scale: F64, shift: F64) {
+  for edit corner in outline {
+    corner = Point { x: (corner.x + shift) * scale, y: (corner.y + shift) * scale }
+  }
+}
+
+fn is_within(limit: Limit, design: Design, folds: [Fold]) -> Bool {
+  folding = finished(design, folds) catch _ { return false }
+  match limit {
+    :edges_apart | :edges_overlap | :dent | :patch_over_edge => true
+    :lid_overlap | :bond_stretch => folding.report().obstructions.is_empty()
+    :glue_gap => folding.report().missed.is_empty()
+    :stacking_gap => not folding.stackings().is_empty()
+  }
+}
+
+type Hundredths = Int where 1 <= it <= 1000
+
+test "each limit includes its own length and no more, on any board and anywhere on the sheet" (
+  limit: Limit,
+  thickness: Hundredths,
+  shift: u16,
+) {
+  for (excess, expected) in [(0.0, true), (0.0001, false)] {
+    (design, folds) = drawn_to(limit, limit.share + excess)
+    drawn = redrawn(design, F64(thickness) / 100.0, F64(shift) / 10.0)
+    expect is_within(limit, drawn, folds) == expected
+  }
 }
