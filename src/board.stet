@@ -11,20 +11,21 @@ pub fn Board.of(thickness: F64) -> Board? {
   if 1e-9 <= thickness <= 1e9 { Board { thickness } } else { none }
 }
 
-// Lengths that differ by less than this are the same, so panels that overlap by less only touch.
-pub fn Board.tolerance(self) -> F64 { @thickness / 40.0 }
+// Lengths that differ by no more than this are the same, and panels that overlap by it only touch.
+pub fn Board.tolerance(self) -> F64 { @limit(0.025) }
 
 // The widest gap that glue can bridge.
-pub fn Board.glue_film(self) -> F64 { @thickness / 4.0 }
+pub fn Board.glue_film(self) -> F64 { @limit(0.25) }
 
 // The widest gap between stacked panels. No other panel could fit in it.
-pub fn Board.stacking_gap(self) -> F64 { @thickness * 0.75 }
+pub fn Board.stacking_gap(self) -> F64 { @limit(0.75) }
 
-// More than rounding can add to a length. A design may be drawn exactly at a limit, and without
-// this allowance it would fall on either side, from one tick to the next, as it's carried about.
+// A design may be drawn exactly at a limit. Without the allowance for rounding, it would fall on
+// either side by where it lay on the sheet, and from one tick to the next as it was carried about.
+fn Board.limit(self, share: F64) -> F64 { @thickness * share + @rounding() }
+
+// More than rounding can add to a length.
 pub fn Board.rounding(self) -> F64 { @thickness * 1e-6 }
-
-pub fn Board.is_within(self, length: F64, limit: F64) -> Bool { length <= limit + @rounding() }
 
 // Beyond this range, rounding errors could grow to rival the tolerance. A NaN is out of range.
 pub fn Board.is_in_range(self, length: F64) -> Bool { length.abs() <= @thickness * 1e7 }

@@ -39,8 +39,7 @@ pub fn overlap(board: Board, a: Surface, b: Surface, relative: Placement) -> Lis
   var corners = b.corners(board).map(corner => relative.transform_point(corner))
 
   // The inset keeps surfaces that only meet at their edges from counting.
-  inset = board.tolerance() + board.rounding()
-  for edge in a.outline.edges { corners = clip(corners, edge, inset) }
+  for edge in a.outline.edges { corners = clip(corners, edge, inset: board.tolerance()) }
   corners
 }
 

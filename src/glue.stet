@@ -60,7 +60,7 @@ pub fn Seam.is_bonded(self) -> Bool { @cure.bonded_at is not none }
 pub fn Seam.is_touching(self, board: Board, placements: [Placement]) -> Bool {
   contact.facing(board, @landing, @tab, placements) is some(facing)
     and facing.is_within_tilt(max_tilt_degrees)
-    and board.is_within(facing.widest_gap, board.glue_film())
+    and facing.widest_gap <= board.glue_film()
 }
 
 // Whether its cure has counted each of this many ticks, or else has no more need to.

@@ -80,7 +80,7 @@ pub fn touching(sheet: Sheet, angles: [Angle], placements: [Placement]) -> List<
       }
 
       width = gap(sheet, stacking, placements) else continue
-      if sheet.board.is_within(width, reach) { found.push(stacking) }
+      if width <= reach { found.push(stacking) }
     }
   }
 
@@ -115,8 +115,7 @@ pub fn is_unfolded(
   if not is_turned(sheet, stacking, before, after) { return false }
 
   width = gap(sheet, stacking, placements) else return true
-  not sheet.board.is_within(width, sheet.board.stacking_gap())
-    and is_widened(sheet, stacking, before, folded)
+  width > sheet.board.stacking_gap() and is_widened(sheet, stacking, before, folded)
 }
 
 fn is_widened(sheet: Sheet, stacking: Stacking, from: [Angle], to: [Angle]) -> Bool {
