@@ -84,6 +84,14 @@ test "a flap isn't stopped by one that catches up with it" {
   expect folding.report().obstructions.map(stop => stop.fold) == [2]
 }
 
+test "a fold that's taking two flaps apart isn't stopped when they meet" {
+  design = Design { ..strip([30, 5, 5, 30]), base: 1 }
+  folds = [fold(0, 180, ticks: 30), fold(2, 180, ticks: 30), fold(1, -5, ticks: 200)]
+  folding = finished(design, folds)
+  expect folding.report().obstructions.map(stop => stop.fold) == [0, 1]
+  expect folding.degrees() == [96, -5, 96]
+}
+
 fn springy(take design: Design, crease: Size, degrees: Int) -> Design {
   design.creases[crease].spring_back = degrees * degree
   design
