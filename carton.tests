@@ -92,6 +92,20 @@ test "a fold that's taking two flaps apart isn't stopped when they meet" {
   expect folding.degrees() == [96, -5, 96]
 }
 
+type Opening = Int where 1 <= it <= 20
+type Pace = u32 where 1 <= it <= 40
+
+test "a fold that's taking two flaps apart always arrives, however they meet" (
+  left: Pace,
+  right: Pace,
+  opening: Opening,
+) {
+  closing = [fold(0, 180, ticks: left), fold(2, 180, ticks: right)]
+  design = Design { ..strip([30, 5, 5, 30]), base: 1 }
+  folding = finished(design, closing + [fold(1, -opening, ticks: 200)])
+  expect folding.degrees()[1] == -F64(opening) and not folding.report().obstructions.is_empty()
+}
+
 fn springy(take design: Design, crease: Size, degrees: Int) -> Design {
   design.creases[crease].spring_back = degrees * degree
   design
@@ -370,7 +384,6 @@ test "a lid that has sprung open isn't unfolded by pressing it partway back" {
 }
 
 type Sprung = Int where 0 <= it <= 30
-type Pace = u32 where 1 <= it <= 40
 
 test "a fold unstacks a sprung lid only by opening it" (sprung: Sprung, gape: Sprung, ticks: Pace) {
   design = springy(tray_with_narrow_flap(), 4, sprung)

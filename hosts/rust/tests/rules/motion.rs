@@ -149,6 +149,22 @@ fn every_stopped_fold_really_had_that_panel_or_bond_in_its_way() {
 }
 
 #[test]
+fn no_fold_is_stopped_by_something_that_it_has_no_part_in() {
+    check_runs(|run| {
+        for stop in &run.report.obstructions {
+            let (tick, crease) = (stop.tick as usize, run.folds[stop.fold].crease);
+            let (from, to) = (&run.frames[tick - 1].degrees, run.folded(tick, tick));
+            let obstacle = Obstacle::named_by(run, stop);
+            assert!(
+                obstacle.is_brought_on_by(run, crease, from, &to),
+                "{stop:?}"
+            );
+        }
+        run.report.obstructions.len()
+    });
+}
+
+#[test]
 fn the_first_obstruction_in_a_tick_is_the_one_that_is_met_first() {
     check_runs(|run| {
         let mut contested = 0;

@@ -80,6 +80,26 @@ impl Obstacle {
     pub fn blocks(self, run: &Run, from: &[f64], to: &[f64], limits: Limits, count: u32) -> bool {
         moments(from, to, count).any(|degrees| self.is_met(run, &degrees, limits))
     }
+
+    /// Whether a crease makes the difference in a step: some of the creases meet the obstacle if
+    /// this one turns with them, and don't if it keeps still.
+    pub fn is_brought_on_by(self, run: &Run, crease: usize, from: &[f64], to: &[f64]) -> bool {
+        let mut steps = vec![from.to_vec()];
+        for other in (0..to.len()).filter(|&c| c != crease && from[c] != to[c]) {
+            if self.spans(run, other) {
+                let turned = steps.iter().map(|step| with_angle(step, other, to[other]));
+                steps.extend(turned.collect::<Vec<_>>());
+            }
+        }
+
+        steps.retain(|step| !self.blocks(run, from, step, SURELY, 50));
+        look_closely(|count| {
+            let mut with_it = steps
+                .iter()
+                .map(|step| with_angle(step, crease, to[crease]));
+            with_it.any(|step| self.blocks(run, from, &step, REALLY, count))
+        })
+    }
 }
 
 /// Tries a search with more and more moments, since two panels may only graze.
