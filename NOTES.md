@@ -16,7 +16,7 @@
 
 ## Other rules
 - A step is one tick. A stopped fold never resumes, and holds its crease until it would have let go. Other folds carry on, and a later fold may turn that crease again.
-- If several folds bring two panels together, those that would collide by themselves are stopped. If none would, they all are.
+- If several folds bring two panels together, those that would collide by themselves are stopped. If none would, each that the others would collide without is spared, slowest first, and the rest are stopped. The same goes for tearing a bond, and for springs.
 - A wrong order is judged on the two panels that collided, so the swap that's suggested may meet another obstruction. It names the most recent fold whose swap clears them, but never one at rest that could as well be left as it is.
 - Only panels collide. The curved board in a bend, and the machine's table and tools, aren't modeled.
 - A crease that's let go undoes up to `spring_back` of its last bend, so one that's unfolded doesn't stay quite flat. A spring whose step is blocked waits, and tries again in the next tick.

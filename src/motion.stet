@@ -72,7 +72,8 @@ fn first_block(sheet: Sheet, bonds: [Bond], from: [Angle], to: [Angle]) -> Block
 }
 
 // Of the creases that are turning between two panels, blames those that would be blocked alone, so
-// that a flap isn't stopped by another that catches up with it. If none would, all are blamed.
+// that a flap isn't stopped by another that catches up with it. If none would, it spares each that
+// the others are blocked without, starting with the slowest, and blames the rest.
 fn culprits(sheet: Sheet, bonds: [Bond], block: Block, from: [Angle], to: [Angle]) -> List<Stop> {
   var turning = List<Stop>()
   for link in sheet.path(block.a, block.b) {
@@ -87,14 +88,26 @@ fn culprits(sheet: Sheet, bonds: [Bond], block: Block, from: [Angle], to: [Angle
   }
 
   enough_alone = turning.filter(stop => {
-    alone = with_angle(from, stop.crease, to[stop.crease])
-    match block.bond {
-      some(index) => bonds[index].tear_time(sheet, from, alone) is not none
-      none => collision.hit_time(sheet, block.a, block.b, from, alone) is not none
-    }
+    block.is_met(sheet, bonds, from, with_angle(from, stop.crease, to[stop.crease]))
   })
 
-  if enough_alone.is_empty() { turning } else { enough_alone }
+  if not enough_alone.is_empty() { return enough_alone }
+
+  var needed = copy to
+  for stop in turning.sorted_by(stop => (to[stop.crease] - from[stop.crease]).abs()) {
+    without = with_angle(needed, stop.crease, from[stop.crease])
+    if block.is_met(sheet, bonds, from, without) { needed = without }
+  }
+
+  turning.filter(stop => needed[stop.crease] != from[stop.crease])
+}
+
+// Whether the same panels would collide, or the same bond would tear, in another step.
+fn Block.is_met(self, sheet: Sheet, bonds: [Bond], from: [Angle], to: [Angle]) -> Bool {
+  match @bond {
+    some(index) => bonds[index].tear_time(sheet, from, to) is not none
+    none => collision.hit_time(sheet, @a, @b, from, to) is not none
+  }
 }
 
 pub fn with_angle(angles: [Angle], crease: Size, angle: Angle) -> List<Angle> {
