@@ -423,6 +423,31 @@ test "a flap that races its lid is told to precede the lid, and not a fold that 
     == [:collision(5, 6), :wrong_order(6, 5, 4)]
 }
 
+test "a flap isn't told to precede a lid that would then be overbent into it" {
+  var design = tray()
+  design.panels[5].outline = rectangle(60.0, 0.0, 30.0, 50.0)
+  folds = walls() + [fold(4, 110, 10), fold(4, 90, 20), fold(5, 90, 30)]
+
+  // It's the lid's wall that has to wait, and bring the lid down already bent.
+  expect first_cause(design, folds) == :wrong_order(6, 5, 0)
+}
+
+test "a wrong order is found though a wall was overbent, and has sprung back square" {
+  folds = [fold(0, 100), fold(1, 90), fold(4, 90, 30), fold(5, 90, 40)]
+  expect first_cause(springy(tray(), 0, 10), folds) == :wrong_order(6, 5, 2)
+}
+
+test "a wrong order is found though the flap's wall is still rising" {
+  folds = [fold(0, 90), fold(1, 80), fold(4, 90, 10), fold(5, 90, 20), fold(1, 90, 20)]
+  expect first_cause(tray(), folds) == :wrong_order(6, 5, 2)
+}
+
+test "a flap that races its lid isn't told to precede a wall that's turning too" {
+  race = [fold(4, 90, 10, ticks: 1), fold(5, 90, 10, ticks: 1), fold(1, 90, 10, ticks: 1)]
+  folding = finished(tray(), [fold(0, 90), fold(1, 89)] + race)
+  expect folding.report().obstructions.last()?.cause == :wrong_order(6, 5, 2)
+}
+
 test "a covered flap can't be opened, and stays underneath" {
   folding = finished(tray(), walls() + [fold(5, 90, 10), fold(4, 90, 20), fold(5, 0, 30)])
   expect folding.report().first_obstruction()?.cause == :wrong_order(6, 5, 5)
