@@ -448,6 +448,59 @@ test "a flap that races its lid isn't told to precede a wall that's turning too"
   expect folding.report().obstructions.last()?.cause == :wrong_order(6, 5, 2)
 }
 
+// A corner of the tray, cut back so that only the lid, 3, and the flap, 4, can meet.
+fn corner() -> Design {
+  var design = tray()
+  design.panels = [0, 1, 2].map(panel => design.panels[panel]) + [
+    Panel { outline: rectangle(60.0, 0.0, 30.0, 40.0) },
+    Panel { outline: rectangle(0.0, 70.0, 32.0, 18.0) },
+  ]
+  design.creases = [(0, 1), (0, 2), (1, 3), (2, 4)].map(panels => Crease { panels })
+  design.creases[2].radius = 1.0
+  design
+}
+
+// Really makes a swap: runs the folds that had begun by a stop again, with one of them and the
+// later ones of its crease put off until the others are long over.
+fn is_cured_by_putting_off(design: Design, folds: [Fold], stop: Obstruction, late: Fold) -> Bool {
+  swapped = folds.filter(planned => planned.start < stop.tick).map(planned => {
+    is_put_off = planned.crease == late.crease and planned.start >= late.start
+    Fold { ..planned, start: planned.start + if is_put_off { 100 } else { 0 } }
+  })
+
+  finished(design, swapped).report().obstructions.is_empty()
+}
+
+type Tens = Int where 0 <= it <= 2
+type Delay = u32 where it <= 20
+
+test "a wrong order is reported just when making the swap would cure it" (
+  wall_overbend: Tens,
+  lid_overbend: Tens,
+  wall_lag: Tens,
+  lid_delay: Delay,
+  flap_delay: Delay,
+) {
+  design = springy(corner(), 0, 10 * wall_overbend)
+  folds = [
+    fold(0, 90 + 10 * wall_overbend),
+    fold(1, 90 - 10 * wall_lag, 30),
+    fold(2, 90 + 10 * lid_overbend, 40 + lid_delay),
+    fold(2, 90, 50 + lid_delay),
+    fold(3, 90, 45 + flap_delay),
+    fold(1, 90, 45 + flap_delay),
+  ]
+
+  stop = finished(design, folds).report().first_obstruction() else return
+  if stop.cause is :wrong_order(_, _, other) {
+    expect is_cured_by_putting_off(design, folds, stop, folds[other])
+  } else {
+    for other in folds.filter(other => other.crease != folds[stop.fold].crease) {
+      expect not is_cured_by_putting_off(design, folds, stop, other)
+    }
+  }
+}
+
 test "a covered flap can't be opened, and stays underneath" {
   folding = finished(tray(), walls() + [fold(5, 90, 10), fold(4, 90, 20), fold(5, 0, 30)])
   expect folding.report().first_obstruction()?.cause == :wrong_order(6, 5, 5)
