@@ -17,7 +17,7 @@
 ## Other rules
 - A step is one tick. A stopped fold never resumes, and holds its crease until it would have let go. Other folds carry on, and a later fold may turn that crease again.
 - If several folds bring two panels together, those that would collide by themselves are stopped. If none would, each that the others would collide without is spared, slowest first, and the rest are stopped. The same goes for tearing a bond, and for springs.
-- A wrong order is judged on the two panels that collided, so the swap that's suggested may meet another obstruction. It names the most recent fold whose swap clears them, but never one at rest that could as well be left as it is.
+- A wrong order is judged on the two panels that collided, so the swap that's suggested may meet another obstruction. It names the most recent fold that could be put off to clear them. That fold, and those that have followed it on its crease, wait until the other unfinished folds have run to their targets. Creases at rest stay where they are.
 - Only panels collide. The curved board in a bend, and the machine's table and tools, aren't modeled.
 - A crease that's let go undoes up to `spring_back` of its last bend, so one that's unfolded doesn't stay quite flat. A spring whose step is blocked waits, and tries again in the next tick.
 - Only the two patches of one joint bond. They touch if they overlap at all, are within 5 degrees of parallel, and glue can bridge the whole overlap. A tick counts if they touch at its start and its end, so a `hold` of n ticks sets a glue of n ticks.

@@ -419,8 +419,11 @@ test "the order is traced back through a lid that closed in stages" {
 test "a flap that races its lid is told to precede the lid, and not a fold that holds a wall" {
   race = [fold(4, 90, 10, ticks: 1), fold(5, 90, 10, ticks: 1)]
   folding = finished(tray(), walls() + race + [fold(1, 90, 10)])
+
+  // The lid could instead be bent before its own wall is raised, and come down on the flap.
   expect folding.report().obstructions.map(stop => stop.cause)
-    == [:collision(5, 6), :wrong_order(6, 5, 4)]
+    == [:wrong_order(5, 6, 0), :wrong_order(6, 5, 4)]
+  expect first_cause(tray(), walls()[1..] + race + [fold(0, 90, 11)]) is none
 }
 
 test "a flap isn't told to precede a lid that would then be overbent into it" {

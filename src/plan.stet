@@ -136,6 +136,18 @@ pub fn Plan.begun(self, crease: Size) -> List<Size> {
   @by_crease[crease].filter(fold => @progress[fold] is not :waiting)
 }
 
+// A crease's latest fold, if it was stopped or still had some way to go when this tick began.
+pub fn Plan.unfinished(self, crease: Size, tick: Int) -> Size? {
+  index = try @begun(crease).last()
+  fold = @folds[index]
+  if @progress[index] is :stopped(_) or tick - fold.start <= fold.ticks { index } else { none }
+}
+
+// Where a fold that has begun would have its crease at the end of a tick, if nothing stopped it.
+pub fn Plan.angle_if_clear(self, fold: Size, tick: Int) -> Angle {
+  angle_after(@folds[fold], @start_angle(fold), max(tick - @folds[fold].start, 0))
+}
+
 pub fn Plan.start_angle(self, fold: Size) -> Angle {
   match @progress[fold] {
     :began(angle) | :stopped(angle) => angle

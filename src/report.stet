@@ -44,8 +44,8 @@ pub data Obstruction { fold: Size, tick: Int, angle: Angle, cause: Cause }
 pub type Cause =
   // `panel` is one that the fold carries, and `blocker` is in its way.
   | collision(panel: Size, blocker: Size)
-  // The same, but those two would have cleared each other had this fold been made before the fold
-  // that `should_precede` names.
+  // The same, but those two would have cleared each other had the fold that `should_precede` names
+  // been put off until the folds that are under way, this one among them, were done.
   | wrong_order(panel: Size, blocker: Size, should_precede: Size)
   // The fold would tear a bonded joint.
   | glued(joint: Size)

@@ -20,44 +20,65 @@ fn rivals(run: &Run, stop: &Obstruction) -> Vec<usize> {
     folds
 }
 
-#[derive(Clone, Copy)]
-enum Rival {
-    TakenBack(usize),
-    LeftAsItIs(usize),
+/// The angles after each tick, from when both the stopped fold and its rival had begun, if the
+/// folds that hadn't arrived went on as planned, and the other creases were as they are.
+fn as_planned(run: &Run, stop: &Obstruction, rival: usize) -> Vec<Vec<f64>> {
+    let stops = &run.report.obstructions;
+    let was_stopped = |fold| {
+        stops
+            .iter()
+            .any(|each| each.fold == fold && each.tick < stop.tick)
+    };
+    let mut unfinished = vec![None; run.shape.design.creases.len()];
+    for index in begun(run, stop) {
+        let fold = run.folds[index];
+        let is_unfinished = was_stopped(index) || stop.tick <= i64::from(fold.start + fold.ticks);
+        unfinished[fold.crease] = is_unfinished.then_some(fold);
+    }
+
+    let first = run.folds[stop.fold].start.max(run.folds[rival].start);
+    let ends = unfinished
+        .iter()
+        .flatten()
+        .map(|fold| fold.start + fold.ticks);
+    let after = |tick: u32| {
+        let mut degrees = run.frames[stop.tick as usize - 1].degrees.clone();
+        for fold in unfinished.iter().flatten() {
+            let part = f64::from(tick.saturating_sub(fold.start)) / f64::from(fold.ticks);
+            let from = run.frames[fold.start as usize].degrees[fold.crease];
+            degrees[fold.crease] = from + (in_degrees(fold.to) - from) * part.min(1.0);
+        }
+        degrees
+    };
+    (first..=ends.max().unwrap()).map(after).collect()
 }
 
-/// Makes the stopped fold again from its start, and then turns the rival's crease, and then the
-/// rest, to where the plan had sent them. Returns whether the stop's two panels collide.
-fn collides(run: &Run, stop: &Obstruction, rival: Rival, limits: Limits, count: u32) -> bool {
-    let mut start = run.frames[stop.tick as usize - 1].degrees.clone();
-    let mut goal = start.clone();
-    for fold in begun(run, stop) {
-        goal[run.folds[fold].crease] = in_degrees(run.folds[fold].to);
+/// The same, but the rival's crease waits, and then makes each of its folds from the rival on.
+fn swapped(run: &Run, stop: &Obstruction, rival: usize) -> Vec<Vec<f64>> {
+    let Fold { crease, start, .. } = run.folds[rival];
+    let mut route = as_planned(run, stop, rival);
+    for degrees in &mut route {
+        degrees[crease] = run.frames[start as usize].degrees[crease];
     }
-
-    let (theirs, taken_back) = match rival {
-        Rival::TakenBack(fold) => (run.folds[fold].crease, vec![stop.fold, fold]),
-        Rival::LeftAsItIs(fold) => (run.folds[fold].crease, vec![stop.fold]),
-    };
-    for fold in taken_back.into_iter().map(|fold| run.folds[fold]) {
-        start[fold.crease] = run.frames[fold.start as usize].degrees[fold.crease];
+    for fold in begun(run, stop).into_iter().map(|fold| run.folds[fold]) {
+        if fold.crease == crease && fold.start >= start {
+            route.push(with_angle(
+                &route[route.len() - 1],
+                crease,
+                in_degrees(fold.to),
+            ));
+        }
     }
+    route
+}
 
-    let ours = run.folds[stop.fold].crease;
-    let one = with_angle(&start, ours, goal[ours]);
-    let both = with_angle(&one, theirs, goal[theirs]);
+/// Whether the stop's two panels collide on a route.
+fn collides(run: &Run, stop: &Obstruction, route: &[Vec<f64>], limits: Limits, count: u32) -> bool {
     let pair = Obstacle::named_by(run, stop);
-    pair.is_met(run, &start, limits)
-        || [start, one, both, goal]
+    pair.is_met(run, &route[0], limits)
+        || route
             .windows(2)
             .any(|leg| pair.blocks(run, &leg[0], &leg[1], limits, count))
-}
-
-/// Whether a rival's crease was turning in the tick of the stop, or else was in the way.
-fn has_a_part(run: &Run, stop: &Obstruction, rival: usize, limits: Limits, count: u32) -> bool {
-    let (tick, crease) = (stop.tick as usize, run.folds[rival].crease);
-    run.folded(tick, tick)[crease] != run.frames[tick - 1].degrees[crease]
-        || collides(run, stop, Rival::LeftAsItIs(rival), limits, count)
 }
 
 #[test]
@@ -71,9 +92,16 @@ fn the_swap_that_a_wrong_order_suggests_is_what_clears_its_panels() {
             } = stop.cause
             {
                 assert!(rivals(run, stop).contains(&rival));
-                assert!(!collides(run, stop, Rival::TakenBack(rival), SURELY, 200));
-                assert!(look_closely(|count| has_a_part(
-                    run, stop, rival, REALLY, count
+                assert!(!collides(
+                    run,
+                    stop,
+                    &swapped(run, stop, rival),
+                    SURELY,
+                    200
+                ));
+                let planned = as_planned(run, stop, rival);
+                assert!(look_closely(|count| collides(
+                    run, stop, &planned, REALLY, count
                 )));
                 swaps += 1;
             }
@@ -95,10 +123,10 @@ fn no_swap_is_overlooked_and_the_most_recent_is_suggested() {
             let mut passed_over = rivals(run, stop);
             passed_over.retain(|&rival| Some(run.folds[rival].start) > suggested_start);
             for rival in passed_over {
-                if has_a_part(run, stop, rival, SURELY, 50) {
-                    let swap = Rival::TakenBack(rival);
+                if collides(run, stop, &as_planned(run, stop, rival), SURELY, 50) {
+                    let swap = swapped(run, stop, rival);
                     assert!(look_closely(|count| collides(
-                        run, stop, swap, REALLY, count
+                        run, stop, &swap, REALLY, count
                     )));
                     swaps += 1;
                 }
