@@ -1,4 +1,5 @@
 use shipping_case::*;
+use std::time::Instant;
 use stet_carton::*;
 
 fn finished(design: &Design, folds: &[Fold]) -> Folding {
@@ -178,4 +179,22 @@ fn flaps_with_finely_rounded_corners_close() {
     let folding = finished(&design, &plan(&STAGES, 120));
     assert_eq!(folding.report().unwrap().obstructions, []);
     assert_eq!(folding.stackings().unwrap().len(), 5);
+}
+
+#[test]
+fn a_concertina_of_150_panels_folds_in_seconds() {
+    let pleat = |index: usize| rectangle(10.0 * index as f64, 0.0, 10.0, 50.0);
+    let mut design = Design::with_defaults(1.0, vec![Panel { outline: pleat(0) }], vec![]);
+    let mut folds = Vec::new();
+    for crease in 0..149 {
+        attach(&mut design, crease, pleat(crease + 1));
+        let to = [170, -170][crease % 2] * DEGREE;
+        folds.push(Fold::with_defaults(crease, to, 0, 30));
+    }
+
+    let started = Instant::now();
+    let folding = finished(&design, &folds);
+    assert!(started.elapsed().as_secs() < 15, "{:?}", started.elapsed());
+    assert_eq!(folding.report().unwrap().obstructions, []);
+    assert_eq!(folding.stackings().unwrap().len(), 149);
 }
