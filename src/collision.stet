@@ -14,6 +14,12 @@ pub data Hit { a: Size, b: Size, time: F64 }
 
 // The earliest collision as the creases go from one set of angles, which is clear, to another.
 pub fn first_hit(sheet: Sheet, from: [Angle], to: [Angle]) -> Hit? {
+  pairs_that_may_meet(sheet, from, to)
+    .filter_map(((a, b)) => Hit { a, b, time: try hit_time(sheet, a, b, from, to) })
+    .min_by(hit => hit.time)
+}
+
+fn pairs_that_may_meet(sheet: Sheet, from: [Angle], to: [Angle]) -> List<(Size, Size)> {
   (before, after) = (sheet.place(from), sheet.place(to))
   swept = List.filled_by(sheet.slabs.size, panel => {
     slab = sheet.slabs[panel]
@@ -22,8 +28,6 @@ pub fn first_hit(sheet: Sheet, from: [Angle], to: [Angle]) -> Hit? {
   })
 
   near_pairs(swept)
-    .filter_map(((a, b)) => Hit { a, b, time: try hit_time(sheet, a, b, from, to) })
-    .min_by(hit => hit.time)
 }
 
 // When two panels collide during a step. It only returns a time if they overlap by more than the

@@ -69,6 +69,24 @@ test "leaving out the pairs that are far apart loses no collision" (
   expect first_hit(sheet, from, target)?.time == times.min()
 }
 
+type ChainLength = Int where 2 <= it <= 150
+type Pleat = Int where 0 <= it <= 90
+type Stride = Int where 1 <= it <= 5
+
+test "only a panel's neighbors are searched, however long a concertina is" (
+  count: ChainLength,
+  pleat: Pleat,
+  stride: Stride,
+) {
+  sheet = Sheet.new(strip(List.filled(count, 10.0)))
+  (from, to) = (pleated(count - 1, pleat), pleated(count - 1, pleat + stride))
+  expect pairs_that_may_meet(sheet, from, to).all(((a, b)) => b - a <= 10)
+}
+
+fn pleated(creases: Size, degrees: Degrees) -> List<Angle> {
+  in_angles(List<Degrees>.filled_by(creases, i => if i % 2 == 0 { degrees } else { -degrees }))
+}
+
 test "the search agrees with trying many moments" (to: [Degrees; 3]) {
   sheet = Sheet.new(strip([30, 6, 8, 40]))
   (from, target) = (in_angles([0, 0, 0]), in_angles(to))
