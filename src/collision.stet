@@ -19,15 +19,31 @@ pub fn first_hit(sheet: Sheet, from: [Angle], to: [Angle]) -> Hit? {
     .min_by(hit => hit.time)
 }
 
+// The pairs of panels whose boxes touch at some time in a step, in order.
 fn pairs_that_may_meet(sheet: Sheet, from: [Angle], to: [Angle]) -> List<(Size, Size)> {
-  (before, after) = (sheet.place(from), sheet.place(to))
-  swept = List.filled_by(sheet.slabs.size, panel => {
-    slab = sheet.slabs[panel]
-    sag = Swing.new(sheet, sheet.base(), panel, from, to).sag(1.0)
-    slab.bounds(before[panel]).union(slab.bounds(after[panel])).expand(sag)
-  })
+  swings =
+    List.filled_by(sheet.slabs.size, panel => Swing.new(sheet, sheet.base(), panel, from, to))
 
-  near_pairs(swept)
+  // Over a whole step, the far end of a long chain may sag so much that its boxes would take in
+  // every panel. So the step is cut into slices, in which each box stays near its panel's size.
+  max_sag = sheet.spans.sum() / F64(sheet.spans.size) / 8.0
+  var slices = 1
+  while swings.any(swing => swing.sag(1.0 / F64(slices)) > max_sag) { slices *= 2 }
+
+  var pairs = Set<(Size, Size)>()
+  for slice in 0..slices {
+    (start, end) = (F64(slice) / F64(slices), F64(slice + 1) / F64(slices))
+    (before, after) = (sheet.place_partway(from, to, start), sheet.place_partway(from, to, end))
+    swept = List.filled_by(swings.size, panel => {
+      slab = sheet.slabs[panel]
+      sag = swings[panel].sag(end - start)
+      slab.bounds(before[panel]).union(slab.bounds(after[panel])).expand(sag)
+    })
+
+    pairs.extend(near_pairs(swept))
+  }
+
+  pairs.keys().sorted()
 }
 
 // When two panels collide during a step. It only returns a time if they overlap by more than the

@@ -69,6 +69,27 @@ test "leaving out the pairs that are far apart loses no collision" (
   expect first_hit(sheet, from, target)?.time == times.min()
 }
 
+type ChainPanel = Int where 0 <= it < 9
+
+test "no pair of a chain is left out that touches at any moment of a step" (
+  base: ChainPanel,
+  from: [Degrees; 8],
+  to: [Degrees; 8],
+) {
+  sheet = Sheet.new(Design { ..strip([30, 3, 60, 10, 10, 200, 5, 40, 20]), base })
+  pairs = pairs_that_may_meet(sheet, in_angles(from), in_angles(to))
+  for b in 0..9 {
+    for a in 0..b {
+      if pairs.has((a, b)) { continue }
+
+      swing = Swing.new(sheet, a, b, in_angles(from), in_angles(to))
+      for i in 0..=100 {
+        expect not sheet.slabs[a].overlaps(sheet.slabs[b], swing.at(F64(i) / 100.0), 0.025)
+      }
+    }
+  }
+}
+
 type ChainLength = Int where 2 <= it <= 150
 type Pleat = Int where 0 <= it <= 90
 type Stride = Int where 1 <= it <= 5

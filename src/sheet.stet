@@ -61,11 +61,15 @@ pub fn Sheet.new(design: Design) -> Sheet fails DesignError {
 pub fn Sheet.base(self) -> Size { @order[0] }
 
 // Places every panel relative to the base, given each crease's angle.
-pub fn Sheet.place(self, angles: [Angle]) -> List<Placement> {
+pub fn Sheet.place(self, angles: [Angle]) -> List<Placement> { @place_partway(angles, angles, 0.0) }
+
+// The same, at a time from 0 to 1 in a step from one set of angles to another.
+pub fn Sheet.place_partway(self, from: [Angle], to: [Angle], time: F64) -> List<Placement> {
   var placements = List.filled(@slabs.size, Placement.identity())
   for panel in @order {
     hinge = @hinges[panel] else continue
-    placements[panel] = placements[hinge.parent].times(hinge.turn(in_degrees(angles[hinge.crease])))
+    (start, end) = (in_degrees(from[hinge.crease]), in_degrees(to[hinge.crease]))
+    placements[panel] = placements[hinge.parent].times(hinge.turn(start + (end - start) * time))
   }
 
   placements
