@@ -75,6 +75,10 @@ fn first_block(sheet: Sheet, bonds: [Bond], from: [Angle], to: [Angle]) -> Block
 // that a flap isn't stopped by another that catches up with it. If none would, it spares each that
 // the others are blocked without, starting with the slowest, and blames the rest.
 fn culprits(sheet: Sheet, bonds: [Bond], block: Block, from: [Angle], to: [Angle]) -> List<Stop> {
+  claim every stop in result {
+    if stop.cause is :glued(joint) { bonds.any(bond => bond.joint == joint) }
+  }
+
   var turning = List<Stop>()
   for link in sheet.path(block.a, block.b) {
     crease = link.hinge.crease
