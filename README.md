@@ -66,16 +66,24 @@ Panels are solid, so a design needs the allowances that real board does. Each cr
 | 1/4 | The widest gap that glue bridges, and how far a bond may stretch |
 | 3/4 | The widest gap at which two panels become stacked |
 
-The shipping case takes about 10 ms in all, or 0.2 s with rounded flaps of 68 corners each. A long chain of creases that all turn at once is the slow case: a concertina takes 30 ms with 30 panels, 4 s with 100 and a minute with 200.
+Keep `spring_rate` to a few degrees, since a spring doesn't move at all if its whole step won't fit.
+
+## Speed
+
+The shipping case takes about 10 ms in all. These take longer:
+
+- **Finely drawn curves.** Its flaps take 0.3 s with 64 corners each, 3 s with 180 and 20 s with 500. There's no gain in drawing a curve closer than 1/40 of the thickness.
+- **Long chains of creases that all turn at once.** A concertina takes 0.2 s with 100 panels and 2 s with 200. A chain of 100 that's told to coil through itself many times in one tick takes half a minute.
+- **Long waits.** Every tick is run, even if nothing moves. A million take 2 s, so `finish` would need hours for a `hold` of `u32::MAX`.
 
 ## What's proved, and what isn't
 
-The proofs cover what each tick does with the geometry's answers, whatever those are. The geometry itself is only tested.
+The proofs cover what each tick does with the geometry's answers, whatever those are. The geometry itself is only tested, and so is the making of panels, springs and patches from your design.
 
 | Rule | Proved | Only tested |
 |-|-|-|
 | Poses | Nothing | That panels keep their shape, and stay on their creases |
-| Collisions and tears | The angles that a tick keeps are reached by two moves, the folds' and the springs'. The search passed each move that turns anything, for all the panels and every bond | That the search misses nothing |
+| Collisions and tears | The angles that a tick keeps are reached by two moves, the folds' and the springs'. The search passed each move that turns anything, for all the panels and every bond | That the search misses nothing, and where a bond holds its patches |
 | Folds | A fold is at its target from when it's due until it lets go, unless an obstruction is reported for it. From that tick on it leaves its crease as it was. No fold is stopped in a tick whose planned move was found clear. The formula for a fold's angle never overshoots | That a fold turns evenly from where its crease was, that what's found is really in the way, and which folds are blamed for it |
 | Obstructions | Each gives its own tick, a fold that had its crease then, and the angle that the crease kept. `Glued` names a joint that had already bonded. Later ticks don't change one, so the first stays the first | Which panels or which bonded joint it names, the order within a tick, and the finding of a wrong order |
 | Glue | Until it bonds, each joint is observed once in every tick, at the angles that the tick ends with. It bonds in the first tick that completes its count of unbroken touch, and stays bonded. The report gives that tick, or else lists the joint as missed, with its longest touch | Whether two patches touch |
@@ -86,4 +94,4 @@ The second row is a check that's made on every step: the library runs the search
 
 The proofs are about calls that return. That no call panics, that `finish` ends, and the checks on a design are only tested.
 
-Beside the examples in the .tests files, hosts/rust/tests/rules/ folds 8,000 random designs, less the quarter whose panels overlap when flat, and compares every tick with separate, plain geometry. They vary in thickness, base, outlines, patches and numbering. Each rule is checked both ways: what's reported really happened, and what happened is reported. A wrong order's swap is tried on its two panels. The plain geometry samples moments of a step, so a brief graze can slip past it, and src/collision.tests has examples of those.
+Beside the examples in the .tests files, hosts/rust/tests/rules/ folds 8,000 random designs, less the quarter whose panels overlap when flat, and compares every tick with separate, plain geometry. They vary in thickness, base, outlines, patches and numbering. Each rule is checked both ways: what's reported really happened, and what happened is reported. A wrong order's swap is tried on its two panels, without springs, so check a swap by running the new plan. carton.tests does that for a lid and a flap. The plain geometry samples moments of a step, so a brief graze can slip past it, and src/collision.tests has examples of those.
