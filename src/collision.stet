@@ -25,8 +25,10 @@ fn pairs_that_may_meet(sheet: Sheet, from: [Angle], to: [Angle]) -> List<(Size, 
     List.filled_by(sheet.slabs.size, panel => Swing.new(sheet, sheet.base(), panel, from, to))
 
   // Over a whole step, the far end of a long chain may sag so much that its boxes would take in
-  // every panel. So the step is cut into slices, in which each box stays near its panel's size.
-  max_sag = sheet.spans.sum() / F64(sheet.spans.size) / 8.0
+  // every panel. So the step is cut into slices, in which the sag is small beside an average panel
+  // and its bend. Without the bends, one very wide crease would call for millions of slices.
+  bends = sheet.hinges.sum(hinge => 2.0 * (hinge?.lift else 0.0))
+  max_sag = (sheet.spans.sum() + bends) / F64(sheet.spans.size) / 8.0
   var slices = 1
   while swings.any(swing => swing.sag(1.0 / F64(slices)) > max_sag) { slices *= 2 }
 

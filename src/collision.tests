@@ -104,6 +104,13 @@ test "only a panel's neighbors are searched, however long a concertina is" (
   expect pairs_that_may_meet(sheet, from, to).all(((a, b)) => b - a <= 10)
 }
 
+test "the widest crease is searched at once, even as it passes through flat" {
+  var design = strip([1, 1, 1])
+  design.creases[0].radius = 1e7
+  sheet = Sheet.new(design)
+  for degrees in 171..=180 { expect hit(sheet, [degrees, 0], [-degrees, 0]) is none }
+}
+
 fn pleated(creases: Size, degrees: Degrees) -> List<Angle> {
   in_angles(List<Degrees>.filled_by(creases, i => if i % 2 == 0 { degrees } else { -degrees }))
 }
