@@ -50,6 +50,13 @@ test "a fold stops at its last clear step, however long its steps are" {
     == [Obstruction { fold: 5, tick: 21 + clear_steps, angle, cause: :collision(5, 6) }]
 }
 
+test "a flap is stopped by a roof that it would only meet in the middle of its step" {
+  design = Design { ..strip([200, 40, 199, 60]), base: 1 }
+  folds = [fold(1, 90), fold(2, 90), fold(0, 80, 10), fold(0, 100, 20, ticks: 1)]
+  expect finished(design, folds).report().obstructions
+    == [Obstruction { fold: 3, tick: 21, angle: 80 * degree, cause: :wrong_order(0, 3, 0) }]
+}
+
 test "other folds go on, but a stopped one doesn't resume when its way clears" {
   folding = finished(strip([30, 10, 30]), [
     fold(0, 90),

@@ -41,6 +41,18 @@ test "a flap that only grazes a roof on its way past is caught, wherever its ste
   }
 }
 
+test "a long flap's box takes in the top of its arc, however far it swings either side" {
+  // Beside so long a flap the other panels are small, so the bound on its sag has little to spare.
+  sheet = Sheet.new(Design { ..strip([2000, 10, 1999.9, 20]), base: 1 })
+  for half in 1..=40 {
+    expect pairs_that_may_meet(
+      sheet,
+      in_angles([90 - half, 90, 90]),
+      in_angles([90 + half, 90, 90]),
+    ).has((0, 3))
+  }
+}
+
 test "two panels that touch may take a stride only if it sags by no more than a twentieth" {
   (sag, is_parted) = each((0.049, true), (0.051, false))
   (slabs, flat) = (Sheet.new(strip([10, 10])).slabs, Placement.identity())
