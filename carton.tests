@@ -99,6 +99,19 @@ test "a fold that's taking two flaps apart isn't stopped when they meet" {
   expect folding.degrees() == [96, -5, 96]
 }
 
+test "if no fold would collide by itself, the slowest is spared first, wherever it is" {
+  (targets, stopped, kept) = each(
+    ([30, 60, 180], [1, 2], [30.0, 0.0, 0.0]),
+    ([60, 30, 180], [0, 2], [0.0, 30.0, 0.0]),
+    ([180, 60, 30], [0, 1], [0.0, 0.0, 30.0]),
+  )
+  folds = List.filled_by(3, crease => fold(crease, targets[crease], ticks: 1))
+  folding = finished(strip([30, 5, 5, 30]), folds)
+  expect folding.report().obstructions.map(stop => (Int(stop.fold), stop.tick))
+    == stopped.map(index => (index, 1))
+  expect folding.degrees() == kept
+}
+
 type Opening = Int where 1 <= it <= 20
 type Pace = u32 where 1 <= it <= 40
 
