@@ -1,12 +1,7 @@
 # Notes
 
 ## Open questions
-- **Should a flap push a loose flap out of its way?** The spec says that a fold stops, so nothing is pushed. A plan has to hold a springy flap down until another covers it.
-- **Are webbed corners needed?** Creases that form a ring on the flat sheet are refused, since thick panels that keep their shape can't in general fold that way. Rings that glue closes are fine.
-- **Who says what the right order of flaps is?** The spec lists no such input, so the library works it out: two folds are in the wrong order if their panels collide, and wouldn't the other way round.
-- **Should a suggested swap be checked by running the whole plan again?** Now only the two panels and the unfinished folds are replayed, with no springs, which is quick. On random springy designs, the same two panels still collide after about 1 swap in 45, and about 1 plain collision in 50 has a swap that would work. Running the plan again would be exact, but costs a whole run for each fold that's tried.
 - **Should a blocked spring go as far as it can?** Now it takes its whole step or none, as a fold does. So a flap with 27 degrees of room lifts off its glue at a `spring_rate` of 20 degrees, but stays shut and bonds at 40. Moving it up to the obstacle would cure that.
-- **Should the base be able to be the upper panel of a stack?** Now what's folded against the held panel is said to lie on it. So if the base is a box's outer flap, the inner flaps are called upper. The alternative is that the outer one is always upper.
 
 ## Rules that must always hold
 1. A panel keeps its shape, and stays attached along its creases.
@@ -19,14 +14,17 @@
 
 ## Other rules
 - A step is one tick. A stopped fold never resumes, and holds its crease until it would have let go. Other folds carry on, and a later fold may turn that crease again.
+- A fold doesn't push a loose flap out of its way, but stops. So a plan has to hold a springy flap down until another covers it.
+- Creases that form a ring on the flat sheet are refused, as in a webbed corner. Rings that glue closes are fine.
 - If several folds bring two panels together, those that would collide by themselves are stopped. If none would, each that the others would collide without is spared, slowest first, and the rest are stopped. The same goes for tearing a bond, and for springs.
-- A wrong order is judged on the two panels that collided, so the swap that's suggested may meet another obstruction. It names the most recent fold that could be put off to clear them. That fold, and those that have followed it on its crease, wait until the other unfinished folds have run to their targets. Creases at rest stay where they are.
+- The library works out the right order, and the editor supplies none. Two folds are in the wrong order if their panels collide, and wouldn't the other way round.
+- A wrong order is judged on the two panels that collided, without springs, and not by running the whole plan again. So the swap that's suggested may still meet an obstruction. It names the most recent fold that could be put off to clear them. That fold, and those that have followed it on its crease, wait until the other unfinished folds have run to their targets. Creases at rest stay where they are.
 - Only panels collide. The curved board in a bend, and the machine's table and tools, aren't modeled.
 - A crease that's let go undoes up to `spring_back` of its last bend, so one that's unfolded doesn't stay quite flat. A spring whose step is blocked waits, and tries again in the next tick.
 - Only the two patches of one joint bond. They touch if they overlap at all, are within 5 degrees of parallel, and glue can bridge the whole overlap. A tick counts if they touch at its start and its end, so a `hold` of n ticks sets a glue of n ticks.
 - A bond holds just where its two patches overlapped, and its stretch is measured there.
 - A bond stops every crease between its two panels from springing. Folds may still turn those creases together, as when a tube that was glued flat is opened out, but the plan has to turn each of them.
 - Two panels become stacked when they come close within 30 degrees of parallel. They're unfolded when they tilt past that or stop overlapping, or when a fold widens the gap between them beyond what a stack allows. Springing a little apart isn't unfolding, and nor is being pressed back.
-- If one of two stacked panels hangs from the other, it's the upper, so the base never is. Otherwise it's the one that's folded toward the other. If they were both folded toward each other, or both away, the one with the higher number is called the upper.
+- If one of two stacked panels hangs from the other, it's the upper, so the base never is, even as a box's outer flap. The faces tell the editor which side a flap lies on. If neither hangs from the other, the upper is the one that's folded toward the other. If they were both folded toward each other, or both away, the one with the higher number is called the upper.
 - A length or a tilt that's exactly at one of these limits, or one of README.md's, is within it. Rounding never decides, so carrying two panels together doesn't break their touch or their stack.
 - The thickness has to be from 1e-9 to 1e9, and coordinates and radii within 1e7 thicknesses, so that rounding stays far below the tolerances.
