@@ -1,4 +1,4 @@
-import ./src/design { Crease, Face, Joint, Panel, Patch, Point, degree }
+import ./src/design { Crease, Face, Joint, Panel, Patch, Point, SpringRate, degree }
 import ./src/report { Cause }
 import ./src/samples { rectangle, strip, tray }
 
@@ -188,6 +188,49 @@ test "two short touches don't add up" {
   presses = [fold(0, 180, hold: 3), fold(0, 180, start: 20, hold: 2)]
   expect finished(springy(hem(), 0, 20), presses).report().missed
     == [MissedJoint { joint: 0, longest_touch: 3 }]
+}
+
+// A springy hem, 1, that's glued to the base, and a cover, 2, that closes over it on this radius.
+fn covered_hem(radius: F64, rate: SpringRate = degree) -> Design {
+  tab = Patch { panel: 1, face: :front, outline: rectangle(170.0, 10.0, 10.0, 30.0) }
+  landing = Patch { panel: 0, face: :front, outline: rectangle(20.0, 10.0, 10.0, 30.0) }
+  joints: List<Joint> = [Joint { tab, landing, ticks: 30 }]
+  var design = Design { ..springy(strip([100, 90]), 0, 20), thickness: 0.4, joints }
+  design.creases[0].spring_rate = rate
+  design.panels.push(Panel { outline: rectangle(-60.0, 0.0, 60.0, 50.0) })
+  design.creases.push(Crease { panels: (0, 2), radius })
+  design
+}
+
+// The hem is let go as the cover arrives, which is 20 ticks before its glue would set.
+fn covering() -> List<Fold> { [fold(0, 180, hold: 10), fold(1, 180, 10)] }
+
+fn let_go_too_soon() -> Report {
+  Report { obstructions: [], bonded: [], missed: [MissedJoint { joint: 0, longest_touch: 10 }] }
+}
+
+test "a hem that's let go too soon lifts off its glue, as far as its cover" {
+  (rate, ticks) = each((degree, 21), (degree / 4, 23), (40 * degree, 21))
+  folding = finished(covered_hem(0.7, rate), covering())
+  expect folding.report() == let_go_too_soon() and folding.tick() == ticks
+  expect 179.35 < folding.degrees()[0] < 179.37 and folding.order().has((2, 1))
+}
+
+test "a hem that rests against its cover lets it open, and then springs on" {
+  folding = finished(covered_hem(0.7), covering() + [fold(1, 0, 60)])
+  expect folding.report() == let_go_too_soon() and folding.degrees() == [160, 0]
+}
+
+test "a hem whose cover leaves it no room stays shut, and bonds" {
+  folding = finished(covered_hem(0.2), covering())
+  expect folding.degrees()[0] == 180
+  expect folding.report().bonded == [BondedJoint { joint: 0, tick: 40 }]
+}
+
+test "a hem that can only lift as far as glue bridges still bonds" {
+  folding = finished(covered_hem(0.24), covering())
+  expect 179.93 < folding.degrees()[0] < 179.96
+  expect folding.report().bonded == [BondedJoint { joint: 0, tick: 40 }]
 }
 
 type Mistake = wrong_face | off_target | wide_crease | underfolded
