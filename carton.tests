@@ -233,6 +233,125 @@ test "a hem that can only lift as far as glue bridges still bonds" {
   expect folding.report().bonded == [BondedJoint { joint: 0, tick: 40 }]
 }
 
+// The gap from the hem's tip to its cover, which is negative if they overlap.
+fn Folding.headroom(self, radius: F64) -> F64 {
+  hem = (180.0 - @degrees()[0]).to_radians()
+  cover = (180.0 - @degrees()[1]).to_radians()
+
+  // The tip's upper corner, from the cover's axis.
+  x = 100.0 - 90.0 * hem.cos() + 0.4 * hem.sin()
+  z = 90.0 * hem.sin() + 0.4 * hem.cos() - radius
+  radius + x * cover.sin() - z * cover.cos()
+}
+
+// The hem's board is 0.4 thick.
+fn is_touch(gap: F64) -> Bool { gap.abs() <= 0.010001 }
+
+type Microns = Int where 0 <= it <= 3000
+type RateInTenths = Int where 1 <= it <= 400
+
+test "in each tick a spring takes its whole step or ends against its cover, and then keeps still" (
+  room: Microns,
+  tenths: RateInTenths,
+) {
+  radius = 0.2 + F64(room) / 2000.0
+  var folding = Folding.new(covered_hem(radius, tenths * degree / 10), covering())
+  while folding.tick() < 20 { folding.step() }
+  for _ in 0..30 {
+    (before, was_touching) = (folding.crease_angles()[0], is_touch(folding.headroom(radius)))
+    folding.step()
+    turned = before - folding.crease_angles()[0]
+    expect turned == tenths * degree / 10 or is_touch(folding.headroom(radius))
+    expect was_touching == (turned == 0)
+  }
+
+  expect folding.is_finished()
+}
+
+test "a spring that's within a fortieth of the thickness of its cover doesn't move at all" {
+  (room, is_still) = each((-0.01, true), (0.005, true), (0.01, true), (0.0101, false))
+  folding = finished(covered_hem(0.2 + room / 2.0, each(degree, 40 * degree)), covering())
+  expect (folding.degrees()[0] == 180) == is_still
+}
+
+type SlowRate = Int where 1 <= it <= 8
+
+test "a spring keeps up with a cover that springs or is folded away, and doesn't stop it" (
+  rate: SlowRate,
+  is_sprung: Bool,
+) {
+  var design = covered_hem(0.7, 40 * degree), folds = covering()
+  if is_sprung {
+    design.creases[1] = Crease {
+      ..design.creases[1],
+      spring_back: 40 * degree,
+      spring_rate: rate * degree,
+    }
+  } else {
+    folds.push(fold(1, 180 - 5 * rate, 20, ticks: 5))
+  }
+
+  var folding = Folding.new(design, folds)
+  while folding.tick() < 20 { folding.step() }
+  for tick in 1..=5 {
+    folding.step()
+    expect folding.degrees()[1] == F64(180 - tick * rate) and is_touch(folding.headroom(0.7))
+  }
+}
+
+test "a flap that rests against a panel doesn't stop a fold that carries both, or parts them" (
+  room: Microns,
+  tenths: RateInTenths,
+  ticks: Pace,
+) {
+  var design = covered_hem(0.2 + F64(room) / 2000.0, tenths * degree / 10)
+  design.panels.push(Panel { outline: rectangle(0.0, 50.0, 100.0, 20.0) })
+  design.creases.push(Crease { panels: (3, 0) })
+  design.base = 3
+
+  // The cover begins to open so slowly that it never leaves the hem in a single tick.
+  opening = Fold { ..fold(1, 180, 90, ticks), to: 180 * degree - degree / 100 }
+  folds = covering() + [fold(2, -70, 50, ticks), opening, fold(1, 0, 130, ticks)]
+  expect finished(design, folds).report().obstructions == []
+}
+
+test "a wall springs up to its neighbor, though they already touch at a corner of the floor" (
+  tenths: RateInTenths,
+) {
+  var design = springy(tray(), 3, 60)
+  design.creases[3].spring_rate = tenths * degree / 10
+
+  // The near wall is bent back to 60 degrees, and would spring to 120 but for the left one.
+  folding = finished(design, [fold(3, 180), fold(3, 60, 10, hold: 10), fold(2, 120, 20)])
+  expect folding.report().obstructions == [] and (folding.degrees()[3] - 90.0).abs() < 0.15
+}
+
+test "two springs that meet head on share the room" (tenths: RateInTenths) {
+  var design = Design { ..strip([9, 10, 9]), base: 1 }
+  for edit crease in design.creases {
+    (crease.spring_back, crease.spring_rate) = (40 * degree, tenths * degree / 10)
+  }
+
+  // Each flap is folded flat and raised again, so they both spring inward from 100 degrees.
+  folds = [fold(0, 180), fold(0, 100, 10, hold: 20), fold(1, 180, 20), fold(1, 100, 30)]
+  folding = finished(design, folds)
+  expect folding.report().obstructions == []
+
+  // Their tips meet at 123.75 degrees. One may slip half a degree farther, within the tolerance.
+  for degrees in folding.degrees() { expect (degrees - 123.75).abs() < 0.5 }
+}
+
+test "a hem lifts off its glue as soon as its cover does, though that's blocked too" {
+  var design = springy(covered_hem(0.2), 1, 20)
+  design.creases[1].spring_rate = 20 * degree
+
+  // A roof folds in from the side, and leaves 2 above the cover.
+  design.panels.push(Panel { outline: rectangle(30.0, 50.0, 30.0, 40.0) })
+  design.creases.push(Crease { panels: (0, 3), radius: 1.4 })
+  folds = [fold(0, 180, hold: 10), fold(1, 180, 5, hold: 5), fold(2, 180, 10)]
+  expect finished(design, folds).report() == let_go_too_soon()
+}
+
 type Mistake = wrong_face | off_target | wide_crease | underfolded
 
 test "patches that don't meet squarely never touch" {

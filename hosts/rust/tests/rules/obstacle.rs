@@ -31,6 +31,11 @@ pub const NEARLY: Limits = Limits {
     depth: -1e-3,
     stretch: 0.2249,
 };
+/// Two panels that are past this touch. A bond never holds a spring in this way.
+pub const TOUCHING: Limits = Limits {
+    depth: -0.025 - 1e-5,
+    stretch: f64::INFINITY,
+};
 
 impl Obstacle {
     /// Every pair of panels, and every joint that bonded before this tick.

@@ -21,14 +21,36 @@ impl Random {
     }
 }
 
-/// The first 3,000 are tidy, and the rest are varied.
+/// The first 3,000 are tidy, and the rest are varied. From 8,000 on, they're made to block springs.
 pub fn random_carton(seed: u64) -> (Design, Vec<Fold>) {
     let mut random = Random(seed);
     let (mut design, mut folds) = tidy_carton(&mut random);
+    if seed >= 8000 {
+        folds = trap_springs(&mut random, &mut design);
+    }
     if seed >= 3000 {
         vary(&mut random, &mut design, &mut folds);
     }
     (design, folds)
+}
+
+/// Bends each crease once, mostly the same way, and lets them all go in the same tick. So strong
+/// springs often find that other panels, sprung or not, have closed over them.
+fn trap_springs(random: &mut Random, design: &mut Design) -> Vec<Fold> {
+    let mut folds = Vec::new();
+    for (index, crease) in design.creases.iter_mut().enumerate() {
+        crease.spring_back = random.pick(&[0, 20, 90]) * DEGREE;
+        crease.spring_rate = random.pick(&[3, 10, 40, 90]) * DEGREE;
+        let start = random.below(8) as u32;
+        folds.push(Fold {
+            crease: index,
+            to: random.pick(&[90, 120, 180, 180]) * DEGREE,
+            start,
+            ticks: 4,
+            hold: 8 - start,
+        });
+    }
+    folds
 }
 
 /// A tree of trapezoids of thickness 1, in which panel n hangs by its first edge from crease n - 1.

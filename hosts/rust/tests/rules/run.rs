@@ -27,7 +27,7 @@ pub struct Run {
 }
 
 static RUNS: LazyLock<Vec<Run>> = LazyLock::new(|| {
-    let seeds: Vec<_> = (0..8000).collect();
+    let seeds: Vec<_> = (0..10_000).collect();
     let runs = in_parallel(&seeds, |&seed| run(seed));
     runs.into_iter().flatten().collect()
 });

@@ -1,6 +1,6 @@
 //! How free creases spring back, and when a folding is over.
 
-use crate::obstacle::{look_closely, with_angle, Obstacle, REALLY};
+use crate::obstacle::{look_closely, with_angle, Obstacle, REALLY, TOUCHING};
 use crate::run::{check_runs, in_degrees, Run};
 
 /// The library rounds a fold's angles to millionths of a degree, and these tests don't.
@@ -8,73 +8,103 @@ fn differ(a: f64, b: f64) -> bool {
     (a - b).abs() > in_degrees(1)
 }
 
-/// Where a crease would be at the end of a tick, if nothing were in its spring's way.
-fn sprung(run: &Run, crease: usize, tick: usize) -> f64 {
-    if run.is_held(crease, tick) {
-        return run.frames[tick].degrees[crease];
-    }
-
-    let design = &run.shape.design.creases[crease];
-    let (slack, rate) = (
-        in_degrees(design.spring_back),
-        in_degrees(design.spring_rate),
-    );
-    let (mut angle, mut rest) = (0.0, 0.0_f64);
-    for frame in &run.frames[..tick] {
-        angle = frame.degrees[crease];
-        rest = rest.clamp(angle - slack, angle + slack);
-    }
-    angle + (rest - angle).clamp(-rate, rate)
+/// The angle that a crease would spring back to in this tick, given long enough.
+fn rest(run: &Run, crease: usize, tick: usize) -> f64 {
+    let slack = in_degrees(run.shape.design.creases[crease].spring_back);
+    let angles = run.frames[..tick].iter().map(|frame| frame.degrees[crease]);
+    angles.fold(0.0, |rest, angle| rest.clamp(angle - slack, angle + slack))
 }
 
-/// Whether a spring would meet something, moving with the springs that did move and any of the
-/// others that didn't.
-fn is_blocked(run: &Run, crease: usize, tick: usize) -> bool {
-    let mut steps = vec![run.frames[tick].degrees.clone()];
-    for (other, &angle) in run.frames[tick].degrees.iter().enumerate() {
-        let wanted = sprung(run, other, tick);
-        if differ(wanted, angle) {
-            let moved = steps
-                .iter()
-                .map(|step| with_angle(step, other, wanted))
-                .collect();
-            steps = if other == crease {
-                moved
-            } else {
-                [steps, moved].concat()
-            };
-        }
+/// Where the creases would be at the end of a tick, if nothing were in their springs' way.
+pub fn sprung(run: &Run, tick: usize) -> Vec<f64> {
+    let mut degrees = run.frames[tick].degrees.clone();
+    for crease in (0..degrees.len()).filter(|&crease| !run.is_held(crease, tick)) {
+        let rate = in_degrees(run.shape.design.creases[crease].spring_rate);
+        let angle = run.frames[tick - 1].degrees[crease];
+        degrees[crease] = angle + (rest(run, crease, tick) - angle).clamp(-rate, rate);
     }
+    degrees
+}
 
-    let from = run.folded(tick, tick + 1);
-    let mut obstacles = Obstacle::all(run, tick);
-    obstacles.retain(|obstacle| obstacle.spans(run, crease));
+/// Whether anything is in the way of a move, during this tick.
+pub fn is_blocked(run: &Run, tick: usize, from: &[f64], to: &[f64]) -> bool {
+    let obstacles = Obstacle::all(run, tick);
     look_closely(|count| {
-        steps.iter().any(|to| {
-            obstacles
-                .iter()
-                .any(|each| each.blocks(run, &from, to, REALLY, count))
-        })
+        obstacles
+            .iter()
+            .any(|each| each.blocks(run, from, to, REALLY, count))
+    })
+}
+
+/// Whether a crease ends a tick touching something that's in its way to this angle.
+fn is_leaning(run: &Run, crease: usize, tick: usize, angle: f64) -> bool {
+    let from = &run.frames[tick].degrees;
+    let to = with_angle(from, crease, angle);
+    let mut touching = Obstacle::all(run, tick);
+    touching.retain(|each| each.spans(run, crease) && each.is_met(run, from, TOUCHING));
+    look_closely(|count| {
+        touching
+            .iter()
+            .any(|each| each.blocks(run, from, &to, REALLY, count))
     })
 }
 
 #[test]
-fn a_free_crease_springs_at_its_own_rate_unless_something_blocks_it() {
+fn a_free_crease_takes_its_whole_step_or_ends_the_tick_touching_what_is_in_its_way() {
     check_runs(|run| {
-        let mut blocked = 0;
+        let mut partial = 0;
         for tick in 1..run.frames.len() {
+            let wanted = sprung(run, tick);
             for (crease, &angle) in run.frames[tick].degrees.iter().enumerate() {
-                if differ(angle, sprung(run, crease, tick)) {
-                    assert_eq!(angle, run.frames[tick - 1].degrees[crease]);
+                if differ(angle, wanted[crease]) {
+                    let before = run.frames[tick - 1].degrees[crease];
+                    assert!((angle - before) * (wanted[crease] - angle) >= 0.0);
+                    assert!(is_blocked(run, tick, &run.folded(tick, tick + 1), &wanted));
                     assert!(
-                        is_blocked(run, crease, tick),
+                        is_leaning(run, crease, tick, wanted[crease]),
                         "crease {crease}, tick {tick}"
                     );
-                    blocked += 1;
+                    partial += usize::from(angle != before);
                 }
             }
         }
-        blocked
+        partial
+    });
+}
+
+#[test]
+fn a_blocked_spring_does_not_creep() {
+    check_runs(|run| {
+        let mut still = 0;
+        for tick in 2..run.frames.len() {
+            let (before, after) = (&run.frames[tick - 1].degrees, &run.frames[tick].degrees);
+            let (wanted_before, wanted) = (sprung(run, tick - 1), sprung(run, tick));
+            for crease in 0..before.len() {
+                let is_blocked_twice = differ(before[crease], wanted_before[crease])
+                    && differ(after[crease], wanted[crease]);
+                if is_blocked_twice && with_angle(after, crease, before[crease]) == *before {
+                    assert_eq!(after, before, "crease {crease}, tick {tick}");
+                    still += 1;
+                }
+            }
+        }
+        still
+    });
+}
+
+#[test]
+fn at_the_finish_every_unglued_crease_is_at_rest_or_leans_on_something() {
+    check_runs(|run| {
+        let tick = run.finished_at + 1;
+        let mut leaning = 0;
+        for (crease, &angle) in run.frames[tick].degrees.iter().enumerate() {
+            let rest = rest(run, crease, tick);
+            if !run.is_held(crease, tick) && differ(angle, rest) {
+                assert!(is_leaning(run, crease, tick, rest), "crease {crease}");
+                leaning += 1;
+            }
+        }
+        leaning
     });
 }
 
