@@ -1,26 +1,31 @@
 # Notes
 
 ## Open questions
-- **Should a blocked spring go as far as it can?** Now it takes its whole step or none, as a fold does. So a flap with 27 degrees of room lifts off its glue at a `spring_rate` of 20 degrees, but stays shut and bonds at 40. Moving it up to the obstacle would cure that.
+None.
 
 ## Rules that must always hold
 1. A panel keeps its shape, and stays attached along its creases.
-2. No panel passes through another, however fast it's folded.
+2. No panel passes through another, whether a fold or a spring moves it, and however fast.
 3. A fold stops at its last clear step, and only if something is really in its way. I'm told which fold was stopped first, and by what.
 4. Glue bonds only after facing patches have touched for the full count of ticks, without a break. Every joint that doesn't bond is reported.
 5. A bond never comes apart.
 6. Stacked flaps keep their order until one is unfolded.
 7. A crease springs back only when neither a fold nor glue holds it.
+8. When the folding is finished, every crease that no glue holds is at its rest angle, or has something touching it that's in its way.
 
 ## Other rules
-- A step is one tick. A stopped fold never resumes, and holds its crease until it would have let go. Other folds carry on, and a later fold may turn that crease again.
+- A step is one tick, and a fold takes its whole step or none. A stopped fold never resumes, and holds its crease until it would have let go. Other folds carry on, and a later fold may turn that crease again.
 - A fold doesn't push a loose flap out of its way, but stops. So a plan has to hold a springy flap down until another covers it.
 - Creases that form a ring on the flat sheet are refused, as in a webbed corner. Rings that glue closes are fine.
-- If several folds bring two panels together, those that would collide by themselves are stopped. If none would, each that the others would collide without is spared, slowest first, and the rest are stopped. The same goes for tearing a bond, and for springs.
+- If several folds bring two panels together, those that would collide by themselves are stopped. If none would, each that the others would collide without is spared, slowest first, and the rest are stopped. The same goes for tearing a bond, and for which springs are blocked.
 - The library works out the right order, and the editor supplies none. Two folds are in the wrong order if their panels collide, and wouldn't the other way round.
 - A wrong order is judged on the two panels that collided, without springs, and not by running the whole plan again. So the swap that's suggested may still meet an obstruction. It names the most recent fold that could be put off to clear them. That fold, and those that have followed it on its crease, wait until the other unfinished folds have run to their targets. Creases at rest stay where they are.
 - Only panels collide. The curved board in a bend, and the machine's table and tools, aren't modeled.
-- A crease that's let go undoes up to `spring_back` of its last bend, so one that's unfolded doesn't stay quite flat. A spring whose step is blocked waits, and tries again in the next tick.
+- A crease that's let go undoes up to `spring_back` of its last bend, so one that's unfolded doesn't stay quite flat.
+- A spring takes its whole step if that fits. Otherwise it ends the tick touching what's in its way, to within 1/40 of the thickness, and glue and stacks go by where it is. That isn't an obstruction.
+- A blocked spring that already touches what's in its way stays exactly where it is, until there's room again. It doesn't stop a fold that takes that panel away, or that carries both together.
+- A touch that a spring doesn't press on isn't in its way. So a wall springs up to its neighbor, though the two already touch at a corner of the floor.
+- In a tick the folds move first, then the springs whose steps fit, and then the blocked springs. Those that are blocked by the same two panels share the room by the sizes of their steps, and then each takes any that's left.
 - Only the two patches of one joint bond. They touch if they overlap at all, are within 5 degrees of parallel, and glue can bridge the whole overlap. A tick counts if they touch at its start and its end, so a `hold` of n ticks sets a glue of n ticks.
 - A bond holds just where its two patches overlapped, and its stretch is measured there.
 - A bond stops every crease between its two panels from springing. Folds may still turn those creases together, as when a tube that was glued flat is opened out, but the plan has to turn each of them.

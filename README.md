@@ -61,12 +61,12 @@ Panels are solid, so a design needs the allowances that real board does. Each cr
 
 | Share of the thickness | Meaning |
 |-|-|
-| 1/40 | Edges this close are the same, and panels that overlap by no more only touch |
+| 1/40 | Edges this close are the same, and panels that overlap by no more only touch. A blocked spring ends this close to what's in its way |
 | 1/20 | Panels never overlap by more, even partway through a tick |
 | 1/4 | The widest gap that glue bridges, and how far a bond may stretch |
 | 3/4 | The widest gap at which two panels become stacked |
 
-Keep `spring_rate` to a few degrees, since a spring doesn't move at all if its whole step won't fit.
+A springy flap that's let go rises until it meets something, at any `spring_rate`. So a cover only keeps it on its glue if it leaves no more room than glue bridges.
 
 ## Speed
 
@@ -74,7 +74,7 @@ The shipping case takes about 10 ms in all. These take longer:
 
 - **Finely drawn curves.** Its flaps take 0.3 s with 64 corners each, 3 s with 180 and 20 s with 500. There's no gain in drawing a curve closer than 1/40 of the thickness.
 - **Long chains of creases that all turn at once.** A concertina takes 0.3 s with 100 panels and 2 s with 200. A chain of 100 that's told to coil through itself many times in one tick takes half a minute.
-- **Long waits.** Every tick is run, even if nothing moves. A million take 2 s, so `finish` would need hours for a `hold` of `u32::MAX`.
+- **Long waits.** Every tick is run, even if nothing moves. A million take 2 s, so `finish` would need hours for a `hold` of `u32::MAX`. While a spring leans on a panel, a million take over a minute.
 
 ## What's proved, and what isn't
 
@@ -83,15 +83,15 @@ The proofs cover what each tick does with the geometry's answers, whatever those
 | Rule | Proved | Only tested |
 |-|-|-|
 | Poses | Nothing | That panels keep their shape, and stay on their creases |
-| Collisions and tears | The angles that a tick keeps are reached by two moves, the folds' and the springs'. The search passed each move that turns anything, for all the panels and every bond | That the search misses nothing, and where a bond holds its patches |
+| Collisions and tears | The angles that a tick keeps are reached by the folds' move, and then the springs' moves. The search passed each move that turns anything, for all the panels and every bond | That the search misses nothing, and where a bond holds its patches |
 | Folds | A fold is at its target from when it's due until it lets go, unless an obstruction is reported for it. From that tick on it leaves its crease as it was. No fold is stopped in a tick whose planned move was found clear. The formula for a fold's angle never overshoots | That a fold turns evenly from where its crease was, that what's found is really in the way, and which folds are blamed for it |
 | Obstructions | Each gives its own tick, a fold that had its crease then, and the angle that the crease kept. `Glued` names a joint that had already bonded. Later ticks don't change one, so the first stays the first | Which panels or which bonded joint it names, the order within a tick, and the finding of a wrong order |
 | Glue | Until it bonds, each joint is observed once in every tick, at the angles that the tick ends with. It bonds in the first tick that completes its count of unbroken touch, and stays bonded. The report gives that tick, or else lists the joint as missed, with its longest touch | Whether two patches touch |
 | Stacks | A pair keeps its order unless a crease between the two turns and they're found to be unfolded. After a tick that moves anything, each pair that's found together is listed, and no other is added. None is listed twice, or both ways round | Which creases lie between two panels, whether they're together or unfolded, and which is on top |
-| Springs | A crease doesn't spring while one of the plan's folds turns or holds it, or while a bond holds it. A spring's step goes toward its rest angle at its own rate, and never past it | Which creases a bond holds, that the rest angle follows each fold, and that a free spring moves unless it's blocked |
+| Springs | A crease doesn't spring while one of the plan's folds turns or holds it, or while a bond holds it. A spring goes toward its rest angle, never past it, and no faster than its own rate | Which creases a bond holds, and that the rest angle follows each fold. That a free spring takes its whole step or ends touching what's in its way, doesn't creep, and has no room left at the finish |
 
-The second row is a check that's made on every step: the library runs the search, and stops creases until it passes. What's proved is that no move gets around it.
+The second row is a check that's made on every step: the library runs the search, and stops creases or cuts their move short until it passes. What's proved is that no move gets around it.
 
 The proofs are about calls that return. That no call panics, that `finish` ends, and the checks on a design are only tested.
 
-Beside the examples in the .tests files, hosts/rust/tests/rules/ folds 8,000 random designs, less the quarter whose panels overlap when flat, and compares every tick with separate, plain geometry. They vary in thickness, base, outlines, patches and numbering. Each rule is checked both ways: what's reported really happened, and what happened is reported. A wrong order's swap is tried on its two panels, without springs, so check a swap by running the new plan. carton.tests does that for a lid and a flap. The plain geometry samples moments of a step, so a brief graze can slip past it, and src/collision.tests has examples of those.
+Beside the examples in the .tests files, hosts/rust/tests/rules/ folds 10,000 random designs, less the quarter whose panels overlap when flat, and compares every tick with separate, plain geometry. They vary in thickness, base, outlines, patches and numbering. Each rule is checked both ways: what's reported really happened, and what happened is reported. A wrong order's swap is tried on its two panels, without springs, so check a swap by running the new plan. carton.tests does that for a lid and a flap. The plain geometry samples moments of a step, so a brief graze can slip past it, and src/collision.tests has examples of those.

@@ -25,6 +25,8 @@ pub type Folding {
   obstructions: List<Obstruction> = [],
   // The angles partway through the last tick, after the folds moved and before the springs did.
   folded: ProofOnly<List<Angle>> = proof_only([]),
+  // The corners of the route by which the springs went on from there.
+  route: ProofOnly<List<List<Angle>>> = proof_only([]),
 }
   // There's a seam for each joint, in order, and it has counted every tick until it bonded.
   claim every joint, seam in @seams { seam.joint == joint and seam.is_up_to(@ticks_done) }
@@ -64,9 +66,9 @@ export fn Folding.step(edit self) {
     if seam.is_bonded() { identical(@seams[i], seam) }
   }
 
-  // The folds' move and the springs' were each found clear, and tore none of the bonds.
+  // The folds' move and each leg of the springs' were found clear, and tore none of the bonds.
   claim is_cleared(@sheet, old @seams, old @angles, @folded)
-  claim is_cleared(@sheet, old @seams, @folded, @angles)
+  claim is_cleared_route(@sheet, old @seams, @folded, @route) and @route.last() == @angles
 
   // A fold arrives on time unless it's stopped, and then it's reported with the angle that it
   // keeps.
@@ -108,7 +110,9 @@ export fn Folding.step(edit self) {
   folded = @turn_folds(tick)
   for crease, angle in folded { @springs[crease].bend_to(angle) }
   @folded = proof_only(folded)
-  sprung = @after_springing(folded, tick)
+  route = @springs_route(folded, tick)
+  @route = proof_only(route)
+  sprung = route[route.size - 1]
 
   placements = @sheet.place(sprung)
   for edit seam in @seams { seam.observe(@sheet, placements, tick) }
@@ -129,6 +133,12 @@ spec fn is_cleared(sheet: Sheet, seams: [Seam], from: [Angle], to: [Angle]) -> B
     or (collision.first_hit(sheet, from, to) is none and every seam in seams {
       if seam.bond is some(bond) { bond.tear_time(sheet, from, to) is none }
     })
+}
+
+spec fn is_cleared_route(sheet: Sheet, seams: [Seam], from: [Angle], route: [List<Angle>]) -> Bool {
+  route.size > 0
+    and route[0] == from
+    and every leg in 1..route.size { is_cleared(sheet, seams, route[leg - 1], route[leg]) }
 }
 
 // Whether an obstruction gives this tick, a fold that's under way in it, and the angle of that
@@ -172,29 +182,33 @@ fn Folding.turn_folds(edit self, tick: Int) -> List<Angle> {
   moved.angles
 }
 
-// The angles once the free creases have sprung back for a tick. One that's blocked just leans on
-// what's in its way, which isn't an obstruction.
-fn Folding.after_springing(self, angles: [Angle], tick: Int) -> List<Angle> {
+// The route by which the free creases spring back in a tick. One that's blocked goes as far as it
+// can and leans on what's in its way, which isn't an obstruction.
+fn Folding.springs_route(self, angles: [Angle], tick: Int) -> List<List<Angle>> {
   // A crease doesn't spring while a fold or glue holds it.
-  claim result.size == angles.size
-  claim every crease, angle in angles {
-    if @plan.is_holding(crease, tick) or @is_glued(crease) { result[crease] == angle }
+  claim every reached in result {
+    reached.size == angles.size and every crease, angle in angles {
+      if @plan.is_holding(crease, tick) or @is_glued(crease) { reached[crease] == angle }
+    }
   }
 
-  // One that does move takes its spring's step.
-  claim every crease, angle in angles {
-    result[crease] == angle
-      or (crease < @springs.size and result[crease] == @springs[crease].relax(angle))
+  // One that does move takes its spring's step, or part of it.
+  claim every reached in result {
+    every crease, angle in angles {
+      reached[crease] == angle
+        or (@springs.get(crease) is some(spring)
+          and min(angle, spring.relax(angle)) <= reached[crease] <= max(angle, spring.relax(angle)))
+    }
   }
 
-  claim is_cleared(@sheet, @seams, angles, result)
+  claim is_cleared_route(@sheet, @seams, angles, result)
 
   wanted = List<Angle>.filled_by(angles.size, crease => {
     is_free = @plan.holder(crease, tick) is none and not @is_glued(crease)
     if is_free { @springs[crease].relax(angles[crease]) } else { angles[crease] }
   })
 
-  motion.step(@sheet, @bonds(), angles, wanted).angles
+  motion.lean(@sheet, @bonds(), angles, wanted)
 }
 
 fn Folding.bonds(self) -> List<Bond> { @seams.filter_map(seam => seam.bond) }
@@ -207,7 +221,7 @@ fn Folding.is_glued(self, crease: Size) -> Bool {
 export fn Folding.is_finished(self) -> Bool {
   @ticks_done >= @plan.end
     and not @seams.any(seam => seam.cure.is_under_way())
-    and @after_springing(@angles, @ticks_done + 1) == @angles
+    and @springs_route(@angles, @ticks_done + 1).last() == @angles
 }
 
 // Runs ticks until it's finished.

@@ -14,9 +14,13 @@ pub data Hit { a: Size, b: Size, time: F64 }
 
 // The earliest collision as the creases go from one set of angles, which is clear, to another.
 pub fn first_hit(sheet: Sheet, from: [Angle], to: [Angle]) -> Hit? {
+  hits(sheet, from, to).min_by(hit => hit.time)
+}
+
+// Each pair of panels that would collide in a step, if nothing else stopped it.
+pub fn hits(sheet: Sheet, from: [Angle], to: [Angle]) -> List<Hit> {
   pairs_that_may_meet(sheet, from, to)
     .filter_map(((a, b)) => Hit { a, b, time: try hit_time(sheet, a, b, from, to) })
-    .min_by(hit => hit.time)
 }
 
 // The pairs of panels whose boxes touch at some time in a step, in order.
@@ -59,6 +63,40 @@ pub fn hit_time(sheet: Sheet, a: Size, b: Size, from: [Angle], to: [Angle]) -> F
     placement => not ours.overlaps(theirs, placement, tolerance),
     (start, end, sag) => stay_parted(ours, theirs, start, end, sag, tolerance),
   )
+}
+
+// When its two panels come up against each other, on their way to this collision. It's exactly 0 if
+// they start within the tolerance of that.
+pub fn Hit.contact_time(self, sheet: Sheet, from: [Angle], to: [Angle]) -> F64 {
+  (tolerance, rounding) = (sheet.board.tolerance(), sheet.board.rounding())
+  swing = Swing.new(sheet, @a, @b, from, to)
+  (ours, theirs) = (sheet.slabs[@a], sheet.slabs[@b])
+
+  // Panels can touch and still have room, as two walls do that share a corner of the floor. They're
+  // only against each other if going halfway to the collision uses up a fair part of their slack.
+  var time = 0.0, gap = ours.clearance(theirs, swing.at(0.0))
+  while swing.speed * (@time - time) > tolerance {
+    halfway = (time + @time) / 2.0
+    later_gap = ours.clearance(theirs, swing.at(halfway))
+    if gap <= tolerance and gap - later_gap >= (gap + tolerance) / 8.0 { break }
+    (time, gap) = (halfway, later_gap)
+  }
+
+  if time == 0.0 { return 0.0 }
+
+  // They close right up but don't sink in, which leaves the whole tolerance for later folds.
+  // This many halvings narrow the longest step to less than an Angle's unit.
+  var too_late = @time
+  for _ in 0..30 {
+    halfway = (time + too_late) / 2.0
+    if ours.overlaps(theirs, swing.at(halfway), max(-gap, 0.0) + rounding) {
+      too_late = halfway
+    } else {
+      time = halfway
+    }
+  }
+
+  time
 }
 
 // Whether two panels are clear of each other at the first set of angles, and through all the rest.

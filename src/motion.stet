@@ -1,4 +1,5 @@
-// Moves the creases by one step, apart from those that are blocked.
+// Moves the creases by one step, apart from those that are blocked. A fold's crease then stays
+// where it was, and a spring's goes as far as it can.
 
 import ./bond { Bond }
 import ./collision
@@ -53,6 +54,85 @@ spec fn is_all_or_nothing(from: [Angle], wanted: [Angle], angles: [Angle], stops
   angles.size == from.size == wanted.size and every crease, angle in angles {
     angle == if stops.any(stop => stop.crease == crease) { from[crease] } else { wanted[crease] }
   }
+}
+
+// Takes a step in which the creases that are blocked then go as far as they can. They follow the
+// others, since a flap that keeps up with a rising lid would cut through it in one straight move.
+// It returns the angles at each corner of the route, from the first to the last.
+pub fn lean(sheet: Sheet, bonds: [Bond], from: [Angle], wanted: [Angle]) -> List<List<Angle>> {
+  require from.size == wanted.size
+
+  claim result.size > 0 and result[0] == from
+  claim every leg in 1..result.size { is_clear(sheet, bonds, result[leg - 1], result[leg]) }
+  claim every angles in result { is_between(from, wanted, angles) }
+  claim if is_clear(sheet, bonds, from, wanted) { result[result.size - 1] == wanted }
+
+  whole = step(sheet, bonds, from, wanted)
+  var route: List<List<Angle>> = [copy from, whole.angles]
+  if whole.stops.is_empty() { return route }
+
+  // Creases that were stopped by the same two panels share the room, before each tries by itself.
+  teams = whole.stops.chunks_by(panels).filter(team => team.size > 1) + whole.stops.chunks(1).list()
+  loop {
+    corners = route.size
+    for team in teams {
+      angles = route[route.size - 1]
+      to = List<Angle>.filled_by(angles.size, crease => {
+        if team.any(stop => stop.crease == crease) { wanted[crease] } else { angles[crease] }
+      })
+
+      reached = as_far_as_clear(sheet, bonds, angles, to)
+      if reached != angles { route.push(reached) }
+    }
+
+    // One that has moved may have made room for another.
+    if route.size == corners { return route }
+  }
+}
+
+pub spec fn is_clear(sheet: Sheet, bonds: [Bond], from: [Angle], to: [Angle]) -> Bool {
+  to == from
+    or (collision.first_hit(sheet, from, to) is none
+      and every bond in bonds { bond.tear_time(sheet, from, to) is none })
+}
+
+pub spec fn is_between(from: [Angle], to: [Angle], angles: [Angle]) -> Bool {
+  angles.size == from.size == to.size and every crease, angle in angles {
+    min(from[crease], to[crease]) <= angle <= max(from[crease], to[crease])
+  }
+}
+
+fn panels(stop: Stop) -> (Size, Size)? {
+  if stop.cause is :collision(a, b) { (min(a, b), max(a, b)) } else { none }
+}
+
+// Cuts a step short, where it first comes up against something that would block it.
+fn as_far_as_clear(sheet: Sheet, bonds: [Bond], from: [Angle], wanted: [Angle]) -> List<Angle> {
+  require from.size == wanted.size
+
+  claim is_clear(sheet, bonds, from, result) and is_between(from, wanted, result)
+
+  var to = copy wanted
+  while to != from and first_block(sheet, bonds, from, to) is some(block) {
+    invariant is_between(from, wanted, to)
+
+    var time = block.time
+    for hit in collision.hits(sheet, from, to) {
+      time = min(time, hit.contact_time(sheet, from, to))
+    }
+
+    to = List<Angle>.filled_by(to.size, crease => partway(from[crease], to[crease], time))
+  }
+
+  to
+}
+
+// It rounds toward `from`, so a step that's cut short always shrinks.
+fn partway(from: Angle, to: Angle, time: F64) -> Angle {
+  claim min(from, to) <= result <= max(from, to)
+
+  turned = (F64(to - from) * time).to_int(min(to - from, 0), max(to - from, 0))
+  from + (turned else panic("a time is from 0 to 1"))
 }
 
 fn first_block(sheet: Sheet, bonds: [Bond], from: [Angle], to: [Angle]) -> Block? {

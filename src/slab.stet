@@ -43,6 +43,18 @@ pub fn Slab.overlaps(self, other: Slab, placement: Placement, depth: F64) -> Boo
   not @any_direction(other, placement, direction => @gap(other, placement, direction) >= -depth)
 }
 
+// The widest gap between two slabs along any direction that might part them, or minus the depth of
+// their overlap. From one corner to another, it's somewhat less than their distance.
+pub fn Slab.clearance(self, other: Slab, placement: Placement) -> F64 {
+  var widest = -F64.infinity()
+  _ = @any_direction(other, placement, direction => {
+    widest = max(widest, @gap(other, placement, direction))
+    false
+  })
+
+  widest
+}
+
 // Whether `accepts` holds for any of the unit directions that might part two slabs. By the
 // separating axis theorem, one of them has a positive gap if the slabs are apart, and otherwise the
 // widest gap is minus the depth of their overlap.

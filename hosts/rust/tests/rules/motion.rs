@@ -3,6 +3,8 @@
 use crate::obstacle::{look_closely, with_angle, Obstacle, NEARLY, REALLY, SURELY};
 use crate::plain::distance;
 use crate::run::{check_runs, in_degrees, moments, Run};
+use crate::springs::{is_blocked, sprung};
+use std::collections::HashSet;
 use stet_carton::*;
 
 #[test]
@@ -39,25 +41,55 @@ fn panels_keep_their_shape_and_stay_on_their_creases() {
     });
 }
 
+/// Whether a straight move during this tick keeps clear of every obstacle.
+fn is_clear(run: &Run, tick: usize, from: &[f64], to: &[f64]) -> bool {
+    Obstacle::all(run, tick).into_iter().all(|obstacle| {
+        let is_moving = (0..to.len()).any(|c| from[c] != to[c] && obstacle.spans(run, c));
+        !obstacle.blocks(run, from, to, SURELY, if is_moving { 24 } else { 1 })
+    })
+}
+
+/// Whether the creases can make a move by clear legs, in each of which some of them turn through
+/// one of this many equal parts of their way. None ever turns back.
+fn has_clear_route(run: &Run, tick: usize, from: &[f64], to: &[f64], parts: u32) -> bool {
+    let degrees = |done: &[u32]| -> Vec<f64> {
+        let angle = |c: usize| from[c] + (to[c] - from[c]) * f64::from(done[c]) / f64::from(parts);
+        (0..to.len()).map(angle).collect()
+    };
+    let start = (0..to.len()).map(|c| if from[c] == to[c] { parts } else { 0 });
+    let (mut open, mut seen) = (vec![start.collect::<Vec<_>>()], HashSet::new());
+    while let Some(done) = open.pop() {
+        let unfinished: Vec<_> = (0..to.len()).filter(|&c| done[c] < parts).collect();
+        if unfinished.is_empty() {
+            return true;
+        }
+        for chosen in 1..1 << unfinished.len() {
+            let mut next = done.clone();
+            for (bit, &crease) in unfinished.iter().enumerate() {
+                next[crease] += chosen >> bit & 1;
+            }
+            if !seen.contains(&next) && is_clear(run, tick, &degrees(&done), &degrees(&next)) {
+                seen.insert(next.clone());
+                open.push(next);
+            }
+        }
+    }
+    false
+}
+
 #[test]
 fn no_panel_passes_through_another_and_no_bond_tears() {
     check_runs(|run| {
         for tick in 1..run.frames.len() {
-            let folded = run.folded(tick, tick + 1);
-            let phases = [
-                (&run.frames[tick - 1].degrees, &folded),
-                (&folded, &run.frames[tick].degrees),
-            ];
-            for (from, to) in phases.into_iter().filter(|(from, to)| from != to) {
-                for obstacle in Obstacle::all(run, tick) {
-                    let is_moving =
-                        (0..to.len()).any(|c| from[c] != to[c] && obstacle.spans(run, c));
-                    let count = if is_moving { 24 } else { 1 };
-                    assert!(
-                        !obstacle.blocks(run, from, to, SURELY, count),
-                        "{obstacle:?}"
-                    );
-                }
+            let (before, after) = (&run.frames[tick - 1].degrees, &run.frames[tick].degrees);
+            let folded = &run.folded(tick, tick + 1);
+            assert!(before == folded || is_clear(run, tick, before, folded));
+
+            // Springs move straight, unless one is blocked and has to follow the others.
+            if folded != after && !is_clear(run, tick, folded, after) {
+                assert!(is_blocked(run, tick, folded, &sprung(run, tick)));
+                let has_route = |parts| has_clear_route(run, tick, folded, after, parts);
+                assert!([1, 8, 64].into_iter().any(has_route), "tick {tick}");
             }
         }
         run.report.obstructions.len()
