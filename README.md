@@ -74,7 +74,7 @@ The shipping case takes about 10 ms in all. These take longer:
 
 - **Finely drawn curves.** Its flaps take 0.3 s with 64 corners each, 3 s with 180 and 20 s with 500. There's no gain in drawing a curve closer than 1/40 of the thickness.
 - **Long chains of creases that all turn at once.** A concertina takes 0.3 s with 100 panels and 2 s with 200. A chain of 100 that's told to coil through itself many times in one tick takes half a minute.
-- **Long waits.** Every tick is run, even if nothing moves. A million take 2 s, so `finish` would need hours for a `hold` of `u32::MAX`. While a spring leans on a panel, a million take over a minute.
+- **Long waits.** Every tick is run, even if nothing moves. A million take 2 s, so `finish` would need hours for a `hold` of `u32::MAX`. While a spring leans on a panel, a million take about a minute.
 
 ## What's proved, and what isn't
 

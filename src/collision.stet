@@ -14,13 +14,22 @@ pub data Hit { a: Size, b: Size, time: F64 }
 
 // The earliest collision as the creases go from one set of angles, which is clear, to another.
 pub fn first_hit(sheet: Sheet, from: [Angle], to: [Angle]) -> Hit? {
-  hits(sheet, from, to).min_by(hit => hit.time)
-}
-
-// Each pair of panels that would collide in a step, if nothing else stopped it.
-pub fn hits(sheet: Sheet, from: [Angle], to: [Angle]) -> List<Hit> {
   pairs_that_may_meet(sheet, from, to)
     .filter_map(((a, b)) => Hit { a, b, time: try hit_time(sheet, a, b, from, to) })
+    .min_by(hit => hit.time)
+}
+
+// The earliest time in a step at which two panels that would collide come up against each other, or
+// 1 if none would.
+pub fn first_contact(sheet: Sheet, from: [Angle], to: [Angle]) -> F64 {
+  var earliest = 1.0
+  for (a, b) in pairs_that_may_meet(sheet, from, to) {
+    time = hit_time(sheet, a, b, from, to) else continue
+    earliest = min(earliest, Hit { a, b, time }.contact_time(sheet, from, to))
+    if earliest == 0.0 { break }
+  }
+
+  earliest
 }
 
 // The pairs of panels whose boxes touch at some time in a step, in order.
@@ -67,7 +76,7 @@ pub fn hit_time(sheet: Sheet, a: Size, b: Size, from: [Angle], to: [Angle]) -> F
 
 // When its two panels come up against each other, on their way to this collision. It's exactly 0 if
 // they start within the tolerance of that.
-pub fn Hit.contact_time(self, sheet: Sheet, from: [Angle], to: [Angle]) -> F64 {
+fn Hit.contact_time(self, sheet: Sheet, from: [Angle], to: [Angle]) -> F64 {
   (tolerance, rounding) = (sheet.board.tolerance(), sheet.board.rounding())
   swing = Swing.new(sheet, @a, @b, from, to)
   (ours, theirs) = (sheet.slabs[@a], sheet.slabs[@b])

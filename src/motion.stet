@@ -112,27 +112,29 @@ fn as_far_as_clear(sheet: Sheet, bonds: [Bond], from: [Angle], wanted: [Angle]) 
 
   claim is_clear(sheet, bonds, from, result) and is_between(from, wanted, result)
 
-  var to = copy wanted
+  // A shorter step is searched at other moments, which may find a graze that the longer one passed.
+  var to = cut_short(from, wanted, collision.first_contact(sheet, from, wanted))
   while to != from and first_block(sheet, bonds, from, to) is some(block) {
     invariant is_between(from, wanted, to)
 
-    var time = block.time
-    for hit in collision.hits(sheet, from, to) {
-      time = min(time, hit.contact_time(sheet, from, to))
-    }
-
-    to = List<Angle>.filled_by(to.size, crease => partway(from[crease], to[crease], time))
+    to = cut_short(from, to, min(block.time, collision.first_contact(sheet, from, to)))
   }
 
   to
 }
 
-// It rounds toward `from`, so a step that's cut short always shrinks.
-fn partway(from: Angle, to: Angle, time: F64) -> Angle {
-  claim min(from, to) <= result <= max(from, to)
+// The angles at a time from 0 to 1 in a step. They're rounded toward `from`, so any time before the
+// end gives a shorter step.
+fn cut_short(from: [Angle], to: [Angle], time: F64) -> List<Angle> {
+  require from.size == to.size
 
-  turned = (F64(to - from) * time).to_int(min(to - from, 0), max(to - from, 0))
-  from + (turned else panic("a time is from 0 to 1"))
+  claim is_between(from, to, result)
+
+  List<Angle>.filled_by(from.size, crease => {
+    whole = to[crease] - from[crease]
+    part = (F64(whole) * time).to_int(min(whole, 0), max(whole, 0)) else panic("it's from 0 to 1")
+    from[crease] + part
+  })
 }
 
 fn first_block(sheet: Sheet, bonds: [Bond], from: [Angle], to: [Angle]) -> Block? {
