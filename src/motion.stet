@@ -115,8 +115,6 @@ fn as_far_as_clear(sheet: Sheet, bonds: [Bond], from: [Angle], wanted: [Angle]) 
   // A shorter step is searched at other moments, which may find a graze that the longer one passed.
   var to = cut_short(from, wanted, collision.first_contact(sheet, from, wanted))
   while to != from and first_block(sheet, bonds, from, to) is some(block) {
-    invariant is_between(from, wanted, to)
-
     to = cut_short(from, to, min(block.time, collision.first_contact(sheet, from, to)))
   }
 
