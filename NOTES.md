@@ -1,35 +1,43 @@
 # Notes
 
 ## Open questions
-None.
+- **Which crease is "nearest the panel that's in the way", when the fold carries several loose ones?** It's counted in creases, from the panel that the fold met. So that panel's own creases go first, and on the fold's side the crease at the carried tip goes last, though it may be the nearest in space.
+- **How nearly end on is "end on"?** A crease doesn't give if the line of the push passes within half a thickness of its axis. For a flap 90 long on board of 0.4, that's 0.13 degrees. There's no friction, so any other push toward the limit turns it.
 
 ## Rules that must always hold
 1. A panel keeps its shape, and stays attached along its creases.
-2. No panel passes through another, whether a fold or a spring moves it, and however fast.
+2. No panel passes through another, whether a fold, a push or a spring moves it, and however fast.
 3. A fold stops at its last clear step, and only if something is really in its way. I'm told which fold was stopped first, and by what.
 4. Glue bonds only after facing patches have touched for the full count of ticks, without a break. Every joint that doesn't bond is reported.
 5. A bond never comes apart.
 6. Stacked flaps keep their order until one is unfolded.
 7. A crease springs back only when neither a fold nor glue holds it.
 8. When the folding is finished, every crease that no glue holds is at its rest angle, or has something touching it that's in its way.
+9. A crease is pushed only while it's loose, only toward its limit and never past it, and every crease that's pushed is reported.
 
 ## Other rules
 - A step is one tick, and a fold takes its whole step or none. A stopped fold never resumes, and holds its crease until it would have let go. Other folds carry on, and a later fold may turn that crease again.
-- A fold doesn't push a loose flap out of its way, but stops. So a plan has to hold a springy flap down until another covers it.
+- A crease is loose in a tick if it has a push limit, no fold has it (turning, holding or stopped), and no bond holds it.
+- When a fold brings two panels together, a loose crease between them gives way, on either side. It moves only while it's pressed, and only as far as it has to, to within 1/40 of the thickness. A flap that's pressed away from its limit, or met end on, doesn't give.
+- If several loose creases could make room, the one nearest the panel that's in the way goes first. The next goes when that one is at its limit, is blocked, or makes no more room by turning.
+- A flap that's pushed pushes other loose flaps in turn. A fast fold pushes as a slow one does, whatever the spring rate. A spring never pushes.
+- If pushing can't clear a fold's whole step, the fold is stopped, and all that only it would have pushed in that tick stays where it was. The obstruction names the panel that the fold carries and the one that it met, even if the jam is farther on.
+- A push bends a crease as a fold does, so it springs back as soon as there's room, even in the same tick. Glue and stacks go by where a pushed flap is.
+- The report lists each pushed crease once, in order of first tick and then of crease. It gives that tick, a fold that was pushing it then, its angle before that tick, and its angle after its latest push, before it sprang back.
 - Creases that form a ring on the flat sheet are refused, as in a webbed corner. Rings that glue closes are fine.
-- If several folds bring two panels together, those that would collide by themselves are stopped. If none would, each that the others would collide without is spared, slowest first, and the rest are stopped. The same goes for tearing a bond, and for which springs are blocked.
+- If several folds bring two panels together, those that would collide by themselves are stopped. If none would, each that the others would collide without is spared, slowest first, and the rest are stopped. The same goes for tearing a bond, and for which springs are blocked. Panels that pushing would part don't count as colliding, and folds that squeeze a flap between them are judged together.
 - The library works out the right order, and the editor supplies none. Two folds are in the wrong order if their panels collide, and wouldn't the other way round.
-- A wrong order is judged on the two panels that collided, without springs, and not by running the whole plan again. So the swap that's suggested may still meet an obstruction. It names the most recent fold that could be put off to clear them. That fold, and those that have followed it on its crease, wait until the other unfinished folds have run to their targets. Creases at rest stay where they are.
+- A wrong order is judged on the two panels that collided, without springs or pushes, and not by running the whole plan again. So the swap that's suggested may still meet an obstruction. It names the most recent fold that could be put off to clear them. That fold, and those that have followed it on its crease, wait until the other unfinished folds have run to their targets. Creases at rest stay where they are.
 - Only panels collide. The curved board in a bend, and the machine's table and tools, aren't modeled.
 - A crease that's let go undoes up to `spring_back` of its last bend, so one that's unfolded doesn't stay quite flat.
 - A spring takes its whole step if that fits. Otherwise it ends the tick touching what's in its way, to within 1/40 of the thickness, and glue and stacks go by where it is. That isn't an obstruction.
 - A blocked spring that already touches what's in its way stays exactly where it is, until there's room again. It doesn't stop a fold that takes that panel away, or that carries both together.
 - A touch that a spring doesn't press on isn't in its way. So a wall springs up to its neighbor, though the two already touch at a corner of the floor.
-- In a tick the folds move first, then the springs whose steps fit, and then the blocked springs. Those that are blocked by the same two panels share the room by the sizes of their steps, and then each takes any that's left.
+- In a tick the folds move first, with all that they push, then the springs whose steps fit, and then the blocked springs. Those that are blocked by the same two panels share the room by the sizes of their steps, and then each takes any that's left.
 - Only the two patches of one joint bond. They touch if they overlap at all, are within 5 degrees of parallel, and glue can bridge the whole overlap. A tick counts if they touch at its start and its end, so a `hold` of n ticks sets a glue of n ticks.
 - A bond holds just where its two patches overlapped, and its stretch is measured there.
 - A bond stops every crease between its two panels from springing. Folds may still turn those creases together, as when a tube that was glued flat is opened out, but the plan has to turn each of them.
-- Two panels become stacked when they come close within 30 degrees of parallel. They're unfolded when they tilt past that or stop overlapping, or when a fold widens the gap between them beyond what a stack allows. Springing a little apart isn't unfolding, and nor is being pressed back.
+- Two panels become stacked when they come close within 30 degrees of parallel. They're unfolded when they tilt past that or stop overlapping, or when a fold or a push widens the gap between them beyond what a stack allows. Springing a little apart isn't unfolding, and nor is being pressed back.
 - If one of two stacked panels hangs from the other, it's the upper, so the base never is, even as a box's outer flap. The faces tell the editor which side a flap lies on. If neither hangs from the other, the upper is the one that's folded toward the other. If they were both folded toward each other, or both away, the one with the higher number is called the upper.
 - A length or a tilt that's exactly at one of these limits, or one of README.md's, is within it. Rounding never decides, so carrying two panels together doesn't break their touch or their stack.
 - The thickness has to be from 1e-9 to 1e9, and coordinates and radii within 1e7 thicknesses, so that rounding stays far below the tolerances.
