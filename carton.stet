@@ -9,6 +9,7 @@ import ./src/layers { Layers }
 import ./src/motion
 import ./src/order
 import ./src/plan { Plan, is_active }
+import ./src/push { Loose }
 import ./src/report { BondedJoint, MissedJoint, Obstruction, Pose, Report, Stacking }
 import ./src/sheet { Sheet }
 import ./src/spring { Spring }
@@ -19,12 +20,16 @@ pub type Folding {
   plan: Plan,
   angles: List<Angle>,
   springs: List<Spring>,
+  // The creases that have a push limit.
+  push_limits: Map<Size, Angle>,
   seams: List<Seam>,
   layers: Layers = Layers.new(),
   ticks_done: Int = 0,
   obstructions: List<Obstruction> = [],
   // The angles partway through the last tick, after the folds moved and before the springs did.
   folded: ProofOnly<List<Angle>> = proof_only([]),
+  // The corners of the route by which the folds got there, with all that they pushed.
+  fold_route: ProofOnly<List<List<Angle>>> = proof_only([]),
   // The corners of the route by which the springs went on from there.
   route: ProofOnly<List<List<Angle>>> = proof_only([]),
 }
@@ -47,16 +52,23 @@ export fn Folding.new(design: Design, folds: [Fold]) -> Folding fails DesignErro
   sheet = Sheet.new(design)
   if collision.overlap_when_flat(sheet) is some((a, b)) { fail :panels_overlap(a, b) }
 
+  var push_limits = Map<Size, Angle>()
+  for index, crease in design.creases {
+    if crease.push_limit is some(limit) { push_limits[index] = limit }
+  }
+
   Folding {
     sheet,
     plan: Plan.new(folds, design.creases.size),
     angles: List<Angle>.filled(design.creases.size, 0),
     springs: design.creases.map(Spring.new),
+    push_limits,
     seams: glue.seams(sheet, design.joints),
   }
 }
 
-// Runs one tick, in which the folds move, then the free creases spring back, and then glue sets.
+// Runs one tick, in which the folds move and push, then free creases spring back, and then glue
+// sets.
 export fn Folding.step(edit self) {
   // The first obstruction stays the first, and a joint that has bonded stays bonded.
   claim @obstructions.size >= old @obstructions.size
@@ -66,8 +78,9 @@ export fn Folding.step(edit self) {
     if seam.is_bonded() { identical(@seams[i], seam) }
   }
 
-  // The folds' move and each leg of the springs' were found clear, and tore none of the bonds.
-  claim is_cleared(@sheet, old @seams, old @angles, @folded)
+  // Each leg of the folds' route and of the springs' was found clear, and tore none of the bonds.
+  claim is_cleared_route(@sheet, old @seams, old @angles, @fold_route)
+    and @fold_route.last() == @folded
   claim is_cleared_route(@sheet, old @seams, @folded, @route) and @route.last() == @angles
 
   // A fold arrives on time unless it's stopped, and then it's reported with the angle that it
@@ -83,10 +96,11 @@ export fn Folding.step(edit self) {
       not is_cleared(@sheet, old @seams, old @angles, wanted)
     }
 
-  // Only a fold turns a crease that a fold or a bond holds, and only its spring turns any other.
+  // Only a fold turns a crease that a fold or a bond holds. Any other is turned only by its spring,
+  // or by a push toward its limit.
   claim @plan.folds == old @plan.folds and @angles.size == @folded.size == old @angles.size
   claim every crease, angle in @folded {
-    (@plan.is_holding(crease, @ticks_done) or angle == (old @angles)[crease])
+    (@plan.is_holding(crease, @ticks_done) or (old self).may_push(crease, angle))
       and if @plan.is_holding(crease, @ticks_done) or (old self).is_glued(crease) {
         @angles[crease] == angle
       }
@@ -141,6 +155,16 @@ spec fn is_cleared_route(sheet: Sheet, seams: [Seam], from: [Angle], route: [Lis
     and every leg in 1..route.size { is_cleared(sheet, seams, route[leg - 1], route[leg]) }
 }
 
+// Whether a crease that no fold has may be pushed to this angle. It has to stay as it is, unless it
+// has a push limit and no bond holds it, and then it may go toward that limit but not past it.
+spec fn Folding.may_push(self, crease: Size, to: Angle) -> Bool {
+  @angles.get(crease) is some(from)
+    and (to == from
+      or (@push_limits.get(crease) is some(limit)
+        and not @is_glued(crease)
+        and min(from, limit) <= to <= max(from, limit)))
+}
+
 // Whether an obstruction gives this tick, a fold that's under way in it, and the angle of that
 // fold's crease. Any joint that it blames has to be bonded.
 spec fn Folding.is_about(self, obstruction: Obstruction, tick: Int) -> Bool {
@@ -153,11 +177,12 @@ spec fn Folding.is_about(self, obstruction: Obstruction, tick: Int) -> Bool {
     }
 }
 
-// Stops and reports the folds that are blocked, and returns the angles that the others reach.
+// Stops and reports the folds that are blocked, and returns the angles that the others reach, with
+// the creases that they push.
 fn Folding.turn_folds(edit self, tick: Int) -> List<Angle> {
-  claim is_cleared(@sheet, @seams, @angles, result)
+  claim is_cleared_route(@sheet, @seams, @angles, @fold_route) and @fold_route.last() == result
   claim result.size == @angles.size and @plan.folds == old @plan.folds
-  claim every crease, angle in @angles { @plan.is_holding(crease, tick) or result[crease] == angle }
+  claim every crease, angle in result { @plan.is_holding(crease, tick) or @may_push(crease, angle) }
   claim @plan.may_move(tick, @angles, result)
   claim (old @obstructions).is_prefix_of(@obstructions)
   claim every i in old @obstructions.size..@obstructions.size {
@@ -165,7 +190,7 @@ fn Folding.turn_folds(edit self, tick: Int) -> List<Angle> {
   }
 
   wanted = @plan.advance(tick, @angles)
-  moved = motion.step(@sheet, @bonds(), @angles, wanted)
+  moved = motion.step(@sheet, @bonds(), @loose(tick), @angles, wanted)
   for at, stop in moved.stops {
     invariant every index, fold in @plan.folds {
       @plan.is_stopped(index)
@@ -179,7 +204,17 @@ fn Folding.turn_folds(edit self, tick: Int) -> List<Angle> {
     @plan.stop(fold)
   }
 
-  moved.angles
+  @fold_route = proof_only(moved.route)
+  moved.route[moved.route.size - 1]
+}
+
+fn Folding.loose(self, tick: Int) -> Loose {
+  @push_limits.filter((crease, _) => @is_free(crease, tick))
+}
+
+// Whether neither a fold nor a bond holds a crease in this tick.
+fn Folding.is_free(self, crease: Size, tick: Int) -> Bool {
+  @plan.holder(crease, tick) is none and not @is_glued(crease)
 }
 
 // The route by which the free creases spring back in a tick. One that's blocked goes as far as it
@@ -204,8 +239,7 @@ fn Folding.springs_route(self, angles: [Angle], tick: Int) -> List<List<Angle>> 
   claim is_cleared_route(@sheet, @seams, angles, result)
 
   wanted = List<Angle>.filled_by(angles.size, crease => {
-    is_free = @plan.holder(crease, tick) is none and not @is_glued(crease)
-    if is_free { @springs[crease].relax(angles[crease]) } else { angles[crease] }
+    if @is_free(crease, tick) { @springs[crease].relax(angles[crease]) } else { angles[crease] }
   })
 
   motion.lean(@sheet, @bonds(), angles, wanted)

@@ -795,3 +795,141 @@ test "each limit includes its own length and no more, on any board and anywhere 
     expect is_within(limit, drawn, folds) == expected
   }
 }
+
+// A design on board of 0.4. Its base is 100 by 50, and each other panel is given by its parent, its
+// ends along x, and its crease's radius and push limit.
+fn pushable(flaps: [(Size, F64, F64, F64, Int?)]) -> Design {
+  var design = Design { ..strip([100]), thickness: 0.4 }
+  for (parent, left, right, radius, limit) in flaps {
+    push_limit = limit.map(degrees => Angle(degrees * degree))
+    design.creases.push(Crease { panels: (parent, design.panels.size), radius, push_limit })
+    design.panels.push(Panel { outline: rectangle(left, 0.0, right - left, 50.0) })
+  }
+
+  design
+}
+
+// A hem that has this push limit, under a cover that leaves it no room.
+fn loose_hem(limit: Int? = 180, rate: SpringRate = degree) -> Design {
+  var design = covered_hem(0.2, rate)
+  design.creases[0].push_limit = limit.map(degrees => Angle(degrees * degree))
+  design
+}
+
+// The hem has long since sprung back when the cover comes.
+fn pressing(ticks: u32 = 18) -> List<Fold> { [fold(0, 180), fold(1, 180, 40, ticks)] }
+
+fn after_tick(tick: Int, design: Design, folds: [Fold]) -> Folding {
+  var folding = Folding.new(design, folds)
+  while folding.tick() < tick { folding.step() }
+  folding
+}
+
+// Each obstruction as its fold, its tick, its angle in degrees and its two panels.
+fn Folding.stops(self) -> List<(Size, Int, F64, Size, Size)> {
+  @report().obstructions.map(stop => {
+    (panel, blocker) = match stop.cause {
+      :collision(a, b) | :wrong_order(a, b, _) => (a, b)
+      :glued(_) => panic("no bond is torn")
+    }
+
+    (stop.fold, stop.tick, F64(stop.angle) / 1e6, panel, blocker)
+  })
+}
+
+test "a cover presses a loose hem flat, which sets its glue" {
+  expect 174.3 < after_tick(54, loose_hem(), pressing()).degrees()[0] < 174.4
+
+  (ticks, bonded_at) = each((18, 88), (1, 71))
+  folding = finished(loose_hem(), pressing(u32(ticks)))
+  expect folding.stops() == [] and 179.98 <= folding.degrees()[0] <= 180
+  expect folding.report().bonded == [BondedJoint { joint: 0, tick: bonded_at }]
+}
+
+test "a hem doesn't give if it has no limit, is held, or is pressed away from its limit" {
+  (design, hemming, kept) = each(
+    (loose_hem(none), fold(0, 180), 160.0),
+    (loose_hem(), fold(0, 160, hold: 100), 160.0),
+    (springy(loose_hem(), 0, 35), fold(0, 180), 145.0),
+    (loose_hem(150), fold(0, 180), 160.0),
+    (loose_hem(160), fold(0, 180), 160.0),
+  )
+  folds = [hemming, fold(1, 180, 40, 18)]
+  expect after_tick(52, design, folds).degrees() == [kept, 110]
+
+  folding = finished(design, folds)
+  expect folding.stops() == [(1, 52, 110.0, 2, 1)] and folding.report().missed.size == 1
+  if hemming.hold == 0 { expect folding.degrees()[0] == kept }
+}
+
+test "a fold that would push a hem past its limit is stopped, and doesn't push it in that tick" {
+  folding = finished(loose_hem(178), pressing())
+  expect folding.stops() == [(1, 57, 160.0, 2, 1)] and folding.report().missed.size == 1
+  expect 177.63 < folding.degrees()[0] < 177.67
+  expect folding.degrees() == after_tick(56, loose_hem(178), pressing()).degrees()
+}
+
+test "a push bends a crease for good, but for its spring-back" {
+  design = Design { ..springy(loose_hem(), 0, 5), joints: [] }
+  folding = finished(design, [fold(0, 165), fold(1, 180, 40, 18), fold(1, 0, 80, 18)])
+  expect folding.stops() == [] and 174.98 <= folding.degrees()[0] <= 175
+}
+
+test "a flap that a fold carries is bent by what it runs into" {
+  design = pushable([(0, 100.0, 140.0, 0.0, none), (1, 140.0, 200.0, 0.0, 0)])
+  folding = finished(design, [fold(1, 90), fold(0, 150, 10, each(u32(15), 1))])
+  expect folding.stops() == [] and 49.44 < folding.degrees()[1] < 49.51
+}
+
+test "a pushed hem ends each tick against its cover, at any pace and any spring rate" (
+  ticks: Pace,
+  tenths: RateInTenths,
+) {
+  design = loose_hem(180, tenths * degree / 10)
+  var folding = after_tick(220, design, [fold(0, 180), fold(1, 180, 220, ticks)])
+  for _ in 0..ticks {
+    folding.step()
+    expect folding.degrees()[0] == 160 or is_touch(folding.headroom(0.2))
+  }
+
+  expect folding.stops() == [] and folding.degrees()[0] >= 179.98
+}
+
+test "a hem that would be pried open can't slip away ahead of its cover, at any pace" (
+  ticks: Pace,
+) {
+  folding = finished(loose_hem(), [fold(0, 173), fold(1, 180, 40, ticks)])
+  expect folding.stops().size == 1 and folding.degrees()[0] == 153
+}
+
+test "a flap that's met end on doesn't give, whichever way its limit lies" {
+  // The lid comes down flat on the wall's top edge, and is told to go on.
+  var design = Design { ..strip([21, 40, 21, 60]), base: 1 }
+  design.creases[0].push_limit = each(0, 180) * degree
+  folds = [fold(0, 90), fold(1, 90), fold(2, 120, 10, each(u32(1), 12, 1200))]
+  folding = finished(design, folds)
+  expect folding.stops().size == 1 and folding.degrees()[0] == 90 and folding.degrees()[2] <= 90
+}
+
+test "a crease isn't pushed while a bond holds it" {
+  // The cover only fits if the hem is pressed from 179.9 degrees to 180.
+  folds = [nearly_shut(10), fold(1, 180, 50)]
+  var design = springy(loose_hem(), 0, 0)
+  design.joints[0].tab.outline = rectangle(110.0, 10.0, 10.0, 30.0)
+  design.joints[0].landing.outline = rectangle(80.0, 10.0, 10.0, 30.0)
+  expect finished(design, folds).stops() == [(1, 60, 162.0, 2, 1)]
+  expect finished(Design { ..design, joints: [] }, folds).stops() == []
+}
+
+test "a crease isn't pushed while a stopped fold holds it" {
+  design = pushable([(0, 100.0, 140.0, 0.0, none), (1, 140.0, 200.0, 0.0, 0)])
+  stopped = [fold(0, 90), fold(1, 180, 10, 2, hold: 100), fold(0, 150, 20, 6)]
+  expect finished(design, stopped).stops() == [(1, 12, 90.0, 2, 0), (2, 24, 120.0, 2, 0)]
+}
+
+test "a spring only leans on a loose flap" {
+  var design = covered_hem(0.7)
+  design.creases[1].push_limit = 0
+  folding = finished(design, covering())
+  expect folding.degrees() == finished(covered_hem(0.7), covering()).degrees()
+}

@@ -76,7 +76,7 @@ pub fn hit_time(sheet: Sheet, a: Size, b: Size, from: [Angle], to: [Angle]) -> F
 
 // When its two panels come up against each other, on their way to this collision. It's exactly 0 if
 // they start within the tolerance of that.
-fn Hit.contact_time(self, sheet: Sheet, from: [Angle], to: [Angle]) -> F64 {
+pub fn Hit.contact_time(self, sheet: Sheet, from: [Angle], to: [Angle]) -> F64 {
   (tolerance, rounding) = (sheet.board.tolerance(), sheet.board.rounding())
   swing = Swing.new(sheet, @a, @b, from, to)
   (ours, theirs) = (sheet.slabs[@a], sheet.slabs[@b])

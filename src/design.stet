@@ -30,6 +30,9 @@ pub data Crease {
   spring_back: SpringBack = 0,
   // How far it springs in each tick.
   spring_rate: SpringRate = degree,
+  // The angle that a fold may push it toward, while no fold or bond holds it. With none, it's never
+  // pushed.
+  push_limit: Angle? = none,
 }
 
 // A convex area on one face of a panel. On either face, it's in the sheet's own coordinates.

@@ -1,59 +1,123 @@
-// Moves the creases by one step, apart from those that are blocked. A fold's crease then stays
-// where it was, and a spring's goes as far as it can.
+// Moves the creases by one step, apart from those that are blocked. A fold pushes loose creases out
+// of its way, or else stays where it was. A spring goes as far as it can.
 
 import ./bond { Bond }
 import ./collision
 import ./design { Angle }
+import ./push { Loose }
 import ./report { Cause }
 import ./sheet { Sheet }
+import ./swing { with_angle }
 
 // A crease that couldn't turn.
 pub data Stop { crease: Size, cause: Cause }
 
-// The stops are in the order that they happened.
-pub data Step { angles: List<Angle>, stops: List<Stop> }
+// The route has the angles at each of its corners, from the first to the last. The stops are in the
+// order that they happened.
+pub data Step { route: List<List<Angle>>, stops: List<Stop> }
 
 // Two panels that can't go on past this time in a step. They'd tear the bond at this index, or if
 // there's none, they'd collide.
 data Block { a: Size, b: Size, time: F64, bond: Size? }
 
-pub fn step(sheet: Sheet, bonds: [Bond], from: [Angle], wanted: [Angle]) -> Step {
+type Attempt = clear(List<List<Angle>>) | blocked(Block)
+
+pub fn step(sheet: Sheet, bonds: [Bond], loose: Loose, from: [Angle], wanted: [Angle]) -> Step {
   require from.size == wanted.size
 
-  // No crease moves unless the step that's finally taken was found clear, and tears no bond.
-  claim result.angles == from or collision.first_hit(sheet, from, result.angles) is none
-  claim result.angles == from
-    or every bond in bonds { bond.tear_time(sheet, from, result.angles) is none }
+  // No crease moves unless each leg of the route that's finally taken was found clear, and tears no
+  // bond.
+  claim is_clear_route(sheet, bonds, from, result.route)
+  claim every angles in result.route { is_on_the_way(loose, from, wanted, angles) }
 
   // A crease that's stopped stays where it was, and each other takes its whole step.
-  claim is_all_or_nothing(from, wanted, result.angles, result.stops)
+  claim is_all_or_nothing(loose, from, wanted, result.route[result.route.size - 1], result.stops)
 
   // A stop that's put down to glue names the joint of one of the bonds.
   claim every stop in result.stops {
     if stop.cause is :glued(joint) { bonds.any(bond => bond.joint == joint) }
   }
 
-  // Nothing is stopped unless something was found in the way.
-  claim result.stops.is_empty()
-    or (wanted != from and first_block(sheet, bonds, from, wanted) is not none)
+  // Nothing is stopped or pushed unless something was found in the way.
+  claim if is_clear(sheet, bonds, from, wanted) {
+    result.stops.is_empty() and result.route.last() == wanted
+  }
 
-  var angles = copy wanted, stops = List<Stop>()
-  while angles != from and first_block(sheet, bonds, from, angles) is some(block) {
-    invariant is_all_or_nothing(from, wanted, angles, stops)
+  var to = copy wanted, stops = List<Stop>()
+  loop {
+    invariant is_all_or_nothing(loose, from, wanted, to, stops)
 
-    for stop in culprits(sheet, bonds, block, from, angles) {
-      angles[stop.crease] = from[stop.crease]
-      stops.push(stop)
+    match attempt(sheet, bonds, loose, from, to) {
+      :clear(route) => return Step { route, stops }
+      :blocked(block) => for stop in culprits(sheet, bonds, block, from, to) {
+        to[stop.crease] = from[stop.crease]
+        stops.push(stop)
+      }
     }
   }
-
-  Step { angles, stops }
 }
 
-spec fn is_all_or_nothing(from: [Angle], wanted: [Angle], angles: [Angle], stops: [Stop]) -> Bool {
+spec fn is_all_or_nothing(
+  loose: Loose,
+  from: [Angle],
+  wanted: [Angle],
+  angles: [Angle],
+  stops: [Stop],
+) -> Bool {
   angles.size == from.size == wanted.size and every crease, angle in angles {
-    angle == if stops.any(stop => stop.crease == crease) { from[crease] } else { wanted[crease] }
+    loose.has(crease)
+      or angle
+        == if stops.any(stop => stop.crease == crease) { from[crease] } else { wanted[crease] }
   }
+}
+
+// Whether each crease is between where it began and its push limit if it's loose, or else the angle
+// that's wanted.
+pub spec fn is_on_the_way(loose: Loose, from: [Angle], wanted: [Angle], angles: [Angle]) -> Bool {
+  angles.size == from.size == wanted.size and every crease, angle in angles {
+    end = loose.get(crease) else wanted[crease]
+    min(from[crease], end) <= angle <= max(from[crease], end)
+  }
+}
+
+// Tries to take the whole of a step. It goes in one leg if that's clear, and in short ones while it
+// pushes, so that a fast fold pushes as a slow one does.
+fn attempt(sheet: Sheet, bonds: [Bond], loose: Loose, from: [Angle], wanted: [Angle]) -> Attempt {
+  require from.size == wanted.size
+
+  var route: List<List<Angle>> = [copy from], time = 0.0, stride = 1.0
+  if wanted == from { return :clear(route) }
+
+  loop {
+    here = route[route.size - 1]
+    is_last = time + stride >= 1.0
+    var to = if is_last { copy wanted } else { cut_short(from, wanted, time + stride) }
+    for crease, _ in loose { to[crease] = here[crease] }
+
+    if first_block(sheet, bonds, here, to) is some(block) {
+      if not block.may_give(sheet, loose) { return :blocked(block) }
+
+      match push.make_room(sheet, loose, here, to) {
+        :made(pushed) => to = pushed
+        :jammed(hit) => return :blocked(Block { a: hit.a, b: hit.b, time: hit.time, bond: none })
+        :too_far => {
+          stride = min(stride, 1.0 - time) / 2.0
+          continue
+        }
+      }
+
+      if first_block(sheet, bonds, here, to) is some(tear) { return :blocked(tear) }
+    }
+
+    route.push(to)
+    if is_last { return :clear(route) }
+    (time, stride) = (time + stride, 2.0 * stride)
+  }
+}
+
+// Whether there's a loose crease between its panels. There's none in a bond's ring.
+fn Block.may_give(self, sheet: Sheet, loose: Loose) -> Bool {
+  sheet.path(@a, @b).any(link => loose.has(link.hinge.crease))
 }
 
 // Takes a step in which the creases that are blocked then go as far as they can. They follow the
@@ -62,13 +126,12 @@ spec fn is_all_or_nothing(from: [Angle], wanted: [Angle], angles: [Angle], stops
 pub fn lean(sheet: Sheet, bonds: [Bond], from: [Angle], wanted: [Angle]) -> List<List<Angle>> {
   require from.size == wanted.size
 
-  claim result.size > 0 and result[0] == from
-  claim every leg in 1..result.size { is_clear(sheet, bonds, result[leg - 1], result[leg]) }
+  claim is_clear_route(sheet, bonds, from, result)
   claim every angles in result { is_between(from, wanted, angles) }
   claim if is_clear(sheet, bonds, from, wanted) { result[result.size - 1] == wanted }
 
-  whole = step(sheet, bonds, from, wanted)
-  var route: List<List<Angle>> = [copy from, whole.angles]
+  whole = step(sheet, bonds, Loose(), from, wanted)
+  var route = take whole.route
   if whole.stops.is_empty() { return route }
 
   // Creases that were stopped by the same two panels share the room, before each tries by itself.
@@ -94,6 +157,17 @@ pub spec fn is_clear(sheet: Sheet, bonds: [Bond], from: [Angle], to: [Angle]) ->
   to == from
     or (collision.first_hit(sheet, from, to) is none
       and every bond in bonds { bond.tear_time(sheet, from, to) is none })
+}
+
+pub spec fn is_clear_route(
+  sheet: Sheet,
+  bonds: [Bond],
+  from: [Angle],
+  route: [List<Angle>],
+) -> Bool {
+  route.size > 0
+    and route[0] == from
+    and every leg in 1..route.size { is_clear(sheet, bonds, route[leg - 1], route[leg]) }
 }
 
 pub spec fn is_between(from: [Angle], to: [Angle], angles: [Angle]) -> Bool {
@@ -192,10 +266,4 @@ fn Block.is_met(self, sheet: Sheet, bonds: [Bond], from: [Angle], to: [Angle]) -
     some(index) => bonds[index].tear_time(sheet, from, to) is not none
     none => collision.hit_time(sheet, @a, @b, from, to) is not none
   }
-}
-
-pub fn with_angle(angles: [Angle], crease: Size, angle: Angle) -> List<Angle> {
-  var changed = copy angles
-  changed[crease] = angle
-  changed
 }

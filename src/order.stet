@@ -2,10 +2,10 @@
 
 import ./collision
 import ./design { Angle }
-import ./motion { with_angle }
 import ./plan { Plan }
 import ./report { Cause }
 import ./sheet { Sheet }
+import ./swing { with_angle }
 
 // Looks for the most recent fold between the two panels that `fold`, which was blocked in this
 // tick, should have come before. Only those two panels are tried, since others may be in the way

@@ -84,3 +84,9 @@ pub fn Swing.first_failure(
 
   none
 }
+
+pub fn with_angle(angles: [Angle], crease: Size, angle: Angle) -> List<Angle> {
+  var changed = copy angles
+  changed[crease] = angle
+  changed
+}

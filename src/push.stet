@@ -1,0 +1,139 @@
+// Turns loose creases to make room for the folds, over a short leg of their step.
+
+import ./collision { Hit }
+import ./design { Angle }
+import ./hinge { in_degrees }
+import ./sheet { Sheet }
+import ./swing { Swing, with_angle }
+
+// The creases that are loose, each with its push limit.
+pub type Loose = Map<Size, Angle>
+
+pub type Room =
+  // The leg is clear if it ends at these angles.
+  | made(List<Angle>)
+  // Nothing can part these two panels.
+  | jammed(Hit)
+  // It takes a shorter leg to tell.
+  | too_far
+
+// A crease that's turned back and forth between the same two panels this often isn't parting them.
+const max_rounds = 8
+
+// Whether turning a crease widens a gap is measured over this many of an Angle's units.
+const probe = 100
+
+// Given a leg in which only the folds move, works out where the loose creases have to be by its
+// end.
+pub fn make_room(sheet: Sheet, loose: Loose, from: [Angle], wanted: [Angle]) -> Room {
+  require from.size == wanted.size
+
+  can_shorten = is_divisible(from, wanted)
+  var to = copy wanted, pressed = List<Hit>()
+  while collision.first_hit(sheet, from, to) is some(hit) {
+    is_brief = not can_shorten or is_slight(sheet, hit, from, to)
+    if not is_brief and not is_steady(sheet, hit, from, to) { return :too_far }
+
+    rounds = pressed.count(earlier => (earlier.a, earlier.b) == (hit.a, hit.b))
+    if rounds < max_rounds and give_way(sheet, loose, hit, from, to) is some((crease, angle)) {
+      to[crease] = angle
+      pressed.push(hit)
+    } else {
+      return if is_brief { :jammed(hit) } else { :too_far }
+    }
+  }
+
+  if can_shorten and not pressed.all(hit => is_straight(sheet, hit, from, to)) { return :too_far }
+
+  :made(to)
+}
+
+// Whether any crease turns by more than one of an Angle's units.
+fn is_divisible(from: [Angle], to: [Angle]) -> Bool {
+  for crease, angle in from {
+    if (to[crease] - angle).abs() > 1 { return true }
+  }
+
+  false
+}
+
+// Whether two panels move so little in a leg that a shorter one would show nothing more.
+fn is_slight(sheet: Sheet, hit: Hit, from: [Angle], to: [Angle]) -> Bool {
+  Swing.new(sheet, hit.a, hit.b, from, to).speed <= sheet.board.tolerance() / 4.0
+}
+
+// Whether two panels press on each other from the start of a leg, and in much the same way
+// throughout. Otherwise a flap that turned evenly through the leg could slip away ahead of time.
+fn is_steady(sheet: Sheet, hit: Hit, from: [Angle], to: [Angle]) -> Bool {
+  is_straight(sheet, hit, from, to) and hit.contact_time(sheet, from, to) == 0.0
+}
+
+fn is_straight(sheet: Sheet, hit: Hit, from: [Angle], to: [Angle]) -> Bool {
+  Swing.new(sheet, hit.a, hit.b, from, to).sag(1.0) <= sheet.board.tolerance()
+}
+
+// Finds a loose crease that can ease a collision, and the angle that it has to turn to.
+fn give_way(sheet: Sheet, loose: Loose, hit: Hit, from: [Angle], to: [Angle]) -> (Size, Angle)? {
+  // Panels sink into each other by the tolerance before they collide. Winning that back a little in
+  // each leg keeps a push in proportion to its leg, however far the flap swings for it.
+  (before, after) = (gap(sheet, hit, from), gap(sheet, hit, to))
+  needed = min(before + (before - after), 0.0) - sheet.board.rounding()
+
+  for link in sheet.path(hit.a, hit.b) {
+    crease = link.hinge.crease
+    limit = loose.get(crease) else continue
+    angle = parting_angle(sheet, hit, to, crease, limit, needed)
+    if angle != to[crease] { return (crease, angle) }
+  }
+
+  none
+}
+
+// Turns a crease toward its limit until two panels have the gap that's needed, or turning no longer
+// widens it.
+fn parting_angle(
+  sheet: Sheet,
+  hit: Hit,
+  angles: [Angle],
+  crease: Size,
+  limit: Angle,
+  needed: F64,
+) -> Angle {
+  start = angles[crease]
+  if start == limit { return start }
+
+  swing = Swing.new(sheet, hit.a, hit.b, angles, with_angle(angles, crease, limit))
+  (ours, theirs) = (sheet.slabs[hit.a], sheet.slabs[hit.b])
+  room = (limit - start).abs()
+
+  // A push whose line passes within half a thickness of the crease's axis meets the flap end on.
+  least_gain = in_degrees(probe).to_radians() * sheet.board.thickness / 2.0
+  turn = first_where_not(room, turned => {
+    now = ours.clearance(theirs, swing.at(F64(turned) / F64(room)))
+    now < needed
+      and ours.clearance(theirs, swing.at(F64(turned + probe) / F64(room))) - now > least_gain
+  })
+
+  if limit > start { start + turn } else { start - turn }
+}
+
+// The first number from 0 at which `holds` is false, or else `end`. It works outward from 0, since
+// `holds` may be true again much farther on.
+fn first_where_not(end: Size, holds: fn(Int) -> Bool) -> Size {
+  claim result <= end
+
+  var low = 0, high = 0
+  while high < end and holds(high) { (low, high) = (high + 1, min(4 * high + probe, end)) }
+  while low < high {
+    middle = (low + high) / 2
+    if holds(middle) { low = middle + 1 } else { high = middle }
+  }
+
+  high
+}
+
+// The gap between two panels, or minus the depth of their overlap.
+fn gap(sheet: Sheet, hit: Hit, angles: [Angle]) -> F64 {
+  placement = Swing.new(sheet, hit.a, hit.b, angles, angles).at(0.0)
+  sheet.slabs[hit.a].clearance(sheet.slabs[hit.b], placement)
+}
