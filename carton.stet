@@ -9,8 +9,9 @@ import ./src/layers { Layers }
 import ./src/motion
 import ./src/order
 import ./src/plan { Plan, is_active }
-import ./src/push { Loose }
-import ./src/report { BondedJoint, MissedJoint, Obstruction, Pose, Report, Stacking }
+import ./src/push { Loose, Press }
+import ./src/push_log { PushLog }
+import ./src/report { BondedJoint, MissedJoint, Obstruction, Pose, Push, Report, Stacking }
 import ./src/sheet { Sheet }
 import ./src/spring { Spring }
 
@@ -26,6 +27,7 @@ pub type Folding {
   layers: Layers = Layers.new(),
   ticks_done: Int = 0,
   obstructions: List<Obstruction> = [],
+  push_log: PushLog = PushLog.new(),
   // The angles partway through the last tick, after the folds moved and before the springs did.
   folded: ProofOnly<List<Angle>> = proof_only([]),
   // The corners of the route by which the folds got there, with all that they pushed.
@@ -205,7 +207,21 @@ fn Folding.turn_folds(edit self, tick: Int) -> List<Angle> {
   }
 
   @fold_route = proof_only(moved.route)
-  moved.route[moved.route.size - 1]
+  reached = moved.route[moved.route.size - 1]
+  @report_pushes(moved.presses, reached, tick)
+  reached
+}
+
+// Lists each crease that the folds' move has turned, though no fold has it.
+fn Folding.report_pushes(edit self, presses: [Press], reached: [Angle], tick: Int) {
+  for crease, to in reached {
+    from = @angles[crease]
+    if to == from or @plan.holder(crease, tick) is not none { continue }
+
+    press = presses.first_where(each => each.crease == crease) else panic("it has been pushed")
+    fold = @plan.holder(press.pusher, tick) else panic("only folds push")
+    @push_log.record(Push { crease, fold, tick, from, to })
+  }
 }
 
 fn Folding.loose(self, tick: Int) -> Loose {
@@ -279,7 +295,7 @@ export fn Folding.stackings(self) -> List<Stacking> { @layers.stackings }
 
 // What has happened so far.
 export fn Folding.report(self) -> Report {
-  claim result.obstructions == @obstructions
+  claim result.obstructions == @obstructions and result.pushes == @push_log.pushes
 
   // Every joint is reported, as bonded if it is and as missed if it isn't.
   claim result.bonded.size + result.missed.size == @seams.size
@@ -312,5 +328,5 @@ export fn Folding.report(self) -> Report {
     }
   }
 
-  Report { obstructions: @obstructions, bonded, missed }
+  Report { obstructions: @obstructions, bonded, missed, pushes: @push_log.pushes }
 }

@@ -206,7 +206,8 @@ fn covered_hem(radius: F64, rate: SpringRate = degree) -> Design {
 fn covering() -> List<Fold> { [fold(0, 180, hold: 10), fold(1, 180, 10)] }
 
 fn let_go_too_soon() -> Report {
-  Report { obstructions: [], bonded: [], missed: [MissedJoint { joint: 0, longest_touch: 10 }] }
+  missed: List<MissedJoint> = [MissedJoint { joint: 0, longest_touch: 10 }]
+  Report { obstructions: [], bonded: [], missed, pushes: [] }
 }
 
 test "a hem that's let go too soon lifts off its glue, as far as its cover" {
@@ -837,13 +838,24 @@ fn Folding.stops(self) -> List<(Size, Int, F64, Size, Size)> {
   })
 }
 
+// Each push as its crease, its fold, its first tick and the angle in degrees that it began from.
+fn Folding.pushes(self) -> List<(Size, Size, Int, F64)> {
+  @report().pushes.map(push => (push.crease, push.fold, push.tick, F64(push.from) / 1e6))
+}
+
+// Whether each crease that was pushed is still where its latest push left it.
+fn Folding.is_as_pushed(self) -> Bool {
+  @report().pushes.all(push => push.to == @crease_angles()[push.crease])
+}
+
 test "a cover presses a loose hem flat, which sets its glue" {
   expect 174.3 < after_tick(54, loose_hem(), pressing()).degrees()[0] < 174.4
 
-  (ticks, bonded_at) = each((18, 88), (1, 71))
+  (ticks, pushed_at, bonded_at) = each((18, 52, 88), (1, 41, 71))
   folding = finished(loose_hem(), pressing(u32(ticks)))
   expect folding.stops() == [] and 179.98 <= folding.degrees()[0] <= 180
   expect folding.report().bonded == [BondedJoint { joint: 0, tick: bonded_at }]
+  expect folding.pushes() == [(0, 1, pushed_at, 160.0)] and folding.is_as_pushed()
 }
 
 test "a hem doesn't give if it has no limit, is held, or is pressed away from its limit" {
@@ -859,6 +871,7 @@ test "a hem doesn't give if it has no limit, is held, or is pressed away from it
 
   folding = finished(design, folds)
   expect folding.stops() == [(1, 52, 110.0, 2, 1)] and folding.report().missed.size == 1
+  expect folding.pushes() == []
   if hemming.hold == 0 { expect folding.degrees()[0] == kept }
 }
 
@@ -867,17 +880,35 @@ test "a fold that would push a hem past its limit is stopped, and doesn't push i
   expect folding.stops() == [(1, 57, 160.0, 2, 1)] and folding.report().missed.size == 1
   expect 177.63 < folding.degrees()[0] < 177.67
   expect folding.degrees() == after_tick(56, loose_hem(178), pressing()).degrees()
+  expect folding.pushes() == [(0, 1, 52, 160.0)] and folding.is_as_pushed()
+}
+
+test "a fold that's stopped in its first push has pushed nothing" {
+  folding = finished(loose_hem(178), pressing(1))
+  expect folding.stops() == [(1, 41, 0.0, 2, 1)] and folding.pushes() == []
+  expect folding.degrees() == [160, 0]
 }
 
 test "a push bends a crease for good, but for its spring-back" {
   design = Design { ..springy(loose_hem(), 0, 5), joints: [] }
   folding = finished(design, [fold(0, 165), fold(1, 180, 40, 18), fold(1, 0, 80, 18)])
   expect folding.stops() == [] and 174.98 <= folding.degrees()[0] <= 175
+  expect folding.pushes() == [(0, 1, 52, 160.0)]
+  expect 179_980_000 <= folding.report().pushes[0].to <= 180 * degree
+}
+
+test "a crease that's pushed again keeps its entry, with the angle of its latest push" {
+  folds = pressing() + [fold(1, 0, 60), fold(1, 140, 100)]
+  folding = finished(Design { ..loose_hem(), joints: [] }, folds)
+  expect folding.pushes() == [(0, 1, 52, 160.0)] and folding.is_as_pushed()
+  expect 174.3 < folding.degrees()[0] < 174.4
 }
 
 test "a flap that a fold carries is bent by what it runs into" {
   design = pushable([(0, 100.0, 140.0, 0.0, none), (1, 140.0, 200.0, 0.0, 0)])
-  folding = finished(design, [fold(1, 90), fold(0, 150, 10, each(u32(15), 1))])
+  (ticks, pushed_at) = each((15, 23), (1, 11))
+  folding = finished(design, [fold(1, 90), fold(0, 150, 10, u32(ticks))])
+  expect folding.pushes() == [(1, 1, pushed_at, 90.0)] and folding.is_as_pushed()
   expect folding.stops() == [] and 49.44 < folding.degrees()[1] < 49.51
 }
 
@@ -932,4 +963,5 @@ test "a spring only leans on a loose flap" {
   design.creases[1].push_limit = 0
   folding = finished(design, covering())
   expect folding.degrees() == finished(covered_hem(0.7), covering()).degrees()
+  expect folding.pushes() == []
 }

@@ -4,7 +4,7 @@
 import ./bond { Bond }
 import ./collision
 import ./design { Angle }
-import ./push { Loose }
+import ./push { Loose, Press }
 import ./report { Cause }
 import ./sheet { Sheet }
 import ./swing { with_angle }
@@ -12,15 +12,15 @@ import ./swing { with_angle }
 // A crease that couldn't turn.
 pub data Stop { crease: Size, cause: Cause }
 
-// The route has the angles at each of its corners, from the first to the last. The stops are in the
-// order that they happened.
-pub data Step { route: List<List<Angle>>, stops: List<Stop> }
+// The route has the angles at each of its corners, from the first to the last. The presses and the
+// stops are in the order that they happened.
+pub data Step { route: List<List<Angle>>, presses: List<Press>, stops: List<Stop> }
 
 // Two panels that can't go on past this time in a step. They'd tear the bond at this index, or if
 // there's none, they'd collide.
 data Block { a: Size, b: Size, time: F64, bond: Size? }
 
-type Attempt = clear(List<List<Angle>>) | blocked(Block)
+type Attempt = clear(List<List<Angle>>, List<Press>) | blocked(Block)
 
 pub fn step(sheet: Sheet, bonds: [Bond], loose: Loose, from: [Angle], wanted: [Angle]) -> Step {
   require from.size == wanted.size
@@ -48,7 +48,7 @@ pub fn step(sheet: Sheet, bonds: [Bond], loose: Loose, from: [Angle], wanted: [A
     invariant is_all_or_nothing(loose, from, wanted, to, stops)
 
     match attempt(sheet, bonds, loose, from, to) {
-      :clear(route) => return Step { route, stops }
+      :clear(route, presses) => return Step { route, presses, stops }
       :blocked(block) => for stop in culprits(sheet, bonds, block, from, to) {
         to[stop.crease] = from[stop.crease]
         stops.push(stop)
@@ -85,9 +85,10 @@ pub spec fn is_on_the_way(loose: Loose, from: [Angle], wanted: [Angle], angles: 
 fn attempt(sheet: Sheet, bonds: [Bond], loose: Loose, from: [Angle], wanted: [Angle]) -> Attempt {
   require from.size == wanted.size
 
-  var route: List<List<Angle>> = [copy from], time = 0.0, stride = 1.0
-  if wanted == from { return :clear(route) }
+  var route: List<List<Angle>> = [copy from], presses = List<Press>()
+  if wanted == from { return :clear(route, presses) }
 
+  var time = 0.0, stride = 1.0
   loop {
     here = route[route.size - 1]
     is_last = time + stride >= 1.0
@@ -98,7 +99,10 @@ fn attempt(sheet: Sheet, bonds: [Bond], loose: Loose, from: [Angle], wanted: [An
       if not block.may_give(sheet, loose) { return :blocked(block) }
 
       match push.make_room(sheet, loose, here, to) {
-        :made(pushed) => to = pushed
+        :made(pushed, more) => {
+          to = pushed
+          presses += more
+        }
         :jammed(hit) => return :blocked(Block { a: hit.a, b: hit.b, time: hit.time, bond: none })
         :too_far => {
           stride = min(stride, 1.0 - time) / 2.0
@@ -110,7 +114,7 @@ fn attempt(sheet: Sheet, bonds: [Bond], loose: Loose, from: [Angle], wanted: [An
     }
 
     route.push(to)
-    if is_last { return :clear(route) }
+    if is_last { return :clear(route, presses) }
     (time, stride) = (time + stride, 2.0 * stride)
   }
 }

@@ -3,15 +3,19 @@
 import ./collision { Hit }
 import ./design { Angle }
 import ./hinge { in_degrees }
-import ./sheet { Sheet }
+import ./sheet { Link, Sheet }
 import ./swing { Swing, with_angle }
 
 // The creases that are loose, each with its push limit.
 pub type Loose = Map<Size, Angle>
 
+// A loose crease gave way where these two panels met. `pusher` is the crease of the fold that was
+// behind it.
+pub data Press { crease: Size, pusher: Size, hit: Hit }
+
 pub type Room =
   // The leg is clear if it ends at these angles.
-  | made(List<Angle>)
+  | made(List<Angle>, List<Press>)
   // Nothing can part these two panels.
   | jammed(Hit)
   // It takes a shorter leg to tell.
@@ -29,23 +33,27 @@ pub fn make_room(sheet: Sheet, loose: Loose, from: [Angle], wanted: [Angle]) -> 
   require from.size == wanted.size
 
   can_shorten = is_divisible(from, wanted)
-  var to = copy wanted, pressed = List<Hit>()
+  var to = copy wanted, presses = List<Press>()
   while collision.first_hit(sheet, from, to) is some(hit) {
     is_brief = not can_shorten or is_slight(sheet, hit, from, to)
     if not is_brief and not is_steady(sheet, hit, from, to) { return :too_far }
 
-    rounds = pressed.count(earlier => (earlier.a, earlier.b) == (hit.a, hit.b))
+    driver = driving_link(sheet, hit, from, to).hinge.crease
+    rounds = presses.count(press => (press.hit.a, press.hit.b) == (hit.a, hit.b))
     if rounds < max_rounds and give_way(sheet, loose, hit, from, to) is some((crease, angle)) {
       to[crease] = angle
-      pressed.push(hit)
+      pusher = presses.first_where(press => press.crease == driver)?.pusher else driver
+      presses.push(Press { crease, pusher, hit })
     } else {
       return if is_brief { :jammed(hit) } else { :too_far }
     }
   }
 
-  if can_shorten and not pressed.all(hit => is_straight(sheet, hit, from, to)) { return :too_far }
+  if can_shorten and not presses.all(press => is_straight(sheet, press.hit, from, to)) {
+    return :too_far
+  }
 
-  :made(to)
+  :made(to, presses)
 }
 
 // Whether any crease turns by more than one of an Angle's units.
@@ -70,6 +78,14 @@ fn is_steady(sheet: Sheet, hit: Hit, from: [Angle], to: [Angle]) -> Bool {
 
 fn is_straight(sheet: Sheet, hit: Hit, from: [Angle], to: [Angle]) -> Bool {
   Swing.new(sheet, hit.a, hit.b, from, to).sag(1.0) <= sheet.board.tolerance()
+}
+
+// Of the creases between two panels that collide, the one that does most to bring them together.
+fn driving_link(sheet: Sheet, hit: Hit, from: [Angle], to: [Angle]) -> Link {
+  sheet.path(hit.a, hit.b)
+      .filter(link => from[link.hinge.crease] != to[link.hinge.crease])
+      .max_by(link => gap(sheet, hit, with_angle(to, link.hinge.crease, from[link.hinge.crease])))
+    else panic("panels only collide if a crease between them turns")
 }
 
 // Finds a loose crease that can ease a collision, and the angle that it has to turn to.

@@ -18,6 +18,8 @@ pub data Report {
   // Each of the design's joints is in just one of these two lists.
   bonded: List<BondedJoint>,
   missed: List<MissedJoint>,
+  // Each crease that has been pushed, once, in order of first tick and then of crease.
+  pushes: List<Push>,
 }
 
 // A joint that bonded at the end of this tick.
@@ -61,5 +63,25 @@ pub Obstruction is Shown {
     }
 
     "fold {@fold} stopped at {in_degrees(@angle).to_fixed(1)} degrees in tick {@tick}: {reason}"
+  }
+}
+
+// A loose crease that has given way. That isn't an obstruction, but it may scuff the print.
+pub data Push {
+  crease: Size,
+  // A fold that was pushing it in `tick`, directly or through other flaps.
+  fold: Size,
+  // The first tick in which it was pushed.
+  tick: Int,
+  // Its angle before that tick.
+  from: Angle,
+  // Its angle after its latest push, which it may since have sprung back from.
+  to: Angle,
+}
+
+pub Push is Shown {
+  fn text(self) -> Text {
+    angles = "from {in_degrees(@from).to_fixed(1)} to {in_degrees(@to).to_fixed(1)} degrees"
+    "crease {@crease} was pushed {angles}, first by fold {@fold} in tick {@tick}"
   }
 }

@@ -13,3 +13,8 @@ test "a missed joint's message tells a short touch from none at all" {
   expect "{MissedJoint { joint: 2, longest_touch: 0 }}"
     == "the patches of joint 2 touched for only 0 ticks"
 }
+
+test "a push's message names its crease, its angles, its fold and its first tick" {
+  expect "{Push { crease: 2, fold: 3, tick: 52, from: -160_000_000, to: -177_640_000 }}"
+    == "crease 2 was pushed from -160.0 to -177.6 degrees, first by fold 3 in tick 52"
+}
