@@ -965,3 +965,95 @@ test "a spring only leans on a loose flap" {
   expect folding.degrees() == finished(covered_hem(0.7), covering()).degrees()
   expect folding.pushes() == []
 }
+
+// Flaps 1 and 3 hang side by side from one edge of the base, and flap 2 from the other. Flap 3 can
+// only reach flap 1 through flap 2.
+fn three_layers(lowest_limit: Int? = 180) -> Design {
+  var design = pushable([
+    (0, 100.0, 190.0, 0.0, lowest_limit),
+    (0, -60.0, 0.0, 0.2, 180),
+    (0, 100.0, 190.0, 0.4, none),
+  ])
+  design.panels[1].outline = rectangle(100.0, 0.0, 90.0, 20.0)
+  design.panels[3].outline = rectangle(100.0, 30.0, 90.0, 20.0)
+  design
+}
+
+fn layering(ticks: u32 = 45) -> List<Fold> {
+  [fold(0, 178), fold(1, 150, 10), fold(2, 180, 20, ticks)]
+}
+
+test "a flap that's pushed pushes another" {
+  folding = finished(three_layers(), layering())
+  expect folding.stops() == [] and folding.degrees().all(degrees => 179.95 <= degrees <= 180)
+  expect folding.pushes() == [(1, 2, 58, 150.0), (0, 2, 60, 178.0)]
+}
+
+test "creases that are first pushed in the same tick are listed by their numbers" {
+  folding = finished(three_layers(), layering(1))
+  expect folding.stops() == [] and folding.degrees().all(degrees => 179.95 <= degrees <= 180)
+  expect folding.pushes() == [(0, 2, 21, 178.0), (1, 2, 21, 150.0)]
+}
+
+test "a fold that's jammed through another flap names the flap that it met" {
+  (limit, tick) = each((none, 60), (179, 62))
+  folding = finished(three_layers(limit), layering())
+  expect folding.stops() == [(2, tick, F64(4 * (tick - 21)), 3, 2)]
+  expect folding.degrees() == after_tick(tick - 1, three_layers(limit), layering()).degrees()
+}
+
+// The cover, 2, comes down on panel 3, which hangs from panel 1.
+fn jointed_hem(tip_limit: Int) -> Design {
+  pushable([
+    (0, 100.0, 140.0, 0.0, 180),
+    (0, -60.0, 0.0, 0.2, none),
+    (1, 140.0, 190.0, 0.0, tip_limit),
+  ])
+}
+
+test "the crease that's nearest the panel in the way goes first" {
+  (ticks, pushed_at) = each((13, 22), (1, 11))
+  folding = finished(jointed_hem(30), [fold(0, 160), fold(1, 130, 10, u32(ticks))])
+  expect folding.stops() == [] and folding.degrees()[0] == 160
+  expect 18.5 < folding.degrees()[2] < 18.6 and folding.pushes() == [(2, 1, pushed_at, 0.0)]
+}
+
+test "when the nearest crease is at its limit, the next one goes" {
+  folding = finished(jointed_hem(10), [fold(0, 160), fold(1, 130, 10, 13)])
+  expect folding.stops() == [] and folding.degrees()[2] == 10
+  expect 165.59 < folding.degrees()[0] < 165.67
+  expect folding.pushes() == [(2, 1, 22, 0.0), (0, 1, 23, 160.0)]
+}
+
+test "of two loose creases that a fold carries, the one nearer the fold goes first" {
+  design =
+    pushable([(0, 100.0, 140.0, 0.0, none), (1, 140.0, 170.0, 0.0, 0), (2, 170.0, 200.0, 0.0, -90)])
+  folding = finished(design, [fold(1, 90), fold(0, 150, 10, 15)])
+  expect folding.stops() == [] and folding.pushes() == [(1, 1, 23, 90.0)]
+}
+
+test "when the nearest crease is blocked, the next one goes" (ticks: Pace) {
+  // Panel 3 is bent back over panel 1, where its leg, 4, props it up at 143 degrees.
+  design = pushable([
+    (0, 100.0, 160.0, 0.0, 180),
+    (0, -90.0, 0.0, 0.0, none),
+    (1, 160.0, 200.0, 0.0, -180),
+    (3, 200.0, 230.0, 0.0, none),
+  ])
+  folds = [fold(3, -90), fold(2, -135), fold(0, 165, 10), fold(1, 160, 20, ticks)]
+  folding = finished(design, folds)
+  expect folding.stops() == [] and folding.pushes().map(push => push.0).sorted() == [0, 2]
+  expect (folding.degrees()[2] + 143.13).abs() < 0.02 and folding.degrees()[0] > 170
+}
+
+test "a cover whose room is short by less than the tolerance closes, though the hem is blocked" (
+  ticks: Pace,
+) {
+  // The cover hangs from the side, and presses the hem near its crease. The hem's tip lands on
+  // panel 2, so it can't be pushed all the way clear.
+  var design = pushable([(0, 100.0, 190.0, 0.196, 180), (0, -30.0, 0.0, 0.0, none)])
+  design.panels.push(Panel { outline: rectangle(85.0, 50.0, 10.0, 40.0) })
+  design.creases.push(Crease { panels: (0, 3), radius: 0.392 })
+  folding = finished(design, [fold(1, 180), fold(0, 170, 10), fold(2, 180, 20, ticks)])
+  expect folding.stops() == [] and folding.pushes().size == 1
+}

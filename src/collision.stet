@@ -12,6 +12,8 @@ import ./swing { Swing }
 // Two panels that collide, at a time from 0 to 1 in the step.
 pub data Hit { a: Size, b: Size, time: F64 }
 
+pub fn Hit.panels(self) -> (Size, Size) { (@a, @b) }
+
 // The earliest collision as the creases go from one set of angles, which is clear, to another.
 pub fn first_hit(sheet: Sheet, from: [Angle], to: [Angle]) -> Hit? {
   pairs_that_may_meet(sheet, from, to)

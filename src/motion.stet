@@ -103,7 +103,10 @@ fn attempt(sheet: Sheet, bonds: [Bond], loose: Loose, from: [Angle], wanted: [An
           to = pushed
           presses += more
         }
-        :jammed(hit) => return :blocked(Block { a: hit.a, b: hit.b, time: hit.time, bond: none })
+        :jammed(hits) => {
+          hit = hits[0]
+          return :blocked(Block { a: hit.a, b: hit.b, time: hit.time, bond: none })
+        }
         :too_far => {
           stride = min(stride, 1.0 - time) / 2.0
           continue

@@ -16,12 +16,13 @@ pub data Press { crease: Size, pusher: Size, hit: Hit }
 pub type Room =
   // The leg is clear if it ends at these angles.
   | made(List<Angle>, List<Press>)
-  // Nothing can part these two panels.
-  | jammed(Hit)
+  // Nothing can part the first two panels. The others kept flaps from giving way.
+  | jammed(List<Hit>)
   // It takes a shorter leg to tell.
   | too_far
 
-// A crease that's turned back and forth between the same two panels this often isn't parting them.
+// Two panels that collide again this often in one leg are wedged between creases that undo each
+// other's work.
 const max_rounds = 8
 
 // Whether turning a crease widens a gap is measured over this many of an Angle's units.
@@ -33,27 +34,43 @@ pub fn make_room(sheet: Sheet, loose: Loose, from: [Angle], wanted: [Angle]) -> 
   require from.size == wanted.size
 
   can_shorten = is_divisible(from, wanted)
-  var to = copy wanted, presses = List<Press>()
+  var movable = copy loose, to = copy wanted, presses = List<Press>()
+  var stuck = List<Hit>(), is_sure = true
   while collision.first_hit(sheet, from, to) is some(hit) {
     is_brief = not can_shorten or is_slight(sheet, hit, from, to)
     if not is_brief and not is_steady(sheet, hit, from, to) { return :too_far }
 
-    driver = driving_link(sheet, hit, from, to).hinge.crease
-    rounds = presses.count(press => (press.hit.a, press.hit.b) == (hit.a, hit.b))
-    if rounds < max_rounds and give_way(sheet, loose, hit, from, to) is some((crease, angle)) {
+    driver = driving_link(sheet, hit, from, to)
+    rounds = presses.count(press => press.hit.panels() == hit.panels())
+    if rounds < max_rounds
+        and give_way(sheet, movable, hit, driver, from, to) is some((crease, angle)) {
       to[crease] = angle
-      pusher = presses.first_where(press => press.crease == driver)?.pusher else driver
-      presses.push(Press { crease, pusher, hit })
-    } else {
-      return if is_brief { :jammed(hit) } else { :too_far }
+      presses.push(Press { crease, pusher: pusher(presses, driver.hinge.crease), hit })
+      continue
     }
+
+    // Something gave, but not enough, so it ran out of room somewhere along the leg.
+    if rounds > 0 and not is_brief { return :too_far }
+
+    stuck.insert(0, hit)
+    is_sure = is_sure and is_brief
+    blocked = blocked_flap(sheet, movable, hit, driver, from, to)
+      else return if is_sure { :jammed(stuck) } else { :too_far }
+
+    // That flap can go no further, so the leg is worked out again without it.
+    movable.swap_remove(blocked)
+    (to, presses) = (copy wanted, [])
   }
 
-  if can_shorten and not presses.all(press => is_straight(sheet, press.hit, from, to)) {
-    return :too_far
-  }
+  // A flap that was left out has to stay blocked to the end of the leg.
+  is_settled = presses.all(press => is_straight(sheet, press.hit, from, to))
+    and (is_sure or stuck.all(hit => gap(sheet, hit, to) <= sheet.board.tolerance()))
+  if is_settled or not can_shorten { :made(to, presses) } else { :too_far }
+}
 
-  :made(to, presses)
+// The crease of the fold that's behind a crease's move.
+fn pusher(presses: [Press], crease: Size) -> Size {
+  presses.first_where(press => press.crease == crease)?.pusher else crease
 }
 
 // Whether any crease turns by more than one of an Angle's units.
@@ -80,22 +97,55 @@ fn is_straight(sheet: Sheet, hit: Hit, from: [Angle], to: [Angle]) -> Bool {
   Swing.new(sheet, hit.a, hit.b, from, to).sag(1.0) <= sheet.board.tolerance()
 }
 
-// Of the creases between two panels that collide, the one that does most to bring them together.
+// The creases between two panels that turn in a leg.
+fn turning(sheet: Sheet, hit: Hit, from: [Angle], to: [Angle]) -> List<Link> {
+  sheet.path(hit.a, hit.b).filter(link => from[link.hinge.crease] != to[link.hinge.crease])
+}
+
+// How much wider the gap between two panels would end if one crease kept still.
+fn closing(sheet: Sheet, hit: Hit, crease: Size, from: [Angle], to: [Angle]) -> F64 {
+  gap(sheet, hit, with_angle(to, crease, from[crease])) - gap(sheet, hit, to)
+}
+
+// The crease that does most to bring two panels together.
 fn driving_link(sheet: Sheet, hit: Hit, from: [Angle], to: [Angle]) -> Link {
-  sheet.path(hit.a, hit.b)
-      .filter(link => from[link.hinge.crease] != to[link.hinge.crease])
-      .max_by(link => gap(sheet, hit, with_angle(to, link.hinge.crease, from[link.hinge.crease])))
+  turning(sheet, hit, from, to).max_by(link => closing(sheet, hit, link.hinge.crease, from, to))
     else panic("panels only collide if a crease between them turns")
 }
 
-// Finds a loose crease that can ease a collision, and the angle that it has to turn to.
-fn give_way(sheet: Sheet, loose: Loose, hit: Hit, from: [Angle], to: [Angle]) -> (Size, Angle)? {
+// A crease whose push has helped to bring two panels together.
+fn blocked_flap(
+  sheet: Sheet,
+  loose: Loose,
+  hit: Hit,
+  driver: Link,
+  from: [Angle],
+  to: [Angle],
+) -> Size? {
+  if loose.has(driver.hinge.crease) { return driver.hinge.crease }
+
+  turning(sheet, hit, from, to)
+    .map(link => link.hinge.crease)
+    .first_where(crease => loose.has(crease) and closing(sheet, hit, crease, from, to) > 0.0)
+}
+
+// Of the loose creases that can ease a collision, finds the one nearest the panel that's in the
+// way, and the angle that it has to turn to.
+fn give_way(
+  sheet: Sheet,
+  loose: Loose,
+  hit: Hit,
+  driver: Link,
+  from: [Angle],
+  to: [Angle],
+) -> (Size, Angle)? {
   // Panels sink into each other by the tolerance before they collide. Winning that back a little in
   // each leg keeps a push in proportion to its leg, however far the flap swings for it.
   (before, after) = (gap(sheet, hit, from), gap(sheet, hit, to))
   needed = min(before + (before - after), 0.0) - sheet.board.rounding()
 
-  for link in sheet.path(hit.a, hit.b) {
+  (carried, blocker) = if driver.is_toward_base { (hit.a, hit.b) } else { (hit.b, hit.a) }
+  for link in sheet.path(blocker, carried) {
     crease = link.hinge.crease
     limit = loose.get(crease) else continue
     angle = parting_angle(sheet, hit, to, crease, limit, needed)
