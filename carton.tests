@@ -1057,3 +1057,55 @@ test "a cover whose room is short by less than the tolerance closes, though the 
   folding = finished(design, [fold(1, 180), fold(0, 170, 10), fold(2, 180, 20, ticks)])
   expect folding.stops() == [] and folding.pushes().size == 1
 }
+
+test "a fold that pushing would clear isn't stopped along with one that it wouldn't" {
+  // Both folds lower the tip, 3, onto the base. The first would only bend it, and the second would
+  // take it past its limit.
+  design = pushable([
+    (0, 100.0, 120.0, 0.0, none),
+    (1, 120.0, 140.0, 0.0, none),
+    (2, 140.0, 200.0, 0.0, 50),
+  ])
+  folds = [fold(2, 90), fold(0, 122, 10), fold(0, 135, 20, 1), fold(1, 40, 20, 1)]
+  folding = finished(design, folds)
+  expect folding.stops() == [(3, 21, 0.0, 3, 0)] and folding.pushes() == [(2, 2, 21, 90.0)]
+}
+
+// The cover, 2, presses the hem, 1, toward a flap from the side, 3.
+fn sandwich() -> Design {
+  var design = pushable([(0, 100.0, 190.0, 0.0, 180), (0, -60.0, 0.0, 0.2, none)])
+  design.panels.push(Panel { outline: rectangle(45.0, 50.0, 10.0, 20.0) })
+  design.creases.push(Crease { panels: (0, 3) })
+  design
+}
+
+// The hem stands at 160 degrees, and the side flap leans in under it, at 165. In tick 21 the cover
+// and the side flap turn to these angles.
+fn squeezing(cover: Int, side: Int) -> Folding {
+  setting = [fold(2, 165), fold(0, 160, 10), fold(1, 110, 10)]
+  finished(sandwich(), setting + [fold(1, cover, 20, 1), fold(2, side, 20, 1)])
+}
+
+test "two folds that squeeze a flap between them both stop, and each names that flap" {
+  (cover, side) = (each(124..130), each(130..136))
+  expect squeezing(cover, 165).stops() == [] and squeezing(110, side).stops() == []
+
+  folding = squeezing(cover, side)
+  expect folding.stops().sorted_by(stop => stop.0) == [(3, 21, 110.0, 2, 1), (4, 21, 165.0, 3, 1)]
+  expect folding.pushes() == []
+}
+
+test "a fold isn't stopped by a flap that another pushes after it" {
+  folding = squeezing(170, 168)
+  expect folding.stops() == [(3, 21, 110.0, 2, 1)] and folding.degrees() == [160, 110, 168]
+}
+
+test "when one fold is stopped, a flap that another pushes too goes only as far as that one needs" {
+  var design =
+    pushable([(0, 100.0, 190.0, 0.0, 178), (0, -60.0, 0.0, 0.2, none), (0, -60.0, 0.0, 0.2, none)])
+  design.panels[2].outline = rectangle(-60.0, 0.0, 60.0, 20.0)
+  design.panels[3].outline = rectangle(-60.0, 30.0, 60.0, 20.0)
+  folding = finished(design, [fold(0, 160), fold(1, 180, 10, 1), fold(2, 140, 10, 1)])
+  expect folding.stops() == [(1, 11, 0.0, 2, 1)] and folding.pushes() == [(0, 2, 11, 160.0)]
+  expect 174.3 < folding.degrees()[0] < 174.4
+}

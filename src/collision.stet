@@ -12,11 +12,18 @@ import ./swing { Swing }
 // Two panels that collide, at a time from 0 to 1 in the step.
 pub data Hit { a: Size, b: Size, time: F64 }
 
-pub fn Hit.panels(self) -> (Size, Size) { (@a, @b) }
+pub type Pair = (Size, Size)
+
+pub fn Hit.panels(self) -> Pair { (@a, @b) }
 
 // The earliest collision as the creases go from one set of angles, which is clear, to another.
 pub fn first_hit(sheet: Sheet, from: [Angle], to: [Angle]) -> Hit? {
-  pairs_that_may_meet(sheet, from, to)
+  first_hit_among(sheet, pairs_that_may_meet(sheet, from, to), from, to)
+}
+
+// The same, for just these pairs of panels.
+pub fn first_hit_among(sheet: Sheet, pairs: [Pair], from: [Angle], to: [Angle]) -> Hit? {
+  pairs
     .filter_map(((a, b)) => Hit { a, b, time: try hit_time(sheet, a, b, from, to) })
     .min_by(hit => hit.time)
 }

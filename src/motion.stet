@@ -2,7 +2,7 @@
 // of its way, or else stays where it was. A spring goes as far as it can.
 
 import ./bond { Bond }
-import ./collision
+import ./collision { Hit, Pair }
 import ./design { Angle }
 import ./push { Loose, Press }
 import ./report { Cause }
@@ -16,11 +16,18 @@ pub data Stop { crease: Size, cause: Cause }
 // stops are in the order that they happened.
 pub data Step { route: List<List<Angle>>, presses: List<Press>, stops: List<Stop> }
 
-// Two panels that can't go on past this time in a step. They'd tear the bond at this index, or if
-// there's none, they'd collide.
-data Block { a: Size, b: Size, time: F64, bond: Size? }
+type Obstacle =
+  // The bond at this index would tear.
+  | tear(Size)
+  | collision(Pair)
+  // Pushing can't part the first of the `stuck` pairs, and the rest are caught in the same jam. The
+  // `pressed` pairs had pushed flaps earlier in the step.
+  | jam(stuck: List<Pair>, pressed: List<Pair>)
 
-type Attempt = clear(List<List<Angle>>, List<Press>) | blocked(Block)
+// A step can't go on past this time.
+data Block { obstacle: Obstacle, time: F64 }
+
+type Attempt = clear(List<List<Angle>>, List<Press>) | blocked(Obstacle)
 
 pub fn step(sheet: Sheet, bonds: [Bond], loose: Loose, from: [Angle], wanted: [Angle]) -> Step {
   require from.size == wanted.size
@@ -49,7 +56,7 @@ pub fn step(sheet: Sheet, bonds: [Bond], loose: Loose, from: [Angle], wanted: [A
 
     match attempt(sheet, bonds, loose, from, to) {
       :clear(route, presses) => return Step { route, presses, stops }
-      :blocked(block) => for stop in culprits(sheet, bonds, block, from, to) {
+      :blocked(obstacle) => for stop in culprits(sheet, bonds, loose, obstacle, from, to) {
         to[stop.crease] = from[stop.crease]
         stops.push(stop)
       }
@@ -81,8 +88,16 @@ pub spec fn is_on_the_way(loose: Loose, from: [Angle], wanted: [Angle], angles: 
 }
 
 // Tries to take the whole of a step. It goes in one leg if that's clear, and in short ones while it
-// pushes, so that a fast fold pushes as a slow one does.
-fn attempt(sheet: Sheet, bonds: [Bond], loose: Loose, from: [Angle], wanted: [Angle]) -> Attempt {
+// pushes, so that a fast fold pushes as a slow one does. Given `among`, it overlooks every other
+// pair of panels.
+fn attempt(
+  sheet: Sheet,
+  bonds: [Bond],
+  loose: Loose,
+  from: [Angle],
+  wanted: [Angle],
+  among: List<Pair>? = none,
+) -> Attempt {
   require from.size == wanted.size
 
   var route: List<List<Angle>> = [copy from], presses = List<Press>()
@@ -95,17 +110,23 @@ fn attempt(sheet: Sheet, bonds: [Bond], loose: Loose, from: [Angle], wanted: [An
     var to = if is_last { copy wanted } else { cut_short(from, wanted, time + stride) }
     for crease, _ in loose { to[crease] = here[crease] }
 
-    if first_block(sheet, bonds, here, to) is some(block) {
-      if not block.may_give(sheet, loose) { return :blocked(block) }
+    if first_block(sheet, bonds, here, to, among) is some(block) {
+      if not block.obstacle.may_give(sheet, loose) { return :blocked(block.obstacle) }
 
-      match push.make_room(sheet, loose, here, to) {
+      match push.make_room(
+        sheet,
+        loose,
+        here,
+        to,
+        angles => first_hit(sheet, here, angles, among),
+      ) {
         :made(pushed, more) => {
           to = pushed
           presses += more
         }
-        :jammed(hits) => {
-          hit = hits[0]
-          return :blocked(Block { a: hit.a, b: hit.b, time: hit.time, bond: none })
+        :jammed(stuck) => {
+          pressed = presses.map(press => press.hit.panels())
+          return :blocked(:jam(push.whole_jam(sheet, stuck, presses, here), pressed))
         }
         :too_far => {
           stride = min(stride, 1.0 - time) / 2.0
@@ -113,7 +134,7 @@ fn attempt(sheet: Sheet, bonds: [Bond], loose: Loose, from: [Angle], wanted: [An
         }
       }
 
-      if first_block(sheet, bonds, here, to) is some(tear) { return :blocked(tear) }
+      if first_block(sheet, bonds, here, to, among) is some(tear) { return :blocked(tear.obstacle) }
     }
 
     route.push(to)
@@ -122,9 +143,9 @@ fn attempt(sheet: Sheet, bonds: [Bond], loose: Loose, from: [Angle], wanted: [An
   }
 }
 
-// Whether there's a loose crease between its panels. There's none in a bond's ring.
-fn Block.may_give(self, sheet: Sheet, loose: Loose) -> Bool {
-  sheet.path(@a, @b).any(link => loose.has(link.hinge.crease))
+// Whether there's a loose crease between two panels that collide.
+fn Obstacle.may_give(self, sheet: Sheet, loose: Loose) -> Bool {
+  self is :collision((a, b)) and sheet.path(a, b).any(link => loose.has(link.hinge.crease))
 }
 
 // Takes a step in which the creases that are blocked then go as far as they can. They follow the
@@ -216,44 +237,57 @@ fn cut_short(from: [Angle], to: [Angle], time: F64) -> List<Angle> {
   })
 }
 
-fn first_block(sheet: Sheet, bonds: [Bond], from: [Angle], to: [Angle]) -> Block? {
-  claim (result is none)
-    == (collision.first_hit(sheet, from, to) is none
-      and every bond in bonds { bond.tear_time(sheet, from, to) is none })
+fn first_block(
+  sheet: Sheet,
+  bonds: [Bond],
+  from: [Angle],
+  to: [Angle],
+  among: List<Pair>? = none,
+) -> Block? {
+  claim if among is none {
+    (result is none)
+      == (collision.first_hit(sheet, from, to) is none
+        and every bond in bonds { bond.tear_time(sheet, from, to) is none })
+  }
 
-  var first = collision.first_hit(sheet, from, to)
-    .map(hit => Block { a: hit.a, b: hit.b, time: hit.time, bond: none })
+  var first = first_hit(sheet, from, to, among)
+    .map(hit => Block { obstacle: :collision(hit.panels()), time: hit.time })
   for index, bond in bonds {
     time = bond.tear_time(sheet, from, to) else continue
     if first is some(block) and block.time <= time { continue }
-    first = Block { a: bond.landing_panel, b: bond.tab_panel, time, bond: index }
+    first = Block { obstacle: :tear(index), time }
   }
 
   first
 }
 
-// Of the creases that are turning between two panels, blames those that would be blocked alone, so
-// that a flap isn't stopped by another that catches up with it. If none would, it spares each that
-// the others are blocked without, starting with the slowest, and blames the rest.
-fn culprits(sheet: Sheet, bonds: [Bond], block: Block, from: [Angle], to: [Angle]) -> List<Stop> {
+fn first_hit(sheet: Sheet, from: [Angle], to: [Angle], among: List<Pair>?) -> Hit? {
+  match among {
+    some(pairs) => collision.first_hit_among(sheet, pairs, from, to)
+    none => collision.first_hit(sheet, from, to)
+  }
+}
+
+// Of the creases that are turning between an obstacle's panels, blames those that would be blocked
+// alone, so that a flap isn't stopped by another that catches up with it. If none would, it spares
+// each that the others are blocked without, starting with the slowest, and blames the rest.
+fn culprits(
+  sheet: Sheet,
+  bonds: [Bond],
+  loose: Loose,
+  obstacle: Obstacle,
+  from: [Angle],
+  to: [Angle],
+) -> List<Stop> {
   claim every stop in result {
     if stop.cause is :glued(joint) { bonds.any(bond => bond.joint == joint) }
   }
 
-  var turning = List<Stop>()
-  for link in sheet.path(block.a, block.b) {
-    crease = link.hinge.crease
-    cause: Cause = match block.bond {
-      some(index) => :glued(bonds[index].joint)
-      none if link.is_toward_base => :collision(block.a, block.b)
-      none => :collision(block.b, block.a)
-    }
-
-    if from[crease] != to[crease] { turning.push(Stop { crease, cause }) }
-  }
+  turning = suspects(sheet, bonds, obstacle, from, to)
+  if turning.size == 1 { return turning }
 
   enough_alone = turning.filter(stop => {
-    block.is_met(sheet, bonds, from, with_angle(from, stop.crease, to[stop.crease]))
+    obstacle.is_met(sheet, bonds, loose, from, with_angle(from, stop.crease, to[stop.crease]))
   })
 
   if not enough_alone.is_empty() { return enough_alone }
@@ -261,16 +295,72 @@ fn culprits(sheet: Sheet, bonds: [Bond], block: Block, from: [Angle], to: [Angle
   var needed = copy to
   for stop in turning.sorted_by(stop => (to[stop.crease] - from[stop.crease]).abs()) {
     without = with_angle(needed, stop.crease, from[stop.crease])
-    if block.is_met(sheet, bonds, from, without) { needed = without }
+    if obstacle.is_met(sheet, bonds, loose, from, without) { needed = without }
   }
 
   turning.filter(stop => needed[stop.crease] != from[stop.crease])
 }
 
-// Whether the same panels would collide, or the same bond would tear, in another step.
-fn Block.is_met(self, sheet: Sheet, bonds: [Bond], from: [Angle], to: [Angle]) -> Bool {
-  match @bond {
-    some(index) => bonds[index].tear_time(sheet, from, to) is not none
-    none => collision.hit_time(sheet, @a, @b, from, to) is not none
+// The creases that are turning between an obstacle's panels, each with the panel that it carries
+// and the one that it meets, or else the joint.
+fn suspects(
+  sheet: Sheet,
+  bonds: [Bond],
+  obstacle: Obstacle,
+  from: [Angle],
+  to: [Angle],
+) -> List<Stop> {
+  pairs: List<Pair> = match obstacle {
+    :tear(index) => [(bonds[index].landing_panel, bonds[index].tab_panel)]
+    :collision(pair) => [pair]
+    :jam(stuck, _) => stuck
+  }
+
+  var turning = List<Stop>()
+  for (a, b) in pairs {
+    for link in sheet.path(a, b) {
+      crease = link.hinge.crease
+      if from[crease] == to[crease] or turning.any(stop => stop.crease == crease) { continue }
+
+      cause: Cause = match obstacle {
+        :tear(index) => :glued(bonds[index].joint)
+        :collision(_) | :jam(_, _) => if link.is_toward_base {
+          :collision(a, b)
+        } else {
+          :collision(b, a)
+        }
+      }
+
+      turning.push(Stop { crease, cause })
+    }
+  }
+
+  turning
+}
+
+// Whether the same bond would tear, or the same panels would collide or jam, in another step.
+fn Obstacle.is_met(
+  self,
+  sheet: Sheet,
+  bonds: [Bond],
+  loose: Loose,
+  from: [Angle],
+  to: [Angle],
+) -> Bool {
+  match self {
+    :tear(index) => bonds[index].tear_time(sheet, from, to) is not none
+    :collision((a, b)) => collision.hit_time(sheet, a, b, from, to) is not none
+    :jam(stuck, pressed) => match attempt(
+      sheet,
+      [],
+      loose,
+      from,
+      to,
+      Set.of(stuck + pressed).keys(),
+    ) {
+      :blocked(:jam(pairs, _)) => stuck.has(pairs[0])
+      :blocked(:collision(pair)) => stuck.has(pair)
+      :blocked(:tear(_)) | :clear(_, _) => false
+    }
   }
 }

@@ -1,6 +1,6 @@
 // Turns loose creases to make room for the folds, over a short leg of their step.
 
-import ./collision { Hit }
+import ./collision { Hit, Pair }
 import ./design { Angle }
 import ./hinge { in_degrees }
 import ./sheet { Link, Sheet }
@@ -17,7 +17,7 @@ pub type Room =
   // The leg is clear if it ends at these angles.
   | made(List<Angle>, List<Press>)
   // Nothing can part the first two panels. The others kept flaps from giving way.
-  | jammed(List<Hit>)
+  | jammed(List<Pair>)
   // It takes a shorter leg to tell.
   | too_far
 
@@ -29,14 +29,20 @@ const max_rounds = 8
 const probe = 100
 
 // Given a leg in which only the folds move, works out where the loose creases have to be by its
-// end.
-pub fn make_room(sheet: Sheet, loose: Loose, from: [Angle], wanted: [Angle]) -> Room {
+// end. `search` finds the first collision on the way to some angles.
+pub fn make_room(
+  sheet: Sheet,
+  loose: Loose,
+  from: [Angle],
+  wanted: [Angle],
+  search: fn([Angle]) -> Hit?,
+) -> Room {
   require from.size == wanted.size
 
   can_shorten = is_divisible(from, wanted)
   var movable = copy loose, to = copy wanted, presses = List<Press>()
   var stuck = List<Hit>(), is_sure = true
-  while collision.first_hit(sheet, from, to) is some(hit) {
+  while search(to) is some(hit) {
     is_brief = not can_shorten or is_slight(sheet, hit, from, to)
     if not is_brief and not is_steady(sheet, hit, from, to) { return :too_far }
 
@@ -55,7 +61,7 @@ pub fn make_room(sheet: Sheet, loose: Loose, from: [Angle], wanted: [Angle]) -> 
     stuck.insert(0, hit)
     is_sure = is_sure and is_brief
     blocked = blocked_flap(sheet, movable, hit, driver, from, to)
-      else return if is_sure { :jammed(stuck) } else { :too_far }
+      else return if is_sure { :jammed(stuck.map(each => each.panels())) } else { :too_far }
 
     // That flap can go no further, so the leg is worked out again without it.
     movable.swap_remove(blocked)
@@ -64,8 +70,22 @@ pub fn make_room(sheet: Sheet, loose: Loose, from: [Angle], wanted: [Angle]) -> 
 
   // A flap that was left out has to stay blocked to the end of the leg.
   is_settled = presses.all(press => is_straight(sheet, press.hit, from, to))
-    and (is_sure or stuck.all(hit => gap(sheet, hit, to) <= sheet.board.tolerance()))
+    and (is_sure or stuck.all(hit => is_touching(sheet, hit, to)))
   if is_settled or not can_shorten { :made(to, presses) } else { :too_far }
+}
+
+// Adds to a jam the panels that have pushed a flap into it, and still touch. They may not happen to
+// press in the very leg that jams.
+pub fn whole_jam(sheet: Sheet, stuck: [Pair], presses: [Press], angles: [Angle]) -> List<Pair> {
+  var pairs = copy stuck
+  for press in reverse presses {
+    is_part = not pairs.has(press.hit.panels())
+      and pairs.any(((a, b)) => sheet.path(a, b).any(link => link.hinge.crease == press.crease))
+      and is_touching(sheet, press.hit, angles)
+    if is_part { pairs.push(press.hit.panels()) }
+  }
+
+  pairs
 }
 
 // The crease of the fold that's behind a crease's move.
@@ -196,6 +216,10 @@ fn first_where_not(end: Size, holds: fn(Int) -> Bool) -> Size {
   }
 
   high
+}
+
+fn is_touching(sheet: Sheet, hit: Hit, angles: [Angle]) -> Bool {
+  gap(sheet, hit, angles) <= sheet.board.tolerance()
 }
 
 // The gap between two panels, or minus the depth of their overlap.
