@@ -118,3 +118,25 @@ pub fn plan(stages: &[&[&str]], release: u32) -> Vec<Fold> {
     }
     folds
 }
+
+/// The same case, but its flaps may be pushed down as far as the goods inside.
+pub fn design_with_loose_flaps() -> Design {
+    let mut design = design();
+    for crease in &mut design.creases[panel("front flap") - 1..] {
+        crease.push_limit = Some(90 * DEGREE);
+    }
+    design
+}
+
+/// Closes the case as a packing line does. Nothing holds the inner flaps once they're tucked in, so
+/// they've sprung back by the time that the outer flaps come down on them.
+pub fn plan_with_loose_flaps(inner: &[&str], outer: &[&str]) -> Vec<Fold> {
+    let mut folds = plan(&STAGES[..2], 160);
+    for (names, start, hold) in [(inner, 60, 0), (outer, 100, 30)] {
+        folds.extend(names.iter().map(|name| Fold {
+            hold,
+            ..Fold::with_defaults(panel(name) - 1, 90 * DEGREE, start, 30)
+        }));
+    }
+    folds
+}

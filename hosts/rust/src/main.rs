@@ -1,21 +1,27 @@
-//! Folds the shipping case by a good plan and two bad ones, and prints what happens.
+//! Folds the shipping case by two good plans and two bad ones, and prints what happens.
 
-use shipping_case::{design, plan, PANELS, STAGES};
+use shipping_case::{design, design_with_loose_flaps, plan, plan_with_loose_flaps, PANELS, STAGES};
 use std::error::Error;
-use stet_carton::{Fold, Folding};
+use stet_carton::{Design, Fold, Folding};
 
 fn main() -> Result<(), Box<dyn Error>> {
     let [tab, walls, short_flaps, long_flaps] = STAGES;
-    try_plan("As designed", &plan(&STAGES, 120))?;
+    try_plan("As designed", &design(), &plan(&STAGES, 120))?;
+    try_plan(
+        "Closed by pushing",
+        &design_with_loose_flaps(),
+        &plan_with_loose_flaps(short_flaps, long_flaps),
+    )?;
     try_plan(
         "Long flaps first",
+        &design(),
         &plan(&[tab, walls, long_flaps, short_flaps], 120),
     )?;
-    try_plan("Let go too soon", &plan(&[tab, walls], 80))
+    try_plan("Let go too soon", &design(), &plan(&[tab, walls], 80))
 }
 
-fn try_plan(title: &str, folds: &[Fold]) -> Result<(), Box<dyn Error>> {
-    let mut folding = Folding::new(&design(), folds)?;
+fn try_plan(title: &str, design: &Design, folds: &[Fold]) -> Result<(), Box<dyn Error>> {
+    let mut folding = Folding::new(design, folds)?;
     while !folding.is_finished()? {
         folding.step()?; // A viewer would draw folding.poses() after each step.
     }
@@ -27,6 +33,9 @@ fn try_plan(title: &str, folds: &[Fold]) -> Result<(), Box<dyn Error>> {
     }
     for missed in &report.missed {
         println!("  MISSED: {missed}");
+    }
+    for push in &report.pushes {
+        println!("  {push}");
     }
     for bonded in &report.bonded {
         println!("  joint {} bonded in tick {}", bonded.joint, bonded.tick);

@@ -198,3 +198,58 @@ fn a_concertina_of_150_panels_folds_in_seconds() {
     assert_eq!(folding.report().unwrap().obstructions, []);
     assert_eq!(folding.stackings().unwrap().len(), 149);
 }
+
+/// Closes the case with these flaps inside, and checks that each is pushed by an outer flap, first
+/// in this tick, from 82 degrees to at least `lowest`.
+fn close_by_pushing(inner: &[&str], outer: &[&str], tick: i64, lowest: i64) -> Report {
+    let started = Instant::now();
+    let folds = plan_with_loose_flaps(inner, outer);
+    let report = finished(&design_with_loose_flaps(), &folds)
+        .report()
+        .unwrap();
+    assert!(
+        started.elapsed().as_millis() < 500,
+        "{:?}",
+        started.elapsed()
+    );
+
+    assert_eq!(report.pushes.len(), inner.len());
+    for (push, name) in report.pushes.iter().zip(inner) {
+        assert_eq!(
+            (push.crease, push.tick, push.from),
+            (panel(name) - 1, tick, 82 * DEGREE)
+        );
+        assert!((lowest..=90 * DEGREE).contains(&push.to), "{push}");
+        assert!(
+            outer.contains(&PANELS[folds[push.fold].crease + 1]),
+            "{push}"
+        );
+    }
+    report
+}
+
+#[test]
+fn the_long_flaps_press_the_loose_short_ones_flat() {
+    let [_, _, short, long] = STAGES;
+    let report = close_by_pushing(short, long, 105, 89_900_000);
+    assert_eq!(report.obstructions, []);
+    assert_eq!(
+        report.bonded,
+        [BondedJoint {
+            joint: 0,
+            tick: 100
+        }]
+    );
+}
+
+#[test]
+fn short_flaps_that_push_the_long_ones_down_are_still_in_the_wrong_order() {
+    let [_, _, short, long] = STAGES;
+    let mut stops = close_by_pushing(long, short, 104, 89_700_000).obstructions;
+    stops.sort_by_key(|stop| stop.fold);
+    assert_eq!(stops.len(), 2);
+    for (stop, fold) in stops.iter().zip([6, 7]) {
+        assert_eq!((stop.fold, stop.tick, stop.angle), (fold, 112, 33 * DEGREE));
+        assert!(matches!(stop.cause, Cause::WrongOrder { .. }), "{stop}");
+    }
+}
