@@ -5,6 +5,7 @@ mod motion;
 mod obstacle;
 mod order;
 mod plain;
+mod pushes;
 mod random;
 mod run;
 mod springs;

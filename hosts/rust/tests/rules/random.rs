@@ -21,17 +21,29 @@ impl Random {
     }
 }
 
-/// The first 3,000 are tidy, and the rest are varied. From 8,000 on, they're made to block springs.
+/// The first 3,000 are tidy, and the rest are varied. From 8,000 on, they're made to block springs,
+/// and from 10,000 on they have push limits instead.
 pub fn random_carton(seed: u64) -> (Design, Vec<Fold>) {
     let mut random = Random(seed);
     let (mut design, mut folds) = tidy_carton(&mut random);
-    if seed >= 8000 {
+    if (8000..10_000).contains(&seed) {
         folds = trap_springs(&mut random, &mut design);
+    }
+    if seed >= 10_000 {
+        loosen(&mut random, &mut design);
     }
     if seed >= 3000 {
         vary(&mut random, &mut design, &mut folds);
     }
     (design, folds)
+}
+
+fn loosen(random: &mut Random, design: &mut Design) {
+    for crease in &mut design.creases {
+        let any_angle = random.below(361) as i64 - 180;
+        let limit = random.pick(&[180, 180, -180, 90, 0, any_angle]) * DEGREE;
+        crease.push_limit = (random.below(5) > 0).then_some(limit);
+    }
 }
 
 /// Bends each crease once, mostly the same way, and lets them all go in the same tick. So strong

@@ -12,6 +12,7 @@ pub struct Frame {
     pub degrees: Vec<f64>,
     pub poses: Vec<Pose>,
     pub stackings: Vec<Stacking>,
+    pub pushes: Vec<Push>,
 }
 
 pub struct Run {
@@ -24,10 +25,12 @@ pub struct Run {
     pub frames: Vec<Frame>,
     pub finished_at: usize,
     pub report: Report,
+    /// For each tick, the angle that each crease would spring back to, given long enough.
+    pub rests: Vec<Vec<f64>>,
 }
 
 static RUNS: LazyLock<Vec<Run>> = LazyLock::new(|| {
-    let seeds: Vec<_> = (0..10_000).collect();
+    let seeds: Vec<_> = (0..14_000).collect();
     let runs = in_parallel(&seeds, |&seed| run(seed));
     runs.into_iter().flatten().collect()
 });
@@ -81,7 +84,8 @@ fn run(seed: u64) -> Option<Run> {
     }
     assert_eq!(folding.report().unwrap(), report, "seed {seed}");
 
-    Some(Run {
+    let mut run = Run {
+        rests: vec![vec![0.0; design.creases.len()]],
         seed,
         thickness: design.thickness,
         shape,
@@ -89,7 +93,12 @@ fn run(seed: u64) -> Option<Run> {
         frames,
         finished_at,
         report,
-    })
+    };
+    for tick in 1..run.frames.len() {
+        let rests = (0..design.creases.len()).map(|crease| run.rest(crease, tick));
+        run.rests.push(rests.collect());
+    }
+    Some(run)
 }
 
 fn frame(folding: &Folding) -> Frame {
@@ -102,6 +111,7 @@ fn frame(folding: &Folding) -> Frame {
             .collect(),
         poses: folding.poses().unwrap(),
         stackings: folding.stackings().unwrap(),
+        pushes: folding.report().unwrap().pushes,
     }
 }
 
@@ -126,6 +136,7 @@ pub fn moments<'a>(
 
 impl Run {
     /// Where the folds take the creases in a tick, if those stopped before `cutoff` are left out.
+    /// It doesn't include what they push.
     pub fn folded(&self, tick: usize, cutoff: usize) -> Vec<f64> {
         let mut degrees = self.frames[tick - 1].degrees.clone();
         for (index, fold) in self.folds.iter().enumerate() {
@@ -141,6 +152,43 @@ impl Run {
             }
         }
         degrees
+    }
+
+    /// The angle that a crease was pushed to in a tick, if it was. The report only shows that by a
+    /// new angle. A second push to the same angle shows in the crease ending the tick where its
+    /// spring would take it from there, and not from where it began.
+    pub fn pushed_to(&self, crease: usize, tick: usize) -> Option<f64> {
+        let [before, after] = [tick - 1, tick].map(|tick| &self.frames[tick]);
+        let push = after.pushes.iter().find(|push| push.crease == crease)?;
+        let (from, to) = (before.degrees[crease], in_degrees(push.to));
+        let rate = in_degrees(self.shape.design.creases[crease].spring_rate);
+        let is_sprung_from = |angle: f64| {
+            let sprung = angle + (self.rests[tick - 1][crease] - angle).clamp(-rate, rate);
+            (after.degrees[crease] - sprung).abs() < 1e-9
+        };
+        let is_repeated = from != to
+            && !self.is_held(crease, tick)
+            && self.folded(tick, tick + 1) != before.degrees
+            && (after.degrees[crease] == to || is_sprung_from(to))
+            && !is_sprung_from(from);
+        (!before.pushes.contains(push) || is_repeated).then_some(to)
+    }
+
+    /// A crease's rest angle is dragged along by whatever bends it past its spring-back.
+    fn rest(&self, crease: usize, tick: usize) -> f64 {
+        let slack = in_degrees(self.shape.design.creases[crease].spring_back);
+        let bent = self
+            .pushed_to(crease, tick)
+            .unwrap_or(self.frames[tick].degrees[crease]);
+        self.rests[tick - 1][crease].clamp(bent - slack, bent + slack)
+    }
+
+    /// Where the creases are in a tick, once the folds have moved and pushed.
+    pub fn pushed(&self, tick: usize) -> Vec<f64> {
+        let folded = self.folded(tick, tick + 1).into_iter().enumerate();
+        folded
+            .map(|(crease, angle)| self.pushed_to(crease, tick).unwrap_or(angle))
+            .collect()
     }
 
     /// How far the part of a tab that bonded has moved on its landing since then.

@@ -8,20 +8,13 @@ fn differ(a: f64, b: f64) -> bool {
     (a - b).abs() > in_degrees(1)
 }
 
-/// The angle that a crease would spring back to in this tick, given long enough.
-fn rest(run: &Run, crease: usize, tick: usize) -> f64 {
-    let slack = in_degrees(run.shape.design.creases[crease].spring_back);
-    let angles = run.frames[..tick].iter().map(|frame| frame.degrees[crease]);
-    angles.fold(0.0, |rest, angle| rest.clamp(angle - slack, angle + slack))
-}
-
 /// Where the creases would be at the end of a tick, if nothing were in their springs' way.
 pub fn sprung(run: &Run, tick: usize) -> Vec<f64> {
-    let mut degrees = run.frames[tick].degrees.clone();
+    let (mut degrees, pushed) = (run.frames[tick].degrees.clone(), run.pushed(tick));
     for crease in (0..degrees.len()).filter(|&crease| !run.is_held(crease, tick)) {
         let rate = in_degrees(run.shape.design.creases[crease].spring_rate);
-        let angle = run.frames[tick - 1].degrees[crease];
-        degrees[crease] = angle + (rest(run, crease, tick) - angle).clamp(-rate, rate);
+        let angle = pushed[crease];
+        degrees[crease] = angle + (run.rests[tick][crease] - angle).clamp(-rate, rate);
     }
     degrees
 }
@@ -54,12 +47,12 @@ fn a_free_crease_takes_its_whole_step_or_ends_the_tick_touching_what_is_in_its_w
     check_runs(|run| {
         let mut partial = 0;
         for tick in 1..run.frames.len() {
-            let wanted = sprung(run, tick);
+            let (pushed, wanted) = (run.pushed(tick), sprung(run, tick));
             for (crease, &angle) in run.frames[tick].degrees.iter().enumerate() {
                 if differ(angle, wanted[crease]) {
-                    let before = run.frames[tick - 1].degrees[crease];
+                    let before = pushed[crease];
                     assert!((angle - before) * (wanted[crease] - angle) >= 0.0);
-                    assert!(is_blocked(run, tick, &run.folded(tick, tick + 1), &wanted));
+                    assert!(is_blocked(run, tick, &pushed, &wanted));
                     assert!(
                         is_leaning(run, crease, tick, wanted[crease]),
                         "crease {crease}, tick {tick}"
@@ -98,7 +91,7 @@ fn at_the_finish_every_unglued_crease_is_at_rest_or_leans_on_something() {
         let tick = run.finished_at + 1;
         let mut leaning = 0;
         for (crease, &angle) in run.frames[tick].degrees.iter().enumerate() {
-            let rest = rest(run, crease, tick);
+            let rest = run.rests[tick][crease];
             if !run.is_held(crease, tick) && differ(angle, rest) {
                 assert!(is_leaning(run, crease, tick, rest), "crease {crease}");
                 leaning += 1;

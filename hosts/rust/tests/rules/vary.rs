@@ -92,6 +92,9 @@ fn turn_over(design: &mut Design, folds: &mut [Fold]) {
     for fold in folds {
         fold.to = -fold.to;
     }
+    for crease in &mut design.creases {
+        crease.push_limit = crease.push_limit.map(|limit| -limit);
+    }
 }
 
 /// Turns and shifts the sheet, changes its unit, and lists each outline in another order.
