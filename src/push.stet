@@ -25,9 +25,6 @@ pub type Room =
 // other's work.
 const max_rounds = 8
 
-// Whether turning a crease widens a gap is measured over this many of an Angle's units.
-const probe = 100
-
 // Given a leg in which only the folds move, works out where the loose creases have to be by its
 // end. `search` finds the first collision on the way to some angles.
 pub fn make_room(
@@ -39,7 +36,7 @@ pub fn make_room(
 ) -> Room {
   require from.size == wanted.size
 
-  can_shorten = is_divisible(from, wanted)
+  can_shorten = largest_turn(from, wanted) > 1
   var movable = copy loose, to = copy wanted, presses = List<Press>()
   var stuck = List<Hit>(), is_sure = true
   while search(to) is some(hit) {
@@ -93,13 +90,10 @@ fn pusher(presses: [Press], crease: Size) -> Size {
   presses.first_where(press => press.crease == crease)?.pusher else crease
 }
 
-// Whether any crease turns by more than one of an Angle's units.
-fn is_divisible(from: [Angle], to: [Angle]) -> Bool {
-  for crease, angle in from {
-    if (to[crease] - angle).abs() > 1 { return true }
-  }
-
-  false
+fn largest_turn(from: [Angle], to: [Angle]) -> Int {
+  var largest = 0
+  for crease, angle in from { largest = max(largest, (to[crease] - angle).abs()) }
+  largest
 }
 
 // Whether two panels move so little in a leg that a shorter one would show nothing more.
@@ -110,7 +104,10 @@ fn is_slight(sheet: Sheet, hit: Hit, from: [Angle], to: [Angle]) -> Bool {
 // Whether two panels press on each other from the start of a leg, and in much the same way
 // throughout. Otherwise a flap that turned evenly through the leg could slip away ahead of time.
 fn is_steady(sheet: Sheet, hit: Hit, from: [Angle], to: [Angle]) -> Bool {
-  is_straight(sheet, hit, from, to) and hit.contact_time(sheet, from, to) == 0.0
+  // The longest panels move by more than the tolerance in one of an Angle's units, so a push may
+  // have left them a few units apart.
+  is_straight(sheet, hit, from, to)
+    and hit.contact_time(sheet, from, to) * F64(largest_turn(from, to)) <= 16.0
 }
 
 fn is_straight(sheet: Sheet, hit: Hit, from: [Angle], to: [Angle]) -> Bool {
@@ -192,14 +189,23 @@ fn parting_angle(
   (ours, theirs) = (sheet.slabs[hit.a], sheet.slabs[hit.b])
   room = (limit - start).abs()
 
+  // Where panels have sunk in at a corner, the shortest way out may not be the way that they came,
+  // and the gap only responds once the flap has moved by a few tolerances.
+  ahead = sheet.board.thickness / 4.0 / swing.speed
+
   // A push whose line passes within half a thickness of the crease's axis meets the flap end on.
-  least_gain = in_degrees(probe).to_radians() * sheet.board.thickness / 2.0
-  turn = first_where_not(room, turned => {
-    now = ours.clearance(theirs, swing.at(F64(turned) / F64(room)))
-    now < needed
-      and ours.clearance(theirs, swing.at(F64(turned + probe) / F64(room))) - now > least_gain
+  least_gain = ahead * in_degrees(room).to_radians() * sheet.board.thickness / 2.0
+
+  // It turns by notches, in each of which neither panel moves by more than an eighth of the
+  // tolerance.
+  notch = (F64(room) * sheet.board.tolerance() / 8.0 / swing.speed).to_int_clamped(1, room)
+  notches = first_where_not(room.ceil_div(notch), count => {
+    time = F64(count * notch) / F64(room)
+    now = ours.clearance(theirs, swing.at(time))
+    now < needed and not ours.overlaps(theirs, swing.at(time + ahead), -(now + least_gain))
   })
 
+  turn = min(notches * notch, room)
   if limit > start { start + turn } else { start - turn }
 }
 
@@ -209,7 +215,7 @@ fn first_where_not(end: Size, holds: fn(Int) -> Bool) -> Size {
   claim result <= end
 
   var low = 0, high = 0
-  while high < end and holds(high) { (low, high) = (high + 1, min(4 * high + probe, end)) }
+  while high < end and holds(high) { (low, high) = (high + 1, min(4 * high + 1, end)) }
   while low < high {
     middle = (low + high) / 2
     if holds(middle) { low = middle + 1 } else { high = middle }
