@@ -18,14 +18,13 @@ pub fn Hit.panels(self) -> Pair { (@a, @b) }
 
 // The earliest collision as the creases go from one set of angles, which is clear, to another.
 pub fn first_hit(sheet: Sheet, from: [Angle], to: [Angle]) -> Hit? {
-  first_hit_among(sheet, pairs_that_may_meet(sheet, from, to), from, to)
+  hits(sheet, from, to).min_by(hit => hit.time)
 }
 
-// The same, for just these pairs of panels.
-pub fn first_hit_among(sheet: Sheet, pairs: [Pair], from: [Angle], to: [Angle]) -> Hit? {
-  pairs
-    .filter_map(((a, b)) => Hit { a, b, time: try hit_time(sheet, a, b, from, to) })
-    .min_by(hit => hit.time)
+// Each pair's earliest collision on the way. Given `among`, it overlooks every other pair.
+pub fn hits(sheet: Sheet, from: [Angle], to: [Angle], among: List<Pair>? = none) -> List<Hit> {
+  pairs = among else pairs_that_may_meet(sheet, from, to)
+  pairs.filter_map(((a, b)) => Hit { a, b, time: try hit_time(sheet, a, b, from, to) })
 }
 
 // The earliest time in a step at which two panels that would collide come up against each other, or

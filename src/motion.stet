@@ -2,7 +2,7 @@
 // of its way, or else stays where it was. A spring goes as far as it can.
 
 import ./bond { Bond }
-import ./collision { Hit, Pair }
+import ./collision { Pair }
 import ./design { Angle }
 import ./push { Loose, Press }
 import ./report { Cause }
@@ -49,6 +49,8 @@ pub fn step(sheet: Sheet, bonds: [Bond], loose: Loose, from: [Angle], wanted: [A
   claim if is_clear(sheet, bonds, from, wanted) {
     result.stops.is_empty() and result.route.last() == wanted
   }
+
+  if wanted == from { return Step { route: [copy from], presses: [], stops: [] } }
 
   var to = copy wanted, stops = List<Stop>()
   loop {
@@ -113,13 +115,7 @@ fn attempt(
     if first_block(sheet, bonds, here, to, among) is some(block) {
       if not block.obstacle.may_give(sheet, loose) { return :blocked(block.obstacle) }
 
-      match push.make_room(
-        sheet,
-        loose,
-        here,
-        to,
-        angles => first_hit(sheet, here, angles, among),
-      ) {
+      match push.make_room(sheet, loose, here, to, among) {
         :made(pushed, more) => {
           to = pushed
           presses += more
@@ -159,8 +155,9 @@ pub fn lean(sheet: Sheet, bonds: [Bond], from: [Angle], wanted: [Angle]) -> List
   claim if is_clear(sheet, bonds, from, wanted) { result[result.size - 1] == wanted }
 
   whole = step(sheet, bonds, Loose(), from, wanted)
-  var route = take whole.route
-  if whole.stops.is_empty() { return route }
+  if whole.stops.is_empty() { return whole.route }
+
+  var route = copy whole.route
 
   // Creases that were stopped by the same two panels share the room, before each tries by itself.
   teams = whole.stops.chunks_by(panels).filter(team => team.size > 1) + whole.stops.chunks(1).list()
@@ -250,7 +247,8 @@ fn first_block(
         and every bond in bonds { bond.tear_time(sheet, from, to) is none })
   }
 
-  var first = first_hit(sheet, from, to, among)
+  var first = collision.hits(sheet, from, to, among)
+    .min_by(hit => hit.time)
     .map(hit => Block { obstacle: :collision(hit.panels()), time: hit.time })
   for index, bond in bonds {
     time = bond.tear_time(sheet, from, to) else continue
@@ -259,13 +257,6 @@ fn first_block(
   }
 
   first
-}
-
-fn first_hit(sheet: Sheet, from: [Angle], to: [Angle], among: List<Pair>?) -> Hit? {
-  match among {
-    some(pairs) => collision.first_hit_among(sheet, pairs, from, to)
-    none => collision.first_hit(sheet, from, to)
-  }
 }
 
 // Of the creases that are turning between an obstacle's panels, blames those that would be blocked

@@ -26,20 +26,29 @@ pub type Room =
 const max_rounds = 8
 
 // Given a leg in which only the folds move, works out where the loose creases have to be by its
-// end. `search` finds the first collision on the way to some angles.
+// end. Given `among`, it overlooks every other pair of panels.
 pub fn make_room(
   sheet: Sheet,
   loose: Loose,
   from: [Angle],
   wanted: [Angle],
-  search: fn([Angle]) -> Hit?,
+  among: List<Pair>?,
 ) -> Room {
   require from.size == wanted.size
 
   can_shorten = largest_turn(from, wanted) > 1
   var movable = copy loose, to = copy wanted, presses = List<Press>()
   var stuck = List<Hit>(), is_sure = true
-  while search(to) is some(hit) {
+  var queue = List<Hit>()
+  loop {
+    // One search serves for many flaps, though a push may already have eased a later collision.
+    if queue.is_empty() {
+      queue = collision.hits(sheet, from, to, among).sorted_by(hit => hit.time).reversed()
+    }
+
+    Hit { a, b, .. } = queue.pop() else break
+    hit = Hit { a, b, time: collision.hit_time(sheet, a, b, from, to) else continue }
+
     is_brief = not can_shorten or is_slight(sheet, hit, from, to)
     if not is_brief and not is_steady(sheet, hit, from, to) { return :too_far }
 
@@ -62,7 +71,7 @@ pub fn make_room(
 
     // That flap can go no further, so the leg is worked out again without it.
     movable.swap_remove(blocked)
-    (to, presses) = (copy wanted, [])
+    (to, presses, queue) = (copy wanted, [], [])
   }
 
   // A flap that was left out has to stay blocked to the end of the leg.

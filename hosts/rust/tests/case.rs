@@ -253,3 +253,23 @@ fn short_flaps_that_push_the_long_ones_down_are_still_in_the_wrong_order() {
         assert!(matches!(stop.cause, Cause::WrongOrder { .. }), "{stop}");
     }
 }
+
+#[test]
+fn a_lid_presses_50_flaps_flat_in_seconds() {
+    let base = Panel {
+        outline: rectangle(0.0, 0.0, 100.0, 500.0),
+    };
+    let mut design = Design::with_defaults(0.4, vec![base], vec![]);
+    attach(&mut design, 0, rectangle(-60.0, 0.0, 60.0, 500.0)).radius = 0.2;
+    let mut folds = vec![Fold::with_defaults(0, 180 * DEGREE, 1, 18)];
+    for flap in 0..50 {
+        let outline = rectangle(100.0, 10.0 * flap as f64, 90.0, 9.0);
+        attach(&mut design, 0, outline).push_limit = Some(180 * DEGREE);
+        folds.push(Fold::with_defaults(flap + 1, 160 * DEGREE, 0, 1));
+    }
+
+    let started = Instant::now();
+    let report = finished(&design, &folds).report().unwrap();
+    assert!(started.elapsed().as_secs() < 8, "{:?}", started.elapsed());
+    assert_eq!((report.obstructions.len(), report.pushes.len()), (0, 50));
+}
