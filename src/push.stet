@@ -36,38 +36,37 @@ pub fn make_room(
 ) -> Room {
   require from.size == wanted.size
 
-  can_shorten = largest_turn(from, wanted) > 1
-  var movable = copy loose, to = copy wanted, presses = List<Press>()
-  var stuck = List<Hit>(), is_sure = true
-  var queue = List<Hit>()
+  var queue = latest_first(collision.hits(sheet, from, wanted, among))
+  travel = queue.map(hit => Swing.new(sheet, hit.a, hit.b, from, wanted).speed).max() else 0.0
+
+  // A leg that's this short has to be decided, or a fold could creep on for ever.
+  is_shortest = travel <= sheet.board.tolerance() / 8.0 or largest_turn(from, wanted) <= 1
+
+  var movable = copy loose, to = copy wanted, presses = List<Press>(), stuck = List<Hit>()
   loop {
     // One search serves for many flaps, though a push may already have eased a later collision.
-    if queue.is_empty() {
-      queue = collision.hits(sheet, from, to, among).sorted_by(hit => hit.time).reversed()
-    }
-
+    if queue.is_empty() { queue = latest_first(collision.hits(sheet, from, to, among)) }
     Hit { a, b, .. } = queue.pop() else break
     hit = Hit { a, b, time: collision.hit_time(sheet, a, b, from, to) else continue }
 
-    is_brief = not can_shorten or is_slight(sheet, hit, from, to)
-    if not is_brief and not is_steady(sheet, hit, from, to) { return :too_far }
-
     driver = driving_link(sheet, hit, from, to)
     rounds = presses.count(press => press.hit.panels() == hit.panels())
-    if rounds < max_rounds
-        and give_way(sheet, movable, hit, driver, from, to) is some((crease, angle)) {
+    may_give = rounds < max_rounds and (is_shortest or is_steady(sheet, hit, from, to))
+    if may_give and give_way(sheet, movable, hit, driver, from, to) is some((crease, angle)) {
       to[crease] = angle
       presses.push(Press { crease, pusher: pusher(presses, driver.hinge.crease), hit })
       continue
     }
 
-    // Something gave, but not enough, so it ran out of room somewhere along the leg.
-    if rounds > 0 and not is_brief { return :too_far }
+    // A flap is surely blocked if nothing gave from the start of the leg. So is one that, even in a
+    // short leg, keeps pushing back the flap that pushes it. Any other may go part of the way.
+    is_blocked = may_give and rounds == 0
+    is_wedged = not may_give and rounds > 0 and travel <= sheet.board.thickness / 2.0
+    if not (is_shortest or is_blocked or is_wedged) { return :too_far }
 
     stuck.insert(0, hit)
-    is_sure = is_sure and is_brief
     blocked = blocked_flap(sheet, movable, hit, driver, from, to)
-      else return if is_sure { :jammed(stuck.map(each => each.panels())) } else { :too_far }
+      else return if is_shortest { :jammed(stuck.map(each => each.panels())) } else { :too_far }
 
     // That flap can go no further, so the leg is worked out again without it.
     movable.swap_remove(blocked)
@@ -76,8 +75,8 @@ pub fn make_room(
 
   // A flap that was left out has to stay blocked to the end of the leg.
   is_settled = presses.all(press => is_straight(sheet, press.hit, from, to))
-    and (is_sure or stuck.all(hit => is_touching(sheet, hit, to)))
-  if is_settled or not can_shorten { :made(to, presses) } else { :too_far }
+    and stuck.all(hit => is_touching(sheet, hit, to))
+  if is_settled or is_shortest { :made(to, presses) } else { :too_far }
 }
 
 // Adds to a jam the panels that have pushed a flap into it, and still touch. They may not happen to
@@ -99,15 +98,12 @@ fn pusher(presses: [Press], crease: Size) -> Size {
   presses.first_where(press => press.crease == crease)?.pusher else crease
 }
 
+fn latest_first(hits: [Hit]) -> List<Hit> { hits.sorted_by(hit => hit.time).reversed() }
+
 fn largest_turn(from: [Angle], to: [Angle]) -> Int {
   var largest = 0
   for crease, angle in from { largest = max(largest, (to[crease] - angle).abs()) }
   largest
-}
-
-// Whether two panels move so little in a leg that a shorter one would show nothing more.
-fn is_slight(sheet: Sheet, hit: Hit, from: [Angle], to: [Angle]) -> Bool {
-  Swing.new(sheet, hit.a, hit.b, from, to).speed <= sheet.board.tolerance() / 4.0
 }
 
 // Whether two panels press on each other from the start of a leg, and in much the same way

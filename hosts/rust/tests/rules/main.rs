@@ -8,6 +8,7 @@ mod plain;
 mod pushes;
 mod random;
 mod run;
+mod slow;
 mod springs;
 mod stacks;
 mod vary;

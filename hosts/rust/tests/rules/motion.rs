@@ -84,7 +84,7 @@ fn no_panel_passes_through_another_and_no_bond_tears() {
             let (before, after) = (&run.frames[tick - 1].degrees, &run.frames[tick].degrees);
             let folded = &run.pushed(tick);
 
-            // A push takes a curved route, so only its end is checked here.
+            // A push takes a curved route, which slow.rs follows. Only its end is checked here.
             let is_straight = *folded == run.folded(tick, tick + 1);
             let start = if is_straight { before } else { folded };
             assert!(before == folded || is_clear(run, tick, start, folded));
@@ -147,7 +147,7 @@ fn is_to_blame(
 }
 
 /// Whether the folds of a tick may have pushed something on the way to a stop. Their straight steps
-/// then don't show what was in their way.
+/// then don't show what was in their way, so slow.rs checks such stops.
 fn may_push(run: &Run, tick: usize) -> bool {
     let mut creases = run.shape.design.creases.iter().enumerate();
     creases.any(|(index, crease)| crease.push_limit.is_some() && !run.is_held(index, tick))

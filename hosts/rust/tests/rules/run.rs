@@ -2,7 +2,7 @@
 
 use crate::plain::{distance, Shape};
 use crate::random::random_carton;
-use std::panic::catch_unwind;
+use std::panic::{catch_unwind, RefUnwindSafe};
 use std::sync::LazyLock;
 use stet_carton::*;
 
@@ -16,7 +16,7 @@ pub struct Frame {
 }
 
 pub struct Run {
-    seed: u64,
+    pub seed: u64,
     /// The thickness that the library was given. In `shape`, it's 1.
     pub thickness: f64,
     pub shape: Shape,
@@ -31,24 +31,35 @@ pub struct Run {
 
 static RUNS: LazyLock<Vec<Run>> = LazyLock::new(|| {
     let seeds: Vec<_> = (0..14_000).collect();
-    let runs = in_parallel(&seeds, |&seed| run(seed));
+    let runs = in_parallel(&seeds, |&seed| {
+        let (design, folds) = random_carton(seed);
+        record(seed, &design, folds)
+    });
     runs.into_iter().flatten().collect()
 });
 
 /// `check` returns how many cases of its rule a run had, which shows that the rule was exercised.
 pub fn check_runs(check: fn(&Run) -> usize) {
-    let counts = in_parallel(&RUNS, |run| {
-        catch_unwind(|| check(run)).unwrap_or_else(|_| panic!("seed {}", run.seed))
+    check_each(&RUNS, |run| run.seed, check);
+}
+
+pub fn check_each<T: Sync + RefUnwindSafe>(
+    runs: &[T],
+    seed: fn(&T) -> u64,
+    check: fn(&T) -> usize,
+) {
+    let counts = in_parallel(runs, |run| {
+        catch_unwind(|| check(run)).unwrap_or_else(|_| panic!("seed {}", seed(run)))
     });
     let cases: usize = counts.iter().sum();
     println!("{cases} cases");
     assert!(cases >= 100, "only {cases} cases");
 }
 
-fn in_parallel<T: Sync, R: Send>(items: &[T], work: impl Fn(&T) -> R + Sync) -> Vec<R> {
+pub fn in_parallel<T: Sync, R: Send>(items: &[T], work: impl Fn(&T) -> R + Sync) -> Vec<R> {
     std::thread::scope(|scope| {
         let threads: Vec<_> = items
-            .chunks(1000)
+            .chunks(items.len().div_ceil(16))
             .map(|chunk| scope.spawn(|| chunk.iter().map(&work).collect::<Vec<_>>()))
             .collect();
         threads
@@ -59,10 +70,9 @@ fn in_parallel<T: Sync, R: Send>(items: &[T], work: impl Fn(&T) -> R + Sync) -> 
 }
 
 /// Returns `None` if the carton's panels overlap on the flat sheet.
-fn run(seed: u64) -> Option<Run> {
-    let (design, folds) = random_carton(seed);
-    let shape = Shape::new(&design);
-    let mut folding = match Folding::new(&design, &folds) {
+pub fn record(seed: u64, design: &Design, folds: Vec<Fold>) -> Option<Run> {
+    let shape = Shape::new(design);
+    let mut folding = match Folding::new(design, &folds) {
         Err(stet::Error::Failed(DesignError::PanelsOverlap(a, b))) => {
             let flat = vec![0.0; design.creases.len()];
             assert!(shape.overlap(&flat, a, b, 0.0), "seed {seed}");
