@@ -51,6 +51,12 @@ export fn Folding.new(design: Design, folds: [Fold]) -> Folding fails DesignErro
       and result.seams.map(seam => seam.cure.needed) == design.joints.map(joint => joint.ticks)
   }
 
+  claim if succeeds {
+    result.push_log.pushes.is_empty() and every index, crease in design.creases {
+      result.push_limits.get(index) == crease.push_limit
+    }
+  }
+
   sheet = Sheet.new(design)
   if collision.overlap_when_flat(sheet) is some((a, b)) { fail :panels_overlap(a, b) }
 
@@ -107,6 +113,10 @@ export fn Folding.step(edit self) {
         @angles[crease] == angle
       }
   }
+
+  // Every crease that's pushed is reported, and no other is.
+  claim identical(@push_limits, old @push_limits)
+  claim (old self).is_logged(@push_log, @folded, @ticks_done)
 
   // Each joint that hasn't bonded is observed just once, at the angles that the tick ends with.
   claim @ticks_done == old @ticks_done + 1 and identical(@sheet, old @sheet)
@@ -167,6 +177,34 @@ spec fn Folding.may_push(self, crease: Size, to: Angle) -> Bool {
         and min(from, limit) <= to <= max(from, limit)))
 }
 
+// Whether the folds' move to these angles turns a crease that no fold has.
+spec fn Folding.is_pushed(self, crease: Int, folded: [Angle], tick: Int) -> Bool {
+  folded.get(crease) != @angles.get(crease) and not @plan.is_holding(crease, tick)
+}
+
+// Whether `log` is its own log once this tick's pushes have been added. An entry only changes by
+// taking the angle of a later push. A new one gives this tick, a fold that's under way in it, and
+// the angle that the crease had before.
+spec fn Folding.is_logged(self, log: PushLog, folded: [Angle], tick: Int) -> Bool {
+  earlier = @push_log.pushes
+  every crease, angle in folded {
+    if @is_pushed(crease, folded, tick) { log.lists(crease, angle) }
+  }
+    and log.pushes.size >= earlier.size
+    and every i, push in log.pushes {
+      if i < earlier.size {
+        push == earlier[i]
+          or (@is_pushed(push.crease, folded, tick) and push == Push { ..earlier[i], to: push.to })
+      } else {
+        @is_pushed(push.crease, folded, tick)
+          and push.tick == tick
+          and @angles.get(push.crease) == push.from
+          and @plan.folds.get(push.fold) is some(fold)
+          and is_active(fold, tick)
+      }
+    }
+}
+
 // Whether an obstruction gives this tick, a fold that's under way in it, and the angle of that
 // fold's crease. Any joint that it blames has to be bonded.
 spec fn Folding.is_about(self, obstruction: Obstruction, tick: Int) -> Bool {
@@ -186,6 +224,7 @@ fn Folding.turn_folds(edit self, tick: Int) -> List<Angle> {
   claim result.size == @angles.size and @plan.folds == old @plan.folds
   claim every crease, angle in result { @plan.is_holding(crease, tick) or @may_push(crease, angle) }
   claim @plan.may_move(tick, @angles, result)
+  claim (old self).is_logged(@push_log, result, tick)
   claim (old @obstructions).is_prefix_of(@obstructions)
   claim every i in old @obstructions.size..@obstructions.size {
     (old self).is_about(@obstructions[i], tick)
@@ -214,6 +253,8 @@ fn Folding.turn_folds(edit self, tick: Int) -> List<Angle> {
 
 // Lists each crease that the folds' move has turned, though no fold has it.
 fn Folding.report_pushes(edit self, presses: [Press], reached: [Angle], tick: Int) {
+  claim (old self).is_logged(@push_log, reached, tick)
+
   for crease, to in reached {
     from = @angles[crease]
     if to == from or @plan.holder(crease, tick) is not none { continue }

@@ -46,7 +46,7 @@ pub fn step(sheet: Sheet, bonds: [Bond], loose: Loose, from: [Angle], wanted: [A
   }
 
   // Nothing is stopped or pushed unless something was found in the way.
-  claim if is_clear(sheet, bonds, from, wanted) {
+  claim if leaves_alone(loose, from, wanted) and is_clear(sheet, bonds, from, wanted) {
     result.stops.is_empty() and result.route.last() == wanted
   }
 
@@ -64,6 +64,11 @@ pub fn step(sheet: Sheet, bonds: [Bond], loose: Loose, from: [Angle], wanted: [A
       }
     }
   }
+}
+
+// Whether a step asks nothing of the loose creases, as a step of the plan's never does.
+pub spec fn leaves_alone(loose: Loose, from: [Angle], wanted: [Angle]) -> Bool {
+  every crease, _ in loose { wanted.get(crease) == from.get(crease) }
 }
 
 spec fn is_all_or_nothing(
@@ -102,15 +107,40 @@ fn attempt(
 ) -> Attempt {
   require from.size == wanted.size
 
+  claim if result is :clear(route, _) {
+    route.size > 0
+      and if among is none { is_clear_route(sheet, bonds, from, route) }
+      and every angles in route { is_on_the_way(loose, from, wanted, angles) }
+      and is_all_or_nothing(loose, from, wanted, route[route.size - 1], [])
+  }
+
+  claim if among is none
+      and leaves_alone(loose, from, wanted)
+      and is_clear(sheet, bonds, from, wanted) {
+    result is :clear(route, _) and route.last() == wanted
+  }
+
   var route: List<List<Angle>> = [copy from], presses = List<Press>()
   if wanted == from { return :clear(route, presses) }
 
   var time = 0.0, stride = 1.0
   loop {
+    invariant route.size > 0 and if among is none { is_clear_route(sheet, bonds, from, route) }
+    invariant every angles in route { is_on_the_way(loose, from, wanted, angles) }
+    invariant if among is none
+        and leaves_alone(loose, from, wanted)
+        and is_clear(sheet, bonds, from, wanted) {
+      route.size == 1 and time + stride >= 1.0
+    }
+
     here = route[route.size - 1]
     is_last = time + stride >= 1.0
-    var to = if is_last { copy wanted } else { cut_short(from, wanted, time + stride) }
-    for crease, _ in loose { to[crease] = here[crease] }
+    planned = if is_last { copy wanted } else { cut_short(from, wanted, time + stride) }
+    var to = List<Angle>.filled_by(from.size, crease => if loose.has(crease) {
+      here[crease]
+    } else {
+      planned[crease]
+    })
 
     if first_block(sheet, bonds, here, to, among) is some(block) {
       if not block.obstacle.may_give(sheet, loose) { return :blocked(block.obstacle) }

@@ -36,6 +36,9 @@ pub fn make_room(
 ) -> Room {
   require from.size == wanted.size
 
+  // Only a loose crease is turned, toward its limit and never past it.
+  claim if result is :made(to, _) { is_pushed_from(loose, wanted, to) }
+
   var queue = latest_first(collision.hits(sheet, from, wanted, among))
   travel = queue.map(hit => Swing.new(sheet, hit.a, hit.b, from, wanted).speed).max() else 0.0
 
@@ -44,6 +47,9 @@ pub fn make_room(
 
   var movable = copy loose, to = copy wanted, presses = List<Press>(), stuck = List<Hit>()
   loop {
+    invariant is_pushed_from(loose, wanted, to)
+    invariant every crease, limit in movable { loose.get(crease) == limit }
+
     // One search serves for many flaps, though a push may already have eased a later collision.
     if queue.is_empty() { queue = latest_first(collision.hits(sheet, from, to, among)) }
     Hit { a, b, .. } = queue.pop() else break
@@ -77,6 +83,13 @@ pub fn make_room(
   is_settled = presses.all(press => is_straight(sheet, press.hit, from, to))
     and stuck.all(hit => is_touching(sheet, hit, to))
   if is_settled or is_shortest { :made(to, presses) } else { :too_far }
+}
+
+pub spec fn is_pushed_from(loose: Loose, from: [Angle], to: [Angle]) -> Bool {
+  to.size == from.size and every crease, angle in to {
+    end = loose.get(crease) else from[crease]
+    min(from[crease], end) <= angle <= max(from[crease], end)
+  }
 }
 
 // Adds to a jam the panels that have pushed a flap into it, and still touch. They may not happen to
@@ -161,6 +174,12 @@ fn give_way(
   from: [Angle],
   to: [Angle],
 ) -> (Size, Angle)? {
+  claim if result is some((crease, angle)) {
+    loose.get(crease) is some(limit)
+      and crease < to.size
+      and min(to[crease], limit) <= angle <= max(to[crease], limit)
+  }
+
   // Panels sink into each other by the tolerance before they collide. Winning that back a little in
   // each leg keeps a push in proportion to its leg, however far the flap swings for it.
   (before, after) = (gap(sheet, hit, from), gap(sheet, hit, to))
@@ -187,6 +206,8 @@ fn parting_angle(
   limit: Angle,
   needed: F64,
 ) -> Angle {
+  claim crease < angles.size and min(angles[crease], limit) <= result <= max(angles[crease], limit)
+
   start = angles[crease]
   if start == limit { return start }
 
