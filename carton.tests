@@ -1109,3 +1109,16 @@ test "when one fold is stopped, a flap that another pushes too goes only as far 
   expect folding.stops() == [(1, 11, 0.0, 2, 1)] and folding.pushes() == [(0, 2, 11, 160.0)]
   expect 174.3 < folding.degrees()[0] < 174.4
 }
+
+test "a push unfolds a stack as a fold does" {
+  // The hem, 1, lies on two flaps side by side, and is lifted off one by the other.
+  var design =
+    pushable([(0, 100.0, 190.0, 0.2, 0), (0, -60.0, 0.0, 0.0, none), (0, -60.0, 0.0, 0.0, none)])
+  design.panels[2].outline = rectangle(-60.0, 0.0, 60.0, 20.0)
+  design.panels[3].outline = rectangle(-60.0, 30.0, 60.0, 20.0)
+  closing = [fold(1, 180), fold(2, 180), fold(0, 180, 10)]
+  expect finished(design, closing).order().has((1, 2))
+
+  lifted = finished(design, closing + [fold(2, 175, 20)])
+  expect lifted.pushes() == [(0, 3, 21, 180.0)] and not lifted.order().has((1, 2))
+}
