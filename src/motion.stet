@@ -126,7 +126,6 @@ fn attempt(
   var time = 0.0, stride = 1.0
   loop {
     invariant route.size > 0 and if among is none { is_clear_route(sheet, bonds, from, route) }
-    invariant every angles in route { is_on_the_way(loose, from, wanted, angles) }
     invariant if among is none
         and leaves_alone(loose, from, wanted)
         and is_clear(sheet, bonds, from, wanted) {

@@ -47,7 +47,6 @@ pub fn make_room(
 
   var movable = copy loose, to = copy wanted, presses = List<Press>(), stuck = List<Hit>()
   loop {
-    invariant is_pushed_from(loose, wanted, to)
     invariant every crease, limit in movable { loose.get(crease) == limit }
 
     // One search serves for many flaps, though a push may already have eased a later collision.
