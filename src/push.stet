@@ -63,11 +63,12 @@ pub fn make_room(
       continue
     }
 
-    // A flap is surely blocked if nothing gave from the start of the leg. So is one that, even in a
-    // short leg, keeps pushing back the flap that pushes it. Any other may go part of the way.
-    is_blocked = may_give and rounds == 0
-    is_wedged = not may_give and rounds > 0 and travel <= sheet.board.thickness / 2.0
-    if not (is_shortest or is_blocked or is_wedged) { return :too_far }
+    // A flap is blocked if nothing gave from the start of the leg, and wedged if it keeps pushing
+    // back the flap that pushes it. Any other may go part of the way. In a long leg it may instead
+    // have gone so far into a panel that it seems to press from the other side.
+    (is_blocked, is_wedged) = (may_give and rounds == 0, not may_give and rounds > 0)
+    is_stuck = (is_blocked or is_wedged) and travel <= sheet.board.thickness / 2.0
+    if not is_stuck and not is_shortest { return :too_far }
 
     stuck.insert(0, hit)
     blocked = blocked_flap(sheet, movable, hit, driver, from, to)
