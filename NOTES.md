@@ -2,7 +2,7 @@
 
 ## Open questions
 - **Which crease is "nearest the panel that's in the way", when the fold carries several loose ones?** It's counted in creases, from the panel that the fold met. So that panel's own creases go first, and on the fold's side the crease at the carried tip goes last, though it may be the nearest in space.
-- **How nearly end on is "end on"?** A crease doesn't give if the line of the push passes within half a thickness of its axis. For a flap 90 long on board of 0.4, that's 0.13 degrees. There's no friction, so any other push toward the limit turns it.
+- **How nearly end on is "end on"?** A crease doesn't give if the line of the push passes within half a thickness of its axis. For a flap 90 long on board of 0.4, that's 0.13 degrees. There's no friction, so any other push toward the limit turns it. At a corner, the line is the shortest way out once the panels overlap by 1/40.
 
 ## Rules that must always hold
 1. A panel keeps its shape, and stays attached along its creases.
@@ -19,7 +19,7 @@
 - A step is one tick, and a fold takes its whole step or none. A stopped fold never resumes, and holds its crease until it would have let go. Other folds carry on, and a later fold may turn that crease again.
 - A crease is loose in a tick if it has a push limit, no fold has it (turning, holding or stopped), and no bond holds it.
 - When a fold brings two panels together, a loose crease between them gives way, on either side. It moves only while it's pressed, and only as far as it has to, to within 1/40 of the thickness. A flap that's pressed away from its limit, or met end on, doesn't give.
-- If several loose creases could make room, the one nearest the panel that's in the way goes first. The next goes when that one is at its limit, is blocked, or makes no more room by turning.
+- If several loose creases could make room, the one nearest the panel that's in the way goes first. The next goes when that one is at its limit, is blocked or wedged, or makes no more room by turning.
 - A flap that's pushed pushes other loose flaps in turn. A fast fold pushes as a slow one does, whatever the spring rate. A spring never pushes.
 - If pushing can't clear a fold's whole step, the fold is stopped, and all that only it would have pushed in that tick stays where it was. The obstruction names the panel that the fold carries and the one that it met, even if the jam is farther on.
 - A push bends a crease as a fold does, so it springs back as soon as there's room, even in the same tick. Glue and stacks go by where a pushed flap is.

@@ -1,6 +1,6 @@
 # carton
 
-A library for Rust that folds a flat carton design crease by crease, and reports collisions, missed glue tabs and flaps closed in the wrong order. You supply convex panels, creases, the board's thickness, glue patches and timed folds. It returns poses, stacked flaps, bonded joints and the first obstruction.
+A library for Rust that folds a flat carton design crease by crease, and reports collisions, missed glue tabs and flaps closed in the wrong order. You supply convex panels, creases, the board's thickness, glue patches and timed folds. It returns poses, stacked flaps, bonded joints, pushed flaps and the first obstruction.
 
 ## Using it
 
@@ -37,7 +37,7 @@ fn main() -> Result<(), Box<dyn std::error::Error>> {
 }
 ```
 
-hosts/rust/ is a small caller that folds a shipping case by a good plan and two bad ones:
+hosts/rust/ is a small caller that folds a shipping case by two good plans, one of which closes it by pushing, and two bad ones:
 
     cargo run --release --manifest-path hosts/rust/Cargo.toml
 
@@ -47,9 +47,25 @@ hosts/rust/ is a small caller that folds a shipping case by a good plan and two 
 | `step`, `finish`, `is_finished`, `tick` | Run one tick, or all of them until the folds are over, the springs have settled and the glue has set |
 | `poses`, `crease_angles` | A 4 by 4 matrix for each panel, from the flat sheet to the carton, and each crease's angle |
 | `stackings` | Which panel lies on which, and by which faces |
-| `report` | Bonded joints, missed joints, and each stopped fold with its cause: `Collision`, `WrongOrder` or `Glued` |
+| `report` | Bonded joints, missed joints, pushed creases, and each stopped fold with its cause: `Collision`, `WrongOrder` or `Glued` |
 
 src/design.stet and src/report.stet describe every field, and so does `cargo doc`.
+
+## Loose flaps
+
+Give a crease a `push_limit`, and a fold may push it toward that angle whenever no fold or bond holds it. So a plan needn't hold a dust flap down until its lid arrives:
+
+```rust
+design.creases[flap].push_limit = Some(90 * DEGREE);
+```
+
+The flap gives only while it's pressed, and only as far as it has to. It pushes other loose flaps in turn. If it's pressed away from its limit, is met end on, or runs out of room, the fold is stopped as by any other panel.
+
+A push isn't an obstruction. Each crease that has had one is in `report.pushes`, whose entries print like this:
+
+    crease 5 was pushed from 82.0 to 90.0 degrees, first by fold 6 in tick 105
+
+A fold's pace only matters within the tolerances below. But a corner that's caught by between 1/40 and 1/20 of the thickness may jam at one pace and get by at another, and a flap that's met nearly end on swings a long way for a tolerance.
 
 ## Drawing for thick board
 
@@ -61,19 +77,21 @@ Panels are solid, so a design needs the allowances that real board does. Each cr
 
 | Share of the thickness | Meaning |
 |-|-|
-| 1/40 | Edges this close are the same, and panels that overlap by no more only touch. A blocked spring ends this close to what's in its way |
+| 1/40 | Edges this close are the same, and panels that overlap by no more only touch. A blocked spring ends this close to what's in its way, and a pushed flap to what pushes it |
 | 1/20 | Panels never overlap by more, even partway through a tick |
 | 1/4 | The widest gap that glue bridges, and how far a bond may stretch |
+| 1/2 | A push whose line passes this close to a crease's axis meets its flap end on |
 | 3/4 | The widest gap at which two panels become stacked |
 
 A springy flap that's let go rises until it meets something, at any `spring_rate`. So a cover only keeps it on its glue if it leaves no more room than glue bridges.
 
 ## Speed
 
-The shipping case takes about 10 ms in all. These take longer:
+The shipping case takes about 10 ms in all, or 50 ms if it's closed by pushing. These take longer:
 
 - **Finely drawn curves.** Its flaps take 0.3 s with 64 corners each, 3 s with 180 and 20 s with 500. There's no gain in drawing a curve closer than 1/40 of the thickness.
 - **Long chains of creases that all turn at once.** A concertina takes 0.3 s with 100 panels and 2 s with 200. A chain of 100 that's told to coil through itself many times in one tick takes half a minute.
+- **Pushing.** The case with 64 corners to a flap takes 3 s to close by pushing. A lid takes 1 s to press 30 flaps flat, and 6 s for 100. One flap takes 0.3 s if it's 20,000 thicknesses long, and 5 s at 4 million. Loose flaps that wedge each other can take seconds for one fold.
 - **Long waits.** Every tick is run, even if nothing moves. A million take 2 s, so `finish` would need hours for a `hold` of `u32::MAX`. While a spring leans on a panel, a million take about a minute.
 
 ## What's proved, and what isn't
@@ -83,15 +101,18 @@ The proofs cover what each tick does with the geometry's answers, whatever those
 | Rule | Proved | Only tested |
 |-|-|-|
 | Poses | Nothing | That panels keep their shape, and stay on their creases |
-| Collisions and tears | The angles that a tick keeps are reached by the folds' move, and then the springs' moves. The search passed each move that turns anything, for all the panels and every bond | That the search misses nothing, and where a bond holds its patches |
+| Collisions and tears | The angles that a tick keeps are reached by the folds' moves, with all that they push, and then the springs' moves. The search passed each move that turns anything, for all the panels and every bond | That the search misses nothing, and where a bond holds its patches |
 | Folds | A fold is at its target from when it's due until it lets go, unless an obstruction is reported for it. From that tick on it leaves its crease as it was. No fold is stopped in a tick whose planned move was found clear. The formula for a fold's angle never overshoots | That a fold turns evenly from where its crease was, that what's found is really in the way, and which folds are blamed for it |
+| Pushes | In the folds' move, a crease that no fold has only turns if the design gives it a push limit and no bond holds it. It ends the move between where it was and that limit. It's then listed with the angle that it reached, and no other crease is added. A crease is listed once. Its entry gives its first tick, its angle before that tick, and a fold that was under way then | That a flap gives when it can, only while it's pressed and only as far as it has to, at any pace. Which crease goes first, that the listed fold is one that pushed it, the order of creases within a tick, and that a stopped fold's pushes are undone |
 | Obstructions | Each gives its own tick, a fold that had its crease then, and the angle that the crease kept. `Glued` names a joint that had already bonded. Later ticks don't change one, so the first stays the first | Which panels or which bonded joint it names, the order within a tick, and the finding of a wrong order |
 | Glue | Until it bonds, each joint is observed once in every tick, at the angles that the tick ends with. It bonds in the first tick that completes its count of unbroken touch, and stays bonded. The report gives that tick, or else lists the joint as missed, with its longest touch | Whether two patches touch |
 | Stacks | A pair keeps its order unless a crease between the two turns and they're found to be unfolded. After a tick that moves anything, each pair that's found together is listed, and no other is added. None is listed twice, or both ways round | Which creases lie between two panels, whether they're together or unfolded, and which is on top |
-| Springs | A crease doesn't spring while one of the plan's folds turns or holds it, or while a bond holds it. A spring goes toward its rest angle, never past it, and no faster than its own rate | Which creases a bond holds, and that the rest angle follows each fold. That a free spring takes its whole step or ends touching what's in its way, doesn't creep, and has no room left at the finish |
+| Springs | A crease doesn't spring while one of the plan's folds turns or holds it, or while a bond holds it. A spring goes toward its rest angle, never past it, and no faster than its own rate | Which creases a bond holds, and that the rest angle follows each fold and push. That a free spring takes its whole step or ends touching what's in its way, doesn't creep, and has no room left at the finish |
 
 The second row is a check that's made on every step: the library runs the search, and stops creases or cuts their move short until it passes. What's proved is that no move gets around it.
 
 The proofs are about calls that return. That no call panics, that `finish` ends, and the checks on a design are only tested.
 
-Beside the examples in the .tests files, hosts/rust/tests/rules/ folds 10,000 random designs, less the quarter whose panels overlap when flat, and compares every tick with separate, plain geometry. They vary in thickness, base, outlines, patches and numbering. Each rule is checked both ways: what's reported really happened, and what happened is reported. A wrong order's swap is tried on its two panels, without springs, so check a swap by running the new plan. carton.tests does that for a lid and a flap. The plain geometry samples moments of a step, so a brief graze can slip past it, and src/collision.tests has examples of those.
+Beside the examples in the .tests files, hosts/rust/tests/rules/ folds 14,000 random designs, less the quarter whose panels overlap when flat, and compares every tick with separate, plain geometry. They vary in thickness, base, outlines, patches and numbering, and 4,000 have push limits. Each rule is checked both ways: what's reported really happened, and what happened is reported. A wrong order's swap is tried on its two panels, without springs, so check a swap by running the new plan. carton.tests does that for a lid and a flap. The plain geometry samples moments of a step, so a brief graze can slip past it, and src/collision.tests has examples of those.
+
+The plain geometry can't follow a push within a tick, or judge a stop that may have come after one. So the folds of 700 designs are taken one at a time, without springs or glue, and each that meets a loose flap is replayed over 300 ticks and checked in each. slow/replays.sh does that for 8,000 designs. Of its 5,245 replays, 12 are stopped at one pace and not the other, 27 end more than a degree apart, and one is stopped by a corner that could just have given. Which of several folds are blamed for a jam is only tested by examples.
