@@ -1,12 +1,11 @@
 # Notes
 
 ## Open questions
-- **Which crease is "nearest the panel that's in the way", when the fold carries several loose ones?** It's counted in creases, from the panel that the fold met. So that panel's own creases go first, and on the fold's side the crease at the carried tip goes last, though it may be the nearest in space.
-- **How nearly end on is "end on"?** A crease doesn't give if the line of the push passes within half a thickness of its axis. For a flap 90 long on board of 0.4, that's 0.13 degrees. There's no friction, so any other push toward the limit turns it. At a corner, the line is the shortest way out once the panels overlap by 1/40.
+None.
 
 ## Rules that must always hold
 1. A panel keeps its shape, and stays attached along its creases.
-2. No panel passes through another, whether a fold, a push or a spring moves it, and however fast.
+2. No panel passes through another, whether a fold, a push or a spring moves it, however fast, and at whatever moment of a tick it's shown.
 3. A fold stops at its last clear step, and only if something is really in its way. I'm told which fold was stopped first, and by what.
 4. Glue bonds only after facing patches have touched for the full count of ticks, without a break. Every joint that doesn't bond is reported.
 5. A bond never comes apart.
@@ -14,18 +13,22 @@
 7. A crease springs back only when neither a fold nor glue holds it.
 8. When the folding is finished, every crease that no glue holds is at its rest angle, or has something touching it that's in its way.
 9. A crease is pushed only while it's loose, only toward its limit and never past it, and every crease that's pushed is reported.
+10. Asking for a moment changes nothing: every later angle, stack and report is as it would have been.
+11. Each tick's moment 0 is the same as the moment 1 of the tick before.
 
 ## Other rules
 - A step is one tick, and a fold takes its whole step or none. A stopped fold never resumes, and holds its crease until it would have let go. Other folds carry on, and a later fold may turn that crease again.
 - A crease is loose in a tick if it has a push limit, no fold has it (turning, holding or stopped), and no bond holds it.
 - When a fold brings two panels together, a loose crease between them gives way, on either side. It moves only while it's pressed, and only as far as it has to, to within 1/40 of the thickness. A flap that's pressed away from its limit, or met end on, doesn't give.
+- A flap is met end on if the line of the push passes within half a thickness of its crease's axis. For a flap 90 long on board of 0.4, that's 0.13 degrees. There's no friction, so any other push toward the limit turns it. At a corner, the line is the shortest way out once the panels overlap by 1/40.
 - If several loose creases could make room, the one nearest the panel that's in the way goes first. The next goes when that one is at its limit, is blocked or wedged, or makes no more room by turning.
+- Nearness is counted in creases, from the panel that the fold met. So that panel's own creases go first, and on the fold's side the crease at the carried tip goes last, though it may be the nearest in space.
 - A flap that's pushed pushes other loose flaps in turn. A fast fold pushes as a slow one does, whatever the spring rate. A spring never pushes.
 - If pushing can't clear a fold's whole step, the fold is stopped, and all that only it would have pushed in that tick stays where it was. The obstruction names the panel that the fold carries and the one that it met, even if the jam is farther on.
 - A push bends a crease as a fold does, so it springs back as soon as there's room, even in the same tick. Glue and stacks go by where a pushed flap is.
 - The report lists each pushed crease once, in order of first tick and then of crease. It gives that tick, a fold that was pushing it then, its angle before that tick, and its angle after its latest push, before it sprang back.
 - Creases that form a ring on the flat sheet are refused, as in a webbed corner. Rings that glue closes are fine.
-- If several folds bring two panels together, those that would collide by themselves are stopped. If none would, each that the others would collide without is spared, slowest first, and the rest are stopped. The same goes for tearing a bond, and for which springs are blocked. Panels that pushing would part don't count as colliding, and folds that squeeze a flap between them are judged together.
+- If several folds bring two panels together, those that would collide by themselves are stopped. If none would, each that the others would collide without is spared, slowest first, and the rest are stopped. The same goes for tearing a bond, and for which springs are blocked. Panels that pushing would part don't count as colliding. Folds that squeeze a flap between them are judged together, so two that do both stop.
 - The library works out the right order, and the editor supplies none. Two folds are in the wrong order if their panels collide, and wouldn't the other way round.
 - A wrong order is judged on the two panels that collided, without springs or pushes, and not by running the whole plan again. So the swap that's suggested may still meet an obstruction. It names the most recent fold that could be put off to clear them. That fold, and those that have followed it on its crease, wait until the other unfinished folds have run to their targets. Creases at rest stay where they are.
 - Only panels collide. The curved board in a bend, and the machine's table and tools, aren't modeled.
@@ -34,6 +37,11 @@
 - A blocked spring that already touches what's in its way stays exactly where it is, until there's room again. It doesn't stop a fold that takes that panel away, or that carries both together.
 - A touch that a spring doesn't press on isn't in its way. So a wall springs up to its neighbor, though the two already touch at a corner of the floor.
 - In a tick the folds move first, with all that they push, then the springs whose steps fit, and then the blocked springs. Those that are blocked by the same two panels share the room by the sizes of their steps, and then each takes any that's left.
+- The poses and the crease angles can be had at any moment of the latest tick, from 0 to 1, and any other number is refused. Moment 0 is exactly the tick's start, moment 1 is exactly its end, and there's no jump between. Before the first tick, every moment is the flat sheet. Stacks and the report go by whole ticks.
+- Moments show a tick's moves in the order that they're made, so the springs wait for the folds. Each move gets a share of the tick by the largest turn in it, and one that's alone gets the whole tick.
+- Within their share, the folds turn together at an even speed, to within a few millionths of a degree, even while they push. A fold that's stopped in the tick doesn't move in it. A single spring turns evenly to where it ends the tick, even if it's blocked there.
+- A moment's angles are rounded to the nearest millionth of a degree. Its poses aren't rounded, since that could take one very long panel into another.
+- A moment costs about what the present poses do, however much was pushed in its tick.
 - Only the two patches of one joint bond. They touch if they overlap at all, are within 5 degrees of parallel, and glue can bridge the whole overlap. A tick counts if they touch at its start and its end, so a `hold` of n ticks sets a glue of n ticks.
 - A bond holds just where its two patches overlapped, and its stretch is measured there.
 - A bond stops every crease between its two panels from springing. Folds may still turn those creases together, as when a tube that was glued flat is opened out, but the plan has to turn each of them.
