@@ -3,10 +3,10 @@
 import ./src/bond { Bond }
 import ./src/collision
 import ./src/cure
-import ./src/design { Angle, Design, DesignError, Fold }
+import ./src/design { Angle, BadMoment, Design, DesignError, Fold }
 import ./src/glue { Seam }
 import ./src/layers { Layers }
-import ./src/motion
+import ./src/motion { Step }
 import ./src/order
 import ./src/plan { Plan, is_active }
 import ./src/push { Loose, Press }
@@ -14,6 +14,7 @@ import ./src/push_log { PushLog }
 import ./src/report { BondedJoint, MissedJoint, Obstruction, Pose, Push, Report, Stacking }
 import ./src/sheet { Sheet }
 import ./src/spring { Spring }
+import ./src/timeline { Timeline }
 
 // A carton that's being folded.
 pub type Folding {
@@ -28,12 +29,10 @@ pub type Folding {
   ticks_done: Int = 0,
   obstructions: List<Obstruction> = [],
   push_log: PushLog = PushLog.new(),
+  // How the creases moved in the last tick.
+  timeline: Timeline,
   // The angles partway through the last tick, after the folds moved and before the springs did.
   folded: ProofOnly<List<Angle>> = proof_only([]),
-  // The corners of the route by which the folds got there, with all that they pushed.
-  fold_route: ProofOnly<List<List<Angle>>> = proof_only([]),
-  // The corners of the route by which the springs went on from there.
-  route: ProofOnly<List<List<Angle>>> = proof_only([]),
 }
   // There's a seam for each joint, in order, and it has counted every tick until it bonded.
   claim every joint, seam in @seams { seam.joint == joint and seam.is_up_to(@ticks_done) }
@@ -65,13 +64,15 @@ export fn Folding.new(design: Design, folds: [Fold]) -> Folding fails DesignErro
     if crease.push_limit is some(limit) { push_limits[index] = limit }
   }
 
+  angles = List<Angle>.filled(design.creases.size, 0)
   Folding {
     sheet,
     plan: Plan.new(folds, design.creases.size),
-    angles: List<Angle>.filled(design.creases.size, 0),
+    angles,
     springs: design.creases.map(Spring.new),
     push_limits,
     seams: glue.seams(sheet, design.joints),
+    timeline: Timeline.still(angles),
   }
 }
 
@@ -87,9 +88,8 @@ export fn Folding.step(edit self) {
   }
 
   // Each leg of the folds' route and of the springs' was found clear, and tore none of the bonds.
-  claim is_cleared_route(@sheet, old @seams, old @angles, @fold_route)
-    and @fold_route.last() == @folded
-  claim is_cleared_route(@sheet, old @seams, @folded, @route) and @route.last() == @angles
+  claim is_cleared_route(@sheet, old @seams, old @angles, @timeline.route)
+  claim @timeline.route.has(@folded) and @timeline.route.last() == @angles
 
   // A fold arrives on time unless it's stopped, and then it's reported with the angle that it
   // keeps.
@@ -133,11 +133,12 @@ export fn Folding.step(edit self) {
   }
 
   tick = @ticks_done + 1
-  folded = @turn_folds(tick)
+  moved = @turn_folds(tick)
+  folded = moved.route[moved.route.size - 1]
   for crease, angle in folded { @springs[crease].bend_to(angle) }
   @folded = proof_only(folded)
   route = @springs_route(folded, tick)
-  @route = proof_only(route)
+  @timeline = Timeline.new(moved, route)
   sprung = route[route.size - 1]
 
   placements = @sheet.place(sprung)
@@ -217,14 +218,16 @@ spec fn Folding.is_about(self, obstruction: Obstruction, tick: Int) -> Bool {
     }
 }
 
-// Stops and reports the folds that are blocked, and returns the angles that the others reach, with
-// the creases that they push.
-fn Folding.turn_folds(edit self, tick: Int) -> List<Angle> {
-  claim is_cleared_route(@sheet, @seams, @angles, @fold_route) and @fold_route.last() == result
-  claim result.size == @angles.size and @plan.folds == old @plan.folds
-  claim every crease, angle in result { @plan.is_holding(crease, tick) or @may_push(crease, angle) }
-  claim @plan.may_move(tick, @angles, result)
-  claim (old self).is_logged(@push_log, result, tick)
+// Stops and reports the folds that are blocked, and returns the move that the others make, with the
+// creases that they push.
+fn Folding.turn_folds(edit self, tick: Int) -> Step {
+  claim is_cleared_route(@sheet, @seams, @angles, result.route)
+  claim @plan.folds == old @plan.folds
+  claim result.route.last() is some(folded)
+    and folded.size == @angles.size
+    and every crease, angle in folded { @plan.is_holding(crease, tick) or @may_push(crease, angle) }
+    and @plan.may_move(tick, @angles, folded)
+    and (old self).is_logged(@push_log, folded, tick)
   claim (old @obstructions).is_prefix_of(@obstructions)
   claim every i in old @obstructions.size..@obstructions.size {
     (old self).is_about(@obstructions[i], tick)
@@ -245,10 +248,8 @@ fn Folding.turn_folds(edit self, tick: Int) -> List<Angle> {
     @plan.stop(fold)
   }
 
-  @fold_route = proof_only(moved.route)
-  reached = moved.route[moved.route.size - 1]
-  @report_pushes(moved.presses, reached, tick)
-  reached
+  @report_pushes(moved.presses, moved.route[moved.route.size - 1], tick)
+  moved
 }
 
 // Lists each crease that the folds' move has turned, though no fold has it.
@@ -325,6 +326,11 @@ export fn Folding.tick(self) -> Int { @ticks_done }
 
 // The angle of each crease.
 export fn Folding.crease_angles(self) -> List<Angle> { @angles }
+
+// The angle of each crease at a moment of the latest tick, from 0 at its start to 1 at its end.
+export fn Folding.crease_angles_at(self, moment: F64) -> List<Angle> fails BadMoment {
+  @timeline.at(moment).angles()
+}
 
 // Where each panel is.
 export fn Folding.poses(self) -> List<Pose> {

@@ -235,9 +235,11 @@ test "a hem that can only lift as far as glue bridges still bonds" {
 }
 
 // The gap from the hem's tip to its cover, which is negative if they overlap.
-fn Folding.headroom(self, radius: F64) -> F64 {
-  hem = (180.0 - @degrees()[0]).to_radians()
-  cover = (180.0 - @degrees()[1]).to_radians()
+fn Folding.headroom(self, radius: F64) -> F64 { headroom(@degrees(), radius) }
+
+fn headroom(degrees: [F64], radius: F64) -> F64 {
+  hem = (180.0 - degrees[0]).to_radians()
+  cover = (180.0 - degrees[1]).to_radians()
 
   // The tip's upper corner, from the cover's axis.
   x = 100.0 - 90.0 * hem.cos() + 0.4 * hem.sin()
@@ -1121,4 +1123,115 @@ test "a push unfolds a stack as a fold does" {
 
   lifted = finished(design, closing + [fold(2, 175, 20)])
   expect lifted.pushes() == [(0, 3, 21, 180.0)] and not lifted.order().has((1, 2))
+}
+
+fn Folding.degrees_at(self, moment: F64) -> List<F64> {
+  @crease_angles_at(moment).map(angle => F64(angle) / 1e6)
+}
+
+// Each hundredth of a tick, with both of its ends.
+fn moments() -> List<F64> { List.filled_by(101, count => F64(count) / 100.0) }
+
+fn one_flap() -> Design { pushable([(0, 100.0, 160.0, 0.0, none)]) }
+
+test "before the first tick, every moment is flat" {
+  folding = Folding.new(one_flap(), [fold(0, 90, ticks: 2)])
+  for moment in moments() { expect folding.degrees_at(moment) == [0] }
+}
+
+test "the moments of the latest tick can be asked for in any order" {
+  folds = [fold(0, 90, ticks: 2)]
+  var folding = after_tick(1, one_flap(), folds)
+  expect [1.0, 0.0, 0.5].map(moment => folding.degrees_at(moment)[0]) == [45, 0, 22.5]
+  expect folding.degrees_at(0.7) == [31.5]
+
+  folding.step()
+  expect folding.degrees_at(0.25) == [56.25]
+  expect finished(one_flap(), folds).degrees_at(0.25) == [56.25]
+}
+
+test "a moment that isn't from 0 to 1 is refused, and the folding goes on" {
+  moment = each(-0.01, 1.01, 0.0 / 0.0, F64.infinity(), -1e-300)
+  var folding = after_tick(each(0, 1), one_flap(), [fold(0, 90, ticks: 2)])
+  expect folding.crease_angles_at(moment) fails BadMoment { .. }
+
+  folding.finish()
+  expect folding.tick() == 2 and folding.degrees() == [90]
+}
+
+test "the numbers next to 0 and 1 are moments too" {
+  folding = after_tick(1, one_flap(), [fold(0, 90, ticks: 2)])
+  expect folding.degrees_at(-0.0) == [0] and folding.degrees_at(5e-324) == [0]
+  expect folding.degrees_at(1.0 - F64.epsilon() / 2.0) == [45]
+}
+
+test "a held crease keeps still through its tick, and then springs evenly" {
+  var design = springy(one_flap(), 0, 10)
+  design.creases[0].spring_rate = 4 * degree
+  folds = [fold(0, 90, ticks: 1, hold: 3)]
+  held = after_tick(2, design, folds)
+  for moment in moments() { expect held.degrees_at(moment) == [90] }
+
+  expect [5, 6, 7].map(tick => after_tick(tick, design, folds).degrees_at(0.5)[0]) == [88, 84, 81]
+  expect finished(design, folds).tick() == 7
+}
+
+test "a fold doesn't move in the tick in which it's stopped" {
+  design = pushable([(0, 100.0, 190.0, 0.0, none), (0, -60.0, 0.0, 0.2, none)])
+  var folding = after_tick(21, design, [fold(0, 160), fold(1, 180, 10, 18)])
+  expect folding.degrees_at(0.5) == [160, 105]
+
+  folding.step()
+  expect folding.stops() == [(1, 22, 110.0, 2, 1)]
+  for moment in moments() { expect folding.degrees_at(moment) == [160, 110] }
+}
+
+test "a blocked spring turns evenly to where it ends the tick" {
+  folding = after_tick(21, covered_hem(0.7, 40 * degree), covering())
+  turned = 180.0 - folding.degrees()[0]
+  expect 0.6 < turned < 0.7
+  for moment in moments() {
+    expect (folding.degrees_at(moment)[0] - (180.0 - turned * moment)).abs() <= 1e-6
+  }
+}
+
+test "a spring waits for the folds, and they share the tick by how far they turn" {
+  var design = springy(strip([30, 30, 30]), 0, 10)
+  design.creases[0].spring_rate = 10 * degree
+  folding = after_tick(2, design, [fold(0, 90, ticks: 1), fold(1, 30, 1, 1)])
+  expect [0.25, 0.75, 0.875].map(moment => folding.degrees_at(moment))
+    == [[90, 10], [90, 30], [85, 30]]
+}
+
+// The gap from the hem's tip to its cover, at a moment.
+fn Folding.headroom_at(self, moment: F64, radius: F64) -> F64 {
+  headroom(@degrees_at(moment), radius)
+}
+
+test "a fold turns evenly while it pushes, and the hem only moves once it's met" {
+  folding = after_tick(41, loose_hem(), pressing(1))
+  for moment in moments() {
+    [hem, cover] = folding.degrees_at(moment) else panic("there are two creases")
+    expect (cover - 180.0 * moment).abs() <= 2e-6
+    gap = folding.headroom_at(moment, 0.2)
+    expect is_touch(gap) or (hem == 160 and gap > 0.0)
+  }
+}
+
+test "a spring is never shown ahead of the cover that it follows" {
+  folding = after_tick(21, covered_hem(0.7, 40 * degree), covering() + [fold(1, 90, 20, 1)])
+  expect folding.degrees() == [160, 90]
+  for moment in moments() { expect folding.headroom_at(moment, 0.7) >= 0.0 }
+}
+
+test "a flap that's pushed, and springs back in the same tick, is shown doing both" {
+  // The tip of panel 2 brushes panel 1 aside, from 110 degrees to about 104, and passes under it.
+  var design = springy(pushable([(0, 100.0, 190.0, 0.0, 0), (0, -97.0, 0.0, 0.0, none)]), 0, 10)
+  design.creases[0].spring_rate = 10 * degree
+  folding = after_tick(11, design, [fold(0, 120, ticks: 1), fold(1, 180, 10, 1)])
+  expect folding.degrees_at(0.0) == [110, 0] and folding.degrees_at(1.0) == [110, 180]
+
+  pushed_to = folding.report().pushes[0].to
+  expect 103 * degree < pushed_to < 105 * degree
+  expect moments().map(moment => folding.crease_angles_at(moment)[0]).min() == pushed_to
 }

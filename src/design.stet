@@ -99,3 +99,12 @@ pub DesignError is Shown {
     }
   }
 }
+
+// A number that was given as a moment of a tick, and isn't from 0 to 1.
+pub data BadMoment { moment: F64 }
+
+pub BadMoment is Shown {
+  fn text(self) -> Text {
+    "a moment has to be a number from 0 to 1, but this one is {@moment}"
+  }
+}

@@ -12,9 +12,10 @@ import ./swing { with_angle }
 // A crease that couldn't turn.
 pub data Stop { crease: Size, cause: Cause }
 
-// The route has the angles at each of its corners, from the first to the last. The presses and the
-// stops are in the order that they happened.
-pub data Step { route: List<List<Angle>>, presses: List<Press>, stops: List<Stop> }
+// The route has the angles at each of its corners, from the first to the last, and `ends` has the
+// time from 0 to 1 at which each of its legs ends. The presses and the stops are in the order that
+// they happened.
+pub data Step { route: List<List<Angle>>, ends: List<F64>, presses: List<Press>, stops: List<Stop> }
 
 type Obstacle =
   // The bond at this index would tear.
@@ -27,7 +28,7 @@ type Obstacle =
 // A step can't go on past this time.
 data Block { obstacle: Obstacle, time: F64 }
 
-type Attempt = clear(List<List<Angle>>, List<Press>) | blocked(Obstacle)
+type Attempt = clear(List<List<Angle>>, List<F64>, List<Press>) | blocked(Obstacle)
 
 pub fn step(sheet: Sheet, bonds: [Bond], loose: Loose, from: [Angle], wanted: [Angle]) -> Step {
   require from.size == wanted.size
@@ -50,14 +51,16 @@ pub fn step(sheet: Sheet, bonds: [Bond], loose: Loose, from: [Angle], wanted: [A
     result.stops.is_empty() and result.route.last() == wanted
   }
 
-  if wanted == from { return Step { route: [copy from], presses: [], stops: [] } }
+  if wanted == from {
+    return Step { route: [copy from], ends: [], presses: [], stops: [] }
+  }
 
   var to = copy wanted, stops = List<Stop>()
   loop {
     invariant is_all_or_nothing(loose, from, wanted, to, stops)
 
     match attempt(sheet, bonds, loose, from, to) {
-      :clear(route, presses) => return Step { route, presses, stops }
+      :clear(route, ends, presses) => return Step { route, ends, presses, stops }
       :blocked(obstacle) => for stop in culprits(sheet, bonds, loose, obstacle, from, to) {
         to[stop.crease] = from[stop.crease]
         stops.push(stop)
@@ -107,7 +110,7 @@ fn attempt(
 ) -> Attempt {
   require from.size == wanted.size
 
-  claim if result is :clear(route, _) {
+  claim if result is :clear(route, _, _) {
     route.size > 0
       and if among is none { is_clear_route(sheet, bonds, from, route) }
       and every angles in route { is_on_the_way(loose, from, wanted, angles) }
@@ -117,11 +120,11 @@ fn attempt(
   claim if among is none
       and leaves_alone(loose, from, wanted)
       and is_clear(sheet, bonds, from, wanted) {
-    result is :clear(route, _) and route.last() == wanted
+    result is :clear(route, _, _) and route.last() == wanted
   }
 
-  var route: List<List<Angle>> = [copy from], presses = List<Press>()
-  if wanted == from { return :clear(route, presses) }
+  var route: List<List<Angle>> = [copy from], ends = List<F64>(), presses = List<Press>()
+  if wanted == from { return :clear(route, ends, presses) }
 
   var time = 0.0, stride = 1.0
   loop {
@@ -163,7 +166,8 @@ fn attempt(
     }
 
     route.push(to)
-    if is_last { return :clear(route, presses) }
+    ends.push(if is_last { 1.0 } else { time + stride })
+    if is_last { return :clear(route, ends, presses) }
     (time, stride) = (time + stride, 2.0 * stride)
   }
 }
@@ -380,7 +384,7 @@ fn Obstacle.is_met(
     ) {
       :blocked(:jam(pairs, _)) => stuck.has(pairs[0])
       :blocked(:collision(pair)) => stuck.has(pair)
-      :blocked(:tear(_)) | :clear(_, _) => false
+      :blocked(:tear(_)) | :clear(_, _, _) => false
     }
   }
 }

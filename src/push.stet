@@ -4,7 +4,7 @@ import ./collision { Hit, Pair }
 import ./design { Angle }
 import ./hinge { in_degrees }
 import ./sheet { Link, Sheet }
-import ./swing { Swing, with_angle }
+import ./swing { Swing, largest_turn, with_angle }
 
 // The creases that are loose, each with its push limit.
 pub type Loose = Map<Size, Angle>
@@ -112,12 +112,6 @@ fn pusher(presses: [Press], crease: Size) -> Size {
 }
 
 fn latest_first(hits: [Hit]) -> List<Hit> { hits.sorted_by(hit => hit.time).reversed() }
-
-fn largest_turn(from: [Angle], to: [Angle]) -> Int {
-  var largest = 0
-  for crease, angle in from { largest = max(largest, (to[crease] - angle).abs()) }
-  largest
-}
 
 // Whether two panels press on each other from the start of a leg, and in much the same way
 // throughout. Otherwise a flap that turned evenly through the leg could slip away ahead of time.

@@ -90,3 +90,9 @@ pub fn with_angle(angles: [Angle], crease: Size, angle: Angle) -> List<Angle> {
   changed[crease] = angle
   changed
 }
+
+pub fn largest_turn(from: [Angle], to: [Angle]) -> Int {
+  var largest = 0
+  for crease, angle in from { largest = max(largest, (to[crease] - angle).abs()) }
+  largest
+}
