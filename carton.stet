@@ -5,6 +5,7 @@ import ./src/collision
 import ./src/cure
 import ./src/design { Angle, BadMoment, Design, DesignError, Fold }
 import ./src/glue { Seam }
+import ./src/hinge { Placement }
 import ./src/layers { Layers }
 import ./src/motion { Step }
 import ./src/order
@@ -14,7 +15,7 @@ import ./src/push_log { PushLog }
 import ./src/report { BondedJoint, MissedJoint, Obstruction, Pose, Push, Report, Stacking }
 import ./src/sheet { Sheet }
 import ./src/spring { Spring }
-import ./src/timeline { Timeline }
+import ./src/timeline { Partway, Timeline }
 
 // A carton that's being folded.
 pub type Folding {
@@ -333,9 +334,16 @@ export fn Folding.crease_angles_at(self, moment: F64) -> List<Angle> fails BadMo
 }
 
 // Where each panel is.
-export fn Folding.poses(self) -> List<Pose> {
-  @sheet.place(@angles).map(placement => Pose { columns: placement.to_mat4().columns })
+export fn Folding.poses(self) -> List<Pose> { @sheet.place(@angles).map(pose) }
+
+// Where each panel is at a moment of the latest tick, from 0 at its start to 1 at its end.
+export fn Folding.poses_at(self, moment: F64) -> List<Pose> fails BadMoment {
+  // Rounding the angles first could take the tip of a very long panel into another.
+  Partway { from, to, time } = @timeline.at(moment)
+  @sheet.place_partway(from, to, time).map(pose)
 }
+
+fn pose(placement: Placement) -> Pose { Pose { columns: placement.to_mat4().columns } }
 
 // Which panels lie on which, in the order that they met.
 export fn Folding.stackings(self) -> List<Stacking> { @layers.stackings }

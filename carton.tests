@@ -1136,7 +1136,9 @@ fn one_flap() -> Design { pushable([(0, 100.0, 160.0, 0.0, none)]) }
 
 test "before the first tick, every moment is flat" {
   folding = Folding.new(one_flap(), [fold(0, 90, ticks: 2)])
-  for moment in moments() { expect folding.degrees_at(moment) == [0] }
+  for moment in moments() {
+    expect folding.degrees_at(moment) == [0] and folding.poses_at(moment) == folding.poses()
+  }
 }
 
 test "the moments of the latest tick can be asked for in any order" {
@@ -1154,6 +1156,7 @@ test "a moment that isn't from 0 to 1 is refused, and the folding goes on" {
   moment = each(-0.01, 1.01, 0.0 / 0.0, F64.infinity(), -1e-300)
   var folding = after_tick(each(0, 1), one_flap(), [fold(0, 90, ticks: 2)])
   expect folding.crease_angles_at(moment) fails BadMoment { .. }
+  expect folding.poses_at(moment) fails BadMoment { .. }
 
   folding.finish()
   expect folding.tick() == 2 and folding.degrees() == [90]
@@ -1234,4 +1237,36 @@ test "a flap that's pushed, and springs back in the same tick, is shown doing bo
   pushed_to = folding.report().pushes[0].to
   expect 103 * degree < pushed_to < 105 * degree
   expect moments().map(moment => folding.crease_angles_at(moment)[0]).min() == pushed_to
+}
+
+// Where a pose takes the point (x, 0, 0).
+fn carried(pose: Pose, x: F64) -> List<F64> {
+  List.filled_by(3, i => pose.columns[0][i] * x + pose.columns[3][i])
+}
+
+test "a flap that's kicked shut in one tick stands upright halfway through it" {
+  folding = after_tick(1, one_flap(), [fold(0, 180, ticks: 1)])
+  expect folding.degrees_at(0.5) == [90]
+
+  poses = folding.poses_at(0.5)
+  expect poses[0] == Folding.new(one_flap(), []).poses()[0]
+  for i, expected in [100.2, 0.0, 60.2] {
+    expect (carried(poses[1], 160.0)[i] - expected).abs() < 1e-9
+  }
+}
+
+test "folds that turn together are halfway where they'd be at half the speed" {
+  design = pushable([(0, 100.0, 160.0, 0.0, none), (1, 160.0, 200.0, 0.0, none)])
+  fast = after_tick(1, design, [fold(0, 90, ticks: 1), fold(1, -60, ticks: 1)])
+  slow = after_tick(1, design, [fold(0, 90, ticks: 2), fold(1, -60, ticks: 2)])
+  expect fast.degrees_at(0.5) == [45, -30] and fast.poses_at(0.5) == slow.poses()
+}
+
+test "the longest panel doesn't jump, though its crease's angle goes by whole units" {
+  folding = after_tick(1, strip([10, 9e6]), [Fold { ..fold(0, 0, ticks: 1), to: 1 }])
+  rise = carried(folding.poses()[1], 9e6)[2]
+  expect rise > 0.15
+  for moment in moments() {
+    expect (carried(folding.poses_at(moment)[1], 9e6)[2] - rise * moment).abs() < 1e-6
+  }
 }

@@ -31,6 +31,48 @@ fn the_long_flaps_close_one_thickness_above_the_short_ones() {
 }
 
 #[test]
+fn each_ticks_moments_run_from_the_tick_before_to_the_present_and_change_nothing() {
+    let folds = plan(&STAGES, 120);
+    let mut folding = Folding::new(&design(), &folds).unwrap();
+    let now = |folding: &Folding| (folding.poses().unwrap(), folding.crease_angles().unwrap());
+    while !folding.is_finished().unwrap() {
+        let before = now(&folding);
+        folding.step().unwrap();
+        let [end, _, start] = [1.0, 0.5, 0.0].map(|moment| {
+            (
+                folding.poses_at(moment).unwrap(),
+                folding.crease_angles_at(moment).unwrap(),
+            )
+        });
+        assert_eq!((start, end), (before, now(&folding)));
+    }
+
+    let (report, unasked) = (folding.report().unwrap(), finished(&design(), &folds));
+    assert_eq!((folding.tick().unwrap(), report.bonded[0].tick), (128, 100));
+    assert_eq!(report, unasked.report().unwrap());
+    assert_eq!(folding.stackings().unwrap(), unasked.stackings().unwrap());
+}
+
+#[test]
+fn a_bad_moment_comes_back_with_its_reason_and_the_folding_goes_on() {
+    let mut folding = Folding::new(&design(), &plan(&STAGES, 120)).unwrap();
+    folding.step().unwrap();
+    for (moment, shown) in [(-0.01, "-0.01"), (1.01, "1.01"), (f64::NAN, "NaN")] {
+        let message = format!("a moment has to be a number from 0 to 1, but this one is {shown}");
+        for error in [
+            folding.poses_at(moment).unwrap_err(),
+            folding.crease_angles_at(moment).unwrap_err(),
+        ] {
+            assert!(matches!(error, stet::Error::Failed(BadMoment { .. })));
+            assert_eq!(error.to_string(), message);
+        }
+    }
+
+    folding.finish().unwrap();
+    assert_eq!(folding.tick().unwrap(), 128);
+}
+
+#[test]
 fn a_bad_design_comes_back_with_its_reason() {
     let mut design = design();
     design.panels[2].outline.swap(0, 1);
