@@ -1,6 +1,7 @@
 //! Checks the rules in NOTES.md on every tick of many random cartons.
 
 mod glue;
+mod moments;
 mod motion;
 mod obstacle;
 mod order;

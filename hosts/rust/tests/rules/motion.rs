@@ -1,7 +1,6 @@
 //! Where panels go, and what stops them.
 
 use crate::obstacle::{look_closely, with_angle, Obstacle, NEARLY, REALLY, SURELY};
-use crate::plain::distance;
 use crate::run::{check_runs, in_degrees, moments, Run};
 use crate::springs::{is_blocked, sprung};
 use std::collections::HashSet;
@@ -11,30 +10,8 @@ use stet_carton::*;
 fn panels_keep_their_shape_and_stay_on_their_creases() {
     check_runs(|run| {
         for frame in &run.frames {
-            for (
-                panel,
-                Pose {
-                    columns: [x, y, z, origin],
-                },
-            ) in frame.poses.iter().enumerate()
-            {
-                for p in [
-                    [0.0; 3],
-                    [99.0, 0.0, 0.0],
-                    [0.0, 99.0, 0.0],
-                    [0.0, 0.0, 99.0],
-                ] {
-                    let posed = [0, 1, 2].map(|i| {
-                        x[i] * p[0] + y[i] * p[1] + z[i] * p[2] + origin[i] / run.thickness
-                    });
-                    assert!(
-                        distance(
-                            posed,
-                            run.shape
-                                .carry(&frame.degrees, panel, run.shape.design.base, p)
-                        ) < 1e-9
-                    );
-                }
+            for (panel, pose) in frame.poses.iter().enumerate() {
+                assert!(run.is_posed(&frame.degrees, panel, pose, 1e-9));
             }
         }
         1

@@ -111,7 +111,7 @@ pub fn record(seed: u64, design: &Design, folds: Vec<Fold>) -> Option<Run> {
     Some(run)
 }
 
-fn frame(folding: &Folding) -> Frame {
+pub fn frame(folding: &Folding) -> Frame {
     Frame {
         degrees: folding
             .crease_angles()
@@ -199,6 +199,24 @@ impl Run {
         folded
             .map(|(crease, angle)| self.pushed_to(crease, tick).unwrap_or(angle))
             .collect()
+    }
+
+    /// Whether a panel's pose is within `slack` of where these angles put it.
+    pub fn is_posed(&self, degrees: &[f64], panel: usize, pose: &Pose, slack: f64) -> bool {
+        let [x, y, z, origin] = pose.columns;
+        let error = |p: [f64; 3]| {
+            let posed = [0, 1, 2]
+                .map(|i| x[i] * p[0] + y[i] * p[1] + z[i] * p[2] + origin[i] / self.thickness);
+            let base = self.shape.design.base;
+            distance(posed, self.shape.carry(degrees, panel, base, p))
+        };
+        let points = [
+            [0.0; 3],
+            [99.0, 0.0, 0.0],
+            [0.0, 99.0, 0.0],
+            [0.0, 0.0, 99.0],
+        ];
+        points.into_iter().all(|p| error(p) < slack)
     }
 
     /// How far the part of a tab that bonded has moved on its landing since then.
