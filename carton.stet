@@ -35,6 +35,8 @@ pub type Folding {
   // The angles partway through the last tick, after the folds moved and before the springs did.
   folded: ProofOnly<List<Angle>> = proof_only([]),
 }
+  // The last tick ends where the creases are now.
+  claim @timeline.route.last() == @angles
   // There's a seam for each joint, in order, and it has counted every tick until it bonded.
   claim every joint, seam in @seams { seam.joint == joint and seam.is_up_to(@ticks_done) }
   // A fold is stopped exactly if an obstruction has been reported for it.
@@ -55,6 +57,11 @@ export fn Folding.new(design: Design, folds: [Fold]) -> Folding fails DesignErro
     result.push_log.pushes.is_empty() and every index, crease in design.creases {
       result.push_limits.get(index) == crease.push_limit
     }
+  }
+
+  // Until the first tick, there's only the flat sheet to show.
+  claim if succeeds {
+    result.timeline.route.size == 1 and result.angles.all(angle => angle == 0)
   }
 
   sheet = Sheet.new(design)
@@ -97,6 +104,13 @@ export fn Folding.step(edit self) {
   claim @plan.may_move(@ticks_done, old @angles, @angles)
   claim every i in old @obstructions.size..@obstructions.size {
     (old self).is_about(@obstructions[i], @ticks_done)
+  }
+
+  // A fold that has been stopped doesn't move at any point of the route.
+  claim every index, fold in @plan.folds {
+    if is_active(fold, @ticks_done) and @plan.is_stopped(index) {
+      every angles in @timeline.route { angles.get(fold.crease) == (old @angles).get(fold.crease) }
+    }
   }
 
   // No fold is stopped unless the move that the plan asked for wasn't clear.
@@ -229,6 +243,12 @@ fn Folding.turn_folds(edit self, tick: Int) -> Step {
     and every crease, angle in folded { @plan.is_holding(crease, tick) or @may_push(crease, angle) }
     and @plan.may_move(tick, @angles, folded)
     and (old self).is_logged(@push_log, folded, tick)
+  claim every angles in result.route {
+    angles.size == @angles.size and every crease, angle in result.route[result.route.size - 1] {
+      if @plan.is_holding(crease, tick) and angle == @angles[crease] { angles[crease] == angle }
+    }
+  }
+
   claim (old @obstructions).is_prefix_of(@obstructions)
   claim every i in old @obstructions.size..@obstructions.size {
     (old self).is_about(@obstructions[i], tick)
@@ -330,6 +350,27 @@ export fn Folding.crease_angles(self) -> List<Angle> { @angles }
 
 // The angle of each crease at a moment of the latest tick, from 0 at its start to 1 at its end.
 export fn Folding.crease_angles_at(self, moment: F64) -> List<Angle> fails BadMoment {
+  claim succeeds == (0.0 <= moment <= 1.0)
+  claim if moment == 0.0 { succeeds and result == @timeline.route[0] }
+  claim if moment == 1.0 { succeeds and result == @crease_angles() }
+
+  // The angles are within one leg of the route, so a crease that keeps still is shown still.
+  claim if succeeds {
+    any index, corner in @timeline.route {
+      result == corner
+        or (@timeline.route.get(index + 1) is some(next)
+          and motion.is_between(corner, next, result))
+    }
+  }
+
+  claim if succeeds {
+    every crease, angle in @angles {
+      if every angles in @timeline.route { angles.get(crease) == angle } {
+        result.get(crease) == angle
+      }
+    }
+  }
+
   @timeline.at(moment).angles()
 }
 
@@ -338,6 +379,13 @@ export fn Folding.poses(self) -> List<Pose> { @sheet.place(@angles).map(pose) }
 
 // Where each panel is at a moment of the latest tick, from 0 at its start to 1 at its end.
 export fn Folding.poses_at(self, moment: F64) -> List<Pose> fails BadMoment {
+  claim succeeds == (0.0 <= moment <= 1.0)
+  claim if moment == 0.0 {
+    succeeds and identical(result, @sheet.place(@timeline.route[0]).map(pose))
+  }
+
+  claim if moment == 1.0 { succeeds and identical(result, @poses()) }
+
   // Rounding the angles first could take the tip of a very long panel into another.
   Partway { from, to, time } = @timeline.at(moment)
   @sheet.place_partway(from, to, time).map(pose)

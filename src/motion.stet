@@ -41,6 +41,11 @@ pub fn step(sheet: Sheet, bonds: [Bond], loose: Loose, from: [Angle], wanted: [A
   // A crease that's stopped stays where it was, and each other takes its whole step.
   claim is_all_or_nothing(loose, from, wanted, result.route[result.route.size - 1], result.stops)
 
+  // On the way, one that isn't loose never goes beyond where it ends, so a stopped one keeps still.
+  claim every angles in result.route {
+    is_on_the_way(loose, from, result.route[result.route.size - 1], angles)
+  }
+
   // A stop that's put down to glue names the joint of one of the bonds.
   claim every stop in result.stops {
     if stop.cause is :glued(joint) { bonds.any(bond => bond.joint == joint) }
