@@ -46,10 +46,31 @@ hosts/rust/ is a small caller that folds a shipping case by two good plans, one 
 | `Folding::new` | Checks the design and its folds. A `DesignError` names the part at fault |
 | `step`, `finish`, `is_finished`, `tick` | Run one tick, or all of them until the folds are over, the springs have settled and the glue has set |
 | `poses`, `crease_angles` | A 4 by 4 matrix for each panel, from the flat sheet to the carton, and each crease's angle |
+| `poses_at`, `crease_angles_at` | The same, at a moment from 0 to 1 of the latest tick |
 | `stackings` | Which panel lies on which, and by which faces |
 | `report` | Bonded joints, missed joints, pushed creases, and each stopped fold with its cause: `Collision`, `WrongOrder` or `Glued` |
 
 src/design.stet and src/report.stet describe every field, and so does `cargo doc`.
+
+## Showing a tick in slow motion
+
+A viewer can draw as many frames of a tick as it likes, in any order, and the folding isn't changed by it:
+
+```rust
+const FRAMES: u32 = 20;
+
+draw(&folding.poses()?);
+while !folding.is_finished()? {
+    folding.step()?;
+    for frame in 1..=FRAMES {
+        draw(&folding.poses_at(f64::from(frame) / f64::from(FRAMES))?);
+    }
+}
+```
+
+Moment 0 is exactly what the tick began with, and moment 1 is exactly the present. Any number outside that range, or a NaN, is refused with a `BadMoment`, and the folding can go on. Stacks and the report go by whole ticks.
+
+In between, the carton follows the route that was searched for collisions. The folds turn together at an even speed, and a loose flap moves once it's met, quickly if that's nearly end on. Then the springs move. So in a tick that has both, the folds arrive early and the springs start late. They share the tick by how far they turn.
 
 ## Loose flaps
 
@@ -87,7 +108,7 @@ A springy flap that's let go rises until it meets something, at any `spring_rate
 
 ## Speed
 
-The shipping case takes about 10 ms in all, or 50 ms if it's closed by pushing. These take longer:
+A moment costs about what `poses` does, which is a microsecond for the shipping case. Folding that case takes about 10 ms in all, or 50 ms if it's closed by pushing. These take longer:
 
 - **Finely drawn curves.** Its flaps take 0.3 s with 64 corners each, 3 s with 180 and 20 s with 500. There's no gain in drawing a curve closer than 1/40 of the thickness.
 - **Long chains of creases that all turn at once.** A concertina takes 0.3 s with 100 panels and 2 s with 200. A chain of 100 that's told to coil through itself many times in one tick takes half a minute.
@@ -108,6 +129,7 @@ The proofs cover what each tick does with the geometry's answers, whatever those
 | Glue | Until it bonds, each joint is observed once in every tick, at the angles that the tick ends with. It bonds in the first tick that completes its count of unbroken touch, and stays bonded. The report gives that tick, or else lists the joint as missed, with its longest touch | Whether two patches touch |
 | Stacks | A pair keeps its order unless a crease between the two turns and they're found to be unfolded. After a tick that moves anything, each pair that's found together is listed, and no other is added. None is listed twice, or both ways round | Which creases lie between two panels, whether they're together or unfolded, and which is on top |
 | Springs | A crease doesn't spring while one of the plan's folds turns or holds it, or while a bond holds it. A spring goes toward its rest angle, never past it, and no faster than its own rate | Which creases a bond holds, and that the rest angle follows each fold and push. That a free spring takes its whole step or ends touching what's in its way, doesn't creep, and has no room left at the finish |
+| Moments | Just the numbers from 0 to 1 are accepted. Moment 0 gives the angles and poses from before the tick, and moment 1 the present ones. Every moment's angles lie between the two ends of a move that the search passed, or are where the tick began. They're all 0 before the first tick, and a stopped fold's doesn't change. Asking can't change the folding, since both calls only read it | That the carton moves evenly and without a jump, that no panel is shown inside another, and that the poses between 0 and 1 go with the angles |
 
 The second row is a check that's made on every step: the library runs the search, and stops creases or cuts their move short until it passes. What's proved is that no move gets around it.
 
@@ -115,4 +137,6 @@ The proofs are about calls that return. That no call panics, that `finish` ends,
 
 Beside the examples in the .tests files, hosts/rust/tests/rules/ folds 14,000 random designs, less the quarter whose panels overlap when flat, and compares every tick with separate, plain geometry. They vary in thickness, base, outlines, patches and numbering, and 4,000 have push limits. Each rule is checked both ways: what's reported really happened, and what happened is reported. A wrong order's swap is tried on its two panels, without springs, so check a swap by running the new plan. carton.tests does that for a lid and a flap. The plain geometry samples moments of a step, so a brief graze can slip past it, and src/collision.tests has examples of those.
 
-The plain geometry can't follow a push within a tick, or judge a stop that may have come after one. So the folds of 700 designs are taken one at a time, without springs or glue, and each that meets a loose flap is replayed over 300 ticks and checked in each. slow/replays.sh does that for 8,000 designs. Of its 5,245 replays, 12 are stopped at one pace and not the other, 27 end more than a degree apart, and one is stopped by a corner that could just have given. Which of several folds are blamed for a jam is only tested by examples.
+One in twenty of those designs is also checked at 33 moments of each tick, pushes and all. slow/moments.sh does that for all of them.
+
+The plain geometry can't work out a push within a tick, or judge a stop that may have come after one. So the folds of 700 designs are taken one at a time, without springs or glue, and each that meets a loose flap is replayed over 300 ticks and checked in each. slow/replays.sh does that for 8,000 designs. Of its 5,245 replays, 12 are stopped at one pace and not the other, 27 end more than a degree apart, and one is stopped by a corner that could just have given. Which of several folds are blamed for a jam is only tested by examples.
