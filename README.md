@@ -117,23 +117,23 @@ A moment costs about what `poses` does, which is a microsecond for the shipping 
 
 ## What's proved, and what isn't
 
-The proofs cover what each tick does with the geometry's answers, whatever those are. The geometry itself is only tested, and so is the making of panels, springs and patches from your design.
+The proofs cover what each tick does with the geometry's answers, whatever those are. So every rule below rests on these, which are only tested:
+
+- **The geometry:** the search for collisions and torn bonds, whether two patches touch, whether two panels are stacked or unfolded, and which creases lie between two panels or are held by a bond.
+- **Reading your design:** the checks on it, and the making of its panels, springs and patches.
+- **Getting to the end:** that no call panics, and that `finish` ends, and not before the folds, springs and glue are done.
 
 | Rule | Proved | Only tested |
 |-|-|-|
 | Poses | Nothing | That panels keep their shape, and stay on their creases |
-| Collisions and tears | The angles that a tick keeps are reached by the folds' moves, with all that they push, and then the springs' moves. The search passed each move that turns anything, for all the panels and every bond | That the search misses nothing, and where a bond holds its patches |
-| Folds | A fold is at its target from when it's due until it lets go, unless an obstruction is reported for it. From that tick on it leaves its crease as it was. No fold is stopped in a tick whose planned move was found clear. The formula for a fold's angle never overshoots | That a fold turns evenly from where its crease was, that what's found is really in the way, and which folds are blamed for it |
-| Pushes | In the folds' move, a crease that no fold has only turns if the design gives it a push limit and no bond holds it. It ends the move between where it was and that limit. It's then listed with the angle that it reached, and no other crease is added. A crease is listed once. Its entry gives its first tick, its angle before that tick, and a fold that was under way then | That a flap gives when it can, only while it's pressed and only as far as it has to, at any pace. Which crease goes first, that the listed fold is one that pushed it, the order of creases within a tick, and that a stopped fold's pushes are undone |
-| Obstructions | Each gives its own tick, a fold that had its crease then, and the angle that the crease kept. `Glued` names a joint that had already bonded. Later ticks don't change one, so the first stays the first | Which panels or which bonded joint it names, the order within a tick, and the finding of a wrong order |
-| Glue | Until it bonds, each joint is observed once in every tick, at the angles that the tick ends with. It bonds in the first tick that completes its count of unbroken touch, and stays bonded. The report gives that tick, or else lists the joint as missed, with its longest touch | Whether two patches touch |
-| Stacks | A pair keeps its order unless a crease between the two turns and they're found to be unfolded. After a tick that moves anything, each pair that's found together is listed, and no other is added. None is listed twice, or both ways round | Which creases lie between two panels, whether they're together or unfolded, and which is on top |
-| Springs | A crease doesn't spring while one of the plan's folds turns or holds it, or while a bond holds it. A spring goes toward its rest angle, never past it, and no faster than its own rate | Which creases a bond holds, and that the rest angle follows each fold and push. That a free spring takes its whole step or ends touching what's in its way, doesn't creep, and has no room left at the finish |
-| Moments | Just the numbers from 0 to 1 are accepted. Moment 0 gives the angles and poses from before the tick, and moment 1 the present ones. Every moment's angles lie between the two ends of a move that the search passed, or are where the tick began. They're all 0 before the first tick, and a stopped fold's doesn't change. Asking can't change the folding, since both calls only read it | That the carton moves evenly and without a jump, that no panel is shown inside another, and that the poses between 0 and 1 go with the angles |
-
-The second row is a check that's made on every step: the library runs the search, and stops creases or cuts their move short until it passes. What's proved is that no move gets around it.
-
-The proofs are about calls that return. That no call panics, that `finish` ends, and the checks on a design are only tested.
+| Collisions and tears | Every move that a fold, a push or a spring makes has passed the search, for all the panels and every bond. The search runs in every tick, and what's proved is that no move gets around it | That the search misses nothing, and where a bond holds its patches |
+| Folds | A fold is at its target from when it's due until it lets go, unless it's reported as stopped. Once stopped, it leaves its crease as it was. No fold is stopped in a tick whose planned move passes the search. The formula for a fold's angle never overshoots | That a fold turns evenly from where its crease was, that what's found is really in the way, and which folds are stopped for it |
+| Pushes | A crease is only pushed if it has a push limit, and no fold or bond holds it. It ends up between where it was and that limit. The report lists each pushed crease once, and no other. The entry gives its first tick, its angle before that tick, a fold that was under way then, and the angle of its latest push | That a flap gives when it can, only while it's pressed and only as far as it has to, at nearly any pace. Which crease goes first, that the listed fold is one that pushed it, the list's order within a tick, and that a stopped fold's pushes are undone |
+| Obstructions | Each gives the tick that it happened in, a fold that had its crease then, and the angle that the crease kept. `Glued` names a joint that had already bonded. Later ticks don't change an obstruction, so the first stays the first | Which panels or which bonded joint it names, the order within a tick, and the finding of a wrong order |
+| Glue | A joint bonds as soon as its patches have touched for its full count of ticks in a row, and no sooner. It stays bonded. The report gives that tick, or else lists the joint as missed, with its longest touch. Touch is only looked at between ticks, so a tab that lifts and comes back within one tick keeps its count | Nothing more |
+| Stacks | Two stacked panels keep their order, unless a crease between them turns and they're found to be unfolded. After a tick that changes any angle, each pair that's found stacked is listed, and no other is added. None is listed twice, or both ways round | Which of the two is on top |
+| Springs | A crease doesn't spring while a fold turns or holds it, or while a bond holds it. A spring goes toward its rest angle, never past it, and by no more than its rate in a tick | That the rest angle follows each fold and push. That a free spring takes its whole step or ends touching what's in its way, doesn't creep, and has no room left at the finish |
+| Moments | Just the numbers from 0 to 1 are accepted, and asking changes nothing. Moment 0 gives the angles and poses from before the tick, and moment 1 the present ones. In between, each crease's angle stays within the range that it covers in that tick, and a stopped fold's doesn't change. Before the first tick, every angle is 0 | That the creases keep in step between 0 and 1, so that no panel is shown inside another. That they move evenly and without a jump, and that the poses there go with the angles |
 
 Beside the examples in the .tests files, hosts/rust/tests/rules/ folds 14,000 random designs, less the quarter whose panels overlap when flat, and compares every tick with separate, plain geometry. They vary in thickness, base, outlines, patches and numbering, and 4,000 have push limits. Each rule is checked both ways: what's reported really happened, and what happened is reported. A wrong order's swap is tried on its two panels, without springs, so check a swap by running the new plan. carton.tests does that for a lid and a flap. The plain geometry samples moments of a step, so a brief graze can slip past it, and src/collision.tests has examples of those.
 
