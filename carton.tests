@@ -708,6 +708,58 @@ test "flaps that are too long to meet aren't blamed on the order of their walls"
   expect first_cause(design, folds) == :collision(0, 4)
 }
 
+// Wall 1 has a lid, 2, with this radius. It closes over the flap, 4, of wall 3.
+fn lidded(radius: F64 = 0.4) -> Design {
+  pushable([
+    (0, 100.0, 140.0, 0.0, none),
+    (1, 140.0, 245.0, radius, none),
+    (0, -40.0, 0.0, 0.0, none),
+    (3, -60.0, -40.0, 0.0, none),
+  ])
+}
+
+// The walls rise, and fold 3 closes the lid from tick 10. Fold 2 is the flap's.
+fn lid_first(flap: Fold) -> List<Fold> { [fold(0, 90), fold(2, 90), flap, fold(1, 90, 10)] }
+
+fn messages(design: Design, folds: [Fold]) -> List<Text> {
+  finished(design, folds).report().obstructions.map(stop => "{stop}")
+}
+
+const lid_stop = "fold 3 stopped at 72.0 degrees in tick 19"
+
+test "a lid that's closed before its flap is told to wait, whether or not the flap has begun" {
+  expect messages(lidded(), lid_first(fold(3, 90, each(u32(20), 14, 18))))
+    == ["{lid_stop}: panel 4 blocks panel 2, unless this fold comes after fold 2"]
+}
+
+test "a lid waits for the first of its flap's folds that's enough" {
+  expect messages(lidded(), lid_first(fold(3, 45, 20, 5)) + [fold(3, 90, 25, 5), fold(3, 95, 30)])
+    == ["{lid_stop}: panel 4 blocks panel 2, unless this fold comes after fold 4"]
+}
+
+test "a lid that fits in neither order isn't told to wait" {
+  expect messages(lidded(0.0), lid_first(fold(3, 90, 20)))
+    == ["{lid_stop}: panel 2 would pass through panel 4"]
+}
+
+// Wall 1 has a lid, 2, whose tuck, 3, goes inside wall 4.
+fn tucked() -> Design {
+  pushable([
+    (0, 100.0, 140.0, 0.0, none),
+    (1, 140.0, 237.0, 0.0, none),
+    (2, 237.0, 252.0, 0.0, none),
+    (0, -45.0, 0.0, 0.0, none),
+  ])
+}
+
+test "a lid that's closed before its tuck is bent is told to wait for it" {
+  folds = [fold(0, 90), fold(3, 90), fold(2, 90, 20)]
+  reason = "panel 4 blocks panel 3, unless this fold comes after fold 2"
+  expect messages(tucked(), folds + [fold(1, 90, 10)])[0]
+    == "fold 3 stopped at 81.0 degrees in tick 20: {reason}"
+  expect messages(tucked(), folds + [fold(1, 90, 30)]) == []
+}
+
 test "on board of 0.4, edges that were rounded 0.01 apart are the same" {
   var design = Design { ..strip([20, 10]), thickness: 0.4 }
   design.panels[1].outline = rectangle(20.01, 0.0, 10.0, 50.0)

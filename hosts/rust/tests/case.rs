@@ -153,6 +153,36 @@ fn closing_a_long_flap_first_is_the_wrong_order() {
     assert_eq!((first.fold, first.tick, first.angle), (6, 102, 33 * DEGREE));
 }
 
+/// Each obstruction as its fold, its tick and the end of its message.
+fn advice(stages: &[&[&str]]) -> Vec<(usize, i64, String)> {
+    let report = finished(&design(), &plan(stages, 120)).report().unwrap();
+    let stops = report.obstructions.iter().map(|stop| {
+        let message = stop.to_string();
+        let (_, order) = message.split_once("unless this fold comes ").unwrap();
+        (stop.fold, stop.tick, order.to_string())
+    });
+    let mut stops: Vec<_> = stops.collect();
+    stops.sort();
+    stops
+}
+
+#[test]
+fn flaps_are_told_to_come_before_or_after_each_other_and_not_before_their_walls() {
+    let [tab, walls, short, long] = STAGES;
+    assert_eq!(
+        advice(&[tab, walls, long, short]),
+        [6, 7].map(|fold| (fold, 102, "before fold 5".to_string()))
+    );
+    assert_eq!(
+        advice(&[tab, walls, &PANELS[panel("front flap")..]]),
+        [
+            (5, 61, "before fold 6".to_string()),
+            (6, 61, "after fold 5".to_string()),
+            (7, 62, "before fold 4".to_string())
+        ]
+    );
+}
+
 #[test]
 fn letting_go_before_the_glue_sets_misses_the_tab() {
     let run = |release| {
