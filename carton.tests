@@ -742,6 +742,28 @@ test "a lid that fits in neither order isn't told to wait" {
     == ["{lid_stop}: panel 2 would pass through panel 4"]
 }
 
+type Start = u32 where 10 <= it <= 40
+
+test "a lid is told to wait for its flap just when that would really close the tray" (
+  flap_start: Start,
+  flap_ticks: Pace,
+  flap_bend: Tens,
+  lid_start: Start,
+  lid_ticks: Pace,
+  has_room: Bool,
+) {
+  design = lidded(if has_room { 0.4 } else { 0.0 })
+  flap = fold(3, 80 + 10 * flap_bend, flap_start, flap_ticks)
+  others = [fold(0, 90), fold(2, 90), flap]
+  stop = finished(design, others + [fold(1, 90, lid_start, lid_ticks)])
+      .report().obstructions
+      .first_where(each => each.fold == 3)
+    else return
+
+  waited = finished(design, others + [fold(1, 90, flap_start + flap_ticks, lid_ticks)])
+  expect "{stop}".ends_with("after fold 2") == waited.report().obstructions.is_empty()
+}
+
 // Wall 1 has a lid, 2, whose tuck, 3, goes inside wall 4.
 fn tucked() -> Design {
   pushable([

@@ -13,3 +13,4 @@ mod slow;
 mod springs;
 mod stacks;
 mod vary;
+mod waits;

@@ -20,6 +20,13 @@ fn rivals(run: &Run, stop: &Obstruction) -> Vec<usize> {
     folds
 }
 
+/// Whether a fold swings the stopped fold's crease.
+pub fn carries(run: &Run, fold: usize, stop: &Obstruction) -> bool {
+    let (a, b) = run.shape.design.creases[run.folds[stop.fold].crease].panels;
+    let is_carried = |panel| run.shape.hangs_from(panel, run.folds[fold].crease);
+    is_carried(a) && is_carried(b)
+}
+
 /// The angles after each tick, from when both the stopped fold and its rival had begun, if the
 /// folds that hadn't arrived went on as planned, and the other creases were as they are.
 fn as_planned(run: &Run, stop: &Obstruction, rival: usize) -> Vec<Vec<f64>> {
@@ -73,7 +80,13 @@ fn swapped(run: &Run, stop: &Obstruction, rival: usize) -> Vec<Vec<f64>> {
 }
 
 /// Whether the stop's two panels collide on a route.
-fn collides(run: &Run, stop: &Obstruction, route: &[Vec<f64>], limits: Limits, count: u32) -> bool {
+pub fn collides(
+    run: &Run,
+    stop: &Obstruction,
+    route: &[Vec<f64>],
+    limits: Limits,
+    count: u32,
+) -> bool {
     let pair = Obstacle::named_by(run, stop);
     pair.is_met(run, &route[0], limits)
         || route
