@@ -15,6 +15,7 @@ None.
 9. A crease is pushed only while it's loose, only toward its limit and never past it, and every crease that's pushed is reported.
 10. Asking for a moment changes nothing: every later angle, stack and report is as it would have been.
 11. Each tick's moment 0 is the same as the moment 1 of the tick before.
+12. When I'm told that a fold should come after another, waiting really does clear those two panels.
 
 ## Other rules
 - A step is one tick, and a fold takes its whole step or none. A stopped fold never resumes, and holds its crease until it would have let go. Other folds carry on, and a later fold may turn that crease again.
@@ -30,7 +31,11 @@ None.
 - Creases that form a ring on the flat sheet are refused, as in a webbed corner. Rings that glue closes are fine.
 - If several folds bring two panels together, those that would collide by themselves are stopped. If none would, each that the others would collide without is spared, slowest first, and the rest are stopped. The same goes for tearing a bond, and for which springs are blocked. Panels that pushing would part don't count as colliding. Folds that squeeze a flap between them are judged together, so two that do both stop.
 - The library works out the right order, and the editor supplies none. Two folds are in the wrong order if their panels collide, and wouldn't the other way round.
-- A wrong order is judged on the two panels that collided, without springs or pushes, and not by running the whole plan again. So the swap that's suggested may still meet an obstruction. It names the most recent fold that could be put off to clear them. That fold, and those that have followed it on its crease, wait until the other unfinished folds have run to their targets. Creases at rest stay where they are.
+- A wrong order is judged on the two panels that collided, without springs or pushes, and not by running the whole plan again. So the order that's suggested may still meet an obstruction. Creases at rest stay where they are.
+- "Before" names the most recent fold that could be put off to clear the two panels. That fold, and those that have followed it on its crease, wait until the other unfinished folds have run to their targets.
+- "After" names a fold between the two panels that the stopped one could have waited for, unturned, and then turned alone. It has to be due to arrive after the stopped fold starts, and needn't have begun. The first to arrive that's enough is named, and on a tie the lowest number.
+- During that wait, each fold that's still due runs as planned, even if it was stopped, and what the stopped fold pushed is back where it was. A fold that has since arrived and sprung back counts where it is now.
+- If both would do, "before" is given, unless it names a fold that carries the stopped fold's crease.
 - Only panels collide. The curved board in a bend, and the machine's table and tools, aren't modeled.
 - A crease that's let go undoes up to `spring_back` of its last bend, so one that's unfolded doesn't stay quite flat.
 - A spring takes its whole step if that fits. Otherwise it ends the tick touching what's in its way, to within 1/40 of the thickness, and glue and stacks go by where it is. That isn't an obstruction.

@@ -48,9 +48,17 @@ hosts/rust/ is a small caller that folds a shipping case by two good plans, one 
 | `poses`, `crease_angles` | A 4 by 4 matrix for each panel, from the flat sheet to the carton, and each crease's angle |
 | `poses_at`, `crease_angles_at` | The same, at a moment from 0 to 1 of the latest tick |
 | `stackings` | Which panel lies on which, and by which faces |
-| `report` | Bonded joints, missed joints, pushed creases, and each stopped fold with its cause: `Collision`, `WrongOrder` or `Glued` |
+| `report` | Bonded joints, missed joints, pushed creases, and each stopped fold with its cause: `Collision`, `WrongOrder`, `TooSoon` or `Glued` |
 
 src/design.stet and src/report.stet describe every field, and so does `cargo doc`.
+
+## Folds in the wrong order
+
+A stopped fold is in the wrong order if another order would have cleared its two panels. `WrongOrder` names a fold that it should come before, and `TooSoon` one that it should wait for:
+
+    fold 3 stopped at 72.0 degrees in tick 19: panel 4 blocks panel 2, unless this fold comes after fold 2
+
+To follow that advice, leave the fold unturned until the other has arrived, and then turn it alone. Only the two panels are judged, without springs or pushes, so check either kind of advice by running the new plan.
 
 ## Showing a tick in slow motion
 
@@ -129,13 +137,13 @@ The proofs cover what each tick does with the geometry's answers, whatever those
 | Collisions and tears | Every move that a fold, a push or a spring makes has passed the search, for all the panels and every bond. The search runs in every tick, and what's proved is that no move gets around it | That the search misses nothing, and where a bond holds its patches |
 | Folds | A fold is at its target from when it's due until it lets go, unless it's reported as stopped. Once stopped, it leaves its crease as it was. No fold is stopped in a tick whose planned move passes the search. The formula for a fold's angle never overshoots | That a fold turns evenly from where its crease was, that what's found is really in the way, and which folds are stopped for it |
 | Pushes | A crease is only pushed if it has a push limit, and no fold or bond holds it. It ends up between where it was and that limit. The report lists each pushed crease once, and no other. The entry gives its first tick, its angle before that tick, a fold that was under way then, and the angle of its latest push | That a flap gives when it can, only while it's pressed and only as far as it has to, at nearly any pace. Which crease goes first, that the listed fold is one that pushed it, the list's order within a tick, and that a stopped fold's pushes are undone |
-| Obstructions | Each gives the tick that it happened in, a fold that had its crease then, and the angle that the crease kept. `Glued` names a joint that had already bonded. Later ticks don't change an obstruction, so the first stays the first | Which panels or which bonded joint it names, the order within a tick, and the finding of a wrong order |
+| Obstructions | Each gives the tick that it happened in, a fold that had its crease then, and the angle that the crease kept. `Glued` names a joint that had already bonded. Later ticks don't change an obstruction, so the first stays the first | Which panels or which bonded joint it names, the order within a tick, and the finding of a wrong order, including that a wait really clears its panels |
 | Glue | A joint bonds as soon as its patches have touched for its full count of ticks in a row, and no sooner. It stays bonded. The report gives that tick, or else lists the joint as missed, with its longest touch. Touch is only looked at between ticks, so a tab that lifts and comes back within one tick keeps its count | Nothing more |
 | Stacks | Two stacked panels keep their order, unless a crease between them turns and they're found to be unfolded. After a tick that changes any angle, each pair that's found stacked is listed, and no other is added. None is listed twice, or both ways round | Which of the two is on top |
 | Springs | A crease doesn't spring while a fold turns or holds it, or while a bond holds it. A spring goes toward its rest angle, never past it, and by no more than its rate in a tick | That the rest angle follows each fold and push. That a free spring takes its whole step or ends touching what's in its way, doesn't creep, and has no room left at the finish |
 | Moments | Just the numbers from 0 to 1 are accepted, and asking changes nothing. Moment 0 gives the angles and poses from before the tick, and moment 1 the present ones. In between, each crease's angle stays within the range that it covers in that tick, and a stopped fold's doesn't change. Before the first tick, every angle is 0 | That the creases keep in step between 0 and 1, so that no panel is shown inside another. That they move evenly and without a jump, and that the poses there go with the angles |
 
-Beside the examples in the .tests files, hosts/rust/tests/rules/ folds 14,000 random designs, less the quarter whose panels overlap when flat, and compares every tick with separate, plain geometry. They vary in thickness, base, outlines, patches and numbering, and 4,000 have push limits. Each rule is checked both ways: what's reported really happened, and what happened is reported. A wrong order's swap is tried on its two panels, without springs, so check a swap by running the new plan. carton.tests does that for a lid and a flap. The plain geometry samples moments of a step, so a brief graze can slip past it, and src/collision.tests has examples of those.
+Beside the examples in the .tests files, hosts/rust/tests/rules/ folds 14,000 random designs, less the quarter whose panels overlap when flat, and compares every tick with separate, plain geometry. They vary in thickness, base, outlines, patches and numbering, and 4,000 have push limits. Each rule is checked both ways: what's reported really happened, and what happened is reported. A wrong order's swap or wait is tried on its two panels, and carton.tests runs the new plan too, for a lid and a flap. The plain geometry samples moments of a step, so a brief graze can slip past it, and src/collision.tests has examples of those.
 
 One in twenty of those designs is also checked at 33 moments of each tick, pushes and all. slow/moments.sh does that for all of them.
 

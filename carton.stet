@@ -264,7 +264,7 @@ fn Folding.turn_folds(edit self, tick: Int) -> Step {
     }
 
     fold = @plan.holder(stop.crease, tick) else panic("only a fold was turning a crease")
-    cause = order.explain(@sheet, @plan, @angles, tick, fold, stop.cause)
+    cause = order.explain(@sheet, @plan, @push_log, @angles, tick, fold, stop.cause)
     @obstructions.push(Obstruction { fold, tick, angle: @angles[stop.crease], cause })
     @plan.stop(fold)
   }

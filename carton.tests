@@ -605,9 +605,9 @@ test "a flap that races its lid is told to precede the lid, and not a fold that 
   race = [fold(4, 90, 10, ticks: 1), fold(5, 90, 10, ticks: 1)]
   folding = finished(tray(), walls() + race + [fold(1, 90, 10)])
 
-  // The lid could instead be bent before its own wall is raised, and come down on the flap.
+  // The lid could be bent before its own wall is raised, but it only has to wait for the flap.
   expect folding.report().obstructions.map(stop => stop.cause)
-    == [:wrong_order(5, 6, 0), :wrong_order(6, 5, 4)]
+    == [:too_soon(5, 6, 5), :wrong_order(6, 5, 4)]
   expect first_cause(tray(), walls()[1..] + race + [fold(0, 90, 11)]) is none
 }
 
@@ -742,6 +742,19 @@ test "a lid that fits in neither order isn't told to wait" {
     == ["{lid_stop}: panel 2 would pass through panel 4"]
 }
 
+test "of two folds that arrive together, a lid waits for the one with the lower number" {
+  (flap, wall) = (fold(3, 90, 25, 5), fold(2, 90, 20))
+  (lower, higher) = each((flap, wall), (wall, flap))
+  folds = [fold(0, 90), fold(2, 89), fold(1, 90, 10), lower, higher]
+  expect first_cause(lidded(), folds) == :too_soon(2, 4, 3)
+}
+
+test "a lid isn't told to wait for a flap that has arrived, and sprung back into its way" {
+  var design = springy(lidded(), 3, 60)
+  design.creases[3].spring_rate = 60 * degree
+  expect first_cause(design, lid_first(fold(3, 90, 10, 2))) == :collision(2, 4)
+}
+
 type Start = u32 where 10 <= it <= 40
 
 test "a lid is told to wait for its flap just when that would really close the tray" (
@@ -780,6 +793,17 @@ test "a lid that's closed before its tuck is bent is told to wait for it" {
   expect messages(tucked(), folds + [fold(1, 90, 10)])[0]
     == "fold 3 stopped at 81.0 degrees in tick 20: {reason}"
   expect messages(tucked(), folds + [fold(1, 90, 30)]) == []
+}
+
+test "a wait is judged without what the stopped fold has pushed" {
+  // The straight tuck leans the far wall in, to where it would be in the bent tuck's way.
+  var design = tucked()
+  design.creases[3].push_limit = 100 * degree
+  folds = [fold(0, 90), fold(3, 91), fold(2, 90, 110)]
+  hasty = finished(design, folds + [fold(1, 90, 10, 90)])
+  expect hasty.degrees()[3] > 95
+  expect hasty.report().first_obstruction()?.cause == :too_soon(3, 4, 2)
+  expect first_cause(design, folds + [fold(1, 90, 120, 90)]) is none
 }
 
 test "on board of 0.4, edges that were rounded 0.01 apart are the same" {
@@ -906,7 +930,7 @@ fn after_tick(tick: Int, design: Design, folds: [Fold]) -> Folding {
 fn Folding.stops(self) -> List<(Size, Int, F64, Size, Size)> {
   @report().obstructions.map(stop => {
     (panel, blocker) = match stop.cause {
-      :collision(a, b) | :wrong_order(a, b, _) => (a, b)
+      :collision(a, b) | :wrong_order(a, b, _) | :too_soon(a, b, _) => (a, b)
       :glued(_) => panic("no bond is torn")
     }
 

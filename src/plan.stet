@@ -66,7 +66,10 @@ pub fn Plan.new(folds: [Fold], crease_count: Size) -> Plan fails DesignError {
 }
 
 // The last tick in which a fold has its crease.
-fn release(fold: Fold) -> Int { Int(fold.start) + fold.ticks + fold.hold }
+fn release(fold: Fold) -> Int { arrival(fold) + fold.hold }
+
+// The tick in which a fold is due to reach its target.
+pub fn arrival(fold: Fold) -> Int { Int(fold.start) + fold.ticks }
 
 pub spec fn Plan.is_holding(self, crease: Int, tick: Int) -> Bool {
   any fold in @folds { fold.crease == crease and is_active(fold, tick) }
@@ -146,6 +149,35 @@ pub fn Plan.unfinished(self, crease: Size, tick: Int) -> Size? {
 // Where a fold that has begun would have its crease at the end of a tick, if nothing stopped it.
 pub fn Plan.angle_if_clear(self, fold: Size, tick: Int) -> Angle {
   angle_after(@folds[fold], @start_angle(fold), max(tick - @folds[fold].start, 0))
+}
+
+// The folds of a crease that are due to arrive after this tick, in order of time.
+pub fn Plan.due_after(self, crease: Size, tick: Int) -> List<Size> {
+  @by_crease[crease].filter(fold => arrival(@folds[fold]) > tick)
+}
+
+// How a crease turns if nothing stops its folds, each of which begins where the last one ended.
+pub type Course { from: Angle, folds: List<Fold> }
+
+// A crease's course from the end of the tick `since`, given the angle that it had when a later tick
+// began. If it had come to rest by then, its latest fold is taken to end at that angle.
+pub fn Plan.course(self, crease: Size, since: Int, tick: Int, angle: Angle) -> Course {
+  due = @due_after(crease, since)
+  var folds = due.map(fold => @folds[fold])
+  latest = folds.find_last_where(fold => fold.start < tick)
+    else return Course { from: angle, folds }
+  if arrival(folds[latest]) < tick and @progress[due[latest]] is not :stopped(_) {
+    folds[latest].to = angle
+  }
+
+  Course { from: @start_angle(due[0]), folds }
+}
+
+// Where the crease is at the end of a tick.
+pub fn Course.angle_at(self, tick: Int) -> Angle {
+  latest = @folds.partition_point(fold => fold.start < tick) - 1
+  fold = @folds.get(latest) else return @from
+  angle_after(fold, if latest == 0 { @from } else { @folds[latest - 1].to }, tick - fold.start)
 }
 
 pub fn Plan.start_angle(self, fold: Size) -> Angle {

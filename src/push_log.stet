@@ -3,7 +3,11 @@
 import ./design { Angle }
 import ./report { Push }
 
-pub type PushLog { pub readonly pushes: List<Push> }
+pub type PushLog {
+  pub readonly pushes: List<Push>,
+  // Each fold's first push of each crease, by fold and crease.
+  firsts: Map<(Size, Size), Push> = Map(),
+}
   // A crease is listed once.
   claim every j, later in @pushes {
     every i in 0..j { @pushes[i].crease != later.crease }
@@ -21,11 +25,14 @@ pub fn PushLog.record(edit self, push: Push) {
 
   claim every i in old @pushes.size..@pushes.size { @pushes[i] == push }
 
+  _ = @firsts.get_or_insert((push.fold, push.crease), push)
   match @pushes.find_where(listed => listed.crease == push.crease) {
     some(index) => @pushes[index].to = push.to
     none => @pushes.push(push)
   }
 }
+
+pub fn PushLog.first_by(self, fold: Size, crease: Size) -> Push? { @firsts.get((fold, crease)) }
 
 // Whether it has this angle as a crease's latest push.
 pub spec fn PushLog.lists(self, crease: Int, to: Angle) -> Bool {

@@ -50,6 +50,9 @@ pub type Cause =
   // The same, but those two would have cleared each other had the fold that `should_precede` names
   // been put off until the folds that are under way, this one among them, were done.
   | wrong_order(panel: Size, blocker: Size, should_precede: Size)
+  // The other kind of wrong order. Those two would have cleared each other had this fold waited
+  // until the one that `should_follow` names had arrived, and then turned alone.
+  | too_soon(panel: Size, blocker: Size, should_follow: Size)
   // The fold would tear a bonded joint.
   | glued(joint: Size)
 
@@ -59,6 +62,8 @@ pub Obstruction is Shown {
       :collision(panel, blocker) => "panel {panel} would pass through panel {blocker}"
       :wrong_order(panel, blocker, other) =>
         "panel {blocker} blocks panel {panel}, unless this fold comes before fold {other}"
+      :too_soon(panel, blocker, other) =>
+        "panel {blocker} blocks panel {panel}, unless this fold comes after fold {other}"
       :glued(joint) => "it would tear joint {joint}"
     }
 

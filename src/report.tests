@@ -2,6 +2,7 @@ test "an obstruction's message names its fold, its angle, its tick and its cause
   (cause, reason) = each(
     (Cause.collision(5, 6), "panel 5 would pass through panel 6"),
     (Cause.wrong_order(5, 6, 2), "panel 6 blocks panel 5, unless this fold comes before fold 2"),
+    (Cause.too_soon(5, 6, 2), "panel 6 blocks panel 5, unless this fold comes after fold 2"),
     (Cause.glued(1), "it would tear joint 1"),
   )
   expect "{Obstruction { fold: 3, tick: 40, angle: -22_500_000, cause }}"

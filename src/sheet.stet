@@ -94,6 +94,15 @@ pub fn Sheet.path(self, from: Size, to: Size) -> List<Link> {
   inward + outward
 }
 
+// Whether turning one crease swings both panels of another.
+pub fn Sheet.carries(self, crease: Size, other: Size) -> Bool {
+  @hinges.any(
+    hung => hung is some(hinge)
+      and hinge.crease == other
+      and @path(hinge.parent, @base()).any(link => link.hinge.crease == crease)
+  )
+}
+
 fn cut_panels(design: Design, board: Board) -> List<Polygon> fails DesignError {
   var outlines = List<Polygon>()
   for index, panel in design.panels {

@@ -52,9 +52,9 @@ impl Obstacle {
 
     pub fn named_by(run: &Run, stop: &Obstruction) -> Obstacle {
         match stop.cause {
-            Cause::Collision { panel, blocker } | Cause::WrongOrder { panel, blocker, .. } => {
-                Obstacle::Panels(panel, blocker)
-            }
+            Cause::Collision { panel, blocker }
+            | Cause::WrongOrder { panel, blocker, .. }
+            | Cause::TooSoon { panel, blocker, .. } => Obstacle::Panels(panel, blocker),
             Cause::Glued { joint } => {
                 let mut bonds = run.report.bonded.iter();
                 let bond = bonds.find(|bond| bond.joint == joint && bond.tick < stop.tick);

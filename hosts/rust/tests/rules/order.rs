@@ -123,6 +123,18 @@ fn the_swap_that_a_wrong_order_suggests_is_what_clears_its_panels() {
     });
 }
 
+/// The start of the most recent swap that a wait may have been advised in place of.
+fn latest_carrier(run: &Run, stop: &Obstruction) -> Option<u32> {
+    let may_be_swapped = |&rival: &usize| {
+        let planned = as_planned(run, stop, rival);
+        carries(run, rival, stop)
+            && !collides(run, stop, &swapped(run, stop, rival), SURELY, 200)
+            && look_closely(|count| collides(run, stop, &planned, REALLY, count))
+    };
+    let carriers = rivals(run, stop).into_iter().filter(may_be_swapped);
+    carriers.map(|rival| run.folds[rival].start).max()
+}
+
 #[test]
 fn no_swap_is_overlooked_and_the_most_recent_is_suggested() {
     check_runs(|run| {
@@ -131,6 +143,7 @@ fn no_swap_is_overlooked_and_the_most_recent_is_suggested() {
             let suggested_start = match stop.cause {
                 Cause::Collision { .. } => None,
                 Cause::WrongOrder { should_precede, .. } => Some(run.folds[should_precede].start),
+                Cause::TooSoon { .. } => latest_carrier(run, stop),
                 Cause::Glued { .. } => continue,
             };
             let mut passed_over = rivals(run, stop);

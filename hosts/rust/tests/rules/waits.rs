@@ -11,8 +11,10 @@ fn arrival(fold: &Fold) -> u32 {
 
 /// The fold that a stop is told to come after.
 fn awaited(stop: &Obstruction) -> Option<usize> {
-    let message = stop.to_string();
-    message.split_once("comes after fold ")?.1.parse().ok()
+    match stop.cause {
+        Cause::TooSoon { should_follow, .. } => Some(should_follow),
+        _ => None,
+    }
 }
 
 /// The folds that it could wait for, in the order that they arrive and then by number.
