@@ -1,4 +1,4 @@
-import ./src/design { Crease, Face, Joint, Panel, Patch, Point, SpringRate, degree }
+import ./src/design { Crease, Face, Joint, Panel, Patch, Point, SpringRate, TickCount, degree }
 import ./src/report { Cause }
 import ./src/samples { rectangle, strip, tray }
 
@@ -1050,6 +1050,61 @@ test "a crease isn't pushed while a bond holds it" {
   design.joints[0].landing.outline = rectangle(80.0, 10.0, 10.0, 30.0)
   expect finished(design, folds).stops() == [(1, 60, 162.0, 2, 1)]
   expect finished(Design { ..design, joints: [] }, folds).stops() == []
+}
+
+// The back of a springy tab, 1, is glued to the back of panel 2. Panel 3 carries panel 4, which
+// can flick the tab open in passing.
+fn flicked_tab(ticks: TickCount = 5) -> Design {
+  tab = Patch { panel: 1, face: :back, outline: rectangle(105.0, 81.0, 10.0, 8.0) }
+  landing = Patch { panel: 2, face: :back, outline: rectangle(-35.0, 81.0, 10.0, 8.0) }
+  outlines = [
+    rectangle(40.0, 0.0, 60.0, 90.0),
+    rectangle(100.0, 80.0, 70.0, 10.0),
+    rectangle(-40.0, 60.0, 80.0, 30.0),
+    rectangle(-100.0, 0.0, 140.0, 50.0),
+    rectangle(-90.0, 50.0, 30.0, 35.0),
+  ]
+
+  var design = Design {
+    thickness: 0.4,
+    panels: outlines.map(outline => Panel { outline }),
+    creases: [(0, 1), (0, 2), (0, 3), (3, 4)].map(panels => Crease { panels }),
+    joints: [Joint { tab, landing, ticks }],
+  }
+
+  design.creases[0].push_limit = 90 * degree
+  design.creases[0].spring_rate = 30 * degree
+  springy(design, 0, 30)
+}
+
+// The patches touch from the end of tick 1.
+fn flicking(start: u32 = 3, ticks: u32 = 1) -> List<Fold> {
+  [fold(1, -180, ticks: 1), fold(2, -180, ticks: 1), fold(3, -90, start, ticks)]
+}
+
+test "glue starts its count again if its tab is pushed open, though it's back within the tick" {
+  flicked = after_tick(4, flicked_tab(), flicking())
+  expect flicked.degrees()[0] == 0 and flicked.pushes() == [(0, 2, 4, 0.0)]
+  expect 24_250_000 < flicked.report().pushes[0].to < 24_350_000
+
+  (ticks, tick) = each((1, 9), (4, 10))
+  expect finished(flicked_tab(), flicking(3, u32(ticks))).report().bonded
+    == [BondedJoint { joint: 0, tick }]
+}
+
+test "a tab's longest touch doesn't run through a tick that pushed it open" {
+  (tick, longest_touch) = each((4, 2), (6, 2), (7, 3))
+  expect after_tick(tick, flicked_tab(), flicking()).report().missed
+    == [MissedJoint { joint: 0, longest_touch }]
+}
+
+test "ticks that press a hem closer to its glue still count" {
+  var design = pushable([(0, 100.0, 120.0, 0.0, 180), (0, -98.0, 0.0, 1.5, none)])
+  tab = Patch { panel: 1, face: :front, outline: rectangle(102.0, 0.0, 16.0, 50.0) }
+  landing = Patch { panel: 0, face: :front, outline: rectangle(82.0, 0.0, 16.0, 50.0) }
+  (design.thickness, design.joints) = (3.0, [Joint { tab, landing, ticks: 5 }])
+  report = finished(design, [fold(0, 150, ticks: 1), fold(1, 180, 1, 1000)]).report()
+  expect report.bonded == [BondedJoint { joint: 0, tick: 1003 }] and report.obstructions == []
 }
 
 test "a crease isn't pushed while a stopped fold holds it" {
