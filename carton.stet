@@ -139,6 +139,13 @@ export fn Folding.step(edit self) {
     @seams[i].is_after_observing(seam, @sheet.board, @sheet.place(@angles))
   }
 
+  // Glue never counts a tick whose pushes left its patches apart.
+  claim every i, seam in old @seams {
+    if not seam.is_bonded() and (old self).is_pushed_apart(seam, @folded, @ticks_done) {
+      @seams[i].cure.has_no_count()
+    }
+  }
+
   // Stacked pairs keep their order until they're unfolded, and new ones are listed as they meet.
   claim @layers.keeps_order_of(old @layers, @sheet, old @angles, @folded, @angles)
   claim if @angles == old @angles {
@@ -196,6 +203,13 @@ spec fn Folding.may_push(self, crease: Size, to: Angle) -> Bool {
 // Whether the folds' move to these angles turns a crease that no fold has.
 spec fn Folding.is_pushed(self, crease: Int, folded: [Angle], tick: Int) -> Bool {
   folded.get(crease) != @angles.get(crease) and not @plan.is_holding(crease, tick)
+}
+
+// Whether the folds' move to these angles pushes a crease between a joint's two panels, and ends
+// with its patches apart.
+spec fn Folding.is_pushed_apart(self, seam: Seam, folded: [Angle], tick: Int) -> Bool {
+  any crease in seam.creases(@sheet) { @is_pushed(crease, folded, tick) }
+    and not seam.is_touching(@sheet.board, @sheet.place(folded))
 }
 
 // Whether `log` is its own log once this tick's pushes have been added. An entry only changes by

@@ -54,6 +54,9 @@ pub fn Cure.observe(edit self, is_touching: Bool, tick: Int) {
   if @bonded_at is none and @streak > @needed { @bonded_at = tick }
 }
 
+// Whether it hasn't bonded, and has its full count of ticks still to go.
+pub spec fn Cure.has_no_count(self) -> Bool { @bonded_at is none and @streak <= 1 }
+
 // Whether it will bond if nothing moves.
 pub fn Cure.is_under_way(self) -> Bool { @bonded_at is none and @streak > 0 }
 

@@ -56,6 +56,11 @@ fn surface(sheet: Sheet, patch: Patch, joint: Size) -> Surface fails DesignError
 
 pub fn Seam.is_bonded(self) -> Bool { @cure.bonded_at is not none }
 
+// The creases between its two panels.
+pub fn Seam.creases(self, sheet: Sheet) -> List<Size> {
+  sheet.path(@landing.panel, @tab.panel).map(link => link.hinge.crease)
+}
+
 // Whether glue could bridge the patches.
 pub fn Seam.is_touching(self, board: Board, placements: [Placement]) -> Bool {
   contact.facing(board, @landing, @tab, placements) is some(facing)

@@ -37,12 +37,19 @@ fn glue_bonds_only_after_a_full_touch_and_then_holds() {
 
 /// For the end of each tick, how many whole ticks the patches have touched for, if they touch.
 fn touch_lengths(run: &Run, Joint { tab, landing, .. }: &Joint) -> Vec<Option<usize>> {
+    let is_touching = |degrees: &[f64]| {
+        let gaps = run.shape.gaps(degrees, tab, landing, 5.0);
+        gaps.is_some_and(|(_, widest)| widest <= 0.25 + ROUNDING)
+    };
     let mut length = None;
     let mut lengths = Vec::new();
-    for frame in &run.frames {
-        let gaps = run.shape.gaps(&frame.degrees, tab, landing, 5.0);
-        let is_touching = gaps.is_some_and(|(_, widest)| widest <= 0.25 + ROUNDING);
-        length = is_touching.then(|| length.map_or(0, |ticks| ticks + 1));
+    for (tick, frame) in run.frames.iter().enumerate() {
+        let mut between = run.shape.between(tab.panel, landing.panel);
+        let is_pushed = tick > 0 && between.any(|crease| run.pushed_to(crease, tick).is_some());
+        if is_pushed && !is_touching(&run.pushed(tick)) {
+            length = None;
+        }
+        length = is_touching(&frame.degrees).then(|| length.map_or(0, |ticks| ticks + 1));
         lengths.push(length);
     }
     lengths
