@@ -16,6 +16,7 @@ None.
 10. Asking for a moment changes nothing: every later angle, stack and report is as it would have been.
 11. Each tick's moment 0 is the same as the moment 1 of the tick before.
 12. When I'm told that a fold should come after another, waiting really does clear those two panels.
+13. Glue never counts a tick whose pushes left its patches apart.
 
 ## Other rules
 - A step is one tick, and a fold takes its whole step or none. A stopped fold never resumes, and holds its crease until it would have let go. Other folds carry on, and a later fold may turn that crease again.
@@ -47,7 +48,7 @@ None.
 - Within their share, the folds turn together at an even speed, to within a few millionths of a degree, even while they push. A fold that's stopped in the tick doesn't move in it. A single spring turns evenly to where it ends the tick, even if it's blocked there.
 - A moment's angles are rounded to the nearest millionth of a degree. Its poses aren't rounded, since that could take one very long panel into another.
 - A moment costs about what the present poses do, however much was pushed in its tick.
-- Only the two patches of one joint bond. They touch if they overlap at all, are within 5 degrees of parallel, and glue can bridge the whole overlap. A tick counts if they touch at its start and its end, so a `hold` of n ticks sets a glue of n ticks.
+- Only the two patches of one joint bond. They touch if they overlap at all, are within 5 degrees of parallel, and glue can bridge the whole overlap. A tick counts if they touch at its start and its end, so a `hold` of n ticks sets a glue of n ticks. If it pushes a crease between their panels, they also have to touch once its folds and pushes are done, before any spring moves. Otherwise the count starts again, and so does the longest touch.
 - A bond holds just where its two patches overlapped, and its stretch is measured there.
 - A bond stops every crease between its two panels from springing. Folds may still turn those creases together, as when a tube that was glued flat is opened out, but the plan has to turn each of them.
 - Two panels become stacked when they come close within 30 degrees of parallel. They're unfolded when they tilt past that or stop overlapping, or when a fold or a push widens the gap between them beyond what a stack allows. Springing a little apart isn't unfolding, and nor is being pressed back.

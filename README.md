@@ -94,6 +94,8 @@ A push isn't an obstruction. Each crease that has had one is in `report.pushes`,
 
     crease 5 was pushed from 82.0 to 90.0 degrees, first by fold 6 in tick 105
 
+A push that parts a joint's patches starts its count again, even if the tab springs back in the same tick. Glue is only looked at when a tick ends and, if it pushed a crease between the joint's panels, once its folds and pushes are done. So a tab that lifts and comes back at any other time within one tick keeps its count.
+
 A fold's pace only matters within the tolerances below. But a corner that's caught by between 1/40 and 1/20 of the thickness may jam at one pace and get by at another, and a flap that's met nearly end on swings a long way for a tolerance.
 
 ## Drawing for thick board
@@ -138,7 +140,7 @@ The proofs cover what each tick does with the geometry's answers, whatever those
 | Folds | A fold is at its target from when it's due until it lets go, unless it's reported as stopped. Once stopped, it leaves its crease as it was. No fold is stopped in a tick whose planned move passes the search. The formula for a fold's angle never overshoots | That a fold turns evenly from where its crease was, that what's found is really in the way, and which folds are stopped for it |
 | Pushes | A crease is only pushed if it has a push limit, and no fold or bond holds it. It ends up between where it was and that limit. The report lists each pushed crease once, and no other. The entry gives its first tick, its angle before that tick, a fold that was under way then, and the angle of its latest push | That a flap gives when it can, only while it's pressed and only as far as it has to, at nearly any pace. Which crease goes first, that the listed fold is one that pushed it, the list's order within a tick, and that a stopped fold's pushes are undone |
 | Obstructions | Each gives the tick that it happened in, a fold that had its crease then, and the angle that the crease kept. `Glued` names a joint that had already bonded. Later ticks don't change an obstruction, so the first stays the first | Which panels or which bonded joint it names, the order within a tick, and the finding of a wrong order, including that a wait really clears its panels |
-| Glue | A joint bonds as soon as its patches have touched for its full count of ticks in a row, and no sooner. It stays bonded. The report gives that tick, or else lists the joint as missed, with its longest touch. Touch is only looked at between ticks, so a tab that lifts and comes back within one tick keeps its count | Nothing more |
+| Glue | A joint bonds as soon as its patches have touched for its full count of ticks in a row, and no sooner. It stays bonded. The report gives that tick, or else lists the joint as missed, with its longest touch. A tick whose pushes leave the patches apart doesn't count, and the count starts again | Nothing more |
 | Stacks | Two stacked panels keep their order, unless a crease between them turns and they're found to be unfolded. After a tick that changes any angle, each pair that's found stacked is listed, and no other is added. None is listed twice, or both ways round | Which of the two is on top |
 | Springs | A crease doesn't spring while a fold turns or holds it, or while a bond holds it. A spring goes toward its rest angle, never past it, and by no more than its rate in a tick | That the rest angle follows each fold and push. That a free spring takes its whole step or ends touching what's in its way, doesn't creep, and has no room left at the finish |
 | Moments | Just the numbers from 0 to 1 are accepted, and asking changes nothing. Moment 0 gives the angles and poses from before the tick, and moment 1 the present ones. In between, each crease's angle stays within the range that it covers in that tick, and a stopped fold's doesn't change. Before the first tick, every angle is 0 | That the creases keep in step between 0 and 1, so that no panel is shown inside another. That they move evenly and without a jump, and that the poses there go with the angles |

@@ -134,9 +134,15 @@ export fn Folding.step(edit self) {
   claim (old self).is_logged(@push_log, @folded, @ticks_done)
 
   // Each joint that hasn't bonded is observed just once, at the angles that the tick ends with.
+  // Only a push can break its touch before then.
   claim @ticks_done == old @ticks_done + 1 and identical(@sheet, old @sheet)
   claim every i, seam in old @seams {
-    @seams[i].is_after_observing(seam, @sheet.board, @sheet.place(@angles))
+    @seams[i].is_after_observing(
+      seam,
+      @sheet.board,
+      @sheet.place(@angles),
+      (old self).is_pushed_apart(seam, @folded, @ticks_done),
+    )
   }
 
   // Glue never counts a tick whose pushes left its patches apart.
@@ -159,12 +165,13 @@ export fn Folding.step(edit self) {
   folded = moved.route[moved.route.size - 1]
   for crease, angle in folded { @springs[crease].bend_to(angle) }
   @folded = proof_only(folded)
+  parted = @pushed_apart(folded, tick)
   route = @springs_route(folded, tick)
   @timeline = Timeline.new(moved, route)
   sprung = route[route.size - 1]
 
   placements = @sheet.place(sprung)
-  for edit seam in @seams { seam.observe(@sheet, placements, tick) }
+  for i, edit seam in @seams { seam.observe(@sheet, placements, parted[i], tick) }
   @ticks_done = tick
   if sprung == @angles { return }
 
@@ -299,6 +306,31 @@ fn Folding.report_pushes(edit self, presses: [Press], reached: [Angle], tick: In
     fold = @plan.holder(press.pusher, tick) else panic("only folds push")
     @push_log.record(Push { crease, fold, tick, from, to })
   }
+}
+
+// For each joint, whether this tick's pushes have left its patches apart, before any spring moves.
+fn Folding.pushed_apart(self, folded: [Angle], tick: Int) -> List<Bool> {
+  require folded.size == @angles.size
+
+  claim result.size == @seams.size
+  claim every i, seam in @seams { result[i] == @is_pushed_apart(seam, folded, tick) }
+
+  var pushed = Set<Size>()
+  for crease, angle in folded {
+    invariant every other: Size {
+      pushed.has(other) == (other < crease and @is_pushed(other, folded, tick))
+    }
+
+    if angle != @angles[crease] and @plan.holder(crease, tick) is none { pushed.add(crease) }
+  }
+
+  if pushed.is_empty() { return List.filled(@seams.size, false) }
+
+  placements = @sheet.place(folded)
+  @seams.map(seam => {
+    seam.creases(@sheet).any(crease => pushed.has(crease))
+      and not seam.is_touching(@sheet.board, placements)
+  })
 }
 
 fn Folding.loose(self, tick: Int) -> Loose {

@@ -1,4 +1,4 @@
-import ./src/design { Crease, Face, Joint, Panel, Patch, Point, SpringRate, TickCount, degree }
+import ./src/design { Crease, Face, Joint, Panel, Patch, Point, SpringRate, degree }
 import ./src/report { Cause }
 import ./src/samples { rectangle, strip, tray }
 
@@ -1054,7 +1054,7 @@ test "a crease isn't pushed while a bond holds it" {
 
 // The back of a springy tab, 1, is glued to the back of panel 2. Panel 3 carries panel 4, which
 // can flick the tab open in passing.
-fn flicked_tab(ticks: TickCount = 5) -> Design {
+fn flicked_tab() -> Design {
   tab = Patch { panel: 1, face: :back, outline: rectangle(105.0, 81.0, 10.0, 8.0) }
   landing = Patch { panel: 2, face: :back, outline: rectangle(-35.0, 81.0, 10.0, 8.0) }
   outlines = [
@@ -1069,7 +1069,7 @@ fn flicked_tab(ticks: TickCount = 5) -> Design {
     thickness: 0.4,
     panels: outlines.map(outline => Panel { outline }),
     creases: [(0, 1), (0, 2), (0, 3), (3, 4)].map(panels => Crease { panels }),
-    joints: [Joint { tab, landing, ticks }],
+    joints: [Joint { tab, landing, ticks: 5 }],
   }
 
   design.creases[0].push_limit = 90 * degree
@@ -1096,6 +1096,11 @@ test "a tab's longest touch doesn't run through a tick that pushed it open" {
   (tick, longest_touch) = each((4, 2), (6, 2), (7, 3))
   expect after_tick(tick, flicked_tab(), flicking()).report().missed
     == [MissedJoint { joint: 0, longest_touch }]
+}
+
+test "a tab that's pushed open in the tick that would have bonded it starts again" {
+  expect finished(flicked_tab(), flicking(5)).report().bonded
+    == [BondedJoint { joint: 0, tick: 11 }]
 }
 
 test "ticks that press a hem closer to its glue still count" {

@@ -3,7 +3,7 @@
 import ./board { Board }
 import ./bond { Bond }
 import ./contact { Surface }
-import ./cure { Cure }
+import ./cure { Cure, Touch }
 import ./design { DesignError, Joint, Patch }
 import ./hinge { Placement }
 import ./sheet { Sheet }
@@ -68,6 +68,12 @@ pub fn Seam.is_touching(self, board: Board, placements: [Placement]) -> Bool {
     and facing.widest_gap <= board.glue_film()
 }
 
+// How the patches end a tick, at these placements.
+pub fn Seam.touch(self, board: Board, placements: [Placement], was_parted: Bool) -> Touch {
+  if not @is_touching(board, placements) { return :apart }
+  if was_parted { :rejoined } else { :touching }
+}
+
 // Whether its cure has counted each of this many ticks, or else has no more need to.
 pub spec fn Seam.is_up_to(self, tick: Int) -> Bool {
   @cure.touches.size == tick or (@cure.bonded_at is not none and @cure.touches.size < tick)
@@ -79,6 +85,7 @@ pub spec fn Seam.is_after_observing(
   before: Seam,
   board: Board,
   placements: [Placement],
+  was_parted: Bool,
 ) -> Bool {
   if before.cure.bonded_at is not none { return identical(self, before) }
 
@@ -86,19 +93,19 @@ pub spec fn Seam.is_after_observing(
     and identical(@tab, before.tab)
     and identical(@landing, before.landing)
     and @cure.needed == before.cure.needed
-    and @cure.touches == before.cure.touches + [before.is_touching(board, placements)]
+    and @cure.touches == before.cure.touches + [before.touch(board, placements, was_parted)]
 }
 
-// Call this at the end of every tick.
-pub fn Seam.observe(edit self, sheet: Sheet, placements: [Placement], tick: Int) {
+// Call this at the end of every tick, and say whether its pushes had left the patches apart.
+pub fn Seam.observe(edit self, sheet: Sheet, placements: [Placement], was_parted: Bool, tick: Int) {
   proved require @is_up_to(tick - 1)
 
   // A bond is never undone, or made again somewhere else.
   claim if old @bond is not none { identical(self, old self) }
-  claim @is_after_observing(old self, sheet.board, placements) and @is_up_to(tick)
+  claim @is_after_observing(old self, sheet.board, placements, was_parted) and @is_up_to(tick)
 
   if @is_bonded() { return }
 
-  @cure.observe(@is_touching(sheet.board, placements), tick)
+  @cure.observe(@touch(sheet.board, placements, was_parted), tick)
   if @cure.bonded_at is not none { @bond = Bond.new(sheet, @joint, @landing, @tab, placements) }
 }
