@@ -812,6 +812,47 @@ test "on board of 0.4, edges that were rounded 0.01 apart are the same" {
   expect Folding.new(design, []) succeeds
 }
 
+// A base of 100 by 100 and one flap, on board of 0.4.
+fn square_with(flap: [(F64, F64)]) -> Design {
+  var design = Design { ..strip([100, 50]), thickness: 0.4 }
+  design.panels[0].outline = rectangle(0.0, 0.0, 100.0, 100.0)
+  design.panels[1].outline = flap.map(((x, y)) => Point { x, y })
+  design
+}
+
+// Turns a design about the origin, and rounds its corners to 0.01 as the editor does.
+fn turned_and_rounded(take design: Design, degrees: Int) -> Design {
+  (sin, cos) = (F64(degrees).to_radians().sin(), F64(degrees).to_radians().cos())
+  for edit panel in design.panels {
+    for edit corner in panel.outline {
+      (x, y) = (corner.x * cos - corner.y * sin, corner.x * sin + corner.y * cos)
+      corner = Point { x: (x * 100.0).round() / 100.0, y: (y * 100.0).round() / 100.0 }
+    }
+  }
+
+  design
+}
+
+test "a flap that shares half of an edge folds, however the sheet is turned before it's rounded" {
+  design = square_with([(100, 50), (150, 50), (150, 150), (100, 150)])
+  expect turned_and_rounded(design, 10).panels[1].outline.map(corner => (corner.x, corner.y))
+    == [(89.8, 66.61), (139.04, 75.29), (121.67, 173.77), (72.43, 165.09)]
+
+  for degrees in 0..360 {
+    expect finished(turned_and_rounded(design, degrees), [fold(0, 90)]).degrees() == [90]
+  }
+}
+
+test "a flap that leans away from an edge, or only meets its corner, is refused" {
+  leaning = square_with([(100, 50), (150, 50), (150, 150), (100.1, 150)])
+  cornered = square_with([(100, 100), (150, 100), (150, 150), (100, 150)])
+  for degrees in 0..360 {
+    for design in [leaning, cornered] {
+      expect Folding.new(turned_and_rounded(design, degrees), []) fails :no_shared_edge(0)
+    }
+  }
+}
+
 test "a lid that overlaps its flap by just a fortieth of the thickness closes" {
   var design = tray()
   design.creases[4].radius = 0.975
