@@ -29,6 +29,7 @@ None.
 - If pushing can't clear a fold's whole step, the fold is stopped, and all that only it would have pushed in that tick stays where it was. The obstruction names the panel that the fold carries and the one that it met, even if the jam is farther on.
 - A push bends a crease as a fold does, so it springs back as soon as there's room, even in the same tick. Glue and stacks go by where a pushed flap is.
 - The report lists each pushed crease once, in order of first tick and then of crease. It gives that tick, a fold that was pushing it then, its angle before that tick, and its angle after its latest push, before it sprang back.
+- Two panels share an edge if their edges are within 1/40 of the thickness all along the part that they share, however far either runs on. That part has to be longer than 1/40, or it's only a corner.
 - Creases that form a ring on the flat sheet are refused, as in a webbed corner. Rings that glue closes are fine.
 - If several folds bring two panels together, those that would collide by themselves are stopped. If none would, each that the others would collide without is spared, slowest first, and the rest are stopped. The same goes for tearing a bond, and for which springs are blocked. Panels that pushing would part don't count as colliding. Folds that squeeze a flap between them are judged together, so two that do both stop.
 - The library works out the right order, and the editor supplies none. Two folds are in the wrong order if their panels collide, and wouldn't the other way round.

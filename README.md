@@ -108,7 +108,7 @@ Panels are solid, so a design needs the allowances that real board does. Each cr
 
 | Share of the thickness | Meaning |
 |-|-|
-| 1/40 | Edges this close are the same, and panels that overlap by no more only touch. A blocked spring ends this close to what's in its way, and a pushed flap to what pushes it |
+| 1/40 | Edges this close all along the part that they share are the same, and panels that overlap by no more only touch. A blocked spring ends this close to what's in its way, and a pushed flap to what pushes it |
 | 1/20 | Panels never overlap by more, even partway through a tick |
 | 1/4 | The widest gap that glue bridges, and how far a bond may stretch |
 | 1/2 | A push whose line passes this close to a crease's axis meets its flap end on |

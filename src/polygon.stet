@@ -13,6 +13,18 @@ pub fn Edge.end(self) -> Vec2 { @start + @direction * @length }
 // How far a point is to the polygon's side of the edge's line. It's negative on the other side.
 pub fn Edge.depth(self, point: Vec2) -> F64 { @direction.cross(point - @start) }
 
+// The length of the part that it shares with an edge that runs the same way, if the two are within
+// `tolerance` all along that part. Either may stray beyond it.
+fn Edge.length_beside(self, other: Edge, tolerance: F64) -> F64? {
+  (first, last) = (@direction.dot(other.start - @start), @direction.dot(other.end() - @start))
+  (low, high) = (max(first, 0.0), min(last, @length))
+  is_beside = low < high and [low, high].all(along => {
+    @depth(other.start.mix(other.end(), (along - first) / (last - first))).abs() <= tolerance
+  })
+
+  if is_beside { high - low } else { none }
+}
+
 // A convex polygon, whose edges run counterclockwise.
 pub type Polygon { pub readonly edges: List<Edge> }
 
@@ -64,10 +76,7 @@ pub fn Polygon.shared_edge(self, other: Polygon, tolerance: F64) -> Edge? {
       // Rounding tilts a short edge more, so the longer one gives the line.
       theirs = Edge { start: edge.end(), direction: -edge.direction, length: edge.length }
       (long, short) = if ours.length >= theirs.length { (ours, theirs) } else { (theirs, ours) }
-      if [short.start, short.end()].any(end => long.depth(end).abs() > tolerance) { continue }
-
-      offset = long.direction.dot(short.start - long.start)
-      shared = min(offset + short.length, long.length) - max(offset, 0.0)
+      shared = long.length_beside(short, tolerance) else continue
       if shared > longest { (best, longest) = (long, shared) }
     }
   }
