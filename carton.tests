@@ -588,6 +588,44 @@ test "a flap that's flipped in one tick changes faces" {
     == [Stacking { upper: 1, upper_face: :back, lower: 0, lower_face: :back }]
 }
 
+// Wall 1 has a lid, 2, with a springy lip, 3. Both close over the flap, 5, of wall 4.
+fn lipped(flap_end: F64) -> Design {
+  design = pushable([
+    (0, 100.0, 140.0, 0.0, none),
+    (1, 140.0, 200.0, 0.4, none),
+    (2, 200.0, 220.0, 0.0, none),
+    (0, -40.0, 0.0, 0.0, none),
+    (4, flap_end, -40.0, 0.0, none),
+  ])
+  springy(design, 2, 8)
+}
+
+// The same, but the flap is shorter and has a tip, 6.
+fn lipped_and_tipped() -> Design {
+  var design = lipped(-90.0)
+  design.panels.push(Panel { outline: rectangle(-92.0, 0.0, 2.0, 50.0) })
+  design.creases.push(Crease { panels: (5, 6) })
+  design
+}
+
+// The lip is bent back and flattened, which leaves it at -8 degrees. The lid closes last.
+fn closing_lipped() -> List<Fold> {
+  creasing = [fold(2, -90, 0, 5), fold(2, 0, 5, 5)]
+  creasing[..] + [fold(0, 90, 20), fold(3, 90, 20), fold(4, 90, 30), fold(1, 90, 40)]
+}
+
+test "a lip that rests a little bent back lies on the flap, as its lid does" {
+  folding = finished(lipped(-110.0), closing_lipped())
+  expect folding.degrees()[2] == -8
+  expect folding.stackings()
+    == [2, 3].map(upper => Stacking { upper, upper_face: :front, lower: 5, lower_face: :back })
+}
+
+test "a tip that rests a little bent back lies under the lid, as its flap does" {
+  folds = closing_lipped() + [Fold { ..fold(5, 0, ticks: 1), to: -degree / 5 }]
+  expect finished(lipped_and_tipped(), folds).order().sorted() == [(2, 5), (2, 6), (3, 5)]
+}
+
 fn first_cause(design: Design, folds: [Fold]) -> Cause? {
   finished(design, folds).report().first_obstruction()?.cause
 }
