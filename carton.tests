@@ -626,6 +626,37 @@ test "a tip that rests a little bent back lies under the lid, as its flap does" 
   expect finished(lipped_and_tipped(), folds).order().sorted() == [(2, 5), (2, 6), (3, 5)]
 }
 
+type SlightBend = Int where -30 <= it <= 30
+type PanelNumber = Int where 0 <= it <= 6
+
+// A panel's number, once two panels have traded theirs.
+fn traded(panel: Size, pair: (Size, Size)) -> Size {
+  if panel == pair.0 { pair.1 } else if panel == pair.1 { pair.0 } else { panel }
+}
+
+test "all of a lid is over all of its flap, however its ends are bent and its panels numbered" (
+  lip: SlightBend,
+  tip: SlightBend,
+  pair: (PanelNumber, PanelNumber),
+) {
+  var design = springy(lipped_and_tipped(), 2, 0)
+  design.panels.swap(pair.0, pair.1)
+  design.base = traded(0, pair)
+  for edit crease in design.creases {
+    crease.panels = (traded(crease.panels.0, pair), traded(crease.panels.1, pair))
+  }
+
+  // The lid comes down slowly, as far as the bends let it.
+  bends = [fold(2, lip), fold(5, tip), fold(0, 90), fold(3, 90), fold(4, 90, 10)]
+  stacks = finished(design, bends[..] + [fold(1, 70, 20), fold(1, 90, 30, 200)]).order()
+
+  // A steep tip may prop it up at more than 30 degrees from parallel.
+  expect tip < -25 or not stacks.is_empty()
+  for (upper, lower) in stacks {
+    expect traded(upper, pair) is 2 | 3 and traded(lower, pair) is 5 | 6
+  }
+}
+
 fn first_cause(design: Design, folds: [Fold]) -> Cause? {
   finished(design, folds).report().first_obstruction()?.cause
 }

@@ -63,14 +63,23 @@ fn is_close(gap: f64) -> bool {
 }
 
 /// The upper panel is the one that's folded toward the other. Failing that, it's one that's folded
-/// at all, and then the one with the higher number.
+/// at all, and then the one with the higher number. A bend of up to 30 degrees is as good as flat,
+/// unless there's no sharper one between the two, and then each panel's are added up.
 fn is_right_way_up(shape: &Shape, degrees: &[f64], pair: Stacking) -> bool {
+    let is_sharp = |bend: &f64| bend.abs() > 30.0;
+    let mut between = shape.between(pair.upper, pair.lower);
+    let has_fold = between.any(|crease| is_sharp(&degrees[crease]));
     let rank = |panel, face, other| {
-        let nearest_bend = shape
+        let mut bends = shape
             .between(panel, other)
-            .find(|&crease| shape.hangs_from(panel, crease) && degrees[crease] != 0.0);
-        let is_toward = nearest_bend.map(|crease| degrees[crease] * outward(face) > 0.0);
-        (is_toward, panel)
+            .filter(|&crease| shape.hangs_from(panel, crease) && degrees[crease] != 0.0)
+            .map(|crease| degrees[crease] * outward(face));
+        let bend = if has_fold {
+            bends.find(is_sharp)
+        } else {
+            bends.reduce(|sum, bend| sum + bend)
+        };
+        (bend.map(|bend| bend > ROUNDING), panel)
     };
     rank(pair.upper, pair.upper_face, pair.lower) > rank(pair.lower, pair.lower_face, pair.upper)
 }
