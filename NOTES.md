@@ -54,5 +54,6 @@ None.
 - A bond stops every crease between its two panels from springing. Folds may still turn those creases together, as when a tube that was glued flat is opened out, but the plan has to turn each of them.
 - Two panels become stacked when they come close within 30 degrees of parallel. They're unfolded when they tilt past that or stop overlapping, or when a fold or a push widens the gap between them beyond what a stack allows. Springing a little apart isn't unfolding, and nor is being pressed back.
 - If one of two stacked panels hangs from the other, it's the upper, so the base never is, even as a box's outer flap. The faces tell the editor which side a flap lies on. If neither hangs from the other, the upper is the one that's folded toward the other. If they were both folded toward each other, or both away, the one with the higher number is called the upper.
+- In telling upper from lower, a crease within 30 degrees of flat counts as flat. README.md has the rule for two panels with no sharper crease between them.
 - A length or a tilt that's exactly at one of these limits, or one of README.md's, is within it. Rounding never decides, so carrying two panels together doesn't break their touch or their stack.
 - The thickness has to be from 1e-9 to 1e9, and coordinates and radii within 1e7 thicknesses, so that rounding stays far below the tolerances.

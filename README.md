@@ -98,6 +98,10 @@ A push that parts a joint's patches starts its count again, even if the tab spri
 
 A fold's pace only matters within the tolerances below. But a corner that's caught by between 1/40 and 1/20 of the thickness may jam at one pace and get by at another, and a flap that's met nearly end on swings a long way for a tolerance.
 
+## Which flap is on top
+
+The upper of two stacked panels is the one that's folded toward the other, and never one that the other hangs from. A crease within 30 degrees of flat counts as flat, so a lip is on the same side as its lid. If there are only such slight bends between two panels, each panel's are added up and count as one fold.
+
 ## Drawing for thick board
 
 Panels are solid, so a design needs the allowances that real board does. Each crease hinges on the inside of its bend.

@@ -657,6 +657,26 @@ test "all of a lid is over all of its flap, however its ends are bent and its pa
   }
 }
 
+test "of two sides that slight bends curl together, the outer is on top, unless it's the base" {
+  // The base is panel 7. Each side curls over it in six bends, and ends in a lip that's bent back.
+  (inner, outer) = ([10.0, 10, 10, 10, 10, 5, 8], [10.3, 10.3, 10.3, 10.3, 10.3, 5, 8])
+  is_left_outer = each(true, false)
+  (left, right) = if is_left_outer { (outer, inner) } else { (inner, outer) }
+  (over, under): (Size, Size) = if is_left_outer { (0, 14) } else { (14, 0) }
+  folds = List.filled_by(14, crease => {
+    start = u32(if (crease < 7) == is_left_outer { 10 } else { 0 })
+    if crease is 0 | 13 {
+      Fold { ..fold(crease, 0), to: -degree / 10 }
+    } else {
+      fold(crease, 30, start)
+    }
+  })
+
+  design = strip(left.reversed() + [20.0] + right)
+  expect finished(Design { ..design, base: 7 }, folds).order() == [(over, under)]
+  expect finished(Design { ..design, base: over }, folds).order() == [(under, over)]
+}
+
 fn first_cause(design: Design, folds: [Fold]) -> Cause? {
   finished(design, folds).report().first_obstruction()?.cause
 }

@@ -2,13 +2,16 @@
 
 import ./collision
 import ./contact { Surface }
-import ./design { Angle, Face }
+import ./design { Angle, Face, degree }
 import ./hinge { Placement }
 import ./report { Stacking }
 import ./sheet { Sheet }
 
 // A flap that has sprung open by more than this no longer lies on anything.
 const max_tilt_degrees = 30.0
+
+// A lip that's bent by no more than this lies as the panel that it hangs from does.
+const max_slight_bend = 30 * degree
 
 pub type Layers { pub readonly stackings: List<Stacking> }
   // Two panels have just one order.
@@ -87,17 +90,18 @@ pub fn touching(sheet: Sheet, angles: [Angle], placements: [Placement]) -> List<
   found
 }
 
-// Ranks how a panel was brought to face another, and the higher of the two is on top: 2 if it was
-// folded toward that face, 1 if it was folded away from it, and 0 if it wasn't folded.
+// Ranks how a panel was brought to face another, and the higher of the two is on top.
 fn approach(sheet: Sheet, angles: [Angle], panel: Size, face: Face, other: Size) -> Int {
-  for link in sheet.path(panel, other) {
-    angle = angles[link.hinge.crease]
-    if link.is_toward_base and angle != 0 {
-      return if (angle > 0) == (face == :front) { 2 } else { 1 }
-    }
+  // Each crease that carries it, nearest first. A positive bend is toward the other panel.
+  bends = sheet.path(panel, other)
+    .filter(link => link.is_toward_base)
+    .map(link => angles[link.hinge.crease] * if face == :front { 1 } else { -1 })
+  if bends.first_where(bend => bend.abs() > max_slight_bend) is some(fold) {
+    return if fold > 0 { 4 } else { 3 }
   }
 
-  0
+  // Slight bends only decide if neither panel was folded.
+  if bends.all(bend => bend == 0) { 0 } else if bends.sum() > 0 { 2 } else { 1 }
 }
 
 // Whether two panels have stopped being stacked, in a tick whose folds took the creases from

@@ -9,7 +9,8 @@ pub data Pose { columns: [[F64; 4]; 4] }
 
 // A panel that lies directly on another, with these faces together. The upper one is the one that's
 // folded toward the other, such as the outer of two flaps, whichever way up the carton is. But a
-// panel is never the upper of one that hangs from it, so the base is always the lower.
+// panel is never the upper of one that hangs from it, so the base is always the lower. A
+// crease within 30 degrees of flat counts as flat here, unless no sharper one lies between the two.
 pub data Stacking { upper: Size, upper_face: Face, lower: Size, lower_face: Face }
 
 pub data Report {
