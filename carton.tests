@@ -1315,6 +1315,30 @@ test "when the nearest crease is at its limit, the next one goes" {
   expect folding.pushes() == [(2, 1, 22, 0.0), (0, 1, 23, 160.0)]
 }
 
+// Panel 1 can lift a loose cover, 2, and its end, 3. Crease 2 is this far along the cover, and only
+// gives toward the lifter.
+fn lifted_cover(middle: F64 = 81.0, radius: F64 = 0.4) -> Design {
+  var design = pushable([
+    (0, 64.0, 107.0, 0.2, none),
+    (0, -middle, 0.0, 0.0, 0),
+    (2, -125.0, -middle, radius, 90),
+  ])
+  design.panels[0].outline = rectangle(0.0, 0.0, 64.0, 50.0)
+  design.panels[1].outline = rectangle(64.0, 5.0, 43.0, 40.0)
+  design
+}
+
+fn lifting(ticks: u32) -> List<Fold> { [fold(1, 170, 0, 3), fold(0, 130, 6, ticks)] }
+
+test "a tip that slides over a cover's flat middle crease doesn't push it" {
+  (ticks, pushed_at) = each((10, 8), (1, 7), (100, 20))
+  folding = finished(lifted_cover(), lifting(u32(ticks)))
+  expect folding.stops() == [] and folding.pushes() == [(1, 1, pushed_at, 170.0)]
+
+  [lifter, cover, middle] = folding.degrees() else panic("there are three creases")
+  expect lifter == 130 and 137.6 < cover < 137.7 and middle == 0
+}
+
 test "of two loose creases that a fold carries, the one nearer the fold goes first" {
   design =
     pushable([(0, 100.0, 140.0, 0.0, none), (1, 140.0, 170.0, 0.0, 0), (2, 170.0, 200.0, 0.0, -90)])
