@@ -634,17 +634,22 @@ fn traded(panel: Size, pair: (Size, Size)) -> Size {
   if panel == pair.0 { pair.1 } else if panel == pair.1 { pair.0 } else { panel }
 }
 
+fn renumbered(take design: Design, pair: (Size, Size)) -> Design {
+  design.panels.swap(pair.0, pair.1)
+  design.base = traded(design.base, pair)
+  for edit crease in design.creases {
+    crease.panels = (traded(crease.panels.0, pair), traded(crease.panels.1, pair))
+  }
+
+  design
+}
+
 test "all of a lid is over all of its flap, however its ends are bent and its panels numbered" (
   lip: SlightBend,
   tip: SlightBend,
   pair: (PanelNumber, PanelNumber),
 ) {
-  var design = springy(lipped_and_tipped(), 2, 0)
-  design.panels.swap(pair.0, pair.1)
-  design.base = traded(0, pair)
-  for edit crease in design.creases {
-    crease.panels = (traded(crease.panels.0, pair), traded(crease.panels.1, pair))
-  }
+  design = renumbered(springy(lipped_and_tipped(), 2, 0), pair)
 
   // The lid comes down slowly, as far as the bends let it.
   bends = [fold(2, lip), fold(5, tip), fold(0, 90), fold(3, 90), fold(4, 90, 10)]
@@ -1337,6 +1342,50 @@ test "a tip that slides over a cover's flat middle crease doesn't push it" {
 
   [lifter, cover, middle] = folding.degrees() else panic("there are three creases")
   expect lifter == 130 and 137.6 < cover < 137.7 and middle == 0
+}
+
+// Checks that a crease's push limit makes no difference to folds that arrive without it.
+fn expect_unpushed(design: Design, folds: [Fold], crease: Size) {
+  var stiff = design
+  stiff.creases[crease].push_limit = none
+  (loose, plain) = (finished(design, folds), finished(stiff, folds))
+  expect plain.stops() == [] and loose.stops() == [] and loose.pushes() == plain.pushes()
+  for i, degrees in loose.degrees() { expect (degrees - plain.degrees()[i]).abs() < 0.05 }
+}
+
+type Tenths = Int where 0 <= it <= 12
+type Middle = Int where 250 <= it <= 950
+
+test "a crease that's pressed away from its limit keeps still, however a tip slides over it" (
+  middle: Middle,
+  radius: Tenths,
+  ticks: Pace,
+  is_pointed: Bool,
+) {
+  var design = lifted_cover(F64(middle) / 10.0, F64(radius) / 10.0)
+  design.creases[1].radius = 0.4
+  if is_pointed { design.panels[1].outline.swap_remove(2) }
+
+  // The tip slides toward the cover's root until it's 47 from it, or away if it starts underneath.
+  from_under: List<Fold> = [fold(0, 175, 0, 1), fold(1, 168, 1, 1), fold(0, 130, 6, ticks)]
+  expect_unpushed(design, if middle > 470 { lifting(ticks) } else { from_under }, 2)
+}
+
+test "a flap isn't pushed by an edge that the panel beside it holds off anyway" (
+  pair: (Tens, Tens),
+  ticks: Pace,
+) {
+  // The edge of panel 3 comes down across the base and a loose flap, 1, and is bent by the base.
+  var design = pushable([
+    (4, 0.0, 90.0, 0.0, -90),
+    (0, 100.0, 140.0, 0.0, none),
+    (2, 140.0, 200.0, 0.0, 0),
+    (0, -20.0, 0.0, 0.0, none),
+  ])
+  design.panels[1].outline = rectangle(0.0, 55.0, 90.0, 25.0)
+  design.panels[4].outline = rectangle(-20.0, 0.0, 20.0, 80.0)
+  design.panels[3].outline = rectangle(140.0, 0.0, 60.0, 80.0)
+  expect_unpushed(renumbered(design, pair), [fold(2, 90), fold(1, 150, 10, ticks)], 0)
 }
 
 test "of two loose creases that a fold carries, the one nearer the fold goes first" {
