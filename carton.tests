@@ -1336,7 +1336,7 @@ fn lifted_cover(middle: F64 = 81.0, radius: F64 = 0.4) -> Design {
 fn lifting(ticks: u32) -> List<Fold> { [fold(1, 170, 0, 3), fold(0, 130, 6, ticks)] }
 
 test "a tip that slides over a cover's flat middle crease doesn't push it" {
-  (ticks, pushed_at) = each((10, 8), (1, 7), (100, 20))
+  (ticks, pushed_at) = each((10, 8), (1, 7), (100, 26))
   folding = finished(lifted_cover(), lifting(u32(ticks)))
   expect folding.stops() == [] and folding.pushes() == [(1, 1, pushed_at, 170.0)]
 

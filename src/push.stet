@@ -2,7 +2,7 @@
 
 import ./collision { Hit, Pair }
 import ./design { Angle }
-import ./hinge { in_degrees }
+import ./hinge { Hinge, in_degrees }
 import ./sheet { Link, Sheet }
 import ./swing { Swing, largest_turn, with_angle }
 
@@ -133,7 +133,7 @@ fn turning(sheet: Sheet, hit: Hit, from: [Angle], to: [Angle]) -> List<Link> {
 
 // How much wider the gap between two panels would end if one crease kept still.
 fn closing(sheet: Sheet, hit: Hit, crease: Size, from: [Angle], to: [Angle]) -> F64 {
-  gap(sheet, hit, with_angle(to, crease, from[crease])) - gap(sheet, hit, to)
+  gap(sheet, hit.panels(), with_angle(to, crease, from[crease])) - gap(sheet, hit.panels(), to)
 }
 
 // The crease that does most to bring two panels together.
@@ -159,7 +159,7 @@ fn blocked_flap(
 }
 
 // Of the loose creases that can ease a collision, finds the one nearest the panel that's in the
-// way, and the angle that it has to turn to.
+// way, and the angle that it has to turn to. One that's only caught in its bend goes last.
 fn give_way(
   sheet: Sheet,
   loose: Loose,
@@ -176,18 +176,39 @@ fn give_way(
 
   // Panels sink into each other by the tolerance before they collide. Winning that back a little in
   // each leg keeps a push in proportion to its leg, however far the flap swings for it.
-  (before, after) = (gap(sheet, hit, from), gap(sheet, hit, to))
+  (before, after) = (gap(sheet, hit.panels(), from), gap(sheet, hit.panels(), to))
   needed = min(before + (before - after), 0.0) - sheet.board.rounding()
 
   (carried, blocker) = if driver.is_toward_base { (hit.a, hit.b) } else { (hit.b, hit.a) }
+  var last_resort: (Size, Angle)? = none
   for link in sheet.path(blocker, carried) {
     crease = link.hinge.crease
     limit = loose.get(crease) else continue
     angle = parting_angle(sheet, hit, to, crease, limit, needed)
-    if angle != to[crease] { return (crease, angle) }
+    if angle == to[crease] { continue }
+    if not is_caught_in_bend(sheet, hit, link.hinge, to, angle) { return (crease, angle) }
+    last_resort = last_resort else (crease, angle)
   }
 
-  none
+  last_resort
+}
+
+// Whether turning a crease to this angle only parts two panels by opening the crease itself. A tip
+// that slides over it has sunk in by the tolerance, so it catches an edge that the bend would
+// cover.
+fn is_caught_in_bend(sheet: Sheet, hit: Hit, hinge: Hinge, angles: [Angle], angle: Angle) -> Bool {
+  // The outside of the bend is this far from its axis.
+  reach = hinge.lift + sheet.board.thickness / 2.0
+  sides = [hinge.parent, sheet.child(hinge.crease)]
+  is_on_crease = [hit.a, hit.b].any(tip => {
+    not sides.has(tip) and sides.all(side => gap(sheet, (tip, side), angles) <= reach)
+  })
+
+  if not is_on_crease { return false }
+
+  turned = with_angle(angles, hinge.crease, angle)
+  gain = gap(sheet, hit.panels(), turned) - gap(sheet, hit.panels(), angles)
+  gain <= reach * in_degrees((angle - angles[hinge.crease]).abs()).to_radians()
 }
 
 // Turns a crease toward its limit until two panels have the gap that's needed, or turning no longer
@@ -245,11 +266,11 @@ fn first_where_not(end: Size, holds: fn(Int) -> Bool) -> Size {
 }
 
 fn is_touching(sheet: Sheet, hit: Hit, angles: [Angle]) -> Bool {
-  gap(sheet, hit, angles) <= sheet.board.tolerance()
+  gap(sheet, hit.panels(), angles) <= sheet.board.tolerance()
 }
 
 // The gap between two panels, or minus the depth of their overlap.
-fn gap(sheet: Sheet, hit: Hit, angles: [Angle]) -> F64 {
-  placement = Swing.new(sheet, hit.a, hit.b, angles, angles).at(0.0)
-  sheet.slabs[hit.a].clearance(sheet.slabs[hit.b], placement)
+fn gap(sheet: Sheet, panels: Pair, angles: [Angle]) -> F64 {
+  (a, b) = panels
+  sheet.slabs[a].clearance(sheet.slabs[b], Swing.new(sheet, a, b, angles, angles).at(0.0))
 }

@@ -94,13 +94,14 @@ pub fn Sheet.path(self, from: Size, to: Size) -> List<Link> {
   inward + outward
 }
 
+// The panel that hangs from a crease.
+pub fn Sheet.child(self, crease: Size) -> Size {
+  @hinges.find_where(hinge => hinge?.crease == crease) else panic("each crease is a hinge")
+}
+
 // Whether turning one crease swings both panels of another.
 pub fn Sheet.carries(self, crease: Size, other: Size) -> Bool {
-  @hinges.any(
-    hung => hung is some(hinge)
-      and hinge.crease == other
-      and @path(hinge.parent, @base()).any(link => link.hinge.crease == crease)
-  )
+  @path(@child(other), @base())[1..].any(link => link.hinge.crease == crease)
 }
 
 fn cut_panels(design: Design, board: Board) -> List<Polygon> fails DesignError {
