@@ -26,6 +26,7 @@ None.
 - A flap is met end on if the line of the push passes within half a thickness of its crease's axis. For a flap 90 long on board of 0.4, that's 0.13 degrees. There's no friction, so any other push toward the limit turns it. At a corner, the line is the shortest way out once the panels overlap by 1/40.
 - If several loose creases could make room, the one nearest the panel that's in the way goes first. The next goes when that one is at its limit, is blocked or wedged, or makes no more room by turning.
 - A crease goes last, however near, if the push lands on the crease itself and its line passes through the bend, as when a tip slides over it.
+- A flap doesn't give to a collision that's cleared by a push which two other panels need anyway.
 - Nearness is counted in creases, from the panel that the fold met. So that panel's own creases go first, and on the fold's side the crease at the carried tip goes last, though it may be the nearest in space.
 - A flap that's pushed pushes other loose flaps in turn. A fast fold pushes as a slow one does, whatever the spring rate. A spring never pushes.
 - If pushing can't clear a fold's whole step, the fold is stopped, and all that only it would have pushed in that tick stays where it was. The obstruction names the panel that the fold carries and the one that it met, even if the jam is farther on.

@@ -1371,10 +1371,7 @@ test "a crease that's pressed away from its limit keeps still, however a tip sli
   expect_unpushed(design, if middle > 470 { lifting(ticks) } else { from_under }, 2)
 }
 
-test "a flap isn't pushed by an edge that the panel beside it holds off anyway" (
-  pair: (Tens, Tens),
-  ticks: Pace,
-) {
+test "a flap isn't pushed by an edge that the panel beside it holds off anyway" {
   // The edge of panel 3 comes down across the base and a loose flap, 1, and is bent by the base.
   var design = pushable([
     (4, 0.0, 90.0, 0.0, -90),
@@ -1385,7 +1382,8 @@ test "a flap isn't pushed by an edge that the panel beside it holds off anyway" 
   design.panels[1].outline = rectangle(0.0, 55.0, 90.0, 25.0)
   design.panels[4].outline = rectangle(-20.0, 0.0, 20.0, 80.0)
   design.panels[3].outline = rectangle(140.0, 0.0, 60.0, 80.0)
-  expect_unpushed(renumbered(design, pair), [fold(2, 90), fold(1, 150, 10, ticks)], 0)
+  folds = [fold(2, 90), fold(1, 150, 10, each(u32(1), 2, 7, 40))]
+  expect_unpushed(renumbered(design, (1, each(0..5))), folds, 0)
 }
 
 test "of two loose creases that a fold carries, the one nearer the fold goes first" {

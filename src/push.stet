@@ -39,6 +39,48 @@ pub fn make_room(
   // Only a loose crease is turned, toward its limit and never past it.
   claim if result is :made(to, _) { is_pushed_from(loose, wanted, to) }
 
+  var movable = copy loose, room = push_in_turn(sheet, loose, from, wanted, among)
+  loop {
+    invariant every crease, limit in movable { loose.get(crease) == limit }
+    invariant if room is :made(to, _) { is_pushed_from(loose, wanted, to) }
+
+    :made(to, presses) = room else return room
+    movable.swap_remove(needless_push(sheet, presses, from, to) else return room)
+    without = push_in_turn(sheet, movable, from, wanted, among)
+    if without is not :made(_, _) { return room }
+    room = without
+  }
+}
+
+// A crease that gave way to a collision which a later push, for other panels, would have cleared.
+fn needless_push(sheet: Sheet, presses: [Press], from: [Angle], to: [Angle]) -> Size? {
+  for i, Press { crease, hit, .. } in presses {
+    between = turning(sheet, hit, from, to).map(link => link.hinge.crease)
+    is_eased = presses[i + 1..].any(later => {
+      later.crease != crease and between.has(later.crease) and later.hit.panels() != hit.panels()
+    })
+
+    if not is_eased { continue }
+
+    unpushed = with_angle(to, crease, from[crease])
+    if collision.hit_time(sheet, hit.a, hit.b, from, unpushed) is none { return crease }
+  }
+
+  none
+}
+
+// Makes room for each of a leg's collisions, earliest first.
+fn push_in_turn(
+  sheet: Sheet,
+  loose: Loose,
+  from: [Angle],
+  wanted: [Angle],
+  among: List<Pair>?,
+) -> Room {
+  require from.size == wanted.size
+
+  claim if result is :made(to, _) { is_pushed_from(loose, wanted, to) }
+
   var queue = latest_first(collision.hits(sheet, from, wanted, among))
   travel = queue.map(hit => Swing.new(sheet, hit.a, hit.b, from, wanted).speed).max() else 0.0
 
