@@ -1,7 +1,7 @@
 # Notes
 
 ## Open questions
-None.
+- Should a fold be told to wait for one that has already arrived, and then sprung back into its way? Without springs the wait would clear them, but really it wouldn't. So for now that stays a plain collision.
 
 ## Rules that must always hold
 1. A panel keeps its shape, and stays attached along its creases.
