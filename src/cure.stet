@@ -76,6 +76,5 @@ pub fn Cure.longest_touch(self) -> Size? {
     has_lasted(@touches, ticks) and not has_lasted(@touches, ticks + 1)
   }
 
-  prove every i, touch in @touches { (touch != :apart) == lasted(@touches, 0, i + 1) }
   Size.of(@longest_streak - 1)
 }

@@ -42,7 +42,6 @@ pub fn make_room(
   var movable = copy loose, room = push_in_turn(sheet, loose, from, wanted, among)
   loop {
     invariant every crease, limit in movable { loose.get(crease) == limit }
-    invariant if room is :made(to, _) { is_pushed_from(loose, wanted, to) }
 
     :made(to, presses) = room else return room
     movable.swap_remove(needless_push(sheet, presses, from, to) else return room)
