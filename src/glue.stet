@@ -70,6 +70,9 @@ pub fn Seam.is_touching(self, board: Board, placements: [Placement]) -> Bool {
 
 // How the patches end a tick, at these placements.
 pub fn Seam.touch(self, board: Board, placements: [Placement], was_parted: Bool) -> Touch {
+  claim (result != :apart) == @is_touching(board, placements)
+  claim if result != :apart { (result == :rejoined) == was_parted }
+
   if not @is_touching(board, placements) { return :apart }
   if was_parted { :rejoined } else { :touching }
 }
