@@ -1,23 +1,18 @@
 # Notes
 
-## Open questions
-- Should a fold be told to wait for one that has already arrived, and then sprung back into its way? Without springs the wait would clear them, but really it wouldn't. So for now that stays a plain collision.
-
 ## Rules that must always hold
 1. A panel keeps its shape, and stays attached along its creases.
 2. No panel passes through another, whether a fold, a push or a spring moves it, however fast, and at whatever moment of a tick it's shown.
 3. A fold stops at its last clear step, and only if something is really in its way. I'm told which fold was stopped first, and by what.
-4. Glue bonds only after facing patches have touched for the full count of ticks, without a break. Every joint that doesn't bond is reported.
+4. Glue bonds only after facing patches have touched for the full count of ticks, without a break, and never counts a tick whose pushes left its patches apart. Every joint that doesn't bond is reported.
 5. A bond never comes apart.
 6. Stacked flaps keep their order until one is unfolded.
 7. A crease springs back only when neither a fold nor glue holds it.
 8. When the folding is finished, every crease that no glue holds is at its rest angle, or has something touching it that's in its way.
-9. A crease is pushed only while it's loose, only toward its limit and never past it, and every crease that's pushed is reported.
+9. A crease is pushed only while it's loose and pressed toward its limit, and never past that limit. Every crease that's pushed is reported.
 10. Asking for a moment changes nothing: every later angle, stack and report is as it would have been.
 11. Each tick's moment 0 is the same as the moment 1 of the tick before.
-12. When I'm told that a fold should come after another, waiting really does clear those two panels.
-13. Glue never counts a tick whose pushes left its patches apart.
-14. A loose crease moves only while it's pressed toward its limit.
+12. When I'm told that a fold should come after another, waiting really does clear those two panels. That's about a wait that's judged with each crease that has come to rest where it is at the stop, whether a spring or another fold's push left it there.
 
 ## Other rules
 - A step is one tick, and a fold takes its whole step or none. A stopped fold never resumes, and holds its crease until it would have let go. Other folds carry on, and a later fold may turn that crease again.
@@ -39,7 +34,7 @@
 - A wrong order is judged on the two panels that collided, without springs or pushes, and not by running the whole plan again. So the order that's suggested may still meet an obstruction. Creases at rest stay where they are.
 - "Before" names the most recent fold that could be put off to clear the two panels. That fold, and those that have followed it on its crease, wait until the other unfinished folds have run to their targets.
 - "After" names a fold between the two panels that the stopped one could have waited for, unturned, and then turned alone. It has to be due to arrive after the stopped fold starts, and needn't have begun. The first to arrive that's enough is named, and on a tie the lowest number.
-- During that wait, each fold that's still due runs as planned, even if it was stopped, and what the stopped fold pushed is back where it was. A fold that has since arrived and sprung back counts where it is now.
+- During that wait, each fold that's still due runs as planned, even if it was stopped, and what the stopped fold pushed is back where it was. A fold isn't told to wait for a flap that has arrived and sprung back into its way, so that's a plain collision.
 - If both would do, "before" is given, unless it names a fold that carries the stopped fold's crease.
 - Only panels collide. The curved board in a bend, and the machine's table and tools, aren't modeled.
 - A crease that's let go undoes up to `spring_back` of its last bend, so one that's unfolded doesn't stay quite flat.
