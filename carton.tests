@@ -167,6 +167,11 @@ fn patch(panel: Size, face: Face, x: F64) -> Patch {
   Patch { panel, face, outline: rectangle(x, 10.0, 4.0, 30.0) }
 }
 
+// A patch on a panel's front, from y = 0 to 50.
+fn band(panel: Size, left: F64, right: F64) -> Patch {
+  Patch { panel, face: :front, outline: rectangle(left, 0.0, right - left, 50.0) }
+}
+
 // A flap whose patch lands on its parent's when it's folded flat, and bonds in five ticks.
 fn hem() -> Design {
   joint = Joint { tab: patch(1, :front, 55.0), landing: patch(0, :front, 1.0), ticks: 5 }
@@ -177,6 +182,18 @@ test "glue bonds after the full count of ticks, and the run waits for it" {
   folding = finished(hem(), [fold(0, 180)])
   expect folding.report().bonded == [BondedJoint { joint: 0, tick: 15 }]
   expect folding.report().missed == [] and folding.tick() == 15
+}
+
+test "joints are listed by their numbers, and the run waits for the last to bond" {
+  var design = pushable([(0, 100.0, 130.0, 0.0, none), (0, -30.0, 0.0, 0.0, none)])
+  design.joints = [
+    Joint { tab: band(1, 110, 120), landing: band(0, 80, 90), ticks: 8 },
+    Joint { tab: band(2, -20, -10), landing: band(0, 10, 20), ticks: 3 },
+  ]
+  folding = finished(design, [fold(0, 180), fold(1, 180)])
+  expect folding.report().bonded
+    == [BondedJoint { joint: 0, tick: 18 }, BondedJoint { joint: 1, tick: 13 }]
+  expect folding.tick() == 18
 }
 
 test "a tab that springs away one tick early is missed" {
@@ -742,6 +759,17 @@ fn corner() -> Design {
   design
 }
 
+test "a lid is told to wait for its flap, and not to precede a fold that carries it" {
+  lid = [fold(2, 90, 45), fold(2, 90, 55)]
+  folds = [fold(0, 90), fold(1, 90, 30)][..] + lid + [fold(3, 90, 45), fold(1, 90, 45)]
+  reason = "panel 4 blocks panel 3, unless this fold comes after fold 4"
+  expect messages(corner(), folds)[0] == "fold 2 stopped at 27.0 degrees in tick 49: {reason}"
+
+  // Fold 0 raises the lid's own wall.
+  stop = finished(corner(), folds).report().obstructions[0]
+  expect is_cured_by_putting_off(corner(), folds, stop, folds[0])
+}
+
 // Really makes a swap: runs the folds that had begun by a stop again, with one of them and the
 // later ones of its crease put off until the others are long over.
 fn is_cured_by_putting_off(design: Design, folds: [Fold], stop: Obstruction, late: Fold) -> Bool {
@@ -847,6 +875,15 @@ test "a lid isn't told to wait for a flap that has arrived, and sprung back into
   var design = springy(lidded(), 3, 60)
   design.creases[3].spring_rate = 60 * degree
   expect first_cause(design, lid_first(fold(3, 90, 10, 2))) == :collision(2, 4)
+}
+
+test "a wait is judged with a wall where it has sprung back to" {
+  // At 82 degrees, wall 3 leans far enough out for the lid to clear the unbent flap.
+  (hold, awaited) = each((0, 0), (100, 2))
+  folds = [fold(0, 90), fold(2, 90, hold: u32(hold)), fold(3, 90, 18, 20), fold(1, 90, 5, 20)]
+  reason = "panel 4 blocks panel 2, unless this fold comes after fold {awaited}"
+  expect messages(springy(lidded(), 2, 8), folds)
+    == ["fold 3 stopped at 76.5 degrees in tick 23: {reason}"]
 }
 
 type Start = u32 where 10 <= it <= 40
@@ -1177,6 +1214,27 @@ test "a flap that's met end on doesn't give, whichever way its limit lies" {
   expect folding.stops().size == 1 and folding.degrees()[0] == 90 and folding.degrees()[2] <= 90
 }
 
+// Panel 1 turns over, and brings the side of its loose flap, 2, down on the base. The flap begins
+// at this x.
+fn landing_on_flap(left: F64) -> Report {
+  var design = pushable([(0, 100.0, 150.0, 0.0, none), (1, left, 145.0, 0.0, 0)])
+  design.panels[1].outline = rectangle(100.0, 10.0, 50.0, 30.0)
+  design.panels[2].outline = rectangle(left, 40.0, 145.0 - left, 25.0)
+  finished(design, [fold(1, 88), fold(0, 180, 10)]).report()
+}
+
+test "a flap that's met nearly end on gives, and one that's met end on doesn't" {
+  nearly = landing_on_flap(108)
+  expect nearly.obstructions == []
+  expect nearly.pushes.map(push => "{push}")
+    == ["crease 1 was pushed from 88.0 to 0.0 degrees, first by fold 1 in tick 16"]
+
+  end_on = landing_on_flap(105)
+  expect end_on.pushes == []
+  expect end_on.obstructions.map(stop => "{stop}")
+    == ["fold 1 stopped at 90.0 degrees in tick 16: panel 2 would pass through panel 0"]
+}
+
 test "a crease isn't pushed while a bond holds it" {
   // The cover only fits if the hem is pressed from 179.9 degrees to 180.
   folds = [nearly_shut(10), fold(1, 180, 50)]
@@ -1227,6 +1285,12 @@ test "glue starts its count again if its tab is pushed open, though it's back wi
     == [BondedJoint { joint: 0, tick }]
 }
 
+test "glue starts its count again if it's the landing that's pushed open" {
+  var design = flicked_tab()
+  swap(edit design.joints[0].tab, edit design.joints[0].landing)
+  expect finished(design, flicking()).report().bonded == [BondedJoint { joint: 0, tick: 9 }]
+}
+
 test "a tab's longest touch doesn't run through a tick that pushed it open" {
   (tick, longest_touch) = each((4, 2), (6, 2), (7, 3))
   expect after_tick(tick, flicked_tab(), flicking()).report().missed
@@ -1238,13 +1302,30 @@ test "a tab that's pushed open in the tick that would have bonded it starts agai
     == [BondedJoint { joint: 0, tick: 11 }]
 }
 
-test "ticks that press a hem closer to its glue still count" {
+// A loose hem, 1, on board of 3, whose glue takes this many ticks. Its cover, 2, leaves it no room.
+fn thick_hem(ticks: u32) -> Design {
   var design = pushable([(0, 100.0, 120.0, 0.0, 180), (0, -98.0, 0.0, 1.5, none)])
-  tab = Patch { panel: 1, face: :front, outline: rectangle(102.0, 0.0, 16.0, 50.0) }
-  landing = Patch { panel: 0, face: :front, outline: rectangle(82.0, 0.0, 16.0, 50.0) }
-  (design.thickness, design.joints) = (3.0, [Joint { tab, landing, ticks: 5 }])
-  report = finished(design, [fold(0, 150, ticks: 1), fold(1, 180, 1, 1000)]).report()
+  design.thickness = 3.0
+  design.joints = [Joint { tab: band(1, 102, 118), landing: band(0, 82, 98), ticks }]
+  design
+}
+
+fn pressing_thick_hem(ticks: u32) -> List<Fold> { [fold(0, 150, ticks: 1), fold(1, 180, 1, ticks)] }
+
+test "ticks that press a hem closer to its glue still count" {
+  report = finished(thick_hem(5), pressing_thick_hem(1000)).report()
   expect report.bonded == [BondedJoint { joint: 0, tick: 1003 }] and report.obstructions == []
+}
+
+test "a slow cover is stopped by a hem that bonded just before it was flat, and a faster isn't" {
+  slow = finished(thick_hem(1), pressing_thick_hem(1000))
+  expect slow.report().bonded == [BondedJoint { joint: 0, tick: 999 }]
+  expect 178.5 < slow.degrees()[0] < 178.6
+  expect slow.report().obstructions.map(stop => "{stop}")
+    == ["fold 1 stopped at 179.6 degrees in tick 1000: panel 2 would pass through panel 1"]
+
+  faster = finished(thick_hem(1), pressing_thick_hem(300)).report()
+  expect faster.bonded == [BondedJoint { joint: 0, tick: 302 }] and faster.obstructions == []
 }
 
 test "a crease isn't pushed while a stopped fold holds it" {
@@ -1288,6 +1369,28 @@ test "creases that are first pushed in the same tick are listed by their numbers
   folding = finished(three_layers(), layering(1))
   expect folding.stops() == [] and folding.degrees().all(degrees => 179.95 <= degrees <= 180)
   expect folding.pushes() == [(0, 2, 21, 178.0), (1, 2, 21, 150.0)]
+}
+
+test "two folds that push in one tick are each named for their own flap, on either face" {
+  (sign, minus) = each((1, ""), (-1, "-"))
+  var design = pushable([
+    (0, 100.0, 190.0, 0.0, sign * 180),
+    (0, 100.0, 190.0, 0.0, sign * 180),
+    (0, -60.0, 0.0, 0.2, none),
+    (0, -60.0, 0.0, 0.2, none),
+  ])
+  for i, (x, width) in [(100.0, 90.0), (100.0, 90.0), (-60.0, 60.0), (-60.0, 60.0)] {
+    design.panels[i + 1].outline = rectangle(x, 30.0 * F64(i % 2), width, 20.0)
+  }
+
+  hemming = [fold(0, sign * 160), fold(1, sign * 160)]
+  covers = [fold(3, sign * 130, 10, 1), fold(2, sign * 140, 10, 1)]
+  report = finished(design, hemming[..] + covers).report()
+  expect report.obstructions == []
+  expect report.pushes.map(push => "{push}") == [
+    "crease 0 was pushed from {minus}160.0 to {minus}174.4 degrees, first by fold 3 in tick 11",
+    "crease 1 was pushed from {minus}160.0 to {minus}171.5 degrees, first by fold 2 in tick 11",
+  ]
 }
 
 test "a fold that's jammed through another flap names the flap that it met" {
