@@ -781,10 +781,34 @@ fn is_cured_by_putting_off(design: Design, folds: [Fold], stop: Obstruction, lat
   finished(design, swapped).report().obstructions.is_empty()
 }
 
+// Really makes a wait: the stopped fold's crease keeps still until another fold has arrived. All
+// the other creases then stay where they are, and the stopped fold turns alone.
+fn is_cured_by_waiting(design: Design, folds: [Fold], stop: Obstruction, awaited: Fold) -> Bool {
+  (ours, until) = (folds[stop.fold], awaited.start + awaited.ticks)
+  if until <= ours.start { return false }
+
+  meanwhile = folds.filter(planned => {
+    planned.start < if planned.crease == ours.crease { ours.start } else { until }
+  })
+
+  waited = after_tick(until, design, meanwhile)
+  halted = meanwhile.map(planned => if planned.start + planned.ticks > until {
+    Fold { ..planned, to: waited.crease_angles()[planned.crease], ticks: until - planned.start }
+  } else {
+    planned
+  })
+
+  waited.report().obstructions.is_empty()
+    and first_cause(design, halted + [Fold { ..ours, start: until }]) is none
+}
+
+// Whether one of the corner's creases swings another, as each wall's does.
+fn carries(crease: Size, other: Size) -> Bool { (crease, other) is (0, 2) | (1, 3) }
+
 type Tens = Int where 0 <= it <= 2
 type Delay = u32 where it <= 20
 
-test "a wrong order is reported just when making the swap would cure it" (
+test "advice is given just when a swap or a wait would cure a stop, and the better is given" (
   wall_overbend: Tens,
   lid_overbend: Tens,
   wall_lag: Tens,
@@ -802,12 +826,22 @@ test "a wrong order is reported just when making the swap would cure it" (
   ]
 
   stop = finished(design, folds).report().first_obstruction() else return
-  if stop.cause is :wrong_order(_, _, other) {
-    expect is_cured_by_putting_off(design, folds, stop, folds[other])
-  } else {
-    for other in folds.filter(other => other.crease != folds[stop.fold].crease) {
-      expect not is_cured_by_putting_off(design, folds, stop, other)
+  crease = folds[stop.fold].crease
+  others = folds.filter(other => other.crease != crease)
+  swaps = others.filter(other => is_cured_by_putting_off(design, folds, stop, other))
+  waits = others.filter(other => is_cured_by_waiting(design, folds, stop, other))
+
+  // A swap is better than a wait, unless it puts off a fold that carries the stopped one.
+  match stop.cause {
+    :wrong_order(_, _, other) => {
+      expect swaps.has(folds[other])
+      expect waits.is_empty() or not carries(folds[other].crease, crease)
     }
+    :too_soon(_, _, other) => {
+      expect waits.has(folds[other])
+      expect swaps.all(swap => carries(swap.crease, crease))
+    }
+    :collision(_, _) | :glued(_) => expect swaps.is_empty() and waits.is_empty()
   }
 }
 
