@@ -31,7 +31,7 @@ pub fn Bond.new(
     joint,
     landing_panel: landing.panel,
     tab_panel: tab.panel,
-    ring: sheet.path(landing.panel, tab.panel).map(link => link.hinge.crease),
+    ring: sheet.creases_between(landing.panel, tab.panel),
     pins: contact.overlap(sheet.board, landing, tab, relative)
       .map(anchor => Pin { corner: inverse(relative).transform_point(anchor), anchor }),
   }

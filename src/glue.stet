@@ -58,7 +58,7 @@ pub fn Seam.is_bonded(self) -> Bool { @cure.bonded_at is not none }
 
 // The creases between its two panels.
 pub fn Seam.creases(self, sheet: Sheet) -> List<Size> {
-  sheet.path(@landing.panel, @tab.panel).map(link => link.hinge.crease)
+  sheet.creases_between(@landing.panel, @tab.panel)
 }
 
 // Whether glue could bridge the patches.

@@ -51,7 +51,7 @@ fn to_precede(
 ) -> Size? {
   (panel, blocker) = panels
   ours = plan.folds[fold]
-  between = sheet.path(panel, blocker).map(link => link.hinge.crease)
+  between = sheet.creases_between(panel, blocker)
   var rivals =
     between.filter(crease => crease != ours.crease).flat_map(crease => plan.begun(crease))
   rivals.sort_by(other => -Int(plan.folds[other].start))
@@ -83,9 +83,7 @@ fn to_follow(
 ) -> Size? {
   (panel, blocker) = panels
   ours = plan.folds[fold]
-  between = sheet.path(panel, blocker)
-    .map(link => link.hinge.crease)
-    .filter(crease => crease != ours.crease)
+  between = sheet.creases_between(panel, blocker).filter(crease => crease != ours.crease)
 
   // A fold that had waited wouldn't have pushed anything.
   courses = between.map(crease => match push_log.first_by(fold, crease) {

@@ -94,6 +94,11 @@ pub fn Sheet.path(self, from: Size, to: Size) -> List<Link> {
   inward + outward
 }
 
+// The creases on the way from one panel to another, in order.
+pub fn Sheet.creases_between(self, from: Size, to: Size) -> List<Size> {
+  @path(from, to).map(link => link.hinge.crease)
+}
+
 // The panel that hangs from a crease.
 pub fn Sheet.child(self, crease: Size) -> Size {
   @hinges.find_where(hinge => hinge?.crease == crease) else panic("each crease is a hinge")

@@ -7,6 +7,11 @@ test "panels hang from the base, whichever it is" {
   expect sheet.hinges.map(hinge => hinge?.parent) == [1, 2, none, 2]
 }
 
+test "the creases between two panels are listed in order, whichever is the base" {
+  sheet = Sheet.new(Design { ..strip([10, 20, 30, 40]), base: each(0..4) })
+  expect sheet.creases_between(0, 2) == [0, 1] and sheet.creases_between(3, 0) == [2, 1, 0]
+}
+
 test "a panel's span reaches from a corner of one face to the far corner of the other" {
   expect Sheet.new(strip([10])).spans[0] >= vec3(10.0, 50.0, 1.0).length()
 }
