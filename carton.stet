@@ -8,7 +8,7 @@ import ./src/glue { Seam }
 import ./src/hinge { Placement }
 import ./src/layers { Layers }
 import ./src/motion { Step }
-import ./src/order
+import ./src/order { Blocked }
 import ./src/plan { Plan, is_active }
 import ./src/push { Loose, Press }
 import ./src/push_log { PushLog }
@@ -285,7 +285,16 @@ fn Folding.turn_folds(edit self, tick: Int) -> Step {
     }
 
     fold = @plan.holder(stop.crease, tick) else panic("only a fold was turning a crease")
-    cause = order.explain(@sheet, @plan, @push_log, @angles, tick, fold, stop.cause)
+    blocked = Blocked {
+      fold,
+      tick,
+      sheet: @sheet,
+      plan: @plan,
+      push_log: @push_log,
+      angles: @angles,
+    }
+
+    cause = blocked.explain(stop.cause)
     @obstructions.push(Obstruction { fold, tick, angle: @angles[stop.crease], cause })
     @plan.stop(fold)
   }

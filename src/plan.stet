@@ -139,45 +139,14 @@ pub fn Plan.begun(self, crease: Size) -> List<Size> {
   @by_crease[crease].filter(fold => @progress[fold] is not :waiting)
 }
 
-// A crease's latest fold, if it was stopped or still had some way to go when this tick began.
-pub fn Plan.unfinished(self, crease: Size, tick: Int) -> Size? {
-  index = try @begun(crease).last()
-  fold = @folds[index]
-  if @progress[index] is :stopped(_) or tick - fold.start <= fold.ticks { index } else { none }
-}
-
-// Where a fold that has begun would have its crease at the end of a tick, if nothing stopped it.
-pub fn Plan.angle_if_clear(self, fold: Size, tick: Int) -> Angle {
-  angle_after(@folds[fold], @start_angle(fold), max(tick - @folds[fold].start, 0))
+// Whether a fold reached its target before this tick. One that has been stopped never does.
+pub fn Plan.has_arrived(self, fold: Size, tick: Int) -> Bool {
+  arrival(@folds[fold]) < tick and @progress[fold] is not :stopped(_)
 }
 
 // The folds of a crease that are due to arrive after this tick, in order of time.
 pub fn Plan.due_after(self, crease: Size, tick: Int) -> List<Size> {
   @by_crease[crease].filter(fold => arrival(@folds[fold]) > tick)
-}
-
-// How a crease turns if nothing stops its folds, each of which begins where the last one ended.
-pub type Course { from: Angle, folds: List<Fold> }
-
-// A crease's course from the end of the tick `since`, given the angle that it had when a later tick
-// began. If it had come to rest by then, its latest fold is taken to end at that angle.
-pub fn Plan.course(self, crease: Size, since: Int, tick: Int, angle: Angle) -> Course {
-  due = @due_after(crease, since)
-  var folds = due.map(fold => @folds[fold])
-  latest = folds.find_last_where(fold => fold.start < tick)
-    else return Course { from: angle, folds }
-  if arrival(folds[latest]) < tick and @progress[due[latest]] is not :stopped(_) {
-    folds[latest].to = angle
-  }
-
-  Course { from: @start_angle(due[0]), folds }
-}
-
-// Where the crease is at the end of a tick.
-pub fn Course.angle_at(self, tick: Int) -> Angle {
-  latest = @folds.partition_point(fold => fold.start < tick) - 1
-  fold = @folds.get(latest) else return @from
-  angle_after(fold, if latest == 0 { @from } else { @folds[latest - 1].to }, tick - fold.start)
 }
 
 pub fn Plan.start_angle(self, fold: Size) -> Angle {
@@ -187,7 +156,8 @@ pub fn Plan.start_angle(self, fold: Size) -> Angle {
   }
 }
 
-fn angle_after(fold: Fold, from: Angle, elapsed: Size) -> Angle {
+// Where a fold that began at `from` has its crease after this many ticks.
+pub fn angle_after(fold: Fold, from: Angle, elapsed: Size) -> Angle {
   // A fold never overshoots, and it arrives exactly and on time.
   claim min(from, fold.to) <= result <= max(from, fold.to)
   claim if elapsed >= fold.ticks { result == fold.to }

@@ -5,8 +5,9 @@ import ./report { Push }
 
 pub type PushLog {
   pub readonly pushes: List<Push>,
-  // Each fold's first push of each crease, by fold and crease.
-  firsts: Map<(Size, Size), Push> = Map(),
+  // Each fold's first push of each crease, by fold and crease. A wait is judged without what the
+  // stopped fold has pushed, and `pushes` only names the first fold to push a crease.
+  first_by_fold: Map<(Size, Size), Push> = Map(),
 }
   // A crease is listed once.
   claim every j, later in @pushes {
@@ -25,14 +26,17 @@ pub fn PushLog.record(edit self, push: Push) {
 
   claim every i in old @pushes.size..@pushes.size { @pushes[i] == push }
 
-  _ = @firsts.get_or_insert((push.fold, push.crease), push)
+  _ = @first_by_fold.get_or_insert((push.fold, push.crease), push)
   match @pushes.find_where(listed => listed.crease == push.crease) {
     some(index) => @pushes[index].to = push.to
     none => @pushes.push(push)
   }
 }
 
-pub fn PushLog.first_by(self, fold: Size, crease: Size) -> Push? { @firsts.get((fold, crease)) }
+// A fold's first push of a crease, which tells where the crease was before that fold disturbed it.
+pub fn PushLog.first_by(self, fold: Size, crease: Size) -> Push? {
+  @first_by_fold.get((fold, crease))
+}
 
 // Whether it has this angle as a crease's latest push.
 pub spec fn PushLog.lists(self, crease: Int, to: Angle) -> Bool {
