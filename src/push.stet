@@ -21,9 +21,49 @@ pub type Room =
   // It takes a shorter leg to tell.
   | too_far
 
+// A leg as the folds would make it, with no loose crease moving.
+type Leg {
+  sheet: read Sheet,
+  from: [Angle],
+  wanted: [Angle],
+  among: read List<Pair>?,
+  // Its collisions, latest first.
+  hits: List<Hit>,
+  // No panel of those moves farther than this, as seen from the one that it meets.
+  travel: F64,
+  // A leg that's this short has to be decided, or a fold could creep on for ever.
+  is_shortest: Bool,
+}
+
+// How one pass through a leg's collisions ends.
+type Pass =
+  | cleared(List<Angle>, List<Press>)
+  // The flap on this crease has been pushed into this collision, and can go no further.
+  | flap_stuck(Size, Hit)
+  // Nothing gives to this collision, and no flap was pushed into it.
+  | jammed(Hit)
+  | too_far
+
+// How two panels come to collide in a pass.
+type Meeting =
+  // They press steadily, and nothing has given way to them yet. If nothing can, they're blocked.
+  | first
+  // They press steadily, though something has given way already.
+  | again
+  // A flap keeps pushing back the flap that pushes it.
+  | wedged
+  // They don't press steadily, so it's too early to say what would give.
+  | unsteady
+
 // Two panels that collide again this often in one leg are wedged between creases that undo each
 // other's work.
 const max_rounds = 8
+
+// Two panels press from the start of a leg if they meet within this many of an Angle's units. The
+// longest panels move by more than the tolerance in one unit, so a push may leave them several
+// apart. The figure is a margin for that, and not a length in the design. At 4, a flap that's 4
+// million thicknesses long creeps, and takes over 30 s to push where it otherwise takes 2.
+const max_lead_in = 16.0
 
 // Given a leg in which only the folds move, works out where the loose creases have to be by its
 // end. Given `among`, it overlooks every other pair of panels.
@@ -39,16 +79,107 @@ pub fn make_room(
   // Only a loose crease is turned, toward its limit and never past it.
   claim if result is :made(to, _) { is_pushed_from(loose, wanted, to) }
 
-  var movable = copy loose, room = push_in_turn(sheet, loose, from, wanted, among)
-  loop {
-    invariant every crease, limit in movable { loose.get(crease) == limit }
+  leg = Leg.new(sheet, from, wanted, among)
 
-    :made(to, presses) = room else return room
-    movable.swap_remove(needless_push(sheet, presses, from, to) else return room)
-    without = push_in_turn(sheet, movable, from, wanted, among)
-    if without is not :made(_, _) { return room }
-    room = without
+  // Each pass leaves out one more crease, whose flap was stuck or whose push was needless. If the
+  // leg turns out to need that push after all, the room that was made with it stands.
+  var needless = List<Size>(), stuck = List<(Size, Hit)>(), made: Room? = none
+  loop {
+    invariant if made is some(:made(to, _)) { is_pushed_from(loose, wanted, to) }
+
+    movable = loose.filter((crease, _) => {
+      not needless.has(crease) and not stuck.any(((flap, _)) => flap == crease)
+    })
+
+    match leg.push_in_turn(movable) {
+      :cleared(to, presses) => {
+        if not leg.is_settled(to, presses, stuck.map(((_, hit)) => hit)) { break }
+        made = :made(to, presses)
+        needless.push(needless_push(sheet, presses, from, to) else break)
+
+        // Without that push, the flaps that were stuck may not be.
+        stuck.clear()
+      }
+      :flap_stuck(crease, hit) => stuck.insert(0, (crease, hit))
+      :jammed(hit) => {
+        return made else :jammed([hit.panels()] + stuck.map(((_, earlier)) => earlier.panels()))
+      }
+      :too_far => break
+    }
   }
+
+  made else :too_far
+}
+
+fn Leg.new(sheet: Sheet, from: [Angle], wanted: [Angle], among: List<Pair>?) -> Leg {
+  hits = latest_first(collision.hits(sheet, from, wanted, among))
+  travel = hits.map(hit => Swing.new(sheet, hit.a, hit.b, from, wanted).speed).max() else 0.0
+  is_shortest = travel <= sheet.board.tolerance() / 8.0 or largest_turn(from, wanted) <= 1
+  Leg { sheet, from, wanted, among, hits, travel, is_shortest }
+}
+
+// Makes room for each of the leg's collisions, earliest first, until nothing gives to one.
+fn Leg.push_in_turn(self, loose: Loose) -> Pass {
+  claim if result is :cleared(to, _) { is_pushed_from(loose, @wanted, to) }
+
+  var queue = copy @hits, to = copy @wanted, presses = List<Press>()
+  while @next_hit(edit queue, to) is some(hit) {
+    driver = driving_link(@sheet, hit, @from, to)
+    meeting = @meeting(hit, presses, to)
+    if meeting is :first | :again
+        and give_way(@sheet, loose, hit, driver, @from, to) is some((crease, angle)) {
+      to[crease] = angle
+      presses.push(Press { crease, pusher: pusher(presses, driver.hinge.crease), hit })
+      continue
+    }
+
+    if not @is_shortest and not @is_stuck(meeting) { return :too_far }
+    if pushed_flap(@sheet, loose, hit, driver, @from, to) is some(crease) {
+      return :flap_stuck(crease, hit)
+    }
+
+    return if @is_shortest { :jammed(hit) } else { :too_far }
+  }
+
+  :cleared(to, presses)
+}
+
+// The next collision, now that the leg ends at `to`. One search fills the queue for many flaps, so
+// each is tried again, in case a push has eased it since.
+fn Leg.next_hit(self, edit queue: List<Hit>, to: [Angle]) -> Hit? {
+  loop {
+    if queue.is_empty() {
+      queue = latest_first(collision.hits(@sheet, @from, to, @among))
+    }
+
+    Hit { a, b, .. } = try queue.pop()
+    if collision.hit_time(@sheet, a, b, @from, to) is some(time) { return Hit { a, b, time } }
+  }
+}
+
+fn Leg.meeting(self, hit: Hit, presses: [Press], to: [Angle]) -> Meeting {
+  rounds = presses.count(press => press.hit.panels() == hit.panels())
+  if rounds < max_rounds and (@is_shortest or is_steady(@sheet, hit, @from, to)) {
+    if rounds == 0 { :first } else { :again }
+  } else {
+    if rounds == 0 { :unsteady } else { :wedged }
+  }
+}
+
+// Whether two panels that nothing has given way to are blocked or wedged for the whole leg. Any
+// others may go part of the way.
+fn Leg.is_stuck(self, meeting: Meeting) -> Bool {
+  // Within half a thickness, a flap can't pass the middle of the panel that it meets. Beyond that,
+  // its shortest way out is by the far face, so it would seem to press from the other side.
+  meeting is :first | :wedged and @travel <= @sheet.board.thickness / 2.0
+}
+
+// Whether pushes that clear the leg can be taken in one piece. Each has to go straight, and a flap
+// that was left out as stuck has to stay against what stopped it to the end.
+fn Leg.is_settled(self, to: [Angle], presses: [Press], stuck: [Hit]) -> Bool {
+  @is_shortest
+    or (presses.all(press => is_straight(@sheet, press.hit, @from, to))
+      and stuck.all(hit => has_no_gap(@sheet, hit, to)))
 }
 
 // A crease that gave way to a collision which a later push, for other panels, would have cleared.
@@ -68,64 +199,6 @@ fn needless_push(sheet: Sheet, presses: [Press], from: [Angle], to: [Angle]) -> 
   none
 }
 
-// Makes room for each of a leg's collisions, earliest first.
-fn push_in_turn(
-  sheet: Sheet,
-  loose: Loose,
-  from: [Angle],
-  wanted: [Angle],
-  among: List<Pair>?,
-) -> Room {
-  require from.size == wanted.size
-
-  claim if result is :made(to, _) { is_pushed_from(loose, wanted, to) }
-
-  var queue = latest_first(collision.hits(sheet, from, wanted, among))
-  travel = queue.map(hit => Swing.new(sheet, hit.a, hit.b, from, wanted).speed).max() else 0.0
-
-  // A leg that's this short has to be decided, or a fold could creep on for ever.
-  is_shortest = travel <= sheet.board.tolerance() / 8.0 or largest_turn(from, wanted) <= 1
-
-  var movable = copy loose, to = copy wanted, presses = List<Press>(), stuck = List<Hit>()
-  loop {
-    invariant every crease, limit in movable { loose.get(crease) == limit }
-
-    // One search serves for many flaps, though a push may already have eased a later collision.
-    if queue.is_empty() { queue = latest_first(collision.hits(sheet, from, to, among)) }
-    Hit { a, b, .. } = queue.pop() else break
-    hit = Hit { a, b, time: collision.hit_time(sheet, a, b, from, to) else continue }
-
-    driver = driving_link(sheet, hit, from, to)
-    rounds = presses.count(press => press.hit.panels() == hit.panels())
-    may_give = rounds < max_rounds and (is_shortest or is_steady(sheet, hit, from, to))
-    if may_give and give_way(sheet, movable, hit, driver, from, to) is some((crease, angle)) {
-      to[crease] = angle
-      presses.push(Press { crease, pusher: pusher(presses, driver.hinge.crease), hit })
-      continue
-    }
-
-    // A flap is blocked if nothing gave from the start of the leg, and wedged if it keeps pushing
-    // back the flap that pushes it. Any other may go part of the way. In a long leg it may instead
-    // have gone so far into a panel that it seems to press from the other side.
-    (is_blocked, is_wedged) = (may_give and rounds == 0, not may_give and rounds > 0)
-    is_stuck = (is_blocked or is_wedged) and travel <= sheet.board.thickness / 2.0
-    if not is_stuck and not is_shortest { return :too_far }
-
-    stuck.insert(0, hit)
-    blocked = blocked_flap(sheet, movable, hit, driver, from, to)
-      else return if is_shortest { :jammed(stuck.map(each => each.panels())) } else { :too_far }
-
-    // That flap can go no further, so the leg is worked out again without it.
-    movable.swap_remove(blocked)
-    (to, presses, queue) = (copy wanted, [], [])
-  }
-
-  // A flap that was left out has to stay blocked to the end of the leg.
-  is_settled = presses.all(press => is_straight(sheet, press.hit, from, to))
-    and stuck.all(hit => is_touching(sheet, hit, to))
-  if is_settled or is_shortest { :made(to, presses) } else { :too_far }
-}
-
 pub spec fn is_pushed_from(loose: Loose, from: [Angle], to: [Angle]) -> Bool {
   to.size == from.size and every crease, angle in to {
     end = loose.get(crease) else from[crease]
@@ -140,7 +213,7 @@ pub fn whole_jam(sheet: Sheet, stuck: [Pair], presses: [Press], angles: [Angle])
   for press in reverse presses {
     is_part = not pairs.has(press.hit.panels())
       and pairs.any(((a, b)) => sheet.path(a, b).any(link => link.hinge.crease == press.crease))
-      and is_touching(sheet, press.hit, angles)
+      and has_no_gap(sheet, press.hit, angles)
     if is_part { pairs.push(press.hit.panels()) }
   }
 
@@ -157,10 +230,8 @@ fn latest_first(hits: [Hit]) -> List<Hit> { hits.sorted_by(hit => hit.time).reve
 // Whether two panels press on each other from the start of a leg, and in much the same way
 // throughout. Otherwise a flap that turned evenly through the leg could slip away ahead of time.
 fn is_steady(sheet: Sheet, hit: Hit, from: [Angle], to: [Angle]) -> Bool {
-  // The longest panels move by more than the tolerance in one of an Angle's units, so a push may
-  // have left them a few units apart.
   is_straight(sheet, hit, from, to)
-    and hit.contact_time(sheet, from, to) * F64(largest_turn(from, to)) <= 16.0
+    and hit.contact_time(sheet, from, to) * F64(largest_turn(from, to)) <= max_lead_in
 }
 
 fn is_straight(sheet: Sheet, hit: Hit, from: [Angle], to: [Angle]) -> Bool {
@@ -184,7 +255,7 @@ fn driving_link(sheet: Sheet, hit: Hit, from: [Angle], to: [Angle]) -> Link {
 }
 
 // A crease whose push has helped to bring two panels together.
-fn blocked_flap(
+fn pushed_flap(
   sheet: Sheet,
   loose: Loose,
   hit: Hit,
@@ -306,7 +377,8 @@ fn first_where_not(end: Size, holds: fn(Int) -> Bool) -> Size {
   high
 }
 
-fn is_touching(sheet: Sheet, hit: Hit, angles: [Angle]) -> Bool {
+// Whether two panels are within the tolerance of each other, anywhere and at any tilt.
+fn has_no_gap(sheet: Sheet, hit: Hit, angles: [Angle]) -> Bool {
   gap(sheet, hit.panels(), angles) <= sheet.board.tolerance()
 }
 
