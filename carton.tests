@@ -1,6 +1,6 @@
 import ./src/design { Crease, Face, Joint, Panel, Patch, Point, SpringRate, degree }
 import ./src/report { Cause }
-import ./src/samples { rectangle, strip, tray }
+import ./src/samples { base_with, flap, rectangle, strip, tray, with_flaps }
 
 fn fold(crease: Size, degrees: Int, start: u32 = 0, ticks: u32 = 10, hold: u32 = 0) -> Fold {
   Fold { crease, to: degrees * degree, start, ticks, hold }
@@ -26,9 +26,7 @@ test "folds run side by side, and carry the panels beyond them" {
 }
 
 test "panels that overlap on the flat sheet are refused" {
-  var design = strip([10, 20])
-  design.panels.push(Panel { outline: rectangle(10.0, 45.0, 5.0, 20.0) })
-  design.creases.push(Crease { panels: (0, 2) })
+  design = with_flaps(strip([10, 20]), [flap(0, (10, 15), (45, 65))])
   expect Folding.new(design, []) fails :panels_overlap(1, 2)
 }
 
@@ -185,7 +183,7 @@ test "glue bonds after the full count of ticks, and the run waits for it" {
 }
 
 test "joints are listed by their numbers, and the run waits for the last to bond" {
-  var design = pushable([(0, 100.0, 130.0, 0.0, none), (0, -30.0, 0.0, 0.0, none)])
+  var design = base_with([flap(0, (100, 130)), flap(0, (-30, 0))])
   design.joints = [
     Joint { tab: band(1, 110, 120), landing: band(0, 80, 90), ticks: 8 },
     Joint { tab: band(2, -20, -10), landing: band(0, 10, 20), ticks: 3 },
@@ -211,11 +209,9 @@ test "two short touches don't add up" {
 fn covered_hem(radius: F64, rate: SpringRate = degree) -> Design {
   tab = Patch { panel: 1, face: :front, outline: rectangle(170.0, 10.0, 10.0, 30.0) }
   landing = Patch { panel: 0, face: :front, outline: rectangle(20.0, 10.0, 10.0, 30.0) }
-  joints: List<Joint> = [Joint { tab, landing, ticks: 30 }]
-  var design = Design { ..springy(strip([100, 90]), 0, 20), thickness: 0.4, joints }
+  var design = springy(base_with([flap(0, (100, 190)), flap(0, (-60, 0), radius: radius)]), 0, 20)
   design.creases[0].spring_rate = rate
-  design.panels.push(Panel { outline: rectangle(-60.0, 0.0, 60.0, 50.0) })
-  design.creases.push(Crease { panels: (0, 2), radius })
+  design.joints = [Joint { tab, landing, ticks: 30 }]
   design
 }
 
@@ -324,9 +320,8 @@ test "a flap that rests against a panel doesn't stop a fold that carries both, o
   tenths: RateInTenths,
   ticks: Pace,
 ) {
-  var design = covered_hem(0.2 + F64(room) / 2000.0, tenths * degree / 10)
-  design.panels.push(Panel { outline: rectangle(0.0, 50.0, 100.0, 20.0) })
-  design.creases.push(Crease { panels: (3, 0) })
+  covered = covered_hem(0.2 + F64(room) / 2000.0, tenths * degree / 10)
+  var design = with_flaps(covered, [flap(0, (0, 100), (50, 70))])
   design.base = 3
 
   // The cover begins to open so slowly that it never leaves the hem in a single tick.
@@ -366,8 +361,7 @@ test "a hem lifts off its glue as soon as its cover does, though that's blocked 
   design.creases[1].spring_rate = 20 * degree
 
   // A roof folds in from the side, and leaves 2 above the cover.
-  design.panels.push(Panel { outline: rectangle(30.0, 50.0, 30.0, 40.0) })
-  design.creases.push(Crease { panels: (0, 3), radius: 1.4 })
+  design = with_flaps(design, [flap(0, (30, 60), (50, 90), radius: 1.4)])
   folds = [fold(0, 180, hold: 10), fold(1, 180, 5, hold: 5), fold(2, 180, 10)]
   expect finished(design, folds).report() == let_go_too_soon()
 }
@@ -607,23 +601,18 @@ test "a flap that's flipped in one tick changes faces" {
 
 // Wall 1 has a lid, 2, with a springy lip, 3. Both close over the flap, 5, of wall 4.
 fn lipped(flap_end: F64) -> Design {
-  design = pushable([
-    (0, 100.0, 140.0, 0.0, none),
-    (1, 140.0, 200.0, 0.4, none),
-    (2, 200.0, 220.0, 0.0, none),
-    (0, -40.0, 0.0, 0.0, none),
-    (4, flap_end, -40.0, 0.0, none),
+  design = base_with([
+    flap(0, (100, 140)),
+    flap(1, (140, 200), radius: 0.4),
+    flap(2, (200, 220)),
+    flap(0, (-40, 0)),
+    flap(4, (flap_end, -40)),
   ])
   springy(design, 2, 8)
 }
 
 // The same, but the flap is shorter and has a tip, 6.
-fn lipped_and_tipped() -> Design {
-  var design = lipped(-90.0)
-  design.panels.push(Panel { outline: rectangle(-92.0, 0.0, 2.0, 50.0) })
-  design.creases.push(Crease { panels: (5, 6) })
-  design
-}
+fn lipped_and_tipped() -> Design { with_flaps(lipped(-90.0), [flap(5, (-92, -90))]) }
 
 // The lip is bent back and flattened, which leaves it at -8 degrees. The lid closes last.
 fn closing_lipped() -> List<Fold> {
@@ -749,14 +738,12 @@ test "a flap that races its lid isn't told to precede a wall that's turning too"
 
 // A corner of the tray, cut back so that only the lid, 3, and the flap, 4, can meet.
 fn corner() -> Design {
-  var design = tray()
-  design.panels = [0, 1, 2].map(panel => design.panels[panel]) + [
-    Panel { outline: rectangle(60.0, 0.0, 30.0, 40.0) },
-    Panel { outline: rectangle(0.0, 70.0, 32.0, 18.0) },
-  ]
-  design.creases = [(0, 1), (0, 2), (1, 3), (2, 4)].map(panels => Crease { panels })
-  design.creases[2].radius = 1.0
-  design
+  with_flaps(strip([40]), [
+    flap(0, (40, 60)),
+    flap(0, (0, 40), (50, 70)),
+    flap(1, (60, 90), (0, 40), radius: 1.0),
+    flap(2, (0, 32), (70, 88)),
+  ])
 }
 
 test "a lid is told to wait for its flap, and not to precede a fold that carries it" {
@@ -866,11 +853,11 @@ test "flaps that are too long to meet aren't blamed on the order of their walls"
 
 // Wall 1 has a lid, 2, with this radius. It closes over the flap, 4, of wall 3.
 fn lidded(radius: F64 = 0.4) -> Design {
-  pushable([
-    (0, 100.0, 140.0, 0.0, none),
-    (1, 140.0, 245.0, radius, none),
-    (0, -40.0, 0.0, 0.0, none),
-    (3, -60.0, -40.0, 0.0, none),
+  base_with([
+    flap(0, (100, 140)),
+    flap(1, (140, 245), radius: radius),
+    flap(0, (-40, 0)),
+    flap(3, (-60, -40)),
   ])
 }
 
@@ -944,12 +931,7 @@ test "a lid is told to wait for its flap just when that would really close the t
 
 // Wall 1 has a lid, 2, whose tuck, 3, goes inside wall 4.
 fn tucked() -> Design {
-  pushable([
-    (0, 100.0, 140.0, 0.0, none),
-    (1, 140.0, 237.0, 0.0, none),
-    (2, 237.0, 252.0, 0.0, none),
-    (0, -45.0, 0.0, 0.0, none),
-  ])
+  base_with([flap(0, (100, 140)), flap(1, (140, 237)), flap(2, (237, 252)), flap(0, (-45, 0))])
 }
 
 test "a lid that's closed before its tuck is bent is told to wait for it" {
@@ -1103,19 +1085,6 @@ test "each limit includes its own length and no more, on any board and anywhere 
   }
 }
 
-// A design on board of 0.4. Its base is 100 by 50, and each other panel is given by its parent, its
-// ends along x, and its crease's radius and push limit.
-fn pushable(flaps: [(Size, F64, F64, F64, Int?)]) -> Design {
-  var design = Design { ..strip([100]), thickness: 0.4 }
-  for (parent, left, right, radius, limit) in flaps {
-    push_limit = limit.map(degrees => Angle(degrees * degree))
-    design.creases.push(Crease { panels: (parent, design.panels.size), radius, push_limit })
-    design.panels.push(Panel { outline: rectangle(left, 0.0, right - left, 50.0) })
-  }
-
-  design
-}
-
 // A hem that has this push limit, under a cover that leaves it no room.
 fn loose_hem(limit: Int? = 180, rate: SpringRate = degree) -> Design {
   var design = covered_hem(0.2, rate)
@@ -1211,7 +1180,7 @@ test "a crease that's pushed again keeps its entry, with the angle of its latest
 }
 
 test "a flap that a fold carries is bent by what it runs into" {
-  design = pushable([(0, 100.0, 140.0, 0.0, none), (1, 140.0, 200.0, 0.0, 0)])
+  design = base_with([flap(0, (100, 140)), flap(1, (140, 200), push_limit: 0)])
   (ticks, pushed_at) = each((15, 23), (1, 11))
   folding = finished(design, [fold(1, 90), fold(0, 150, 10, u32(ticks))])
   expect folding.pushes() == [(1, 1, pushed_at, 90.0)] and folding.is_as_pushed()
@@ -1251,9 +1220,7 @@ test "a flap that's met end on doesn't give, whichever way its limit lies" {
 // Panel 1 turns over, and brings the side of its loose flap, 2, down on the base. The flap begins
 // at this x.
 fn landing_on_flap(left: F64) -> Report {
-  var design = pushable([(0, 100.0, 150.0, 0.0, none), (1, left, 145.0, 0.0, 0)])
-  design.panels[1].outline = rectangle(100.0, 10.0, 50.0, 30.0)
-  design.panels[2].outline = rectangle(left, 40.0, 145.0 - left, 25.0)
+  design = base_with([flap(0, (100, 150), (10, 40)), flap(1, (left, 145), (40, 65), push_limit: 0)])
   finished(design, [fold(1, 88), fold(0, 180, 10)]).report()
 }
 
@@ -1284,22 +1251,14 @@ test "a crease isn't pushed while a bond holds it" {
 fn flicked_tab() -> Design {
   tab = Patch { panel: 1, face: :back, outline: rectangle(105.0, 81.0, 10.0, 8.0) }
   landing = Patch { panel: 2, face: :back, outline: rectangle(-35.0, 81.0, 10.0, 8.0) }
-  outlines = [
-    rectangle(40.0, 0.0, 60.0, 90.0),
-    rectangle(100.0, 80.0, 70.0, 10.0),
-    rectangle(-40.0, 60.0, 80.0, 30.0),
-    rectangle(-100.0, 0.0, 140.0, 50.0),
-    rectangle(-90.0, 50.0, 30.0, 35.0),
-  ]
-
-  var design = Design {
-    thickness: 0.4,
-    panels: outlines.map(outline => Panel { outline }),
-    creases: [(0, 1), (0, 2), (0, 3), (3, 4)].map(panels => Crease { panels }),
-    joints: [Joint { tab, landing, ticks: 5 }],
-  }
-
-  design.creases[0].push_limit = 90 * degree
+  var design = base_with([
+    flap(0, (100, 170), (80, 90), push_limit: 90),
+    flap(0, (-40, 40), (60, 90)),
+    flap(0, (-100, 40)),
+    flap(3, (-90, -60), (50, 85)),
+  ])
+  design.panels[0].outline = rectangle(40.0, 0.0, 60.0, 90.0)
+  design.joints = [Joint { tab, landing, ticks: 5 }]
   design.creases[0].spring_rate = 30 * degree
   springy(design, 0, 30)
 }
@@ -1338,7 +1297,7 @@ test "a tab that's pushed open in the tick that would have bonded it starts agai
 
 // A loose hem, 1, on board of 3, whose glue takes this many ticks. Its cover, 2, leaves it no room.
 fn thick_hem(ticks: u32) -> Design {
-  var design = pushable([(0, 100.0, 120.0, 0.0, 180), (0, -98.0, 0.0, 1.5, none)])
+  var design = base_with([flap(0, (100, 120), push_limit: 180), flap(0, (-98, 0), radius: 1.5)])
   design.thickness = 3.0
   design.joints = [Joint { tab: band(1, 102, 118), landing: band(0, 82, 98), ticks }]
   design
@@ -1363,7 +1322,7 @@ test "a slow cover is stopped by a hem that bonded just before it was flat, and 
 }
 
 test "a crease isn't pushed while a stopped fold holds it" {
-  design = pushable([(0, 100.0, 140.0, 0.0, none), (1, 140.0, 200.0, 0.0, 0)])
+  design = base_with([flap(0, (100, 140)), flap(1, (140, 200), push_limit: 0)])
   stopped = [fold(0, 90), fold(1, 180, 10, 2, hold: 100), fold(0, 150, 20, 6)]
   expect finished(design, stopped).stops() == [(1, 12, 90.0, 2, 0), (2, 24, 120.0, 2, 0)]
 }
@@ -1379,14 +1338,11 @@ test "a spring only leans on a loose flap" {
 // Flaps 1 and 3 hang side by side from one edge of the base, and flap 2 from the other. Flap 3 can
 // only reach flap 1 through flap 2.
 fn three_layers(lowest_limit: Int? = 180) -> Design {
-  var design = pushable([
-    (0, 100.0, 190.0, 0.0, lowest_limit),
-    (0, -60.0, 0.0, 0.2, 180),
-    (0, 100.0, 190.0, 0.4, none),
+  base_with([
+    flap(0, (100, 190), (0, 20), push_limit: lowest_limit),
+    flap(0, (-60, 0), radius: 0.2, push_limit: 180),
+    flap(0, (100, 190), (30, 50), radius: 0.4),
   ])
-  design.panels[1].outline = rectangle(100.0, 0.0, 90.0, 20.0)
-  design.panels[3].outline = rectangle(100.0, 30.0, 90.0, 20.0)
-  design
 }
 
 fn layering(ticks: u32 = 45) -> List<Fold> {
@@ -1407,15 +1363,12 @@ test "creases that are first pushed in the same tick are listed by their numbers
 
 test "two folds that push in one tick are each named for their own flap, on either face" {
   (sign, minus) = each((1, ""), (-1, "-"))
-  var design = pushable([
-    (0, 100.0, 190.0, 0.0, sign * 180),
-    (0, 100.0, 190.0, 0.0, sign * 180),
-    (0, -60.0, 0.0, 0.2, none),
-    (0, -60.0, 0.0, 0.2, none),
+  design = base_with([
+    flap(0, (100, 190), (0, 20), push_limit: sign * 180),
+    flap(0, (100, 190), (30, 50), push_limit: sign * 180),
+    flap(0, (-60, 0), (0, 20), radius: 0.2),
+    flap(0, (-60, 0), (30, 50), radius: 0.2),
   ])
-  for i, (x, width) in [(100.0, 90.0), (100.0, 90.0), (-60.0, 60.0), (-60.0, 60.0)] {
-    design.panels[i + 1].outline = rectangle(x, 30.0 * F64(i % 2), width, 20.0)
-  }
 
   hemming = [fold(0, sign * 160), fold(1, sign * 160)]
   covers = [fold(3, sign * 130, 10, 1), fold(2, sign * 140, 10, 1)]
@@ -1436,10 +1389,10 @@ test "a fold that's jammed through another flap names the flap that it met" {
 
 // The cover, 2, comes down on panel 3, which hangs from panel 1.
 fn jointed_hem(tip_limit: Int) -> Design {
-  pushable([
-    (0, 100.0, 140.0, 0.0, 180),
-    (0, -60.0, 0.0, 0.2, none),
-    (1, 140.0, 190.0, 0.0, tip_limit),
+  base_with([
+    flap(0, (100, 140), push_limit: 180),
+    flap(0, (-60, 0), radius: 0.2),
+    flap(1, (140, 190), push_limit: tip_limit),
   ])
 }
 
@@ -1460,13 +1413,12 @@ test "when the nearest crease is at its limit, the next one goes" {
 // Panel 1 can lift a loose cover, 2, and its end, 3. Crease 2 is this far along the cover, and only
 // gives toward the lifter.
 fn lifted_cover(middle: F64 = 81.0, radius: F64 = 0.4) -> Design {
-  var design = pushable([
-    (0, 64.0, 107.0, 0.2, none),
-    (0, -middle, 0.0, 0.0, 0),
-    (2, -125.0, -middle, radius, 90),
+  var design = base_with([
+    flap(0, (64, 107), (5, 45), radius: 0.2),
+    flap(0, (-middle, 0), push_limit: 0),
+    flap(2, (-125, -middle), radius: radius, push_limit: 90),
   ])
   design.panels[0].outline = rectangle(0.0, 0.0, 64.0, 50.0)
-  design.panels[1].outline = rectangle(64.0, 5.0, 43.0, 40.0)
   design
 }
 
@@ -1510,33 +1462,33 @@ test "a crease that's pressed away from its limit keeps still, however a tip sli
 
 test "a flap isn't pushed by an edge that the panel beside it holds off anyway" {
   // The edge of panel 3 comes down across the base and a loose flap, 1, and is bent by the base.
-  var design = pushable([
-    (4, 0.0, 90.0, 0.0, -90),
-    (0, 100.0, 140.0, 0.0, none),
-    (2, 140.0, 200.0, 0.0, 0),
-    (0, -20.0, 0.0, 0.0, none),
+  design = base_with([
+    flap(4, (0, 90), (55, 80), push_limit: -90),
+    flap(0, (100, 140)),
+    flap(2, (140, 200), (0, 80), push_limit: 0),
+    flap(0, (-20, 0), (0, 80)),
   ])
-  design.panels[1].outline = rectangle(0.0, 55.0, 90.0, 25.0)
-  design.panels[4].outline = rectangle(-20.0, 0.0, 20.0, 80.0)
-  design.panels[3].outline = rectangle(140.0, 0.0, 60.0, 80.0)
   folds = [fold(2, 90), fold(1, 150, 10, each(u32(1), 2, 7, 40))]
   expect_unpushed(renumbered(design, (1, each(0..5))), folds, 0)
 }
 
 test "of two loose creases that a fold carries, the one nearer the fold goes first" {
-  design =
-    pushable([(0, 100.0, 140.0, 0.0, none), (1, 140.0, 170.0, 0.0, 0), (2, 170.0, 200.0, 0.0, -90)])
+  design = base_with([
+    flap(0, (100, 140)),
+    flap(1, (140, 170), push_limit: 0),
+    flap(2, (170, 200), push_limit: -90),
+  ])
   folding = finished(design, [fold(1, 90), fold(0, 150, 10, 15)])
   expect folding.stops() == [] and folding.pushes() == [(1, 1, 23, 90.0)]
 }
 
 test "when the nearest crease is blocked, the next one goes" (ticks: Pace) {
   // Panel 3 is bent back over panel 1, where its leg, 4, props it up at 143 degrees.
-  design = pushable([
-    (0, 100.0, 160.0, 0.0, 180),
-    (0, -90.0, 0.0, 0.0, none),
-    (1, 160.0, 200.0, 0.0, -180),
-    (3, 200.0, 230.0, 0.0, none),
+  design = base_with([
+    flap(0, (100, 160), push_limit: 180),
+    flap(0, (-90, 0)),
+    flap(1, (160, 200), push_limit: -180),
+    flap(3, (200, 230)),
   ])
   folds = [fold(3, -90), fold(2, -135), fold(0, 165, 10), fold(1, 160, 20, ticks)]
   folding = finished(design, folds)
@@ -1549,9 +1501,11 @@ test "a cover whose room is short by less than the tolerance closes, though the 
 ) {
   // The cover hangs from the side, and presses the hem near its crease. The hem's tip lands on
   // panel 2, so it can't be pushed all the way clear.
-  var design = pushable([(0, 100.0, 190.0, 0.196, 180), (0, -30.0, 0.0, 0.0, none)])
-  design.panels.push(Panel { outline: rectangle(85.0, 50.0, 10.0, 40.0) })
-  design.creases.push(Crease { panels: (0, 3), radius: 0.392 })
+  design = base_with([
+    flap(0, (100, 190), radius: 0.196, push_limit: 180),
+    flap(0, (-30, 0)),
+    flap(0, (85, 95), (50, 90), radius: 0.392),
+  ])
   folding = finished(design, [fold(1, 180), fold(0, 170, 10), fold(2, 180, 20, ticks)])
   expect folding.stops() == [] and folding.pushes().size == 1
 }
@@ -1559,11 +1513,8 @@ test "a cover whose room is short by less than the tolerance closes, though the 
 test "a fold that pushing would clear isn't stopped along with one that it wouldn't" {
   // Both folds lower the tip, 3, onto the base. The first would only bend it, and the second would
   // take it past its limit.
-  design = pushable([
-    (0, 100.0, 120.0, 0.0, none),
-    (1, 120.0, 140.0, 0.0, none),
-    (2, 140.0, 200.0, 0.0, 50),
-  ])
+  design =
+    base_with([flap(0, (100, 120)), flap(1, (120, 140)), flap(2, (140, 200), push_limit: 50)])
   folds = [fold(2, 90), fold(0, 122, 10), fold(0, 135, 20, 1), fold(1, 40, 20, 1)]
   folding = finished(design, folds)
   expect folding.stops() == [(3, 21, 0.0, 3, 0)] and folding.pushes() == [(2, 2, 21, 90.0)]
@@ -1571,10 +1522,11 @@ test "a fold that pushing would clear isn't stopped along with one that it would
 
 // The cover, 2, presses the hem, 1, toward a flap from the side, 3.
 fn sandwich() -> Design {
-  var design = pushable([(0, 100.0, 190.0, 0.0, 180), (0, -60.0, 0.0, 0.2, none)])
-  design.panels.push(Panel { outline: rectangle(45.0, 50.0, 10.0, 20.0) })
-  design.creases.push(Crease { panels: (0, 3) })
-  design
+  base_with([
+    flap(0, (100, 190), push_limit: 180),
+    flap(0, (-60, 0), radius: 0.2),
+    flap(0, (45, 55), (50, 70)),
+  ])
 }
 
 // The hem stands at 160 degrees, and the side flap leans in under it, at 165. In tick 21 the cover
@@ -1599,10 +1551,11 @@ test "a fold isn't stopped by a flap that another pushes after it" {
 }
 
 test "when one fold is stopped, a flap that another pushes too goes only as far as that one needs" {
-  var design =
-    pushable([(0, 100.0, 190.0, 0.0, 178), (0, -60.0, 0.0, 0.2, none), (0, -60.0, 0.0, 0.2, none)])
-  design.panels[2].outline = rectangle(-60.0, 0.0, 60.0, 20.0)
-  design.panels[3].outline = rectangle(-60.0, 30.0, 60.0, 20.0)
+  design = base_with([
+    flap(0, (100, 190), push_limit: 178),
+    flap(0, (-60, 0), (0, 20), radius: 0.2),
+    flap(0, (-60, 0), (30, 50), radius: 0.2),
+  ])
   folding = finished(design, [fold(0, 160), fold(1, 180, 10, 1), fold(2, 140, 10, 1)])
   expect folding.stops() == [(1, 11, 0.0, 2, 1)] and folding.pushes() == [(0, 2, 11, 160.0)]
   expect 174.3 < folding.degrees()[0] < 174.4
@@ -1610,10 +1563,11 @@ test "when one fold is stopped, a flap that another pushes too goes only as far 
 
 test "a push unfolds a stack as a fold does" {
   // The hem, 1, lies on two flaps side by side, and is lifted off one by the other.
-  var design =
-    pushable([(0, 100.0, 190.0, 0.2, 0), (0, -60.0, 0.0, 0.0, none), (0, -60.0, 0.0, 0.0, none)])
-  design.panels[2].outline = rectangle(-60.0, 0.0, 60.0, 20.0)
-  design.panels[3].outline = rectangle(-60.0, 30.0, 60.0, 20.0)
+  design = base_with([
+    flap(0, (100, 190), radius: 0.2, push_limit: 0),
+    flap(0, (-60, 0), (0, 20)),
+    flap(0, (-60, 0), (30, 50)),
+  ])
   closing = [fold(1, 180), fold(2, 180), fold(0, 180, 10)]
   expect finished(design, closing).order().has((1, 2))
 
@@ -1628,7 +1582,7 @@ fn Folding.degrees_at(self, moment: F64) -> List<F64> {
 // Each hundredth of a tick, with both of its ends.
 fn moments() -> List<F64> { List.filled_by(101, count => F64(count) / 100.0) }
 
-fn one_flap() -> Design { pushable([(0, 100.0, 160.0, 0.0, none)]) }
+fn one_flap() -> Design { base_with([flap(0, (100, 160))]) }
 
 test "before the first tick, every moment is flat" {
   folding = Folding.new(one_flap(), [fold(0, 90, ticks: 2)])
@@ -1676,7 +1630,7 @@ test "a held crease keeps still through its tick, and then springs evenly" {
 }
 
 test "a fold doesn't move in the tick in which it's stopped" {
-  design = pushable([(0, 100.0, 190.0, 0.0, none), (0, -60.0, 0.0, 0.2, none)])
+  design = base_with([flap(0, (100, 190)), flap(0, (-60, 0), radius: 0.2)])
   var folding = after_tick(21, design, [fold(0, 160), fold(1, 180, 10, 18)])
   expect folding.degrees_at(0.5) == [160, 105]
 
@@ -1725,7 +1679,7 @@ test "a spring is never shown ahead of the cover that it follows" {
 
 test "a flap that's pushed, and springs back in the same tick, is shown doing both" {
   // The tip of panel 2 brushes panel 1 aside, from 110 degrees to about 104, and passes under it.
-  var design = springy(pushable([(0, 100.0, 190.0, 0.0, 0), (0, -97.0, 0.0, 0.0, none)]), 0, 10)
+  var design = springy(base_with([flap(0, (100, 190), push_limit: 0), flap(0, (-97, 0))]), 0, 10)
   design.creases[0].spring_rate = 10 * degree
   folding = after_tick(11, design, [fold(0, 120, ticks: 1), fold(1, 180, 10, 1)])
   expect folding.degrees_at(0.0) == [110, 0] and folding.degrees_at(1.0) == [110, 180]
@@ -1752,7 +1706,7 @@ test "a flap that's kicked shut in one tick stands upright halfway through it" {
 }
 
 test "folds that turn together are halfway where they'd be at half the speed" {
-  design = pushable([(0, 100.0, 160.0, 0.0, none), (1, 160.0, 200.0, 0.0, none)])
+  design = base_with([flap(0, (100, 160)), flap(1, (160, 200))])
   fast = after_tick(1, design, [fold(0, 90, ticks: 1), fold(1, -60, ticks: 1)])
   slow = after_tick(1, design, [fold(0, 90, ticks: 2), fold(1, -60, ticks: 2)])
   expect fast.degrees_at(0.5) == [45, -30] and fast.poses_at(0.5) == slow.poses()
