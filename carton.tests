@@ -12,7 +12,10 @@ fn finished(design: Design, folds: [Fold]) -> Folding {
   folding
 }
 
-fn Folding.degrees(self) -> List<F64> { @crease_angles().map(angle => F64(angle) / 1e6) }
+// Each crease's angle in degrees.
+fn degrees_of(folding: Folding) -> List<F64> {
+  folding.crease_angles().map(angle => F64(angle) / 1e6)
+}
 
 test "a sheet with no folds is finished at once" {
   folding = finished(strip([10]), [])
@@ -21,7 +24,7 @@ test "a sheet with no folds is finished at once" {
 
 test "folds run side by side, and carry the panels beyond them" {
   folding = finished(strip([10, 20, 5]), [fold(0, 90), fold(1, -90, start: 5)])
-  expect folding.tick() == 15 and folding.degrees() == [90, -90]
+  expect folding.tick() == 15 and degrees_of(folding) == [90, -90]
   expect folding.poses()[2].columns == [[1, 0, 0, 0], [0, 1, 0, 0], [0, 0, 1, 0], [-19, 0, 21, 1]]
 }
 
@@ -36,7 +39,7 @@ fn walls() -> List<Fold> { List.filled_by(4, crease => fold(crease, 90)) }
 test "a tray closes if its flap goes before its lid" {
   folding = finished(tray(), walls() + [fold(5, 90, start: 10), fold(4, 90, start: 20)])
   expect folding.report().first_obstruction() is none
-  expect folding.degrees() == [90, 90, 90, 90, 90, 90]
+  expect degrees_of(folding) == [90, 90, 90, 90, 90, 90]
 }
 
 test "a fold stops at its last clear step, however long its steps are" {
@@ -61,20 +64,20 @@ test "other folds go on, but a stopped one doesn't resume when its way clears" {
     fold(1, 180, start: 10, ticks: 180),
     fold(0, 0, start: 140),
   ])
-  expect folding.degrees() == [0, 109]
+  expect degrees_of(folding) == [0, 109]
   expect folding.report().obstructions.map(stop => stop.fold) == [1]
 }
 
 test "a later fold takes a stopped crease from where it is" {
   var folding = Folding.new(strip([30, 10, 30]), [fold(0, 90), fold(1, 180, 10), fold(1, 8, 20)])
   for _ in 0..21 { folding.step() }
-  expect folding.degrees() == [90, 98]
+  expect degrees_of(folding) == [90, 98]
 }
 
 test "two flaps that meet head on both stop" {
   design = Design { ..strip([30, 10, 30]), base: 1 }
   folding = finished(design, [fold(0, 180, ticks: 180), fold(1, 180, ticks: 180)])
-  expect folding.degrees() == [99, 99]
+  expect degrees_of(folding) == [99, 99]
   expect folding.report().obstructions.map(stop => stop.cause)
     == [:collision(0, 2), :collision(2, 0)]
 }
@@ -85,7 +88,7 @@ test "a flap isn't stopped by one that catches up with it" {
     fold(0, 150, start: 10, ticks: 100),
     fold(1, 180, start: 10, ticks: 30),
   ])
-  expect folding.degrees()[0] == 150
+  expect degrees_of(folding)[0] == 150
   expect folding.report().obstructions.map(stop => stop.fold) == [2]
 }
 
@@ -94,7 +97,7 @@ test "a fold that's taking two flaps apart isn't stopped when they meet" {
   folds = [fold(0, 180, ticks: 30), fold(2, 180, ticks: 30), fold(1, -5, ticks: 200)]
   folding = finished(design, folds)
   expect folding.report().obstructions.map(stop => stop.fold) == [0, 1]
-  expect folding.degrees() == [96, -5, 96]
+  expect degrees_of(folding) == [96, -5, 96]
 }
 
 test "if no fold would collide by itself, the slowest is spared first, wherever it is" {
@@ -107,7 +110,7 @@ test "if no fold would collide by itself, the slowest is spared first, wherever 
   folding = finished(strip([30, 5, 5, 30]), folds)
   expect folding.report().obstructions.map(stop => (Int(stop.fold), stop.tick))
     == stopped.map(index => (index, 1))
-  expect folding.degrees() == kept
+  expect degrees_of(folding) == kept
 }
 
 type Opening = Int where 1 <= it <= 20
@@ -121,7 +124,7 @@ test "a fold that's taking two flaps apart always arrives, however they meet" (
   closing = [fold(0, 180, ticks: left), fold(2, 180, ticks: right)]
   design = Design { ..strip([30, 5, 5, 30]), base: 1 }
   folding = finished(design, closing + [fold(1, -opening, ticks: 200)])
-  expect folding.degrees()[1] == -F64(opening) and not folding.report().obstructions.is_empty()
+  expect degrees_of(folding)[1] == -F64(opening) and not folding.report().obstructions.is_empty()
 }
 
 fn springy(take design: Design, crease: Size, degrees: Int) -> Design {
@@ -134,7 +137,7 @@ test "a crease springs back once its fold lets go" {
   var seen = List<F64>()
   while not folding.is_finished() {
     folding.step()
-    seen += folding.degrees()
+    seen += degrees_of(folding)
   }
 
   expect seen == [45, 90, 90, 90, 89, 88, 87]
@@ -142,18 +145,18 @@ test "a crease springs back once its fold lets go" {
 
 test "a crease springs toward where it came from, and no farther" {
   design = springy(strip([10, 10]), 0, 10)
-  expect finished(design, [fold(0, -90)]).degrees() == [-80]
-  expect finished(design, [fold(0, 6)]).degrees() == [0]
-  expect finished(design, [fold(0, 90), fold(0, 0, start: 10)]).degrees() == [10]
-  expect finished(design, [fold(0, 90), fold(0, 85, start: 50)]).degrees() == [80]
+  expect degrees_of(finished(design, [fold(0, -90)])) == [-80]
+  expect degrees_of(finished(design, [fold(0, 6)])) == [0]
+  expect degrees_of(finished(design, [fold(0, 90), fold(0, 0, start: 10)])) == [10]
+  expect degrees_of(finished(design, [fold(0, 90), fold(0, 85, start: 50)])) == [80]
 }
 
 test "a springy flap leans on the lid, and rises when the lid is opened" {
   design = springy(tray(), 5, 30)
   closing = walls() + [fold(5, 90, start: 10, hold: 10), fold(4, 90, start: 20)]
   closed = finished(design, closing)
-  expect closed.degrees()[5] == 90 and closed.report().obstructions == []
-  expect finished(design, closing + [fold(4, 0, start: 60)]).degrees()[5] == 60
+  expect degrees_of(closed)[5] == 90 and closed.report().obstructions == []
+  expect degrees_of(finished(design, closing + [fold(4, 0, start: 60)]))[5] == 60
 }
 
 test "a flap that's let go too soon springs into the lid's way" {
@@ -227,29 +230,27 @@ test "a hem that's let go too soon lifts off its glue, as far as its cover" {
   (rate, ticks) = each((degree, 21), (degree / 4, 23), (40 * degree, 21))
   folding = finished(covered_hem(0.7, rate), covering())
   expect folding.report() == let_go_too_soon() and folding.tick() == ticks
-  expect 179.35 < folding.degrees()[0] < 179.37 and folding.order().has((2, 1))
+  expect 179.35 < degrees_of(folding)[0] < 179.37 and stacks_of(folding).has((2, 1))
 }
 
 test "a hem that rests against its cover lets it open, and then springs on" {
   folding = finished(covered_hem(0.7), covering() + [fold(1, 0, 60)])
-  expect folding.report() == let_go_too_soon() and folding.degrees() == [160, 0]
+  expect folding.report() == let_go_too_soon() and degrees_of(folding) == [160, 0]
 }
 
 test "a hem whose cover leaves it no room stays shut, and bonds" {
   folding = finished(covered_hem(0.2), covering())
-  expect folding.degrees()[0] == 180
+  expect degrees_of(folding)[0] == 180
   expect folding.report().bonded == [BondedJoint { joint: 0, tick: 40 }]
 }
 
 test "a hem that can only lift as far as glue bridges still bonds" {
   folding = finished(covered_hem(0.24), covering())
-  expect 179.93 < folding.degrees()[0] < 179.96
+  expect 179.93 < degrees_of(folding)[0] < 179.96
   expect folding.report().bonded == [BondedJoint { joint: 0, tick: 40 }]
 }
 
 // The gap from the hem's tip to its cover, which is negative if they overlap.
-fn Folding.headroom(self, radius: F64) -> F64 { headroom(@degrees(), radius) }
-
 fn headroom(degrees: [F64], radius: F64) -> F64 {
   hem = (180.0 - degrees[0]).to_radians()
   cover = (180.0 - degrees[1]).to_radians()
@@ -264,20 +265,21 @@ fn headroom(degrees: [F64], radius: F64) -> F64 {
 fn is_touch(gap: F64) -> Bool { gap.abs() <= 0.010001 }
 
 type Microns = Int where 0 <= it <= 3000
-type RateInTenths = Int where 1 <= it <= 400
+type TenthsOfADegree = Int where 1 <= it <= 400
 
 test "in each tick a spring takes its whole step or ends against its cover, and then keeps still" (
   room: Microns,
-  tenths: RateInTenths,
+  tenths: TenthsOfADegree,
 ) {
   radius = 0.2 + F64(room) / 2000.0
   var folding = Folding.new(covered_hem(radius, tenths * degree / 10), covering())
   while folding.tick() < 20 { folding.step() }
   for _ in 0..30 {
-    (before, was_touching) = (folding.crease_angles()[0], is_touch(folding.headroom(radius)))
+    (before, was_touching) =
+      (folding.crease_angles()[0], is_touch(headroom(degrees_of(folding), radius)))
     folding.step()
     turned = before - folding.crease_angles()[0]
-    expect turned == tenths * degree / 10 or is_touch(folding.headroom(radius))
+    expect turned == tenths * degree / 10 or is_touch(headroom(degrees_of(folding), radius))
     expect was_touching == (turned == 0)
   }
 
@@ -287,7 +289,7 @@ test "in each tick a spring takes its whole step or ends against its cover, and 
 test "a spring that's within a fortieth of the thickness of its cover doesn't move at all" {
   (room, is_still) = each((-0.01, true), (0.005, true), (0.01, true), (0.0101, false))
   folding = finished(covered_hem(0.2 + room / 2.0, each(degree, 40 * degree)), covering())
-  expect (folding.degrees()[0] == 180) == is_still
+  expect (degrees_of(folding)[0] == 180) == is_still
 }
 
 type SlowRate = Int where 1 <= it <= 8
@@ -311,13 +313,14 @@ test "a spring keeps up with a cover that springs or is folded away, and doesn't
   while folding.tick() < 20 { folding.step() }
   for tick in 1..=5 {
     folding.step()
-    expect folding.degrees()[1] == F64(180 - tick * rate) and is_touch(folding.headroom(0.7))
+    expect degrees_of(folding)[1] == F64(180 - tick * rate)
+      and is_touch(headroom(degrees_of(folding), 0.7))
   }
 }
 
 test "a flap that rests against a panel doesn't stop a fold that carries both, or parts them" (
   room: Microns,
-  tenths: RateInTenths,
+  tenths: TenthsOfADegree,
   ticks: Pace,
 ) {
   covered = covered_hem(0.2 + F64(room) / 2000.0, tenths * degree / 10)
@@ -331,17 +334,17 @@ test "a flap that rests against a panel doesn't stop a fold that carries both, o
 }
 
 test "a wall springs up to its neighbor, though they already touch at a corner of the floor" (
-  tenths: RateInTenths,
+  tenths: TenthsOfADegree,
 ) {
   var design = springy(tray(), 3, 60)
   design.creases[3].spring_rate = tenths * degree / 10
 
   // The near wall is bent back to 60 degrees, and would spring to 120 but for the left one.
   folding = finished(design, [fold(3, 180), fold(3, 60, 10, hold: 10), fold(2, 120, 20)])
-  expect folding.report().obstructions == [] and (folding.degrees()[3] - 90.0).abs() < 0.15
+  expect folding.report().obstructions == [] and (degrees_of(folding)[3] - 90.0).abs() < 0.15
 }
 
-test "two springs that meet head on share the room" (tenths: RateInTenths) {
+test "two springs that meet head on share the room" (tenths: TenthsOfADegree) {
   var design = Design { ..strip([9, 10, 9]), base: 1 }
   for edit crease in design.creases {
     (crease.spring_back, crease.spring_rate) = (40 * degree, tenths * degree / 10)
@@ -353,7 +356,7 @@ test "two springs that meet head on share the room" (tenths: RateInTenths) {
   expect folding.report().obstructions == []
 
   // Their tips meet at 123.75 degrees. One may slip half a degree farther, within the tolerance.
-  for degrees in folding.degrees() { expect (degrees - 123.75).abs() < 0.5 }
+  for degrees in degrees_of(folding) { expect (degrees - 123.75).abs() < 0.5 }
 }
 
 test "a hem lifts off its glue as soon as its cover does, though that's blocked too" {
@@ -430,20 +433,21 @@ test "a patch has to be a convex area inside another panel" {
 
 test "a glued crease doesn't spring back, but one beyond the bond does" {
   design = springy(springy(Design { ..strip([30, 30, 10]), joints: hem().joints }, 0, 20), 1, 20)
-  expect finished(design, [fold(0, 180, hold: 5), fold(1, -90, start: 30)]).degrees() == [180, -70]
+  expect degrees_of(finished(design, [fold(0, 180, hold: 5), fold(1, -90, start: 30)]))
+    == [180, -70]
 }
 
 test "a fold can't tear a bond, even slowly" {
   ticks = each(u32(1), 10_000)
   folding = finished(hem(), [fold(0, 180, hold: 5), fold(0, 0, 15, ticks)])
-  expect folding.degrees()[0] > 179.5 and folding.report().bonded.size == 1
+  expect degrees_of(folding)[0] > 179.5 and folding.report().bonded.size == 1
   expect folding.report().obstructions.map(stop => (stop.fold, stop.cause)) == [(1, :glued(0))]
 }
 
 test "a bond stretches by a quarter of the thickness, and no more" {
   // The tab's far edge is 29 from the crease, so it has risen by 0.25 at 0.494 degrees.
   opening = Fold { ..nearly_shut(100), start: 15, ticks: 100 }
-  expect finished(hem(), [fold(0, 180), opening]).degrees() == [179.51]
+  expect degrees_of(finished(hem(), [fold(0, 180), opening])) == [179.51]
 }
 
 test "a bond isn't torn by the part of its tab that has landed on no glue" {
@@ -475,7 +479,7 @@ test "a bond holds just where its patches overlap, whichever of them is the tab"
 
   // Pulled open, it stops when the overlap's far edge has risen by a quarter of the thickness.
   pulled = finished(design, [fold(0, 180, hold: 1), fold(0, 170, 11, ticks: 1000)])
-  rise = (180.0 - pulled.degrees()[0]).to_radians() * F64(min(on_flap, on_parent))
+  rise = (180.0 - degrees_of(pulled)[0]).to_radians() * F64(min(on_flap, on_parent))
   expect 0.24 < rise < 0.26
 }
 
@@ -497,17 +501,19 @@ test "a tube that was glued flat opens out if its four creases turn together" {
   (design, gluing) = flat_tube()
   ticks = each(u32(1), 45)
   folding = finished(design, gluing + List.filled_by(4, crease => fold(crease, 90, 25, ticks)))
-  expect folding.report().bonded.size == 1 and folding.degrees() == [90, 90, 90, 90]
+  expect folding.report().bonded.size == 1 and degrees_of(folding) == [90, 90, 90, 90]
 }
 
 test "a tube stays flat if one of its creases is left out" {
   (design, gluing) = flat_tube()
   folding = finished(design, gluing + [fold(1, 90, 25), fold(2, 90, 25), fold(3, 90, 25)])
-  expect folding.degrees() == [0, 180, 0, 180]
+  expect degrees_of(folding) == [0, 180, 0, 180]
 }
 
 // Each stacking as (upper, lower).
-fn Folding.order(self) -> List<(Size, Size)> { @stackings().map(each => (each.upper, each.lower)) }
+fn stacks_of(folding: Folding) -> List<(Size, Size)> {
+  folding.stackings().map(each => (each.upper, each.lower))
+}
 
 test "a lid lies on the flap under it, until it's opened" {
   closing = walls() + [fold(5, 90, 10), fold(4, 90, 20)]
@@ -520,7 +526,7 @@ test "three layers are listed as two pairs of neighbors, on either face" {
   var design = Design { ..strip([25, 30, 25]), base: 1 }
   design.creases[0].radius = 0.5
   degrees = each(180, -180)
-  expect finished(design, [fold(1, degrees), fold(0, degrees, 10)]).order() == [(2, 1), (0, 2)]
+  expect stacks_of(finished(design, [fold(1, degrees), fold(0, degrees, 10)])) == [(2, 1), (0, 2)]
 }
 
 test "panels are stacked within three quarters of the thickness" {
@@ -540,7 +546,7 @@ test "a stack keeps its order while it's carried" {
   var folding = Folding.new(strip([30, 20, 10]), [fold(1, 180), fold(0, 90, 10), fold(0, -90, 20)])
   while not folding.is_finished() {
     folding.step()
-    if folding.tick() >= 10 { expect folding.order() == [(2, 1)] }
+    if folding.tick() >= 10 { expect stacks_of(folding) == [(2, 1)] }
   }
 }
 
@@ -549,13 +555,13 @@ test "a flap that has sprung open by just 30 degrees stays stacked while it's ca
   var folding = Folding.new(design, [fold(1, 180), fold(0, 90, 50, 37)])
   while not folding.is_finished() {
     folding.step()
-    if folding.tick() >= 10 { expect folding.order() == [(2, 1)] }
+    if folding.tick() >= 10 { expect stacks_of(folding) == [(2, 1)] }
   }
 }
 
 test "a flap that's raised against a lid from inside is still the lower" {
   folds = walls() + [fold(5, 120, 10), fold(4, 90, 20), fold(5, 90, 30)]
-  expect finished(tray(), folds).order() == [(5, 6)]
+  expect stacks_of(finished(tray(), folds)) == [(5, 6)]
 }
 
 // The flap ends far from the lid's crease, so a lid that opens a little leaves a wide gap.
@@ -568,15 +574,15 @@ fn tray_with_narrow_flap() -> Design {
 test "springing a little way open isn't unfolding" {
   design = tray_with_narrow_flap()
   closing = walls() + [fold(5, 90, 10), fold(4, 90, 20)]
-  expect finished(springy(design, 4, 10), closing).order() == [(5, 6)]
-  expect finished(springy(design, 4, 40), closing).order() == []
-  expect finished(design, closing + [fold(4, 80, 30)]).order() == []
+  expect stacks_of(finished(springy(design, 4, 10), closing)) == [(5, 6)]
+  expect stacks_of(finished(springy(design, 4, 40), closing)) == []
+  expect stacks_of(finished(design, closing + [fold(4, 80, 30)])) == []
 }
 
 test "a lid that has sprung open isn't unfolded by pressing it partway back" {
   design = springy(tray_with_narrow_flap(), 4, 10)
   folds = walls() + [fold(5, 90, 10), fold(4, 90, 20), fold(4, 85, 50)]
-  expect finished(design, folds).order() == [(5, 6)]
+  expect stacks_of(finished(design, folds)) == [(5, 6)]
 }
 
 type Sprung = Int where 0 <= it <= 30
@@ -587,11 +593,11 @@ test "a fold unstacks a sprung lid only by opening it" (sprung: Sprung, gape: Sp
   var folding = Folding.new(design, folds)
   while folding.tick() < 60 + ticks {
     folding.step()
-    if folding.tick() >= 30 and gape <= sprung { expect folding.order() == [(5, 6)] }
+    if folding.tick() >= 30 and gape <= sprung { expect stacks_of(folding) == [(5, 6)] }
   }
 
   // The flap's edge is 20 from the lid's crease, so the gap passes 0.75 at 2.1 degrees.
-  if gape > sprung { expect folding.order().is_empty() == (gape > 2) }
+  if gape > sprung { expect stacks_of(folding).is_empty() == (gape > 2) }
 }
 
 test "a flap that's flipped in one tick changes faces" {
@@ -622,14 +628,14 @@ fn closing_lipped() -> List<Fold> {
 
 test "a lip that rests a little bent back lies on the flap, as its lid does" {
   folding = finished(lipped(-110.0), closing_lipped())
-  expect folding.degrees()[2] == -8
+  expect degrees_of(folding)[2] == -8
   expect folding.stackings()
     == [2, 3].map(upper => Stacking { upper, upper_face: :front, lower: 5, lower_face: :back })
 }
 
 test "a tip that rests a little bent back lies under the lid, as its flap does" {
   folds = closing_lipped() + [Fold { ..fold(5, 0, ticks: 1), to: -degree / 5 }]
-  expect finished(lipped_and_tipped(), folds).order().sorted() == [(2, 5), (2, 6), (3, 5)]
+  expect stacks_of(finished(lipped_and_tipped(), folds)).sorted() == [(2, 5), (2, 6), (3, 5)]
 }
 
 type SlightBend = Int where -30 <= it <= 30
@@ -659,7 +665,7 @@ test "all of a lid is over all of its flap, however its ends are bent and its pa
 
   // The lid comes down slowly, as far as the bends let it.
   bends = [fold(2, lip), fold(5, tip), fold(0, 90), fold(3, 90), fold(4, 90, 10)]
-  stacks = finished(design, bends[..] + [fold(1, 70, 20), fold(1, 90, 30, 200)]).order()
+  stacks = stacks_of(finished(design, bends[..] + [fold(1, 70, 20), fold(1, 90, 30, 200)]))
 
   // A steep tip may prop it up at more than 30 degrees from parallel.
   expect tip < -25 or not stacks.is_empty()
@@ -684,8 +690,8 @@ test "of two sides that slight bends curl together, the outer is on top, unless 
   })
 
   design = strip(left.reversed() + [20.0] + right)
-  expect finished(Design { ..design, base: 7 }, folds).order() == [(over, under)]
-  expect finished(Design { ..design, base: over }, folds).order() == [(under, over)]
+  expect stacks_of(finished(Design { ..design, base: 7 }, folds)) == [(over, under)]
+  expect stacks_of(finished(Design { ..design, base: over }, folds)) == [(under, over)]
 }
 
 fn first_cause(design: Design, folds: [Fold]) -> Cause? {
@@ -792,13 +798,13 @@ fn is_cured_by_waiting(design: Design, folds: [Fold], stop: Obstruction, awaited
 // Whether one of the corner's creases swings another, as each wall's does.
 fn carries(crease: Size, other: Size) -> Bool { (crease, other) is (0, 2) | (1, 3) }
 
-type Tens = Int where 0 <= it <= 2
+type TensOfDegrees = Int where 0 <= it <= 2
 type Delay = u32 where it <= 20
 
 test "advice is given just when a swap or a wait would cure a stop, and the better is given" (
-  wall_overbend: Tens,
-  lid_overbend: Tens,
-  wall_lag: Tens,
+  wall_overbend: TensOfDegrees,
+  lid_overbend: TensOfDegrees,
+  wall_lag: TensOfDegrees,
   lid_delay: Delay,
   flap_delay: Delay,
 ) {
@@ -835,7 +841,7 @@ test "advice is given just when a swap or a wait would cure a stop, and the bett
 test "a covered flap can't be opened, and stays underneath" {
   folding = finished(tray(), walls() + [fold(5, 90, 10), fold(4, 90, 20), fold(5, 0, 30)])
   expect folding.report().first_obstruction()?.cause == :wrong_order(6, 5, 5)
-  expect folding.degrees()[5] == 90 and folding.order() == [(5, 6)]
+  expect degrees_of(folding)[5] == 90 and stacks_of(folding) == [(5, 6)]
 }
 
 test "a lid with no room for its flap collides in either order" {
@@ -912,7 +918,7 @@ type Start = u32 where 10 <= it <= 40
 test "a lid is told to wait for its flap just when that would really close the tray" (
   flap_start: Start,
   flap_ticks: Pace,
-  flap_bend: Tens,
+  flap_bend: TensOfDegrees,
   lid_start: Start,
   lid_ticks: Pace,
   has_room: Bool,
@@ -948,7 +954,7 @@ test "a wait is judged without what the stopped fold has pushed" {
   design.creases[3].push_limit = 100 * degree
   folds = [fold(0, 90), fold(3, 91), fold(2, 90, 110)]
   hasty = finished(design, folds + [fold(1, 90, 10, 90)])
-  expect hasty.degrees()[3] > 95
+  expect degrees_of(hasty)[3] > 95
   expect hasty.report().first_obstruction()?.cause == :too_soon(3, 4, 2)
   expect first_cause(design, folds + [fold(1, 90, 120, 90)]) is none
 }
@@ -986,7 +992,7 @@ test "a flap that shares half of an edge folds, however the sheet is turned befo
     == [(89.8, 66.61), (139.04, 75.29), (121.67, 173.77), (72.43, 165.09)]
 
   for degrees in 0..360 {
-    expect finished(turned_and_rounded(design, degrees), [fold(0, 90)]).degrees() == [90]
+    expect degrees_of(finished(turned_and_rounded(design, degrees), [fold(0, 90)])) == [90]
   }
 }
 
@@ -1071,11 +1077,11 @@ fn is_within(limit: Limit, design: Design, folds: [Fold]) -> Bool {
   }
 }
 
-type Hundredths = Int where 1 <= it <= 1000
+type HundredthsOfAMillimeter = Int where 1 <= it <= 1000
 
 test "each limit includes its own length and no more, on any board and anywhere on the sheet" (
   limit: Limit,
-  thickness: Hundredths,
+  thickness: HundredthsOfAMillimeter,
   shift: u16,
 ) {
   for (excess, expected) in [(0.0, true), (0.0001, false)] {
@@ -1102,8 +1108,8 @@ fn after_tick(tick: Int, design: Design, folds: [Fold]) -> Folding {
 }
 
 // Each obstruction as its fold, its tick, its angle in degrees and its two panels.
-fn Folding.stops(self) -> List<(Size, Int, F64, Size, Size)> {
-  @report().obstructions.map(stop => {
+fn stops_of(folding: Folding) -> List<(Size, Int, F64, Size, Size)> {
+  folding.report().obstructions.map(stop => {
     (panel, blocker) = match stop.cause {
       :collision(a, b) | :wrong_order(a, b, _) | :too_soon(a, b, _) => (a, b)
       :glued(_) => panic("no bond is torn")
@@ -1114,8 +1120,8 @@ fn Folding.stops(self) -> List<(Size, Int, F64, Size, Size)> {
 }
 
 // Each push as its crease, its fold, its first tick and the angle in degrees that it began from.
-fn Folding.pushes(self) -> List<(Size, Size, Int, F64)> {
-  @report().pushes.map(push => (push.crease, push.fold, push.tick, F64(push.from) / 1e6))
+fn pushes_of(folding: Folding) -> List<(Size, Size, Int, F64)> {
+  folding.report().pushes.map(push => (push.crease, push.fold, push.tick, F64(push.from) / 1e6))
 }
 
 // Whether each crease that was pushed is still where its latest push left it.
@@ -1124,13 +1130,13 @@ fn Folding.is_as_pushed(self) -> Bool {
 }
 
 test "a cover presses a loose hem flat, which sets its glue" {
-  expect 174.3 < after_tick(54, loose_hem(), pressing()).degrees()[0] < 174.4
+  expect 174.3 < degrees_of(after_tick(54, loose_hem(), pressing()))[0] < 174.4
 
   (ticks, pushed_at, bonded_at) = each((18, 52, 88), (1, 41, 71))
   folding = finished(loose_hem(), pressing(u32(ticks)))
-  expect folding.stops() == [] and 179.98 <= folding.degrees()[0] <= 180
+  expect stops_of(folding) == [] and 179.98 <= degrees_of(folding)[0] <= 180
   expect folding.report().bonded == [BondedJoint { joint: 0, tick: bonded_at }]
-  expect folding.pushes() == [(0, 1, pushed_at, 160.0)] and folding.is_as_pushed()
+  expect pushes_of(folding) == [(0, 1, pushed_at, 160.0)] and folding.is_as_pushed()
 }
 
 test "a hem doesn't give if it has no limit, is held, or is pressed away from its limit" {
@@ -1142,70 +1148,70 @@ test "a hem doesn't give if it has no limit, is held, or is pressed away from it
     (loose_hem(160), fold(0, 180), 160.0),
   )
   folds = [hemming, fold(1, 180, 40, 18)]
-  expect after_tick(52, design, folds).degrees() == [kept, 110]
+  expect degrees_of(after_tick(52, design, folds)) == [kept, 110]
 
   folding = finished(design, folds)
-  expect folding.stops() == [(1, 52, 110.0, 2, 1)] and folding.report().missed.size == 1
-  expect folding.pushes() == []
-  if hemming.hold == 0 { expect folding.degrees()[0] == kept }
+  expect stops_of(folding) == [(1, 52, 110.0, 2, 1)] and folding.report().missed.size == 1
+  expect pushes_of(folding) == []
+  if hemming.hold == 0 { expect degrees_of(folding)[0] == kept }
 }
 
 test "a fold that would push a hem past its limit is stopped, and doesn't push it in that tick" {
   folding = finished(loose_hem(178), pressing())
-  expect folding.stops() == [(1, 57, 160.0, 2, 1)] and folding.report().missed.size == 1
-  expect 177.63 < folding.degrees()[0] < 177.67
-  expect folding.degrees() == after_tick(56, loose_hem(178), pressing()).degrees()
-  expect folding.pushes() == [(0, 1, 52, 160.0)] and folding.is_as_pushed()
+  expect stops_of(folding) == [(1, 57, 160.0, 2, 1)] and folding.report().missed.size == 1
+  expect 177.63 < degrees_of(folding)[0] < 177.67
+  expect degrees_of(folding) == degrees_of(after_tick(56, loose_hem(178), pressing()))
+  expect pushes_of(folding) == [(0, 1, 52, 160.0)] and folding.is_as_pushed()
 }
 
 test "a fold that's stopped in its first push has pushed nothing" {
   folding = finished(loose_hem(178), pressing(1))
-  expect folding.stops() == [(1, 41, 0.0, 2, 1)] and folding.pushes() == []
-  expect folding.degrees() == [160, 0]
+  expect stops_of(folding) == [(1, 41, 0.0, 2, 1)] and pushes_of(folding) == []
+  expect degrees_of(folding) == [160, 0]
 }
 
 test "a push bends a crease for good, but for its spring-back" {
   design = Design { ..springy(loose_hem(), 0, 5), joints: [] }
   folding = finished(design, [fold(0, 165), fold(1, 180, 40, 18), fold(1, 0, 80, 18)])
-  expect folding.stops() == [] and 174.98 <= folding.degrees()[0] <= 175
-  expect folding.pushes() == [(0, 1, 52, 160.0)]
+  expect stops_of(folding) == [] and 174.98 <= degrees_of(folding)[0] <= 175
+  expect pushes_of(folding) == [(0, 1, 52, 160.0)]
   expect 179_980_000 <= folding.report().pushes[0].to <= 180 * degree
 }
 
 test "a crease that's pushed again keeps its entry, with the angle of its latest push" {
   folds = pressing() + [fold(1, 0, 60), fold(1, 140, 100)]
   folding = finished(Design { ..loose_hem(), joints: [] }, folds)
-  expect folding.pushes() == [(0, 1, 52, 160.0)] and folding.is_as_pushed()
-  expect 174.3 < folding.degrees()[0] < 174.4
+  expect pushes_of(folding) == [(0, 1, 52, 160.0)] and folding.is_as_pushed()
+  expect 174.3 < degrees_of(folding)[0] < 174.4
 }
 
 test "a flap that a fold carries is bent by what it runs into" {
   design = base_with([flap(0, (100, 140)), flap(1, (140, 200), push_limit: 0)])
   (ticks, pushed_at) = each((15, 23), (1, 11))
   folding = finished(design, [fold(1, 90), fold(0, 150, 10, u32(ticks))])
-  expect folding.pushes() == [(1, 1, pushed_at, 90.0)] and folding.is_as_pushed()
-  expect folding.stops() == [] and 49.44 < folding.degrees()[1] < 49.51
+  expect pushes_of(folding) == [(1, 1, pushed_at, 90.0)] and folding.is_as_pushed()
+  expect stops_of(folding) == [] and 49.44 < degrees_of(folding)[1] < 49.51
 }
 
 test "a pushed hem ends each tick against its cover, at any pace and any spring rate" (
   ticks: Pace,
-  tenths: RateInTenths,
+  tenths: TenthsOfADegree,
 ) {
   design = loose_hem(180, tenths * degree / 10)
   var folding = after_tick(220, design, [fold(0, 180), fold(1, 180, 220, ticks)])
   for _ in 0..ticks {
     folding.step()
-    expect folding.degrees()[0] == 160 or is_touch(folding.headroom(0.2))
+    expect degrees_of(folding)[0] == 160 or is_touch(headroom(degrees_of(folding), 0.2))
   }
 
-  expect folding.stops() == [] and folding.degrees()[0] >= 179.98
+  expect stops_of(folding) == [] and degrees_of(folding)[0] >= 179.98
 }
 
 test "a hem that would be pried open can't slip away ahead of its cover, at any pace" (
   ticks: Pace,
 ) {
   folding = finished(loose_hem(), [fold(0, 173), fold(1, 180, 40, ticks)])
-  expect folding.stops().size == 1 and folding.degrees()[0] == 153
+  expect stops_of(folding).size == 1 and degrees_of(folding)[0] == 153
 }
 
 test "a flap that's met end on doesn't give, whichever way its limit lies" {
@@ -1214,7 +1220,9 @@ test "a flap that's met end on doesn't give, whichever way its limit lies" {
   design.creases[0].push_limit = each(0, 180) * degree
   folds = [fold(0, 90), fold(1, 90), fold(2, 120, 10, each(u32(1), 12, 1200))]
   folding = finished(design, folds)
-  expect folding.stops().size == 1 and folding.degrees()[0] == 90 and folding.degrees()[2] <= 90
+  expect stops_of(folding).size == 1
+    and degrees_of(folding)[0] == 90
+    and degrees_of(folding)[2] <= 90
 }
 
 // Panel 1 turns over, and brings the side of its loose flap, 2, down on the base. The flap begins
@@ -1242,8 +1250,8 @@ test "a crease isn't pushed while a bond holds it" {
   var design = springy(loose_hem(), 0, 0)
   design.joints[0].tab.outline = rectangle(110.0, 10.0, 10.0, 30.0)
   design.joints[0].landing.outline = rectangle(80.0, 10.0, 10.0, 30.0)
-  expect finished(design, folds).stops() == [(1, 60, 162.0, 2, 1)]
-  expect finished(Design { ..design, joints: [] }, folds).stops() == []
+  expect stops_of(finished(design, folds)) == [(1, 60, 162.0, 2, 1)]
+  expect stops_of(finished(Design { ..design, joints: [] }, folds)) == []
 }
 
 // The back of a springy tab, 1, is glued to the back of panel 2. Panel 3 carries panel 4, which
@@ -1270,7 +1278,7 @@ fn flicking(start: u32 = 3, ticks: u32 = 1) -> List<Fold> {
 
 test "glue starts its count again if its tab is pushed open, though it's back within the tick" {
   flicked = after_tick(4, flicked_tab(), flicking())
-  expect flicked.degrees()[0] == 0 and flicked.pushes() == [(0, 2, 4, 0.0)]
+  expect degrees_of(flicked)[0] == 0 and pushes_of(flicked) == [(0, 2, 4, 0.0)]
   expect 24_250_000 < flicked.report().pushes[0].to < 24_350_000
 
   (ticks, tick) = each((1, 9), (4, 10))
@@ -1313,7 +1321,7 @@ test "ticks that press a hem closer to its glue still count" {
 test "a slow cover is stopped by a hem that bonded just before it was flat, and a faster isn't" {
   slow = finished(thick_hem(1), pressing_thick_hem(1000))
   expect slow.report().bonded == [BondedJoint { joint: 0, tick: 999 }]
-  expect 178.5 < slow.degrees()[0] < 178.6
+  expect 178.5 < degrees_of(slow)[0] < 178.6
   expect slow.report().obstructions.map(stop => "{stop}")
     == ["fold 1 stopped at 179.6 degrees in tick 1000: panel 2 would pass through panel 1"]
 
@@ -1324,15 +1332,15 @@ test "a slow cover is stopped by a hem that bonded just before it was flat, and 
 test "a crease isn't pushed while a stopped fold holds it" {
   design = base_with([flap(0, (100, 140)), flap(1, (140, 200), push_limit: 0)])
   stopped = [fold(0, 90), fold(1, 180, 10, 2, hold: 100), fold(0, 150, 20, 6)]
-  expect finished(design, stopped).stops() == [(1, 12, 90.0, 2, 0), (2, 24, 120.0, 2, 0)]
+  expect stops_of(finished(design, stopped)) == [(1, 12, 90.0, 2, 0), (2, 24, 120.0, 2, 0)]
 }
 
 test "a spring only leans on a loose flap" {
   var design = covered_hem(0.7)
   design.creases[1].push_limit = 0
   folding = finished(design, covering())
-  expect folding.degrees() == finished(covered_hem(0.7), covering()).degrees()
-  expect folding.pushes() == []
+  expect degrees_of(folding) == degrees_of(finished(covered_hem(0.7), covering()))
+  expect pushes_of(folding) == []
 }
 
 // Flaps 1 and 3 hang side by side from one edge of the base, and flap 2 from the other. Flap 3 can
@@ -1351,14 +1359,14 @@ fn layering(ticks: u32 = 45) -> List<Fold> {
 
 test "a flap that's pushed pushes another" {
   folding = finished(three_layers(), layering())
-  expect folding.stops() == [] and folding.degrees().all(degrees => 179.95 <= degrees <= 180)
-  expect folding.pushes() == [(1, 2, 58, 150.0), (0, 2, 60, 178.0)]
+  expect stops_of(folding) == [] and degrees_of(folding).all(degrees => 179.95 <= degrees <= 180)
+  expect pushes_of(folding) == [(1, 2, 58, 150.0), (0, 2, 60, 178.0)]
 }
 
 test "creases that are first pushed in the same tick are listed by their numbers" {
   folding = finished(three_layers(), layering(1))
-  expect folding.stops() == [] and folding.degrees().all(degrees => 179.95 <= degrees <= 180)
-  expect folding.pushes() == [(0, 2, 21, 178.0), (1, 2, 21, 150.0)]
+  expect stops_of(folding) == [] and degrees_of(folding).all(degrees => 179.95 <= degrees <= 180)
+  expect pushes_of(folding) == [(0, 2, 21, 178.0), (1, 2, 21, 150.0)]
 }
 
 test "two folds that push in one tick are each named for their own flap, on either face" {
@@ -1383,8 +1391,8 @@ test "two folds that push in one tick are each named for their own flap, on eith
 test "a fold that's jammed through another flap names the flap that it met" {
   (limit, tick) = each((none, 60), (179, 62))
   folding = finished(three_layers(limit), layering())
-  expect folding.stops() == [(2, tick, F64(4 * (tick - 21)), 3, 2)]
-  expect folding.degrees() == after_tick(tick - 1, three_layers(limit), layering()).degrees()
+  expect stops_of(folding) == [(2, tick, F64(4 * (tick - 21)), 3, 2)]
+  expect degrees_of(folding) == degrees_of(after_tick(tick - 1, three_layers(limit), layering()))
 }
 
 // The cover, 2, comes down on panel 3, which hangs from panel 1.
@@ -1399,15 +1407,15 @@ fn jointed_hem(tip_limit: Int) -> Design {
 test "the crease that's nearest the panel in the way goes first" {
   (ticks, pushed_at) = each((13, 22), (1, 11))
   folding = finished(jointed_hem(30), [fold(0, 160), fold(1, 130, 10, u32(ticks))])
-  expect folding.stops() == [] and folding.degrees()[0] == 160
-  expect 18.5 < folding.degrees()[2] < 18.6 and folding.pushes() == [(2, 1, pushed_at, 0.0)]
+  expect stops_of(folding) == [] and degrees_of(folding)[0] == 160
+  expect 18.5 < degrees_of(folding)[2] < 18.6 and pushes_of(folding) == [(2, 1, pushed_at, 0.0)]
 }
 
 test "when the nearest crease is at its limit, the next one goes" {
   folding = finished(jointed_hem(10), [fold(0, 160), fold(1, 130, 10, 13)])
-  expect folding.stops() == [] and folding.degrees()[2] == 10
-  expect 165.59 < folding.degrees()[0] < 165.67
-  expect folding.pushes() == [(2, 1, 22, 0.0), (0, 1, 23, 160.0)]
+  expect stops_of(folding) == [] and degrees_of(folding)[2] == 10
+  expect 165.59 < degrees_of(folding)[0] < 165.67
+  expect pushes_of(folding) == [(2, 1, 22, 0.0), (0, 1, 23, 160.0)]
 }
 
 // Panel 1 can lift a loose cover, 2, and its end, 3. Crease 2 is this far along the cover, and only
@@ -1427,9 +1435,9 @@ fn lifting(ticks: u32) -> List<Fold> { [fold(1, 170, 0, 3), fold(0, 130, 6, tick
 test "a tip that slides over a cover's flat middle crease doesn't push it" {
   (ticks, pushed_at) = each((10, 8), (1, 7), (100, 26))
   folding = finished(lifted_cover(), lifting(u32(ticks)))
-  expect folding.stops() == [] and folding.pushes() == [(1, 1, pushed_at, 170.0)]
+  expect stops_of(folding) == [] and pushes_of(folding) == [(1, 1, pushed_at, 170.0)]
 
-  [lifter, cover, middle] = folding.degrees() else panic("there are three creases")
+  [lifter, cover, middle] = degrees_of(folding) else panic("there are three creases")
   expect lifter == 130 and 137.6 < cover < 137.7 and middle == 0
 }
 
@@ -1438,16 +1446,18 @@ fn expect_unpushed(design: Design, folds: [Fold], crease: Size) {
   var stiff = design
   stiff.creases[crease].push_limit = none
   (loose, plain) = (finished(design, folds), finished(stiff, folds))
-  expect plain.stops() == [] and loose.stops() == [] and loose.pushes() == plain.pushes()
-  for i, degrees in loose.degrees() { expect (degrees - plain.degrees()[i]).abs() < 0.05 }
+  expect stops_of(plain) == [] and stops_of(loose) == [] and pushes_of(loose) == pushes_of(plain)
+  for i, degrees in degrees_of(loose) { expect (degrees - degrees_of(plain)[i]).abs() < 0.05 }
 }
 
-type Tenths = Int where 0 <= it <= 12
+type TenthsOfAMillimeter = Int where 0 <= it <= 12
+
+// How far along the cover its middle crease is, in tenths of a millimeter.
 type Middle = Int where 250 <= it <= 950
 
 test "a crease that's pressed away from its limit keeps still, however a tip slides over it" (
   middle: Middle,
-  radius: Tenths,
+  radius: TenthsOfAMillimeter,
   ticks: Pace,
   is_pointed: Bool,
 ) {
@@ -1479,7 +1489,7 @@ test "of two loose creases that a fold carries, the one nearer the fold goes fir
     flap(2, (170, 200), push_limit: -90),
   ])
   folding = finished(design, [fold(1, 90), fold(0, 150, 10, 15)])
-  expect folding.stops() == [] and folding.pushes() == [(1, 1, 23, 90.0)]
+  expect stops_of(folding) == [] and pushes_of(folding) == [(1, 1, 23, 90.0)]
 }
 
 test "when the nearest crease is blocked, the next one goes" (ticks: Pace) {
@@ -1492,8 +1502,8 @@ test "when the nearest crease is blocked, the next one goes" (ticks: Pace) {
   ])
   folds = [fold(3, -90), fold(2, -135), fold(0, 165, 10), fold(1, 160, 20, ticks)]
   folding = finished(design, folds)
-  expect folding.stops() == [] and folding.pushes().map(push => push.0).sorted() == [0, 2]
-  expect (folding.degrees()[2] + 143.13).abs() < 0.02 and folding.degrees()[0] > 170
+  expect stops_of(folding) == [] and pushes_of(folding).map(push => push.0).sorted() == [0, 2]
+  expect (degrees_of(folding)[2] + 143.13).abs() < 0.02 and degrees_of(folding)[0] > 170
 }
 
 test "a cover whose room is short by less than the tolerance closes, though the hem is blocked" (
@@ -1507,7 +1517,7 @@ test "a cover whose room is short by less than the tolerance closes, though the 
     flap(0, (85, 95), (50, 90), radius: 0.392),
   ])
   folding = finished(design, [fold(1, 180), fold(0, 170, 10), fold(2, 180, 20, ticks)])
-  expect folding.stops() == [] and folding.pushes().size == 1
+  expect stops_of(folding) == [] and pushes_of(folding).size == 1
 }
 
 test "a fold that pushing would clear isn't stopped along with one that it wouldn't" {
@@ -1517,7 +1527,7 @@ test "a fold that pushing would clear isn't stopped along with one that it would
     base_with([flap(0, (100, 120)), flap(1, (120, 140)), flap(2, (140, 200), push_limit: 50)])
   folds = [fold(2, 90), fold(0, 122, 10), fold(0, 135, 20, 1), fold(1, 40, 20, 1)]
   folding = finished(design, folds)
-  expect folding.stops() == [(3, 21, 0.0, 3, 0)] and folding.pushes() == [(2, 2, 21, 90.0)]
+  expect stops_of(folding) == [(3, 21, 0.0, 3, 0)] and pushes_of(folding) == [(2, 2, 21, 90.0)]
 }
 
 // The cover, 2, presses the hem, 1, toward a flap from the side, 3.
@@ -1538,16 +1548,16 @@ fn squeezing(cover: Int, side: Int) -> Folding {
 
 test "two folds that squeeze a flap between them both stop, and each names that flap" {
   (cover, side) = (each(124..130), each(130..136))
-  expect squeezing(cover, 165).stops() == [] and squeezing(110, side).stops() == []
+  expect stops_of(squeezing(cover, 165)) == [] and stops_of(squeezing(110, side)) == []
 
   folding = squeezing(cover, side)
-  expect folding.stops().sorted_by(stop => stop.0) == [(3, 21, 110.0, 2, 1), (4, 21, 165.0, 3, 1)]
-  expect folding.pushes() == []
+  expect stops_of(folding).sorted_by(stop => stop.0) == [(3, 21, 110.0, 2, 1), (4, 21, 165.0, 3, 1)]
+  expect pushes_of(folding) == []
 }
 
 test "a fold isn't stopped by a flap that another pushes after it" {
   folding = squeezing(170, 168)
-  expect folding.stops() == [(3, 21, 110.0, 2, 1)] and folding.degrees() == [160, 110, 168]
+  expect stops_of(folding) == [(3, 21, 110.0, 2, 1)] and degrees_of(folding) == [160, 110, 168]
 }
 
 test "when one fold is stopped, a flap that another pushes too goes only as far as that one needs" {
@@ -1557,8 +1567,8 @@ test "when one fold is stopped, a flap that another pushes too goes only as far 
     flap(0, (-60, 0), (30, 50), radius: 0.2),
   ])
   folding = finished(design, [fold(0, 160), fold(1, 180, 10, 1), fold(2, 140, 10, 1)])
-  expect folding.stops() == [(1, 11, 0.0, 2, 1)] and folding.pushes() == [(0, 2, 11, 160.0)]
-  expect 174.3 < folding.degrees()[0] < 174.4
+  expect stops_of(folding) == [(1, 11, 0.0, 2, 1)] and pushes_of(folding) == [(0, 2, 11, 160.0)]
+  expect 174.3 < degrees_of(folding)[0] < 174.4
 }
 
 test "a push unfolds a stack as a fold does" {
@@ -1569,10 +1579,10 @@ test "a push unfolds a stack as a fold does" {
     flap(0, (-60, 0), (30, 50)),
   ])
   closing = [fold(1, 180), fold(2, 180), fold(0, 180, 10)]
-  expect finished(design, closing).order().has((1, 2))
+  expect stacks_of(finished(design, closing)).has((1, 2))
 
   lifted = finished(design, closing + [fold(2, 175, 20)])
-  expect lifted.pushes() == [(0, 3, 21, 180.0)] and not lifted.order().has((1, 2))
+  expect pushes_of(lifted) == [(0, 3, 21, 180.0)] and not stacks_of(lifted).has((1, 2))
 }
 
 fn Folding.degrees_at(self, moment: F64) -> List<F64> {
@@ -1609,7 +1619,7 @@ test "a moment that isn't from 0 to 1 is refused, and the folding goes on" {
   expect folding.poses_at(moment) fails BadMoment { .. }
 
   folding.finish()
-  expect folding.tick() == 2 and folding.degrees() == [90]
+  expect folding.tick() == 2 and degrees_of(folding) == [90]
 }
 
 test "the numbers next to 0 and 1 are moments too" {
@@ -1635,13 +1645,13 @@ test "a fold doesn't move in the tick in which it's stopped" {
   expect folding.degrees_at(0.5) == [160, 105]
 
   folding.step()
-  expect folding.stops() == [(1, 22, 110.0, 2, 1)]
+  expect stops_of(folding) == [(1, 22, 110.0, 2, 1)]
   for moment in moments() { expect folding.degrees_at(moment) == [160, 110] }
 }
 
 test "a blocked spring turns evenly to where it ends the tick" {
   folding = after_tick(21, covered_hem(0.7, 40 * degree), covering())
-  turned = 180.0 - folding.degrees()[0]
+  turned = 180.0 - degrees_of(folding)[0]
   expect 0.6 < turned < 0.7
   for moment in moments() {
     expect (folding.degrees_at(moment)[0] - (180.0 - turned * moment)).abs() <= 1e-6
@@ -1656,25 +1666,20 @@ test "a spring waits for the folds, and they share the tick by how far they turn
     == [[90, 10], [90, 30], [85, 30]]
 }
 
-// The gap from the hem's tip to its cover, at a moment.
-fn Folding.headroom_at(self, moment: F64, radius: F64) -> F64 {
-  headroom(@degrees_at(moment), radius)
-}
-
 test "a fold turns evenly while it pushes, and the hem only moves once it's met" {
   folding = after_tick(41, loose_hem(), pressing(1))
   for moment in moments() {
     [hem, cover] = folding.degrees_at(moment) else panic("there are two creases")
     expect (cover - 180.0 * moment).abs() <= 2e-6
-    gap = folding.headroom_at(moment, 0.2)
+    gap = headroom(folding.degrees_at(moment), 0.2)
     expect is_touch(gap) or (hem == 160 and gap > 0.0)
   }
 }
 
 test "a spring is never shown ahead of the cover that it follows" {
   folding = after_tick(21, covered_hem(0.7, 40 * degree), covering() + [fold(1, 90, 20, 1)])
-  expect folding.degrees() == [160, 90]
-  for moment in moments() { expect folding.headroom_at(moment, 0.7) >= 0.0 }
+  expect degrees_of(folding) == [160, 90]
+  for moment in moments() { expect headroom(folding.degrees_at(moment), 0.7) >= 0.0 }
 }
 
 test "a flap that's pushed, and springs back in the same tick, is shown doing both" {
