@@ -1,20 +1,12 @@
-import ./src/design { Crease, Face, Joint, Panel, Patch, Point, SpringRate, degree }
-import ./src/report { Cause }
+import ./src/design { Crease, Joint, Patch, Point, degree }
 import ./src/samples { base_with, flap, rectangle, strip, tray, with_flaps }
-
-fn fold(crease: Size, degrees: Int, start: u32 = 0, ticks: u32 = 10, hold: u32 = 0) -> Fold {
-  Fold { crease, to: degrees * degree, start, ticks, hold }
+import ./tests/designs {
+  Reach, covered_hem, covering, headroom, hem, is_touch, loose_hem, nearly_shut, patch, pressing,
+  renumbered, springy, traded, uneven_hem, walls,
 }
-
-fn finished(design: Design, folds: [Fold]) -> Folding {
-  var folding = Folding.new(design, folds)
-  folding.finish()
-  folding
-}
-
-// Each crease's angle in degrees.
-fn degrees_of(folding: Folding) -> List<F64> {
-  folding.crease_angles().map(angle => F64(angle) / 1e6)
+import ./tests/helpers {
+  Pace, TenthsOfADegree, after_tick, degrees_of, finished, first_cause, fold, pushes_of, stacks_of,
+  stops_of,
 }
 
 test "a sheet with no folds is finished at once" {
@@ -32,9 +24,6 @@ test "panels that overlap on the flat sheet are refused" {
   design = with_flaps(strip([10, 20]), [flap(0, (10, 15), (45, 65))])
   expect Folding.new(design, []) fails :panels_overlap(1, 2)
 }
-
-// Folds 0 to 3, which raise the tray's walls in the first ten ticks.
-fn walls() -> List<Fold> { List.filled_by(4, crease => fold(crease, 90)) }
 
 test "a tray closes if its flap goes before its lid" {
   folding = finished(tray(), walls() + [fold(5, 90, start: 10), fold(4, 90, start: 20)])
@@ -114,7 +103,6 @@ test "if no fold would collide by itself, the slowest is spared first, wherever 
 }
 
 type Opening = Int where 1 <= it <= 20
-type Pace = u32 where 1 <= it <= 40
 
 test "a fold that's taking two flaps apart always arrives, however they meet" (
   left: Pace,
@@ -125,11 +113,6 @@ test "a fold that's taking two flaps apart always arrives, however they meet" (
   design = Design { ..strip([30, 5, 5, 30]), base: 1 }
   folding = finished(design, closing + [fold(1, -opening, ticks: 200)])
   expect degrees_of(folding)[1] == -F64(opening) and not folding.report().obstructions.is_empty()
-}
-
-fn springy(take design: Design, crease: Size, degrees: Int) -> Design {
-  design.creases[crease].spring_back = degrees * degree
-  design
 }
 
 test "a crease springs back once its fold lets go" {
@@ -164,19 +147,9 @@ test "a flap that's let go too soon springs into the lid's way" {
   expect folding.report().first_obstruction()?.cause == :collision(5, 6)
 }
 
-fn patch(panel: Size, face: Face, x: F64) -> Patch {
-  Patch { panel, face, outline: rectangle(x, 10.0, 4.0, 30.0) }
-}
-
 // A patch on a panel's front, from y = 0 to 50.
 fn band(panel: Size, left: F64, right: F64) -> Patch {
   Patch { panel, face: :front, outline: rectangle(left, 0.0, right - left, 50.0) }
-}
-
-// A flap whose patch lands on its parent's when it's folded flat, and bonds in five ticks.
-fn hem() -> Design {
-  joint = Joint { tab: patch(1, :front, 55.0), landing: patch(0, :front, 1.0), ticks: 5 }
-  Design { ..strip([30, 30]), joints: [joint] }
 }
 
 test "glue bonds after the full count of ticks, and the run waits for it" {
@@ -208,19 +181,6 @@ test "two short touches don't add up" {
     == [MissedJoint { joint: 0, longest_touch: 3 }]
 }
 
-// A springy hem, 1, that's glued to the base, and a cover, 2, that closes over it on this radius.
-fn covered_hem(radius: F64, rate: SpringRate = degree) -> Design {
-  tab = Patch { panel: 1, face: :front, outline: rectangle(170.0, 10.0, 10.0, 30.0) }
-  landing = Patch { panel: 0, face: :front, outline: rectangle(20.0, 10.0, 10.0, 30.0) }
-  var design = springy(base_with([flap(0, (100, 190)), flap(0, (-60, 0), radius: radius)]), 0, 20)
-  design.creases[0].spring_rate = rate
-  design.joints = [Joint { tab, landing, ticks: 30 }]
-  design
-}
-
-// The hem is let go as the cover arrives, which is 20 ticks before its glue would set.
-fn covering() -> List<Fold> { [fold(0, 180, hold: 10), fold(1, 180, 10)] }
-
 fn let_go_too_soon() -> Report {
   missed: List<MissedJoint> = [MissedJoint { joint: 0, longest_touch: 10 }]
   Report { obstructions: [], bonded: [], missed, pushes: [] }
@@ -250,22 +210,7 @@ test "a hem that can only lift as far as glue bridges still bonds" {
   expect folding.report().bonded == [BondedJoint { joint: 0, tick: 40 }]
 }
 
-// The gap from the hem's tip to its cover, which is negative if they overlap.
-fn headroom(degrees: [F64], radius: F64) -> F64 {
-  hem = (180.0 - degrees[0]).to_radians()
-  cover = (180.0 - degrees[1]).to_radians()
-
-  // The tip's upper corner, from the cover's axis.
-  x = 100.0 - 90.0 * hem.cos() + 0.4 * hem.sin()
-  z = 90.0 * hem.sin() + 0.4 * hem.cos() - radius
-  radius + x * cover.sin() - z * cover.cos()
-}
-
-// The hem's board is 0.4 thick.
-fn is_touch(gap: F64) -> Bool { gap.abs() <= 0.010001 }
-
 type Microns = Int where 0 <= it <= 3000
-type TenthsOfADegree = Int where 1 <= it <= 400
 
 test "in each tick a spring takes its whole step or ends against its cover, and then keeps still" (
   room: Microns,
@@ -384,11 +329,6 @@ test "patches that don't meet squarely never touch" {
     == [MissedJoint { joint: 0, longest_touch: none }]
 }
 
-// A fold of crease 0 that ends this many hundredths of a degree short of flat.
-fn nearly_shut(hundredths: Int) -> Fold {
-  Fold { ..fold(0, 180), to: 180 * degree - hundredths * degree / 100 }
-}
-
 // Its patches are so near the crease that glue could bridge their gap at 9 degrees.
 fn narrow_hem() -> Design {
   stripe = Patch { panel: 0, face: :front, outline: rectangle(28.5, 10.0, 1.0, 30.0) }
@@ -457,17 +397,6 @@ test "a bond isn't torn by the part of its tab that has landed on no glue" {
   expect finished(design, [fold(0, 180, ticks: 180)]).report().obstructions == []
 }
 
-type Reach = Int where 2 <= it <= 30
-
-// A hem whose patches reach this far from its crease, with either one as the tab.
-fn uneven_hem(on_flap: Reach, on_parent: Reach, is_swapped: Bool) -> Design {
-  flap = Patch { panel: 1, face: :front, outline: rectangle(30.0, 10.0, F64(on_flap), 30.0) }
-  outline = rectangle(30.0 - F64(on_parent), 10.0, F64(on_parent), 30.0)
-  parent = Patch { panel: 0, face: :front, outline }
-  (tab, landing) = if is_swapped { (parent, flap) } else { (flap, parent) }
-  Design { ..hem(), joints: [Joint { tab, landing, ticks: 1 }] }
-}
-
 test "a bond holds just where its patches overlap, whichever of them is the tab" (
   on_flap: Reach,
   on_parent: Reach,
@@ -508,11 +437,6 @@ test "a tube stays flat if one of its creases is left out" {
   (design, gluing) = flat_tube()
   folding = finished(design, gluing + [fold(1, 90, 25), fold(2, 90, 25), fold(3, 90, 25)])
   expect degrees_of(folding) == [0, 180, 0, 180]
-}
-
-// Each stacking as (upper, lower).
-fn stacks_of(folding: Folding) -> List<(Size, Size)> {
-  folding.stackings().map(each => (each.upper, each.lower))
 }
 
 test "a lid lies on the flap under it, until it's opened" {
@@ -641,21 +565,6 @@ test "a tip that rests a little bent back lies under the lid, as its flap does" 
 type SlightBend = Int where -30 <= it <= 30
 type PanelNumber = Int where 0 <= it <= 6
 
-// A panel's number, once two panels have traded theirs.
-fn traded(panel: Size, pair: (Size, Size)) -> Size {
-  if panel == pair.0 { pair.1 } else if panel == pair.1 { pair.0 } else { panel }
-}
-
-fn renumbered(take design: Design, pair: (Size, Size)) -> Design {
-  design.panels.swap(pair.0, pair.1)
-  design.base = traded(design.base, pair)
-  for edit crease in design.creases {
-    crease.panels = (traded(crease.panels.0, pair), traded(crease.panels.1, pair))
-  }
-
-  design
-}
-
 test "all of a lid is over all of its flap, however its ends are bent and its panels numbered" (
   lip: SlightBend,
   tip: SlightBend,
@@ -692,10 +601,6 @@ test "of two sides that slight bends curl together, the outer is on top, unless 
   design = strip(left.reversed() + [20.0] + right)
   expect stacks_of(finished(Design { ..design, base: 7 }, folds)) == [(over, under)]
   expect stacks_of(finished(Design { ..design, base: over }, folds)) == [(under, over)]
-}
-
-fn first_cause(design: Design, folds: [Fold]) -> Cause? {
-  finished(design, folds).report().first_obstruction()?.cause
 }
 
 test "a flap that's closed after its lid is in the wrong order" {
@@ -1089,39 +994,6 @@ test "each limit includes its own length and no more, on any board and anywhere 
     drawn = redrawn(design, F64(thickness) / 100.0, F64(shift) / 10.0)
     expect is_within(limit, drawn, folds) == expected
   }
-}
-
-// A hem that has this push limit, under a cover that leaves it no room.
-fn loose_hem(limit: Int? = 180, rate: SpringRate = degree) -> Design {
-  var design = covered_hem(0.2, rate)
-  design.creases[0].push_limit = limit.map(degrees => Angle(degrees * degree))
-  design
-}
-
-// The hem has long since sprung back when the cover comes.
-fn pressing(ticks: u32 = 18) -> List<Fold> { [fold(0, 180), fold(1, 180, 40, ticks)] }
-
-fn after_tick(tick: Int, design: Design, folds: [Fold]) -> Folding {
-  var folding = Folding.new(design, folds)
-  while folding.tick() < tick { folding.step() }
-  folding
-}
-
-// Each obstruction as its fold, its tick, its angle in degrees and its two panels.
-fn stops_of(folding: Folding) -> List<(Size, Int, F64, Size, Size)> {
-  folding.report().obstructions.map(stop => {
-    (panel, blocker) = match stop.cause {
-      :collision(a, b) | :wrong_order(a, b, _) | :too_soon(a, b, _) => (a, b)
-      :glued(_) => panic("no bond is torn")
-    }
-
-    (stop.fold, stop.tick, F64(stop.angle) / 1e6, panel, blocker)
-  })
-}
-
-// Each push as its crease, its fold, its first tick and the angle in degrees that it began from.
-fn pushes_of(folding: Folding) -> List<(Size, Size, Int, F64)> {
-  folding.report().pushes.map(push => (push.crease, push.fold, push.tick, F64(push.from) / 1e6))
 }
 
 // Whether each crease that was pushed is still where its latest push left it.
