@@ -1,7 +1,11 @@
-import ./src/design { degree }
-import ./src/samples { base_with, flap, strip }
-import ./tests/designs { covered_hem, covering, headroom, is_touch, loose_hem, pressing, springy }
-import ./tests/helpers { after_tick, degrees_of, finished, fold, stops_of }
+// What's shown partway through a tick.
+
+import ../carton { Folding }
+import ../src/design { BadMoment, Design, Fold, degree }
+import ../src/report { Pose }
+import ../src/samples { base_with, flap, strip }
+import ./designs { covered_hem, covering, headroom, is_touch, loose_hem, pressing, springy }
+import ./helpers { after_tick, degrees_of, finished, fold, stops_of }
 
 fn Folding.degrees_at(self, moment: F64) -> List<F64> {
   @crease_angles_at(moment).map(angle => F64(angle) / 1e6)
@@ -11,6 +15,11 @@ fn Folding.degrees_at(self, moment: F64) -> List<F64> {
 fn moments() -> List<F64> { List.filled_by(101, count => F64(count) / 100.0) }
 
 fn one_flap() -> Design { base_with([flap(0, (100, 160))]) }
+
+// Where a pose takes the point (x, 0, 0).
+fn carried(pose: Pose, x: F64) -> List<F64> {
+  List.filled_by(3, i => pose.columns[0][i] * x + pose.columns[3][i])
+}
 
 test "before the first tick, every moment is flat" {
   folding = Folding.new(one_flap(), [fold(0, 90, ticks: 2)])
@@ -110,11 +119,6 @@ test "a flap that's pushed, and springs back in the same tick, is shown doing bo
   pushed_to = folding.report().pushes[0].to
   expect 103 * degree < pushed_to < 105 * degree
   expect moments().map(moment => folding.crease_angles_at(moment)[0]).min() == pushed_to
-}
-
-// Where a pose takes the point (x, 0, 0).
-fn carried(pose: Pose, x: F64) -> List<F64> {
-  List.filled_by(3, i => pose.columns[0][i] * x + pose.columns[3][i])
 }
 
 test "a flap that's kicked shut in one tick stands upright halfway through it" {
