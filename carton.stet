@@ -7,7 +7,7 @@ import ./src/design { Angle, BadMoment, Design, DesignError, Fold }
 import ./src/glue { Seam }
 import ./src/hinge { Placement }
 import ./src/layers { Layers }
-import ./src/motion { Step }
+import ./src/motion { Move, Step }
 import ./src/order { Blocked }
 import ./src/plan { Plan, is_active }
 import ./src/push { Loose, Press }
@@ -256,7 +256,7 @@ spec fn Folding.is_about(self, obstruction: Obstruction, tick: Int) -> Bool {
 
 // Stops and reports the folds that are blocked, and returns the move that the others make, with the
 // creases that they push.
-fn Folding.turn_folds(edit self, tick: Int) -> Step {
+fn Folding.turn_folds(edit self, tick: Int) -> Move {
   claim is_cleared_route(@sheet, @seams, @angles, result.route)
   claim @plan.folds == old @plan.folds
   claim result.route.last() is some(folded)
@@ -276,12 +276,12 @@ fn Folding.turn_folds(edit self, tick: Int) -> Step {
   }
 
   wanted = @plan.advance(tick, @angles)
-  moved = motion.step(@sheet, @bonds(), @loose(tick), @angles, wanted)
-  for at, stop in moved.stops {
+  Step { move, stops } = motion.step(@sheet, @bonds(), @loose(tick), @angles, wanted)
+  for at, stop in stops {
     invariant every index, fold in @plan.folds {
       @plan.is_stopped(index)
         == ((old @plan).is_stopped(index)
-          or (is_active(fold, tick) and moved.stops[..at].any(done => done.crease == fold.crease)))
+          or (is_active(fold, tick) and stops[..at].any(done => done.crease == fold.crease)))
     }
 
     fold = @plan.holder(stop.crease, tick) else panic("only a fold was turning a crease")
@@ -299,8 +299,8 @@ fn Folding.turn_folds(edit self, tick: Int) -> Step {
     @plan.stop(fold)
   }
 
-  @report_pushes(moved.presses, moved.route[moved.route.size - 1], tick)
-  moved
+  @report_pushes(move.presses, move.route[move.route.size - 1], tick)
+  move
 }
 
 // Lists each crease that the folds' move has turned, though no fold has it.

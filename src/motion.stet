@@ -12,10 +12,18 @@ import ./swing { with_angle }
 // A crease that couldn't turn.
 pub data Stop { crease: Size, cause: Cause }
 
-// The route has the angles at each of its corners, from the first to the last, and `ends` has the
-// time from 0 to 1 at which each of its legs ends. The presses and the stops are in the order that
-// they happened.
-pub data Step { route: List<List<Angle>>, ends: List<F64>, presses: List<Press>, stops: List<Stop> }
+// A move that was found clear.
+pub data Move {
+  // The angles at each of its corners, from the first to the last.
+  route: List<List<Angle>>,
+  // How much of the move is done by the end of each leg, from 0 to 1.
+  progress: List<F64> = [],
+  // In the order that they happened.
+  presses: List<Press> = [],
+}
+
+// The creases that were stopped, in the order that it happened, and the move that the rest made.
+pub data Step { move: Move, stops: List<Stop> }
 
 type Obstacle =
   // The bond at this index would tear.
@@ -28,22 +36,28 @@ type Obstacle =
 // A step can't go on past this time.
 data Block { obstacle: Obstacle, time: F64 }
 
-type Attempt = clear(List<List<Angle>>, List<F64>, List<Press>) | blocked(Obstacle)
+type Attempt = clear(Move) | blocked(Obstacle)
 
 pub fn step(sheet: Sheet, bonds: [Bond], loose: Loose, from: [Angle], wanted: [Angle]) -> Step {
   require from.size == wanted.size
 
   // No crease moves unless each leg of the route that's finally taken was found clear, and tears no
   // bond.
-  claim is_clear_route(sheet, bonds, from, result.route)
-  claim every angles in result.route { is_on_the_way(loose, from, wanted, angles) }
+  claim is_clear_route(sheet, bonds, from, result.move.route)
+  claim every angles in result.move.route { is_on_the_way(loose, from, wanted, angles) }
 
   // A crease that's stopped stays where it was, and each other takes its whole step.
-  claim is_all_or_nothing(loose, from, wanted, result.route[result.route.size - 1], result.stops)
+  claim is_all_or_nothing(
+    loose,
+    from,
+    wanted,
+    result.move.route[result.move.route.size - 1],
+    result.stops,
+  )
 
   // On the way, one that isn't loose never goes beyond where it ends, so a stopped one keeps still.
-  claim every angles in result.route {
-    is_on_the_way(loose, from, result.route[result.route.size - 1], angles)
+  claim every angles in result.move.route {
+    is_on_the_way(loose, from, result.move.route[result.move.route.size - 1], angles)
   }
 
   // A stop that's put down to glue names the joint of one of the bonds.
@@ -53,19 +67,17 @@ pub fn step(sheet: Sheet, bonds: [Bond], loose: Loose, from: [Angle], wanted: [A
 
   // Nothing is stopped or pushed unless something was found in the way.
   claim if leaves_alone(loose, from, wanted) and is_clear(sheet, bonds, from, wanted) {
-    result.stops.is_empty() and result.route.last() == wanted
+    result.stops.is_empty() and result.move.route.last() == wanted
   }
 
-  if wanted == from {
-    return Step { route: [copy from], ends: [], presses: [], stops: [] }
-  }
+  if wanted == from { return Step { move: Move { route: [copy from] }, stops: [] } }
 
   var to = copy wanted, stops = List<Stop>()
   loop {
     invariant is_all_or_nothing(loose, from, wanted, to, stops)
 
     match attempt(sheet, bonds, loose, from, to) {
-      :clear(route, ends, presses) => return Step { route, ends, presses, stops }
+      :clear(move) => return Step { move, stops }
       :blocked(obstacle) => for stop in culprits(sheet, bonds, loose, obstacle, from, to) {
         to[stop.crease] = from[stop.crease]
         stops.push(stop)
@@ -115,7 +127,7 @@ fn attempt(
 ) -> Attempt {
   require from.size == wanted.size
 
-  claim if result is :clear(route, _, _) {
+  claim if result is :clear(Move { route, .. }) {
     route.size > 0
       and if among is none { is_clear_route(sheet, bonds, from, route) }
       and every angles in route { is_on_the_way(loose, from, wanted, angles) }
@@ -125,12 +137,12 @@ fn attempt(
   claim if among is none
       and leaves_alone(loose, from, wanted)
       and is_clear(sheet, bonds, from, wanted) {
-    result is :clear(route, _, _) and route.last() == wanted
+    result is :clear(Move { route, .. }) and route.last() == wanted
   }
 
-  var route: List<List<Angle>> = [copy from], ends = List<F64>(), presses = List<Press>()
-  if wanted == from { return :clear(route, ends, presses) }
+  if wanted == from { return :clear(Move { route: [copy from] }) }
 
+  var route: List<List<Angle>> = [copy from], progress = List<F64>(), presses = List<Press>()
   var time = 0.0, stride = 1.0
   loop {
     invariant route.size > 0 and if among is none { is_clear_route(sheet, bonds, from, route) }
@@ -171,8 +183,8 @@ fn attempt(
     }
 
     route.push(to)
-    ends.push(if is_last { 1.0 } else { time + stride })
-    if is_last { return :clear(route, ends, presses) }
+    progress.push(if is_last { 1.0 } else { time + stride })
+    if is_last { return :clear(Move { route, progress, presses }) }
     (time, stride) = (time + stride, 2.0 * stride)
   }
 }
@@ -193,9 +205,9 @@ pub fn lean(sheet: Sheet, bonds: [Bond], from: [Angle], wanted: [Angle]) -> List
   claim if is_clear(sheet, bonds, from, wanted) { result[result.size - 1] == wanted }
 
   whole = step(sheet, bonds, Loose(), from, wanted)
-  if whole.stops.is_empty() { return whole.route }
+  if whole.stops.is_empty() { return whole.move.route }
 
-  var route = copy whole.route
+  var route = copy whole.move.route
 
   // Creases that were stopped by the same two panels share the room, before each tries by itself.
   teams = whole.stops.chunks_by(panels).filter(team => team.size > 1) + whole.stops.chunks(1).list()
@@ -389,7 +401,7 @@ fn Obstacle.is_met(
     ) {
       :blocked(:jam(pairs, _)) => stuck.has(pairs[0])
       :blocked(:collision(pair)) => stuck.has(pair)
-      :blocked(:tear(_)) | :clear(_, _, _) => false
+      :blocked(:tear(_)) | :clear(_) => false
     }
   }
 }
