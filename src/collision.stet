@@ -117,7 +117,7 @@ pub fn Hit.contact_time(self, sheet: Sheet, from: [Angle], to: [Angle]) -> F64 {
 }
 
 // Whether two panels are clear of each other at the first set of angles, and through all the rest.
-pub fn is_clear_route(sheet: Sheet, a: Size, b: Size, route: [List<Angle>]) -> Bool {
+pub fn is_pair_clear(sheet: Sheet, a: Size, b: Size, route: [List<Angle>]) -> Bool {
   start = Swing.new(sheet, a, b, route[0], route[0]).at(0.0)
   if sheet.slabs[a].overlaps(sheet.slabs[b], start, sheet.board.tolerance()) { return false }
 

@@ -145,5 +145,5 @@ test "the search agrees with trying many moments" (to: [Degrees; 3]) {
 test "a route isn't clear if its panels already overlap, though they never move" {
   (flap, is_clear) = each((90, true), (45, false))
   angles = in_angles([90, 90, 90, 90, 90, flap])
-  expect is_clear_route(Sheet.new(tray()), 5, 6, [angles, angles]) == is_clear
+  expect is_pair_clear(Sheet.new(tray()), 5, 6, [angles, angles]) == is_clear
 }

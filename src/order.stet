@@ -61,8 +61,8 @@ fn Blocked.to_precede(self, panels: Pair) -> Size? {
     planned = corners(courses, since).map(tick => angles_at(courses, @angles, tick))
 
     // A fold isn't to blame if the way is just as clear without putting it off.
-    if collision.is_clear_route(@sheet, panel, blocker, put_off(@plan, other, planned))
-        and not collision.is_clear_route(@sheet, panel, blocker, planned) {
+    if collision.is_pair_clear(@sheet, panel, blocker, put_off(@plan, other, planned))
+        and not collision.is_pair_clear(@sheet, panel, blocker, planned) {
       return other
     }
   }
@@ -111,7 +111,7 @@ fn Blocked.to_follow(self, panels: Pair) -> Size? {
   var here = angles_at(courses, unturned, ours.start)
   for tick in corners(courses, ours.start)[1..] {
     next = angles_at(courses, unturned, tick)
-    if not collision.is_clear_route(@sheet, panel, blocker, [here, next]) { return none }
+    if not collision.is_pair_clear(@sheet, panel, blocker, [here, next]) { return none }
 
     here = next
     others = arriving.get(tick) else continue
