@@ -13,9 +13,10 @@ import ./src/plan { Plan, is_active }
 import ./src/push { Loose, Press }
 import ./src/push_log { PushLog }
 import ./src/report { BondedJoint, MissedJoint, Obstruction, Pose, Push, Report, Stacking }
+import ./src/route { Partway, end_of, is_between }
 import ./src/sheet { Sheet }
 import ./src/spring { Spring }
-import ./src/timeline { Partway, Timeline }
+import ./src/timeline { Timeline }
 
 // A carton that's being folded.
 pub type Folding {
@@ -162,13 +163,13 @@ export fn Folding.step(edit self) {
 
   tick = @ticks_done + 1
   moved = @turn_folds(tick)
-  folded = moved.route[moved.route.size - 1]
+  folded = end_of(moved.route)
   for crease, angle in folded { @springs[crease].bend_to(angle) }
   @folded = proof_only(folded)
   parted = @pushed_apart(folded, tick)
   route = @springs_route(folded, tick)
   @timeline = Timeline.new(moved, route)
-  sprung = route[route.size - 1]
+  sprung = end_of(route)
 
   placements = @sheet.place(sprung)
   for i, edit seam in @seams { seam.observe(@sheet, placements, parted[i], tick) }
@@ -265,7 +266,7 @@ fn Folding.turn_folds(edit self, tick: Int) -> Move {
     and @plan.may_move(tick, @angles, folded)
     and (old self).is_logged(@push_log, folded, tick)
   claim every angles in result.route {
-    angles.size == @angles.size and every crease, angle in result.route[result.route.size - 1] {
+    angles.size == @angles.size and every crease, angle in end_of(result.route) {
       if @plan.is_holding(crease, tick) and angle == @angles[crease] { angles[crease] == angle }
     }
   }
@@ -299,7 +300,7 @@ fn Folding.turn_folds(edit self, tick: Int) -> Move {
     @plan.stop(fold)
   }
 
-  @report_pushes(move.presses, move.route[move.route.size - 1], tick)
+  @report_pushes(move.presses, end_of(move.route), tick)
   move
 }
 
@@ -413,8 +414,7 @@ export fn Folding.crease_angles_at(self, moment: F64) -> List<Angle> fails BadMo
   claim if succeeds {
     any index, corner in @timeline.route {
       result == corner
-        or (@timeline.route.get(index + 1) is some(next)
-          and motion.is_between(corner, next, result))
+        or (@timeline.route.get(index + 1) is some(next) and is_between(corner, next, result))
     }
   }
 
@@ -426,7 +426,7 @@ export fn Folding.crease_angles_at(self, moment: F64) -> List<Angle> fails BadMo
     }
   }
 
-  @timeline.at(moment).angles()
+  @timeline.at(moment).angles(:nearest)
 }
 
 // Where each panel is.

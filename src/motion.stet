@@ -6,6 +6,7 @@ import ./collision { Pair }
 import ./design { Angle }
 import ./push { Loose, Press }
 import ./report { Cause }
+import ./route { Partway, end_of, is_between }
 import ./sheet { Sheet }
 import ./swing { with_angle }
 
@@ -47,17 +48,11 @@ pub fn step(sheet: Sheet, bonds: [Bond], loose: Loose, from: [Angle], wanted: [A
   claim every angles in result.move.route { is_on_the_way(loose, from, wanted, angles) }
 
   // A crease that's stopped stays where it was, and each other takes its whole step.
-  claim is_all_or_nothing(
-    loose,
-    from,
-    wanted,
-    result.move.route[result.move.route.size - 1],
-    result.stops,
-  )
+  claim is_all_or_nothing(loose, from, wanted, end_of(result.move.route), result.stops)
 
   // On the way, one that isn't loose never goes beyond where it ends, so a stopped one keeps still.
   claim every angles in result.move.route {
-    is_on_the_way(loose, from, result.move.route[result.move.route.size - 1], angles)
+    is_on_the_way(loose, from, end_of(result.move.route), angles)
   }
 
   // A stop that's put down to glue names the joint of one of the bonds.
@@ -131,7 +126,7 @@ fn attempt(
     route.size > 0
       and if among is none { is_clear_route(sheet, bonds, from, route) }
       and every angles in route { is_on_the_way(loose, from, wanted, angles) }
-      and is_all_or_nothing(loose, from, wanted, route[route.size - 1], [])
+      and is_all_or_nothing(loose, from, wanted, end_of(route), [])
   }
 
   claim if among is none
@@ -152,9 +147,10 @@ fn attempt(
       route.size == 1 and time + stride >= 1.0
     }
 
-    here = route[route.size - 1]
+    here = end_of(route)
     is_last = time + stride >= 1.0
-    planned = if is_last { copy wanted } else { cut_short(from, wanted, time + stride) }
+    partway = Partway { from, to: wanted, time: time + stride }
+    planned = if is_last { copy wanted } else { partway.angles(:toward_start) }
     var to = List<Angle>.filled_by(from.size, crease => if loose.has(crease) {
       here[crease]
     } else {
@@ -202,7 +198,7 @@ pub fn lean(sheet: Sheet, bonds: [Bond], from: [Angle], wanted: [Angle]) -> List
 
   claim is_clear_route(sheet, bonds, from, result)
   claim every angles in result { is_between(from, wanted, angles) }
-  claim if is_clear(sheet, bonds, from, wanted) { result[result.size - 1] == wanted }
+  claim if is_clear(sheet, bonds, from, wanted) { end_of(result) == wanted }
 
   whole = step(sheet, bonds, Loose(), from, wanted)
   if whole.stops.is_empty() { return whole.move.route }
@@ -214,7 +210,7 @@ pub fn lean(sheet: Sheet, bonds: [Bond], from: [Angle], wanted: [Angle]) -> List
   loop {
     corners = route.size
     for team in teams {
-      angles = route[route.size - 1]
+      angles = end_of(route)
       to = List<Angle>.filled_by(angles.size, crease => {
         if team.any(stop => stop.crease == crease) { wanted[crease] } else { angles[crease] }
       })
@@ -245,12 +241,6 @@ pub spec fn is_clear_route(
     and every leg in 1..route.size { is_clear(sheet, bonds, route[leg - 1], route[leg]) }
 }
 
-pub spec fn is_between(from: [Angle], to: [Angle], angles: [Angle]) -> Bool {
-  angles.size == from.size == to.size and every crease, angle in angles {
-    min(from[crease], to[crease]) <= angle <= max(from[crease], to[crease])
-  }
-}
-
 fn panels(stop: Stop) -> (Size, Size)? {
   if stop.cause is :collision(a, b) { (min(a, b), max(a, b)) } else { none }
 }
@@ -262,26 +252,14 @@ fn as_far_as_clear(sheet: Sheet, bonds: [Bond], from: [Angle], wanted: [Angle]) 
   claim is_clear(sheet, bonds, from, result) and is_between(from, wanted, result)
 
   // A shorter step is searched at other moments, which may find a graze that the longer one passed.
-  var to = cut_short(from, wanted, collision.first_contact(sheet, from, wanted))
+  contact = collision.first_contact(sheet, from, wanted)
+  var to = Partway { from, to: wanted, time: contact }.angles(:toward_start)
   while to != from and first_block(sheet, bonds, from, to) is some(block) {
-    to = cut_short(from, to, min(block.time, collision.first_contact(sheet, from, to)))
+    time = min(block.time, collision.first_contact(sheet, from, to))
+    to = Partway { from, to, time }.angles(:toward_start)
   }
 
   to
-}
-
-// The angles at a time from 0 to 1 in a step. They're rounded toward `from`, so any time before the
-// end gives a shorter step.
-fn cut_short(from: [Angle], to: [Angle], time: F64) -> List<Angle> {
-  require from.size == to.size
-
-  claim is_between(from, to, result)
-
-  List<Angle>.filled_by(from.size, crease => {
-    whole = to[crease] - from[crease]
-    part = (F64(whole) * time).to_int(min(whole, 0), max(whole, 0)) else panic("it's from 0 to 1")
-    from[crease] + part
-  })
 }
 
 fn first_block(

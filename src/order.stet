@@ -8,6 +8,7 @@ import ./design { Angle }
 import ./plan { Plan, arrival }
 import ./push_log { PushLog }
 import ./report { Cause }
+import ./route { end_of }
 import ./sheet { Sheet }
 import ./swing { with_angle }
 
@@ -92,8 +93,7 @@ fn put_off(plan: Plan, fold: Size, route: [List<Angle>]) -> List<List<Angle>> {
     }
   }
 
-  end = waiting[waiting.size - 1]
-  waiting + [lowest, highest].map(target => with_angle(end, late.crease, target))
+  waiting + [lowest, highest].map(target => with_angle(end_of(waiting), late.crease, target))
 }
 
 // The first fold to arrive that this one could have waited for, and then turned alone, with the two

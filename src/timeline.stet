@@ -2,7 +2,8 @@
 // straight move from the tick's start to its end could take one panel through another.
 
 import ./design { Angle, BadMoment }
-import ./motion { Move, is_between }
+import ./motion { Move }
+import ./route { Partway, end_of }
 import ./swing { largest_turn }
 
 pub type Timeline {
@@ -13,9 +14,6 @@ pub type Timeline {
   clock_times: List<F64>,
 }
   claim @route.size == @clock_times.size + 1
-
-// A time from 0 to 1 in a leg, in which each crease turns at an even speed.
-pub data Partway { from: [Angle], to: [Angle], time: F64 }
 
 // A tick in which nothing moves.
 pub fn Timeline.still(take angles: List<Angle>) -> Timeline {
@@ -30,7 +28,7 @@ pub fn Timeline.new(take folds: Move, springs: [List<Angle>]) -> Timeline {
 
   // The folds keep their own pace through their legs, however fast the flaps that they push swing.
   var route = take folds.route, clock = 0.0
-  if route.size > 1 { clock = F64(largest_turn(route[0], route[route.size - 1])) }
+  if route.size > 1 { clock = F64(largest_turn(route[0], end_of(route))) }
 
   var clock_times = folds.progress.map(share => share * clock)
   for leg in 1..springs.size {
@@ -66,18 +64,4 @@ pub spec fn Timeline.is_on_route(self, partway: Partway) -> Bool {
 
 fn Timeline.corner(self, index: Size) -> Partway {
   Partway { from: @route[index], to: @route[index], time: 0.0 }
-}
-
-// Each crease's angle, to the nearest unit.
-pub fn Partway.angles(self) -> List<Angle> {
-  require @from.size == @to.size
-
-  claim is_between(@from, @to, result)
-
-  List<Angle>.filled_by(@from.size, crease => {
-    whole = @to[crease] - @from[crease]
-    part = (F64(whole) * @time).round().to_int(min(whole, 0), max(whole, 0))
-      else panic("the time is from 0 to 1")
-    @from[crease] + part
-  })
 }
