@@ -7,6 +7,7 @@ import ./src/design { Angle, BadMoment, Design, DesignError, Fold }
 import ./src/glue { Seam }
 import ./src/hinge { Placement }
 import ./src/layers { Layers }
+import ./src/lean
 import ./src/motion { Move, Step }
 import ./src/order { Blocked }
 import ./src/plan { Plan, is_active }
@@ -377,7 +378,7 @@ fn Folding.springs_route(self, angles: [Angle], tick: Int) -> List<List<Angle>> 
     if @is_free(crease, tick) { @springs[crease].relax(angles[crease]) } else { angles[crease] }
   })
 
-  motion.lean(@sheet, @bonds(), angles, wanted)
+  lean.step(@sheet, @bonds(), angles, wanted)
 }
 
 fn Folding.bonds(self) -> List<Bond> { @seams.filter_map(seam => seam.bond) }

@@ -1,12 +1,12 @@
 // Moves the creases by one step, apart from those that are blocked. A fold pushes loose creases out
-// of its way, or else stays where it was. A spring goes as far as it can.
+// of its way, or else stays where it was.
 
 import ./bond { Bond }
 import ./collision { Pair }
 import ./design { Angle }
 import ./push { Loose, Press }
 import ./report { Cause }
-import ./route { Partway, end_of, is_between }
+import ./route { Partway, end_of }
 import ./sheet { Sheet }
 import ./swing { with_angle }
 
@@ -26,7 +26,7 @@ pub data Move {
 // The creases that were stopped, in the order that it happened, and the move that the rest made.
 pub data Step { move: Move, stops: List<Stop> }
 
-type Obstacle =
+pub type Obstacle =
   // The bond at this index would tear.
   | tear(Size)
   | collision(Pair)
@@ -35,7 +35,7 @@ type Obstacle =
   | jam(stuck: List<Pair>, pressed: List<Pair>)
 
 // A step can't go on past this time.
-data Block { obstacle: Obstacle, time: F64 }
+pub data Block { obstacle: Obstacle, time: F64 }
 
 type Attempt = clear(Move) | blocked(Obstacle)
 
@@ -190,40 +190,6 @@ fn Obstacle.may_give(self, sheet: Sheet, loose: Loose) -> Bool {
   self is :collision((a, b)) and sheet.path(a, b).any(link => loose.has(link.hinge.crease))
 }
 
-// Takes a step in which the creases that are blocked then go as far as they can. They follow the
-// others, since a flap that keeps up with a rising lid would cut through it in one straight move.
-// It returns the angles at each corner of the route, from the first to the last.
-pub fn lean(sheet: Sheet, bonds: [Bond], from: [Angle], wanted: [Angle]) -> List<List<Angle>> {
-  require from.size == wanted.size
-
-  claim is_clear_route(sheet, bonds, from, result)
-  claim every angles in result { is_between(from, wanted, angles) }
-  claim if is_clear(sheet, bonds, from, wanted) { end_of(result) == wanted }
-
-  whole = step(sheet, bonds, Loose(), from, wanted)
-  if whole.stops.is_empty() { return whole.move.route }
-
-  var route = copy whole.move.route
-
-  // Creases that were stopped by the same two panels share the room, before each tries by itself.
-  teams = whole.stops.chunks_by(panels).filter(team => team.size > 1) + whole.stops.chunks(1).list()
-  loop {
-    corners = route.size
-    for team in teams {
-      angles = end_of(route)
-      to = List<Angle>.filled_by(angles.size, crease => {
-        if team.any(stop => stop.crease == crease) { wanted[crease] } else { angles[crease] }
-      })
-
-      reached = as_far_as_clear(sheet, bonds, angles, to)
-      if reached != angles { route.push(reached) }
-    }
-
-    // One that has moved may have made room for another.
-    if route.size == corners { return route }
-  }
-}
-
 pub spec fn is_clear(sheet: Sheet, bonds: [Bond], from: [Angle], to: [Angle]) -> Bool {
   to == from
     or (collision.first_hit(sheet, from, to) is none
@@ -241,28 +207,9 @@ pub spec fn is_clear_route(
     and every leg in 1..route.size { is_clear(sheet, bonds, route[leg - 1], route[leg]) }
 }
 
-fn panels(stop: Stop) -> (Size, Size)? {
-  if stop.cause is :collision(a, b) { (min(a, b), max(a, b)) } else { none }
-}
-
-// Cuts a step short, where it first comes up against something that would block it.
-fn as_far_as_clear(sheet: Sheet, bonds: [Bond], from: [Angle], wanted: [Angle]) -> List<Angle> {
-  require from.size == wanted.size
-
-  claim is_clear(sheet, bonds, from, result) and is_between(from, wanted, result)
-
-  // A shorter step is searched at other moments, which may find a graze that the longer one passed.
-  contact = collision.first_contact(sheet, from, wanted)
-  var to = Partway { from, to: wanted, time: contact }.angles(:toward_start)
-  while to != from and first_block(sheet, bonds, from, to) is some(block) {
-    time = min(block.time, collision.first_contact(sheet, from, to))
-    to = Partway { from, to, time }.angles(:toward_start)
-  }
-
-  to
-}
-
-fn first_block(
+// The first thing that's in the way of a straight move. Given `among`, it overlooks every other
+// pair of panels.
+pub fn first_block(
   sheet: Sheet,
   bonds: [Bond],
   from: [Angle],
