@@ -1,10 +1,11 @@
 // Moves the springs by one step. One that's blocked goes as far as it can, and leans on what's in
 // its way.
 
+import ./blame { Stop }
 import ./bond { Bond }
 import ./collision
 import ./design { Angle }
-import ./motion { Stop, first_block, is_clear, is_clear_route }
+import ./motion { first_block, is_clear, is_clear_route }
 import ./push { Loose }
 import ./route { Partway, end_of, is_between }
 import ./sheet { Sheet }

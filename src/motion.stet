@@ -1,17 +1,13 @@
 // Moves the creases by one step, apart from those that are blocked. A fold pushes loose creases out
 // of its way, or else stays where it was.
 
+import ./blame { Stop }
 import ./bond { Bond }
 import ./collision { Pair }
 import ./design { Angle }
 import ./push { Loose, Press }
-import ./report { Cause }
 import ./route { Partway, end_of }
 import ./sheet { Sheet }
-import ./swing { with_angle }
-
-// A crease that couldn't turn.
-pub data Stop { crease: Size, cause: Cause }
 
 // A move that was found clear.
 pub data Move {
@@ -37,7 +33,7 @@ pub type Obstacle =
 // A step can't go on past this time.
 pub data Block { obstacle: Obstacle, time: F64 }
 
-type Attempt = clear(Move) | blocked(Obstacle)
+pub type Attempt = clear(Move) | blocked(Obstacle)
 
 pub fn step(sheet: Sheet, bonds: [Bond], loose: Loose, from: [Angle], wanted: [Angle]) -> Step {
   require from.size == wanted.size
@@ -73,7 +69,7 @@ pub fn step(sheet: Sheet, bonds: [Bond], loose: Loose, from: [Angle], wanted: [A
 
     match attempt(sheet, bonds, loose, from, to) {
       :clear(move) => return Step { move, stops }
-      :blocked(obstacle) => for stop in culprits(sheet, bonds, loose, obstacle, from, to) {
+      :blocked(obstacle) => for stop in blame.culprits(sheet, bonds, loose, obstacle, from, to) {
         to[stop.crease] = from[stop.crease]
         stops.push(stop)
       }
@@ -112,7 +108,7 @@ pub spec fn is_on_the_way(loose: Loose, from: [Angle], wanted: [Angle], angles: 
 // Tries to take the whole of a step. It goes in one leg if that's clear, and in short ones while it
 // pushes, so that a fast fold pushes as a slow one does. Given `among`, it overlooks every other
 // pair of panels.
-fn attempt(
+pub fn attempt(
   sheet: Sheet,
   bonds: [Bond],
   loose: Loose,
@@ -232,101 +228,4 @@ pub fn first_block(
   }
 
   first
-}
-
-// Of the creases that are turning between an obstacle's panels, blames those that would be blocked
-// alone, so that a flap isn't stopped by another that catches up with it. If none would, it spares
-// each that the others are blocked without, starting with the slowest, and blames the rest.
-fn culprits(
-  sheet: Sheet,
-  bonds: [Bond],
-  loose: Loose,
-  obstacle: Obstacle,
-  from: [Angle],
-  to: [Angle],
-) -> List<Stop> {
-  claim every stop in result {
-    if stop.cause is :glued(joint) { bonds.any(bond => bond.joint == joint) }
-  }
-
-  turning = suspects(sheet, bonds, obstacle, from, to)
-  if turning.size == 1 { return turning }
-
-  enough_alone = turning.filter(stop => {
-    obstacle.is_met(sheet, bonds, loose, from, with_angle(from, stop.crease, to[stop.crease]))
-  })
-
-  if not enough_alone.is_empty() { return enough_alone }
-
-  var needed = copy to
-  for stop in turning.sorted_by(stop => (to[stop.crease] - from[stop.crease]).abs()) {
-    without = with_angle(needed, stop.crease, from[stop.crease])
-    if obstacle.is_met(sheet, bonds, loose, from, without) { needed = without }
-  }
-
-  turning.filter(stop => needed[stop.crease] != from[stop.crease])
-}
-
-// The creases that are turning between an obstacle's panels, each with the panel that it carries
-// and the one that it meets, or else the joint.
-fn suspects(
-  sheet: Sheet,
-  bonds: [Bond],
-  obstacle: Obstacle,
-  from: [Angle],
-  to: [Angle],
-) -> List<Stop> {
-  pairs: List<Pair> = match obstacle {
-    :tear(index) => [(bonds[index].landing_panel, bonds[index].tab_panel)]
-    :collision(pair) => [pair]
-    :jam(stuck, _) => stuck
-  }
-
-  var turning = List<Stop>()
-  for (a, b) in pairs {
-    for link in sheet.path(a, b) {
-      crease = link.hinge.crease
-      if from[crease] == to[crease] or turning.any(stop => stop.crease == crease) { continue }
-
-      cause: Cause = match obstacle {
-        :tear(index) => :glued(bonds[index].joint)
-        :collision(_) | :jam(_, _) => if link.is_toward_base {
-          :collision(a, b)
-        } else {
-          :collision(b, a)
-        }
-      }
-
-      turning.push(Stop { crease, cause })
-    }
-  }
-
-  turning
-}
-
-// Whether the same bond would tear, or the same panels would collide or jam, in another step.
-fn Obstacle.is_met(
-  self,
-  sheet: Sheet,
-  bonds: [Bond],
-  loose: Loose,
-  from: [Angle],
-  to: [Angle],
-) -> Bool {
-  match self {
-    :tear(index) => bonds[index].tear_time(sheet, from, to) is not none
-    :collision((a, b)) => collision.hit_time(sheet, a, b, from, to) is not none
-    :jam(stuck, pressed) => match attempt(
-      sheet,
-      [],
-      loose,
-      from,
-      to,
-      Set.of(stuck + pressed).keys(),
-    ) {
-      :blocked(:jam(pairs, _)) => stuck.has(pairs[0])
-      :blocked(:collision(pair)) => stuck.has(pair)
-      :blocked(:tear(_)) | :clear(_) => false
-    }
-  }
 }
