@@ -13,6 +13,16 @@ const max_tilt_degrees = 30.0
 // A lip that's bent by no more than this lies as the panel that it hangs from does.
 const max_slight_bend = 30 * degree
 
+// How a panel was brought to face another. Of the two, the one with the higher rank is on top, so
+// slight bends only decide if neither was folded.
+table Approach  | rank: Int {
+  folded_toward | 4
+  folded_away   | 3
+  bent_toward   | 2
+  bent_away     | 1
+  unbent        | 0
+}
+
 pub type Layers { pub readonly stackings: List<Stacking> }
   // Two panels have just one order.
   claim every i, stacking in @stackings {
@@ -76,7 +86,9 @@ pub fn touching(sheet: Sheet, angles: [Angle], placements: [Placement]) -> List<
     are_alike = placements[a].linear.z.dot(placements[b].linear.z) > 0.0
     for a_face in Face.all {
       b_face: Face = if are_alike == (a_face == :front) { :back } else { :front }
-      stacking = if approach(sheet, angles, a, a_face, b) > approach(sheet, angles, b, b_face, a) {
+      a_approach = approach(sheet, angles, a, a_face, b)
+      b_approach = approach(sheet, angles, b, b_face, a)
+      stacking = if a_approach.rank > b_approach.rank {
         Stacking { upper: a, upper_face: a_face, lower: b, lower_face: b_face }
       } else {
         Stacking { upper: b, upper_face: b_face, lower: a, lower_face: a_face }
@@ -90,18 +102,17 @@ pub fn touching(sheet: Sheet, angles: [Angle], placements: [Placement]) -> List<
   found
 }
 
-// Ranks how a panel was brought to face another, and the higher of the two is on top.
-fn approach(sheet: Sheet, angles: [Angle], panel: Size, face: Face, other: Size) -> Int {
+fn approach(sheet: Sheet, angles: [Angle], panel: Size, face: Face, other: Size) -> Approach {
   // Each crease that carries it, nearest first. A positive bend is toward the other panel.
   bends = sheet.path(panel, other)
     .filter(link => link.is_toward_base)
     .map(link => angles[link.hinge.crease] * if face == :front { 1 } else { -1 })
   if bends.first_where(bend => bend.abs() > max_slight_bend) is some(fold) {
-    return if fold > 0 { 4 } else { 3 }
+    return if fold > 0 { :folded_toward } else { :folded_away }
   }
 
-  // Slight bends only decide if neither panel was folded.
-  if bends.all(bend => bend == 0) { 0 } else if bends.sum() > 0 { 2 } else { 1 }
+  if bends.all(bend => bend == 0) { return :unbent }
+  if bends.sum() > 0 { :bent_toward } else { :bent_away }
 }
 
 // Whether two panels have stopped being stacked, in a tick whose folds took the creases from
