@@ -165,9 +165,11 @@ export fn Folding.step(edit self) {
   tick = @ticks_done + 1
   moved = @turn_folds(tick)
   folded = end_of(moved.route)
+  pushed = @pushed_creases(folded, tick)
+  @report_pushes(pushed, moved.presses, folded, tick)
   for crease, angle in folded { @springs[crease].bend_to(angle) }
   @folded = proof_only(folded)
-  parted = @pushed_apart(folded, tick)
+  parted = glue.pushed_apart(@sheet, @seams, pushed, folded)
   route = @springs_route(folded, tick)
   @timeline = Timeline.new(moved, route)
   sprung = end_of(route)
@@ -265,7 +267,6 @@ fn Folding.turn_folds(edit self, tick: Int) -> Move {
     and folded.size == @angles.size
     and every crease, angle in folded { @plan.is_holding(crease, tick) or @may_push(crease, angle) }
     and @plan.may_move(tick, @angles, folded)
-    and (old self).is_logged(@push_log, folded, tick)
   claim every angles in result.route {
     angles.size == @angles.size and every crease, angle in end_of(result.route) {
       if @plan.is_holding(crease, tick) and angle == @angles[crease] { angles[crease] == angle }
@@ -301,30 +302,14 @@ fn Folding.turn_folds(edit self, tick: Int) -> Move {
     @plan.stop(fold)
   }
 
-  @report_pushes(move.presses, end_of(move.route), tick)
   move
 }
 
-// Lists each crease that the folds' move has turned, though no fold has it.
-fn Folding.report_pushes(edit self, presses: [Press], reached: [Angle], tick: Int) {
-  claim (old self).is_logged(@push_log, reached, tick)
-
-  for crease, to in reached {
-    from = @angles[crease]
-    if to == from or @plan.holder(crease, tick) is not none { continue }
-
-    press = presses.first_where(each => each.crease == crease) else panic("it has been pushed")
-    fold = @plan.holder(press.pusher, tick) else panic("only folds push")
-    @push_log.record(Push { crease, fold, tick, from, to })
-  }
-}
-
-// For each joint, whether this tick's pushes have left its patches apart, before any spring moves.
-fn Folding.pushed_apart(self, folded: [Angle], tick: Int) -> List<Bool> {
+// The creases that the folds' move to these angles turns, though no fold has them, in order.
+fn Folding.pushed_creases(self, folded: [Angle], tick: Int) -> Set<Size> {
   require folded.size == @angles.size
 
-  claim result.size == @seams.size
-  claim every i, seam in @seams { result[i] == @is_pushed_apart(seam, folded, tick) }
+  claim every crease: Size { result.has(crease) == @is_pushed(crease, folded, tick) }
 
   var pushed = Set<Size>()
   for crease, angle in folded {
@@ -335,13 +320,25 @@ fn Folding.pushed_apart(self, folded: [Angle], tick: Int) -> List<Bool> {
     if angle != @angles[crease] and @plan.holder(crease, tick) is none { pushed.add(crease) }
   }
 
-  if pushed.is_empty() { return List.filled(@seams.size, false) }
+  pushed
+}
 
-  placements = @sheet.place(folded)
-  @seams.map(seam => {
-    seam.creases(@sheet).any(crease => pushed.has(crease))
-      and not seam.is_touching(@sheet.board, placements)
-  })
+fn Folding.report_pushes(
+  edit self,
+  pushed: Set<Size>,
+  presses: [Press],
+  folded: [Angle],
+  tick: Int,
+) {
+  proved require every crease: Size { pushed.has(crease) == @is_pushed(crease, folded, tick) }
+
+  claim (old self).is_logged(@push_log, folded, tick)
+
+  for crease in pushed {
+    press = presses.first_where(each => each.crease == crease) else panic("it has been pushed")
+    fold = @plan.holder(press.pusher, tick) else panic("only folds push")
+    @push_log.record(Push { crease, fold, tick, from: @angles[crease], to: folded[crease] })
+  }
 }
 
 fn Folding.loose(self, tick: Int) -> Loose {

@@ -4,7 +4,7 @@ import ./board { Board }
 import ./bond { Bond }
 import ./contact { Surface }
 import ./cure { Cure, Touch }
-import ./design { DesignError, Joint, Patch }
+import ./design { Angle, DesignError, Joint, Patch }
 import ./hinge { Placement }
 import ./sheet { Sheet }
 
@@ -97,6 +97,25 @@ pub spec fn Seam.is_after_observing(
     and identical(@landing, before.landing)
     and @cure.needed == before.cure.needed
     and @cure.touches == before.cure.touches + [before.touch(board, placements, was_parted)]
+}
+
+// For each seam, whether a tick has pushed a crease between its panels, and left its patches apart
+// at these angles.
+pub fn pushed_apart(sheet: Sheet, seams: [Seam], pushed: Set<Size>, angles: [Angle]) -> List<Bool> {
+  claim result.size == seams.size
+  claim every i, seam in seams {
+    result[i]
+      == (any crease in seam.creases(sheet) { pushed.has(crease) }
+        and not seam.is_touching(sheet.board, sheet.place(angles)))
+  }
+
+  if pushed.is_empty() { return List.filled(seams.size, false) }
+
+  placements = sheet.place(angles)
+  seams.map(seam => {
+    seam.creases(sheet).any(crease => pushed.has(crease))
+      and not seam.is_touching(sheet.board, placements)
+  })
 }
 
 // Call this at the end of every tick, and say whether its pushes had left the patches apart.
