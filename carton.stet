@@ -163,28 +163,25 @@ export fn Folding.step(edit self) {
   }
 
   tick = @ticks_done + 1
-  moved = @turn_folds(tick)
-  folded = end_of(moved.route)
-  pushed = @pushed_creases(folded, tick)
-  @report_pushes(pushed, moved.presses, folded, tick)
-  for crease, angle in folded { @springs[crease].bend_to(angle) }
+
+  // The folds move, and push.
+  move = @turn_folds(tick)
+  folded = end_of(move.route)
   @folded = proof_only(folded)
-  parted = glue.pushed_apart(@sheet, @seams, pushed, folded)
-  route = @springs_route(folded, tick)
-  @timeline = Timeline.new(moved, route)
-  sprung = end_of(route)
+  pushed = @pushed_creases(folded, tick)
+  @report_pushes(pushed, move.presses, folded, tick)
 
-  placements = @sheet.place(sprung)
-  for i, edit seam in @seams { seam.observe(@sheet, placements, parted[i], tick) }
+  // The springs follow them, which gives the angles that the tick ends with.
+  springing = @spring_back(folded, tick)
+  before = replace(edit @angles, end_of(springing))
+
+  // Glue and stacks go by where that has left the panels.
+  placements = @sheet.place(@angles)
+  glue.observe(edit @seams, @sheet, pushed, folded, placements, tick)
+  @layers.observe(@sheet, before, folded, @angles, placements)
+
+  @timeline = Timeline.new(move, springing)
   @ticks_done = tick
-  if sprung == @angles { return }
-
-  unfolded = @layers.stackings.filter(stacking => {
-    layers.is_unfolded(@sheet, stacking, @angles, folded, sprung, placements)
-  })
-
-  @layers.update(unfolded, layers.touching(@sheet, sprung, placements))
-  @angles = sprung
 }
 
 // Whether nothing moves, or else the searches find no collision and no torn bond on the way.
@@ -335,6 +332,8 @@ fn Folding.report_pushes(
   claim (old self).is_logged(@push_log, folded, tick)
 
   for crease in pushed {
+    invariant every done in pushed { _rest.has(done) or @push_log.lists(done, folded[done]) }
+
     press = presses.first_where(each => each.crease == crease) else panic("it has been pushed")
     fold = @plan.holder(press.pusher, tick) else panic("only folds push")
     @push_log.record(Push { crease, fold, tick, from: @angles[crease], to: folded[crease] })
@@ -348,6 +347,12 @@ fn Folding.loose(self, tick: Int) -> Loose {
 // Whether neither a fold nor a bond holds a crease in this tick.
 fn Folding.is_free(self, crease: Size, tick: Int) -> Bool {
   @plan.holder(crease, tick) is none and not @is_glued(crease)
+}
+
+// Bends each spring as far as the folds and pushes have, and returns the route that they then take.
+fn Folding.spring_back(edit self, folded: [Angle], tick: Int) -> List<List<Angle>> {
+  for crease, angle in folded { @springs[crease].bend_to(angle) }
+  @springs_route(folded, tick)
 }
 
 // The route by which the free creases spring back in a tick. One that's blocked goes as far as it

@@ -99,9 +99,25 @@ pub spec fn Seam.is_after_observing(
     and @cure.touches == before.cure.touches + [before.touch(board, placements, was_parted)]
 }
 
+// Call this at the end of every tick. Its folds pushed these creases on the way to `folded`, and
+// its springs then brought the panels to these placements.
+pub fn observe(
+  edit seams: List<Seam>,
+  sheet: Sheet,
+  pushed: Set<Size>,
+  folded: [Angle],
+  placements: [Placement],
+  tick: Int,
+) {
+  proved require every seam in seams { seam.is_up_to(tick - 1) }
+
+  parted = pushed_apart(sheet, seams, pushed, folded)
+  for i, edit seam in seams { seam.observe(sheet, placements, parted[i], tick) }
+}
+
 // For each seam, whether a tick has pushed a crease between its panels, and left its patches apart
 // at these angles.
-pub fn pushed_apart(sheet: Sheet, seams: [Seam], pushed: Set<Size>, angles: [Angle]) -> List<Bool> {
+fn pushed_apart(sheet: Sheet, seams: [Seam], pushed: Set<Size>, angles: [Angle]) -> List<Bool> {
   claim result.size == seams.size
   claim every i, seam in seams {
     result[i]
@@ -118,8 +134,8 @@ pub fn pushed_apart(sheet: Sheet, seams: [Seam], pushed: Set<Size>, angles: [Ang
   })
 }
 
-// Call this at the end of every tick, and say whether its pushes had left the patches apart.
-pub fn Seam.observe(edit self, sheet: Sheet, placements: [Placement], was_parted: Bool, tick: Int) {
+// Counts a tick, given whether its pushes had left the patches apart.
+fn Seam.observe(edit self, sheet: Sheet, placements: [Placement], was_parted: Bool, tick: Int) {
   proved require @is_up_to(tick - 1)
 
   // A bond is never undone, or made again somewhere else.

@@ -35,7 +35,24 @@ fn same_panels(a: Stacking, b: Stacking) -> Bool {
   (a.upper, a.lower) == (b.upper, b.lower) or (a.upper, a.lower) == (b.lower, b.upper)
 }
 
-pub fn Layers.update(edit self, unfolded: [Stacking], touching: [Stacking]) {
+// Call this at the end of every tick. Its folds took the creases from `before` to `folded`, and its
+// springs took them on to `after`, which gives these placements.
+pub fn Layers.observe(
+  edit self,
+  sheet: Sheet,
+  before: [Angle],
+  folded: [Angle],
+  after: [Angle],
+  placements: [Placement],
+) {
+  if after == before { return }
+
+  unfolded =
+    @stackings.filter(stacking => is_unfolded(sheet, stacking, before, folded, after, placements))
+  @update(unfolded, touching(sheet, after, placements))
+}
+
+fn Layers.update(edit self, unfolded: [Stacking], touching: [Stacking]) {
   // Stacked panels keep their order until one is unfolded, whatever order they seem to have now.
   claim every stacking in old @stackings { unfolded.has(stacking) or @stackings.has(stacking) }
 
@@ -78,7 +95,7 @@ pub spec fn Layers.adds_touching_to(self, earlier: Layers, sheet: Sheet, angles:
 }
 
 // The panels that lie on each other now.
-pub fn touching(sheet: Sheet, angles: [Angle], placements: [Placement]) -> List<Stacking> {
+fn touching(sheet: Sheet, angles: [Angle], placements: [Placement]) -> List<Stacking> {
   reach = sheet.board.stacking_gap()
   boxes = List.filled_by(placements.size, i => sheet.slabs[i].bounds(placements[i]).expand(reach))
   var found = List<Stacking>()
@@ -115,11 +132,9 @@ fn approach(sheet: Sheet, angles: [Angle], panel: Size, face: Face, other: Size)
   if bends.sum() > 0 { :bent_toward } else { :bent_away }
 }
 
-// Whether two panels have stopped being stacked, in a tick whose folds took the creases from
-// `before` to `folded`, and whose springs took them on to `after`, which gives these placements.
-// A gap that's too wide for a stack only counts if the folds widened it, so a flap may spring a
-// little way open and be pressed back.
-pub fn is_unfolded(
+// Whether two panels have stopped being stacked in a tick. A gap that's too wide for a stack only
+// counts if the folds widened it, so a flap may spring a little way open and be pressed back.
+fn is_unfolded(
   sheet: Sheet,
   stacking: Stacking,
   before: [Angle],
