@@ -46,7 +46,7 @@ fn touch_lengths(run: &Run, Joint { tab, landing, .. }: &Joint) -> Vec<Option<us
     for (tick, frame) in run.frames.iter().enumerate() {
         let mut between = run.shape.between(tab.panel, landing.panel);
         let is_pushed = tick > 0 && between.any(|crease| run.pushed_to(crease, tick).is_some());
-        if is_pushed && !is_touching(&run.pushed(tick)) {
+        if is_pushed && !is_touching(&run.folded(tick)) {
             length = None;
         }
         length = is_touching(&frame.degrees).then(|| length.map_or(0, |ticks| ticks + 1));

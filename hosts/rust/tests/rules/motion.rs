@@ -59,10 +59,10 @@ fn no_panel_passes_through_another_and_no_bond_tears() {
     check_runs(|run| {
         for tick in 1..run.frames.len() {
             let (before, after) = (&run.frames[tick - 1].degrees, &run.frames[tick].degrees);
-            let folded = &run.pushed(tick);
+            let folded = &run.folded(tick);
 
             // A push takes a curved route, which slow.rs follows. Only its end is checked here.
-            let is_straight = *folded == run.folded(tick, tick + 1);
+            let is_straight = *folded == run.unpushed(tick);
             let start = if is_straight { before } else { folded };
             assert!(before == folded || is_clear(run, tick, start, folded));
 
@@ -81,7 +81,7 @@ fn no_panel_passes_through_another_and_no_bond_tears() {
 /// and then without each of those that were stopped before it, in turn.
 fn steps_tried(run: &Run, stop: &Obstruction) -> Vec<Vec<f64>> {
     let tick = stop.tick as usize;
-    let mut steps = vec![run.folded(tick, tick)];
+    let mut steps = vec![run.wanted(tick)];
     let earlier = run
         .report
         .obstructions
@@ -177,7 +177,7 @@ fn no_fold_is_stopped_by_something_that_it_has_no_part_in() {
     check_runs(|run| {
         for stop in &run.report.obstructions {
             let (tick, crease) = (stop.tick as usize, run.folds[stop.fold].crease);
-            let (from, to) = (&run.frames[tick - 1].degrees, run.folded(tick, tick));
+            let (from, to) = (&run.frames[tick - 1].degrees, run.wanted(tick));
             let obstacle = Obstacle::named_by(run, stop);
             assert!(
                 may_push(run, tick) || obstacle.is_brought_on_by(run, crease, from, &to),
@@ -194,7 +194,7 @@ fn the_first_obstruction_in_a_tick_is_the_one_that_is_met_first() {
         let mut contested = 0;
         for stops in run.report.obstructions.chunk_by(|a, b| a.tick == b.tick) {
             let (tick, first) = (stops[0].tick as usize, Obstacle::named_by(run, &stops[0]));
-            let (from, wanted) = (&run.frames[tick - 1].degrees, run.folded(tick, tick));
+            let (from, wanted) = (&run.frames[tick - 1].degrees, run.wanted(tick));
             let obstacles = Obstacle::all(run, tick);
             let too_far = moments(from, &wanted, 50).find(|degrees| {
                 obstacles
@@ -217,7 +217,7 @@ fn a_held_crease_follows_its_fold_until_that_is_stopped_and_never_springs() {
     check_runs(|run| {
         let mut springs = 0;
         for tick in 1..run.frames.len() {
-            for (crease, folded) in run.pushed(tick).into_iter().enumerate() {
+            for (crease, folded) in run.folded(tick).into_iter().enumerate() {
                 if (run.frames[tick].degrees[crease] - folded).abs() > in_degrees(1) {
                     assert!(!run.is_held(crease, tick));
                     springs += 1;

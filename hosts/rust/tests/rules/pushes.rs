@@ -23,7 +23,7 @@ fn a_crease_is_pushed_only_while_loose_and_toward_its_limit_by_a_fold_that_was_b
             let limit = in_degrees(run.shape.design.creases[crease].push_limit.unwrap());
             assert!(!run.is_held(crease, tick));
             assert!(to != before[crease] && (to - before[crease]) * (limit - to) >= 0.0);
-            assert!(is_blocked(run, tick, before, &run.folded(tick, tick + 1)));
+            assert!(is_blocked(run, tick, before, &run.unpushed(tick)));
         }
         pushes.len()
     });
@@ -66,16 +66,16 @@ fn the_fold_that_a_push_names_was_turning_into_something() {
                     ..
                 },
             ) = (push.tick as usize, run.folds[push.fold]);
-            let (before, folded) = (&run.frames[tick - 1].degrees, run.folded(tick, tick + 1));
+            let (before, unpushed) = (&run.frames[tick - 1].degrees, run.unpushed(tick));
             assert!((start + 1..=start + ticks).contains(&(tick as u32)));
-            assert_ne!(before[crease], folded[crease]);
+            assert_ne!(before[crease], unpushed[crease]);
 
             let mut obstacles = Obstacle::all(run, tick);
             obstacles.retain(|each| each.spans(run, crease));
             assert!(look_closely(|count| {
                 obstacles
                     .iter()
-                    .any(|each| each.blocks(run, before, &folded, REALLY, count))
+                    .any(|each| each.blocks(run, before, &unpushed, REALLY, count))
             }));
         }
         run.report.pushes.len()

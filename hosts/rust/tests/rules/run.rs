@@ -145,9 +145,26 @@ pub fn moments<'a>(
 }
 
 impl Run {
-    /// Where the folds take the creases in a tick, if those stopped before `cutoff` are left out.
-    /// It doesn't include what they push.
-    pub fn folded(&self, tick: usize, cutoff: usize) -> Vec<f64> {
+    /// Where the plan asks for the creases to be by the end of a tick, before any fold is stopped in it.
+    pub fn wanted(&self, tick: usize) -> Vec<f64> {
+        self.turned(tick, tick)
+    }
+
+    /// Where the folds that aren't stopped take their own creases in a tick, without what they push.
+    pub fn unpushed(&self, tick: usize) -> Vec<f64> {
+        self.turned(tick, tick + 1)
+    }
+
+    /// Where the creases are once a tick's folds have moved and pushed, as `folded` is in the library.
+    pub fn folded(&self, tick: usize) -> Vec<f64> {
+        let unpushed = self.unpushed(tick).into_iter().enumerate();
+        unpushed
+            .map(|(crease, angle)| self.pushed_to(crease, tick).unwrap_or(angle))
+            .collect()
+    }
+
+    /// Where a tick's folds turn their own creases, if those stopped before `cutoff` are left out.
+    fn turned(&self, tick: usize, cutoff: usize) -> Vec<f64> {
         let mut degrees = self.frames[tick - 1].degrees.clone();
         for (index, fold) in self.folds.iter().enumerate() {
             let part = (tick as f64 - f64::from(fold.start)) / f64::from(fold.ticks);
@@ -178,7 +195,7 @@ impl Run {
         };
         let is_repeated = from != to
             && !self.is_held(crease, tick)
-            && self.folded(tick, tick + 1) != before.degrees
+            && self.unpushed(tick) != before.degrees
             && (after.degrees[crease] == to || is_sprung_from(to))
             && !is_sprung_from(from);
         (!before.pushes.contains(push) || is_repeated).then_some(to)
@@ -191,14 +208,6 @@ impl Run {
             .pushed_to(crease, tick)
             .unwrap_or(self.frames[tick].degrees[crease]);
         self.rests[tick - 1][crease].clamp(bent - slack, bent + slack)
-    }
-
-    /// Where the creases are in a tick, once the folds have moved and pushed.
-    pub fn pushed(&self, tick: usize) -> Vec<f64> {
-        let folded = self.folded(tick, tick + 1).into_iter().enumerate();
-        folded
-            .map(|(crease, angle)| self.pushed_to(crease, tick).unwrap_or(angle))
-            .collect()
     }
 
     /// Whether a panel's pose is within `slack` of where these angles put it.

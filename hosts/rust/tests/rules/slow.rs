@@ -171,7 +171,7 @@ fn a_fold_is_stopped_only_if_something_is_in_its_way() {
             return 0;
         };
         let tick = stop.tick as usize;
-        let (from, step) = (&run.frames[tick].degrees, run.folded(tick, 0));
+        let (from, step) = (&run.frames[tick].degrees, run.wanted(tick));
         assert!(replay.is_blocked_across(replay.crease, from, &step, REALLY));
         1
     });
@@ -180,7 +180,7 @@ fn a_fold_is_stopped_only_if_something_is_in_its_way() {
 /// Whether a loose crease could have cleared a stopped step, by turning evenly from when it was met.
 fn could_have_given(run: &Run, stop: &Obstruction) -> bool {
     let (tick, turning) = (stop.tick as usize, run.folds[stop.fold].crease);
-    let (before, step) = (&run.frames[tick].degrees, run.folded(tick, 0));
+    let (before, step) = (&run.frames[tick].degrees, run.wanted(tick));
     let is_free = |degrees: &Vec<f64>| !Obstacle::named_by(run, stop).is_met(run, degrees, REALLY);
     let met = moments(before, &step, 1000).take_while(is_free).last();
     let from = met.as_ref().unwrap_or(before);

@@ -10,10 +10,10 @@ fn differ(a: f64, b: f64) -> bool {
 
 /// Where the creases would be at the end of a tick, if nothing were in their springs' way.
 pub fn sprung(run: &Run, tick: usize) -> Vec<f64> {
-    let (mut degrees, pushed) = (run.frames[tick].degrees.clone(), run.pushed(tick));
+    let (mut degrees, folded) = (run.frames[tick].degrees.clone(), run.folded(tick));
     for crease in (0..degrees.len()).filter(|&crease| !run.is_held(crease, tick)) {
         let rate = in_degrees(run.shape.design.creases[crease].spring_rate);
-        let angle = pushed[crease];
+        let angle = folded[crease];
         degrees[crease] = angle + (run.rests[tick][crease] - angle).clamp(-rate, rate);
     }
     degrees
@@ -47,12 +47,12 @@ fn a_free_crease_takes_its_whole_step_or_ends_the_tick_touching_what_is_in_its_w
     check_runs(|run| {
         let mut partial = 0;
         for tick in 1..run.frames.len() {
-            let (pushed, wanted) = (run.pushed(tick), sprung(run, tick));
+            let (folded, wanted) = (run.folded(tick), sprung(run, tick));
             for (crease, &angle) in run.frames[tick].degrees.iter().enumerate() {
                 if differ(angle, wanted[crease]) {
-                    let before = pushed[crease];
+                    let before = folded[crease];
                     assert!((angle - before) * (wanted[crease] - angle) >= 0.0);
-                    assert!(is_blocked(run, tick, &pushed, &wanted));
+                    assert!(is_blocked(run, tick, &folded, &wanted));
                     assert!(
                         is_leaning(run, crease, tick, wanted[crease]),
                         "crease {crease}, tick {tick}"

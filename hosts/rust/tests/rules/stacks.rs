@@ -143,7 +143,7 @@ fn a_pair_is_dropped_exactly_when_it_is_unfolded() {
         let mut count = 0;
         for tick in 1..run.frames.len() {
             let (before, after) = (&run.frames[tick - 1], &run.frames[tick]);
-            let folded = run.pushed(tick);
+            let folded = run.folded(tick);
             for &pair in &before.stackings {
                 let [gap_before, gap_folded] = [&before.degrees, &folded]
                     .map(|degrees| gap(&run.shape, degrees, pair).unwrap_or(f64::INFINITY));
