@@ -1,16 +1,19 @@
 //! Checks the rules in NOTES.md on every tick of many random cartons.
 
+// What the tests share.
+mod obstacle;
+mod plain;
+mod random;
+mod run;
+mod vary;
+
+// The tests, by topic. None of these uses another.
 mod glue;
 mod moments;
 mod motion;
-mod obstacle;
 mod order;
-mod plain;
 mod pushes;
-mod random;
-mod run;
-mod slow;
+mod replays;
 mod springs;
 mod stacks;
-mod vary;
 mod waits;

@@ -1,8 +1,7 @@
 //! Where panels go, and what stops them.
 
-use crate::obstacle::{look_closely, with_angle, Obstacle, NEARLY, REALLY, SURELY};
+use crate::obstacle::{is_blocked, look_closely, with_angle, Obstacle, NEARLY, REALLY, SURELY};
 use crate::run::{check_runs, in_degrees, moments, Run};
-use crate::springs::{is_blocked, sprung};
 use std::collections::HashSet;
 use stet_carton::*;
 
@@ -61,14 +60,14 @@ fn no_panel_passes_through_another_and_no_bond_tears() {
             let (before, after) = (&run.frames[tick - 1].degrees, &run.frames[tick].degrees);
             let folded = &run.folded(tick);
 
-            // A push takes a curved route, which slow.rs follows. Only its end is checked here.
+            // A push takes a curved route, which replays.rs follows. Only its end is checked here.
             let is_straight = *folded == run.unpushed(tick);
             let start = if is_straight { before } else { folded };
             assert!(before == folded || is_clear(run, tick, start, folded));
 
             // Springs move straight, unless one is blocked and has to follow the others.
             if folded != after && !is_clear(run, tick, folded, after) {
-                assert!(is_blocked(run, tick, folded, &sprung(run, tick)));
+                assert!(is_blocked(run, tick, folded, &run.sprung(tick)));
                 let has_route = |parts| has_clear_route(run, tick, folded, after, parts);
                 assert!([1, 8, 64].into_iter().any(has_route), "tick {tick}");
             }
@@ -124,7 +123,7 @@ fn is_to_blame(
 }
 
 /// Whether the folds of a tick may have pushed something on the way to a stop. Their straight steps
-/// then don't show what was in their way, so slow.rs checks such stops.
+/// then don't show what was in their way, so replays.rs checks such stops.
 fn may_push(run: &Run, tick: usize) -> bool {
     let mut creases = run.shape.design.creases.iter().enumerate();
     creases.any(|(index, crease)| crease.push_limit.is_some() && !run.is_held(index, tick))

@@ -107,6 +107,31 @@ impl Obstacle {
     }
 }
 
+/// Whether anything is in the way of a move, during this tick.
+pub fn is_blocked(run: &Run, tick: usize, from: &[f64], to: &[f64]) -> bool {
+    let obstacles = Obstacle::all(run, tick);
+    look_closely(|count| {
+        obstacles
+            .iter()
+            .any(|each| each.blocks(run, from, to, REALLY, count))
+    })
+}
+
+/// Whether a stop's two panels collide on a route.
+pub fn collides(
+    run: &Run,
+    stop: &Obstruction,
+    route: &[Vec<f64>],
+    limits: Limits,
+    count: u32,
+) -> bool {
+    let pair = Obstacle::named_by(run, stop);
+    pair.is_met(run, &route[0], limits)
+        || route
+            .windows(2)
+            .any(|leg| pair.blocks(run, &leg[0], &leg[1], limits, count))
+}
+
 /// Tries a search with more and more moments, since two panels may only graze.
 pub fn look_closely(search: impl FnMut(u32) -> bool) -> bool {
     [50, 1000, 20_000].into_iter().any(search)

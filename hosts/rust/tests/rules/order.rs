@@ -1,6 +1,6 @@
 //! Tries the swaps that a wrong order suggests, and those that it passes over.
 
-use crate::obstacle::{look_closely, with_angle, Limits, Obstacle, REALLY, SURELY};
+use crate::obstacle::{collides, look_closely, with_angle, Obstacle, REALLY, SURELY};
 use crate::run::{check_runs, in_degrees, Run};
 use stet_carton::*;
 
@@ -18,13 +18,6 @@ fn rivals(run: &Run, stop: &Obstruction) -> Vec<usize> {
     let mut folds = begun(run, stop);
     folds.retain(|&fold| run.folds[fold].crease != ours && pair.spans(run, run.folds[fold].crease));
     folds
-}
-
-/// Whether a fold swings the stopped fold's crease.
-pub fn carries(run: &Run, fold: usize, stop: &Obstruction) -> bool {
-    let (a, b) = run.shape.design.creases[run.folds[stop.fold].crease].panels;
-    let is_carried = |panel| run.shape.hangs_from(panel, run.folds[fold].crease);
-    is_carried(a) && is_carried(b)
 }
 
 /// The angles after each tick, from when both the stopped fold and its rival had begun, if the
@@ -79,21 +72,6 @@ fn swapped(run: &Run, stop: &Obstruction, rival: usize) -> Vec<Vec<f64>> {
     route
 }
 
-/// Whether the stop's two panels collide on a route.
-pub fn collides(
-    run: &Run,
-    stop: &Obstruction,
-    route: &[Vec<f64>],
-    limits: Limits,
-    count: u32,
-) -> bool {
-    let pair = Obstacle::named_by(run, stop);
-    pair.is_met(run, &route[0], limits)
-        || route
-            .windows(2)
-            .any(|leg| pair.blocks(run, &leg[0], &leg[1], limits, count))
-}
-
 #[test]
 fn the_swap_that_a_wrong_order_suggests_is_what_clears_its_panels() {
     check_runs(|run| {
@@ -127,7 +105,7 @@ fn the_swap_that_a_wrong_order_suggests_is_what_clears_its_panels() {
 fn latest_carrier(run: &Run, stop: &Obstruction) -> Option<u32> {
     let may_be_swapped = |&rival: &usize| {
         let planned = as_planned(run, stop, rival);
-        carries(run, rival, stop)
+        run.carries(rival, stop.fold)
             && !collides(run, stop, &swapped(run, stop, rival), SURELY, 200)
             && look_closely(|count| collides(run, stop, &planned, REALLY, count))
     };

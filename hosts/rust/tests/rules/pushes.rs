@@ -1,8 +1,7 @@
 //! Which creases are pushed, and what the report says of them.
 
-use crate::obstacle::{look_closely, Obstacle, REALLY};
+use crate::obstacle::{is_blocked, look_closely, Obstacle, REALLY};
 use crate::run::{check_runs, in_degrees, Run};
-use crate::springs::is_blocked;
 use stet_carton::*;
 
 /// Each tick and crease of a push, with the angle that it reached.

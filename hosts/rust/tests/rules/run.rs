@@ -163,6 +163,17 @@ impl Run {
             .collect()
     }
 
+    /// Where the creases would be at the end of a tick, if nothing were in their springs' way.
+    pub fn sprung(&self, tick: usize) -> Vec<f64> {
+        let (mut degrees, folded) = (self.frames[tick].degrees.clone(), self.folded(tick));
+        for crease in (0..degrees.len()).filter(|&crease| !self.is_held(crease, tick)) {
+            let rate = in_degrees(self.shape.design.creases[crease].spring_rate);
+            let angle = folded[crease];
+            degrees[crease] = angle + (self.rests[tick][crease] - angle).clamp(-rate, rate);
+        }
+        degrees
+    }
+
     /// Where a tick's folds turn their own creases, if those stopped before `cutoff` are left out.
     fn turned(&self, tick: usize, cutoff: usize) -> Vec<f64> {
         let mut degrees = self.frames[tick - 1].degrees.clone();
@@ -239,6 +250,13 @@ impl Run {
         };
         let anchors = self.shape.lying_over(then, tab, landing).into_iter();
         anchors.map(moved).reduce(f64::max).expect("an overlap")
+    }
+
+    /// Whether one fold swings both panels of another's crease.
+    pub fn carries(&self, fold: usize, other: usize) -> bool {
+        let (a, b) = self.shape.design.creases[self.folds[other].crease].panels;
+        let is_carried = |panel| self.shape.hangs_from(panel, self.folds[fold].crease);
+        is_carried(a) && is_carried(b)
     }
 
     pub fn is_held(&self, crease: usize, tick: usize) -> bool {

@@ -1,32 +1,11 @@
 //! How free creases spring back, and when a folding is over.
 
-use crate::obstacle::{look_closely, with_angle, Obstacle, REALLY, TOUCHING};
+use crate::obstacle::{is_blocked, look_closely, with_angle, Obstacle, REALLY, TOUCHING};
 use crate::run::{check_runs, in_degrees, Run};
 
 /// The library rounds a fold's angles to millionths of a degree, and these tests don't.
 fn differ(a: f64, b: f64) -> bool {
     (a - b).abs() > in_degrees(1)
-}
-
-/// Where the creases would be at the end of a tick, if nothing were in their springs' way.
-pub fn sprung(run: &Run, tick: usize) -> Vec<f64> {
-    let (mut degrees, folded) = (run.frames[tick].degrees.clone(), run.folded(tick));
-    for crease in (0..degrees.len()).filter(|&crease| !run.is_held(crease, tick)) {
-        let rate = in_degrees(run.shape.design.creases[crease].spring_rate);
-        let angle = folded[crease];
-        degrees[crease] = angle + (run.rests[tick][crease] - angle).clamp(-rate, rate);
-    }
-    degrees
-}
-
-/// Whether anything is in the way of a move, during this tick.
-pub fn is_blocked(run: &Run, tick: usize, from: &[f64], to: &[f64]) -> bool {
-    let obstacles = Obstacle::all(run, tick);
-    look_closely(|count| {
-        obstacles
-            .iter()
-            .any(|each| each.blocks(run, from, to, REALLY, count))
-    })
 }
 
 /// Whether a crease ends a tick touching something that's in its way to this angle.
@@ -47,7 +26,7 @@ fn a_free_crease_takes_its_whole_step_or_ends_the_tick_touching_what_is_in_its_w
     check_runs(|run| {
         let mut partial = 0;
         for tick in 1..run.frames.len() {
-            let (folded, wanted) = (run.folded(tick), sprung(run, tick));
+            let (folded, wanted) = (run.folded(tick), run.sprung(tick));
             for (crease, &angle) in run.frames[tick].degrees.iter().enumerate() {
                 if differ(angle, wanted[crease]) {
                     let before = folded[crease];
@@ -71,7 +50,7 @@ fn a_blocked_spring_does_not_creep() {
         let mut still = 0;
         for tick in 2..run.frames.len() {
             let (before, after) = (&run.frames[tick - 1].degrees, &run.frames[tick].degrees);
-            let (wanted_before, wanted) = (sprung(run, tick - 1), sprung(run, tick));
+            let (wanted_before, wanted) = (run.sprung(tick - 1), run.sprung(tick));
             for crease in 0..before.len() {
                 let is_blocked_twice = differ(before[crease], wanted_before[crease])
                     && differ(after[crease], wanted[crease]);

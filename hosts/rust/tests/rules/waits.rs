@@ -1,7 +1,6 @@
 //! Tries the wait that a stopped fold is told to make, and those that it isn't told of.
 
-use crate::obstacle::{look_closely, with_angle, Obstacle, REALLY, SURELY};
-use crate::order::{carries, collides};
+use crate::obstacle::{collides, look_closely, with_angle, Obstacle, REALLY, SURELY};
 use crate::run::{check_runs, in_degrees, Run};
 use stet_carton::*;
 
@@ -106,7 +105,9 @@ fn no_wait_is_overlooked_and_the_shortest_is_suggested() {
         for stop in &run.report.obstructions {
             match stop.cause {
                 Cause::Glued { .. } => continue,
-                Cause::WrongOrder { should_precede, .. } if !carries(run, should_precede, stop) => {
+                Cause::WrongOrder { should_precede, .. }
+                    if !run.carries(should_precede, stop.fold) =>
+                {
                     continue
                 }
                 _ => {}

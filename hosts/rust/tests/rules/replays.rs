@@ -1,9 +1,8 @@
 //! Replays each fold that meets a loose flap in slow motion, where no panel can jump over another.
 
-use crate::obstacle::{with_angle, Limits, Obstacle, REALLY, SURELY, TOUCHING};
+use crate::obstacle::{is_blocked, with_angle, Limits, Obstacle, REALLY, SURELY, TOUCHING};
 use crate::random::random_carton;
 use crate::run::{check_each, in_degrees, in_parallel, moments, record, Run};
-use crate::springs::is_blocked;
 use std::sync::LazyLock;
 use std::time::Instant;
 use stet_carton::*;
