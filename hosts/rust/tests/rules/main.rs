@@ -5,6 +5,7 @@ mod obstacle;
 mod plain;
 mod random;
 mod run;
+mod timing;
 mod vary;
 
 // The tests, by topic. None of these uses another.

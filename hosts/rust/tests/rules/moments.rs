@@ -1,8 +1,8 @@
 //! What the library shows partway through a tick.
 
 use crate::obstacle::{Obstacle, SURELY};
-use crate::random::random_carton;
-use crate::run::{check_each, frame, in_degrees, in_parallel, record, Run};
+use crate::random::{random_carton, SEEDS};
+use crate::run::{check_each, frame, in_degrees, record_each, Run};
 use stet_carton::*;
 
 /// How many equal parts each tick is cut into.
@@ -13,12 +13,7 @@ const PARTS: u32 = 32;
 fn every_moment_keeps_the_rules_and_asking_for_it_changes_nothing() {
     // slow/moments.sh asks for all of them.
     let stride = std::env::var("MOMENT_STRIDE").map_or(20, |text| text.parse().unwrap());
-    let seeds: Vec<_> = (0..14_000).step_by(stride).collect();
-    let runs = in_parallel(&seeds, |&seed| {
-        let (design, folds) = random_carton(seed);
-        record(seed, &design, folds)
-    });
-    let runs: Vec<_> = runs.into_iter().flatten().collect();
+    let runs = record_each(SEEDS.step_by(stride));
     check_each(&runs, |run| run.seed, check_run);
 }
 

@@ -2,6 +2,7 @@
 
 use crate::obstacle::{collides, look_closely, with_angle, Obstacle, REALLY, SURELY};
 use crate::run::{check_runs, in_degrees, Run};
+use crate::timing::Timing;
 use stet_carton::*;
 
 /// The folds that had begun by the time of a stop, in order of time.
@@ -32,21 +33,17 @@ fn as_planned(run: &Run, stop: &Obstruction, rival: usize) -> Vec<Vec<f64>> {
     let mut unfinished = vec![None; run.shape.design.creases.len()];
     for index in begun(run, stop) {
         let fold = run.folds[index];
-        let is_unfinished = was_stopped(index) || stop.tick <= i64::from(fold.start + fold.ticks);
+        let is_unfinished = was_stopped(index) || stop.tick <= i64::from(fold.arrival());
         unfinished[fold.crease] = is_unfinished.then_some(fold);
     }
 
     let first = run.folds[stop.fold].start.max(run.folds[rival].start);
-    let ends = unfinished
-        .iter()
-        .flatten()
-        .map(|fold| fold.start + fold.ticks);
+    let ends = unfinished.iter().flatten().map(|fold| fold.arrival());
     let after = |tick: u32| {
         let mut degrees = run.frames[stop.tick as usize - 1].degrees.clone();
         for fold in unfinished.iter().flatten() {
-            let part = f64::from(tick.saturating_sub(fold.start)) / f64::from(fold.ticks);
             let from = run.frames[fold.start as usize].degrees[fold.crease];
-            degrees[fold.crease] = from + (in_degrees(fold.to) - from) * part.min(1.0);
+            degrees[fold.crease] = from + (in_degrees(fold.to) - from) * fold.progress(tick);
         }
         degrees
     };

@@ -2,7 +2,7 @@
 
 use crate::obstacle::{is_blocked, look_closely, Obstacle, REALLY};
 use crate::run::{check_runs, in_degrees, Run};
-use stet_carton::*;
+use crate::timing::Timing;
 
 /// Each tick and crease of a push, with the angle that it reached.
 fn pushes(run: &Run) -> Vec<(usize, usize, f64)> {
@@ -56,17 +56,10 @@ fn each_pushed_crease_is_listed_once_with_its_first_tick_and_its_latest_angle() 
 fn the_fold_that_a_push_names_was_turning_into_something() {
     check_runs(|run| {
         for push in &run.report.pushes {
-            let (
-                tick,
-                Fold {
-                    crease,
-                    start,
-                    ticks,
-                    ..
-                },
-            ) = (push.tick as usize, run.folds[push.fold]);
+            let (tick, fold) = (push.tick as usize, run.folds[push.fold]);
+            let crease = fold.crease;
             let (before, unpushed) = (&run.frames[tick - 1].degrees, run.unpushed(tick));
-            assert!((start + 1..=start + ticks).contains(&(tick as u32)));
+            assert!(fold.is_turning(tick as u32));
             assert_ne!(before[crease], unpushed[crease]);
 
             let mut obstacles = Obstacle::all(run, tick);

@@ -3,6 +3,7 @@
 use crate::plain::{add, side};
 use crate::vary::vary;
 use shipping_case::{attach, rectangle};
+use std::ops::Range;
 use stet_carton::*;
 
 pub struct Random(u64);
@@ -20,6 +21,9 @@ impl Random {
         choices[self.below(choices.len())]
     }
 }
+
+/// The seeds of the cartons that every rule is checked on.
+pub const SEEDS: Range<u64> = 0..14_000;
 
 /// The first 3,000 are tidy, and the rest are varied. From 8,000 on, they're made to block springs,
 /// and from 10,000 on they have push limits instead.

@@ -1,7 +1,8 @@
 //! Folds each random carton, and records what the library says after every tick.
 
 use crate::plain::{distance, Shape};
-use crate::random::random_carton;
+use crate::random::{random_carton, SEEDS};
+use crate::timing::Timing;
 use std::panic::{catch_unwind, RefUnwindSafe};
 use std::sync::LazyLock;
 use stet_carton::*;
@@ -29,14 +30,16 @@ pub struct Run {
     pub rests: Vec<Vec<f64>>,
 }
 
-static RUNS: LazyLock<Vec<Run>> = LazyLock::new(|| {
-    let seeds: Vec<_> = (0..14_000).collect();
-    let runs = in_parallel(&seeds, |&seed| {
+static RUNS: LazyLock<Vec<Run>> = LazyLock::new(|| record_each(SEEDS));
+
+/// Folds the random carton of each seed, unless its panels overlap on the flat sheet.
+pub fn record_each(seeds: impl Iterator<Item = u64>) -> Vec<Run> {
+    let runs = in_parallel(&seeds.collect::<Vec<_>>(), |&seed| {
         let (design, folds) = random_carton(seed);
         record(seed, &design, folds)
     });
     runs.into_iter().flatten().collect()
-});
+}
 
 /// `check` returns how many cases of its rule a run had, which shows that the rule was exercised.
 pub fn check_runs(check: fn(&Run) -> usize) {
@@ -178,15 +181,15 @@ impl Run {
     fn turned(&self, tick: usize, cutoff: usize) -> Vec<f64> {
         let mut degrees = self.frames[tick - 1].degrees.clone();
         for (index, fold) in self.folds.iter().enumerate() {
-            let part = (tick as f64 - f64::from(fold.start)) / f64::from(fold.ticks);
             let is_stopped = self
                 .report
                 .obstructions
                 .iter()
                 .any(|stop| stop.fold == index && stop.tick < cutoff as i64);
-            if 0.0 < part && part <= 1.0 && !is_stopped {
+            if fold.is_turning(tick as u32) && !is_stopped {
                 let from = self.frames[fold.start as usize].degrees[fold.crease];
-                degrees[fold.crease] = from + (in_degrees(fold.to) - from) * part;
+                degrees[fold.crease] =
+                    from + (in_degrees(fold.to) - from) * fold.progress(tick as u32);
             }
         }
         degrees
@@ -260,10 +263,10 @@ impl Run {
     }
 
     pub fn is_held(&self, crease: usize, tick: usize) -> bool {
-        let by_fold = self.folds.iter().any(|fold| {
-            fold.crease == crease
-                && (fold.start + 1..=fold.start + fold.ticks + fold.hold).contains(&(tick as u32))
-        });
+        let by_fold = self
+            .folds
+            .iter()
+            .any(|fold| fold.crease == crease && fold.is_active(tick as u32));
         by_fold
             || self.report.bonded.iter().any(|bond| {
                 let Joint { tab, landing, .. } = &self.shape.design.joints[bond.joint];

@@ -2,6 +2,7 @@
 
 use crate::obstacle::{is_blocked, look_closely, with_angle, Obstacle, REALLY, TOUCHING};
 use crate::run::{check_runs, in_degrees, Run};
+use crate::timing::Timing;
 
 /// The library rounds a fold's angles to millionths of a degree, and these tests don't.
 fn differ(a: f64, b: f64) -> bool {
@@ -83,10 +84,7 @@ fn at_the_finish_every_unglued_crease_is_at_rest_or_leans_on_something() {
 #[test]
 fn a_folding_is_finished_as_soon_as_nothing_more_will_happen() {
     check_runs(|run| {
-        let releases = run
-            .folds
-            .iter()
-            .map(|fold| fold.start + fold.ticks + fold.hold);
+        let releases = run.folds.iter().map(|fold| fold.release());
         let bonds = run.report.bonded.iter().map(|bond| bond.tick as usize);
         let moves = (1..run.frames.len()).filter(|&tick| run.frames[tick] != run.frames[tick - 1]);
         let events = releases.map(|tick| tick as usize).chain(bonds).chain(moves);

@@ -2,11 +2,8 @@
 
 use crate::obstacle::{collides, look_closely, with_angle, Obstacle, REALLY, SURELY};
 use crate::run::{check_runs, in_degrees, Run};
+use crate::timing::Timing;
 use stet_carton::*;
-
-fn arrival(fold: &Fold) -> u32 {
-    fold.start + fold.ticks
-}
 
 /// The fold that a stop is told to come after.
 fn awaited(stop: &Obstruction) -> Option<usize> {
@@ -22,9 +19,9 @@ fn awaitable(run: &Run, stop: &Obstruction) -> Vec<usize> {
     let mut folds: Vec<_> = (0..run.folds.len()).collect();
     folds.retain(|&index| {
         let fold = &run.folds[index];
-        fold.crease != ours.crease && pair.spans(run, fold.crease) && arrival(fold) > ours.start
+        fold.crease != ours.crease && pair.spans(run, fold.crease) && fold.arrival() > ours.start
     });
-    folds.sort_by_key(|&index| arrival(&run.folds[index]));
+    folds.sort_by_key(|&index| run.folds[index].arrival());
     folds
 }
 
@@ -35,7 +32,7 @@ fn last_undisturbed(run: &Run, stop: &Obstruction, crease: usize) -> Option<u32>
     let Some(tick) = ticks.find(|&tick| run.pushed_to(crease, tick as usize).is_some()) else {
         return Some(stop.tick as u32 - 1);
     };
-    let is_turning = |fold: &&Fold| fold.start < tick && tick <= arrival(fold);
+    let is_turning = |fold: &&Fold| fold.is_turning(tick);
     (run.folds.iter().filter(is_turning).count() == 1).then_some(tick - 1)
 }
 
@@ -51,7 +48,7 @@ fn angle_meanwhile(run: &Run, stop: &Obstruction, crease: usize, tick: u32) -> O
         let fold = &run.folds[index];
         let mut stops = run.report.obstructions.iter();
         let mut later = folds[place + 1..].iter();
-        let is_at_rest = arrival(fold) <= known
+        let is_at_rest = fold.arrival() <= known
             && stops.all(|each| each.fold != index)
             && later.all(|&next| run.folds[next].start > known);
         let end = if is_at_rest {
@@ -59,8 +56,7 @@ fn angle_meanwhile(run: &Run, stop: &Obstruction, crease: usize, tick: u32) -> O
         } else {
             in_degrees(fold.to)
         };
-        let part = f64::from(tick.saturating_sub(fold.start)) / f64::from(fold.ticks);
-        angle += (end - angle) * part.min(1.0);
+        angle += (end - angle) * fold.progress(tick);
     }
     Some(angle)
 }
@@ -69,7 +65,7 @@ fn angle_meanwhile(run: &Run, stop: &Obstruction, crease: usize, tick: u32) -> O
 fn waiting(run: &Run, stop: &Obstruction, other: usize) -> Option<Vec<Vec<f64>>> {
     let (pair, ours) = (Obstacle::named_by(run, stop), run.folds[stop.fold]);
     let mut route = Vec::new();
-    for tick in ours.start..=arrival(&run.folds[other]) {
+    for tick in ours.start..=run.folds[other].arrival() {
         let mut degrees = run.frames[ours.start as usize].degrees.clone();
         for (crease, angle) in degrees.iter_mut().enumerate() {
             if crease != ours.crease && pair.spans(run, crease) {
