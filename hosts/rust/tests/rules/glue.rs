@@ -4,37 +4,6 @@ use crate::plain::ROUNDING;
 use crate::run::{check_runs, Run};
 use stet_carton::*;
 
-#[test]
-fn glue_bonds_only_after_a_full_touch_and_then_holds() {
-    check_runs(|run| {
-        for bond in &run.report.bonded {
-            let Joint {
-                tab,
-                landing,
-                ticks,
-            } = &run.shape.design.joints[bond.joint];
-            let tick = bond.tick as usize;
-            for frame in &run.frames[tick - *ticks as usize..=tick] {
-                assert!(run
-                    .shape
-                    .overlap(&frame.degrees, tab.panel, landing.panel, -0.25 - 1e-9));
-                assert!(
-                    run.shape.opposition(
-                        &frame.degrees,
-                        (tab.panel, tab.face),
-                        (landing.panel, landing.face)
-                    ) > 0.99
-                );
-            }
-
-            for frame in &run.frames[tick..] {
-                assert!(run.stretch(*bond, &frame.degrees) <= 0.25);
-            }
-        }
-        run.report.bonded.len()
-    });
-}
-
 /// For the end of each tick, how many whole ticks the patches have touched for, if they touch.
 fn touch_lengths(run: &Run, Joint { tab, landing, .. }: &Joint) -> Vec<Option<usize>> {
     let is_touching = |degrees: &[f64]| {
@@ -91,5 +60,17 @@ fn every_other_joint_is_missed_with_its_longest_touch() {
         assert_eq!(run.report.missed, expected_joints(run).1);
         let missed = run.report.missed.iter();
         missed.filter(|miss| miss.longest_touch.is_some()).count()
+    });
+}
+
+#[test]
+fn a_bond_never_ends_a_tick_stretched_by_more_than_a_quarter_of_the_thickness() {
+    check_runs(|run| {
+        for &bond in &run.report.bonded {
+            for frame in &run.frames[bond.tick as usize..] {
+                assert!(run.stretch(bond, &frame.degrees) <= 0.25);
+            }
+        }
+        run.report.bonded.len()
     });
 }

@@ -137,7 +137,7 @@ impl Shape {
     }
 
     /// The cosine of the tilt between two faces, which is negative unless they point opposite ways.
-    pub fn opposition(&self, degrees: &[f64], a: (usize, Face), b: (usize, Face)) -> f64 {
+    fn opposition(&self, degrees: &[f64], a: (usize, Face), b: (usize, Face)) -> f64 {
         let height = |z| self.carry(degrees, a.0, b.0, [0.0, 0.0, z])[2];
         (height(0.0) - height(outward(a.1))) * outward(b.1)
     }

@@ -4,49 +4,6 @@ use crate::plain::{outward, Shape, ROUNDING};
 use crate::run::check_runs;
 use stet_carton::*;
 
-#[test]
-fn stacked_flaps_face_each_other_and_never_trade_places() {
-    check_runs(|run| {
-        for pair in run.frames.windows(2) {
-            for &Stacking {
-                upper,
-                upper_face,
-                lower,
-                lower_face,
-            } in &pair[0].stackings
-            {
-                assert!(
-                    run.shape.opposition(
-                        &pair[0].degrees,
-                        (upper, upper_face),
-                        (lower, lower_face)
-                    ) > 0.866
-                );
-                let swapped = Stacking {
-                    upper: lower,
-                    upper_face: lower_face,
-                    lower: upper,
-                    lower_face: upper_face,
-                };
-                assert!(!pair[1].stackings.contains(&swapped));
-            }
-
-            // A pair can only be dropped if a crease between them has turned.
-            for dropped in pair[0]
-                .stackings
-                .iter()
-                .filter(|each| !pair[1].stackings.contains(each))
-            {
-                assert!((0..run.shape.design.creases.len()).any(|crease| {
-                    run.shape.is_between(crease, dropped.upper, dropped.lower)
-                        && pair[0].degrees[crease] != pair[1].degrees[crease]
-                }));
-            }
-        }
-        run.frames.last().unwrap().stackings.len()
-    });
-}
-
 /// The narrowest gap between a pair's faces, if they lie over each other within 30 degrees.
 fn gap(shape: &Shape, degrees: &[f64], pair: Stacking) -> Option<f64> {
     let [upper, lower] =
@@ -159,5 +116,29 @@ fn a_pair_is_dropped_exactly_when_it_is_unfolded() {
             }
         }
         count
+    });
+}
+
+#[test]
+fn a_pair_never_trades_places_and_is_only_dropped_if_a_crease_between_them_turns() {
+    check_runs(|run| {
+        for frames in run.frames.windows(2) {
+            let (before, after) = (&frames[0], &frames[1]);
+            for pair in &before.stackings {
+                let swapped = Stacking {
+                    upper: pair.lower,
+                    upper_face: pair.lower_face,
+                    lower: pair.upper,
+                    lower_face: pair.upper_face,
+                };
+                assert!(!after.stackings.contains(&swapped));
+
+                let mut between = run.shape.between(pair.upper, pair.lower);
+                let has_turned =
+                    between.any(|crease| before.degrees[crease] != after.degrees[crease]);
+                assert!(has_turned || after.stackings.contains(pair));
+            }
+        }
+        run.frames.last().unwrap().stackings.len()
     });
 }
