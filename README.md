@@ -1,115 +1,152 @@
 # carton
 
-A library for Rust that folds a flat carton design crease by crease, and reports collisions, missed glue tabs and flaps closed in the wrong order. You supply convex panels, creases, the board's thickness, glue patches and timed folds. It returns poses, stacked flaps, bonded joints, pushed flaps and the first obstruction.
+A carton that looks right when it's flat may be impossible to fold in the planned order. This library finds that out before any board is cut. You call it from Rust with a flat design and a plan of timed folds, and it folds the carton one tick at a time. It tells you where each panel is, which flaps lie on which, which glue joints bonded, and which folds were stopped and why. It draws nothing, so the artwork and the viewer stay in your editor.
 
-## Using it
+## Folding a carton
 
-Build the crate, and add `stet_carton = { path = "dist/rust" }` to your dependencies:
+A design is a set of convex panels, the creases that join them, the board's thickness, and any glue joints. Each joint is a pair of patches that have to touch for some number of ticks. A plan is a list of folds, each of which turns one crease to an angle. Panels, creases, joints and folds are all named by their places in their lists, counting from 0.
 
-    stet build --lib rust carton.stet -o dist/rust
+To try it, run these commands in this folder. They build the library as a Rust crate, and start a program that depends on it:
 
-Use `release` in place of `build` for a crate that you ship. This folds a springy flap flat, and holds it until its glue sets:
+```sh
+stet build --lib rust carton.stet -o dist/rust
+cargo new tmp/sleeve
+cargo add --manifest-path tmp/sleeve/Cargo.toml --path dist/rust
+```
+
+Replace tmp/sleeve/src/main.rs with this program. It folds a sleeve whose lid is glued down on a flap, first with the lid too early, and then with the lid last.
 
 ```rust
 use stet_carton::*;
 
+/// A rectangle on the flat sheet, from y = 0 to 50.
+fn strip(left: f64, right: f64) -> Vec<Point> {
+    let corners = [(left, 0.0), (right, 0.0), (right, 50.0), (left, 50.0)];
+    corners.map(|(x, y)| Point { x, y }).to_vec()
+}
+
 fn main() -> Result<(), Box<dyn std::error::Error>> {
-    let strip = |left, right| {
-        [(left, 0.0), (right, 0.0), (right, 50.0), (left, 50.0)].map(|(x, y)| Point { x, y }).to_vec()
-    };
-    let patch = |panel, outline| Patch { panel, face: Face::Front, outline };
     let design = Design {
-        thickness: 0.5,
-        panels: vec![Panel { outline: strip(0.0, 80.0) }, Panel { outline: strip(80.0, 100.0) }],
-        creases: vec![Crease { spring_back: 15 * DEGREE, ..Crease::with_defaults((0, 1)) }],
-        joints: vec![Joint { tab: patch(1, strip(85.0, 95.0)), landing: patch(0, strip(65.0, 75.0)), ticks: 20 }],
-        base: 0,
+        thickness: 0.4,
+        panels: vec![
+            Panel { outline: strip(0.0, 100.0) },   // 0 is the floor.
+            Panel { outline: strip(100.0, 140.0) }, // 1 is the right wall.
+            Panel { outline: strip(140.0, 240.0) }, // 2 is the lid.
+            Panel { outline: strip(-40.0, 0.0) },   // 3 is the left wall.
+            Panel { outline: strip(-60.0, -40.0) }, // 4 is the flap.
+        ],
+        creases: vec![
+            Crease::with_defaults((0, 1)),
+            // The lid bends wide enough to close over the flap.
+            Crease { radius: 0.4, ..Crease::with_defaults((1, 2)) },
+            Crease::with_defaults((0, 3)),
+            Crease::with_defaults((3, 4)),
+        ],
+        joints: vec![Joint {
+            tab: Patch { panel: 2, face: Face::Front, outline: strip(225.0, 235.0) },
+            landing: Patch { panel: 4, face: Face::Back, outline: strip(-55.0, -45.0) },
+            ticks: 5,
+        }],
+        base: 0, // The floor is held still.
     };
-    let folds = [Fold { crease: 0, to: 180 * DEGREE, start: 0, ticks: 30, hold: 20 }];
 
-    let mut folding = Folding::new(&design, &folds)?;
-    folding.finish()?;
+    for lid_start in [10, 30] {
+        // Folds 0 and 1 raise the walls, fold 2 bends the flap, and fold 3 closes the lid.
+        let square = |crease, start| Fold { crease, to: 90 * DEGREE, start, ticks: 10, hold: 0 };
+        let folds = [square(0, 0), square(2, 0), square(3, 20), square(1, lid_start)];
+        let mut folding = Folding::new(&design, &folds)?;
+        folding.finish()?;
 
-    let report = folding.report()?;
-    assert_eq!(report.first_obstruction()?, None);
-    assert_eq!(report.bonded, [BondedJoint { joint: 0, tick: 50 }]);
+        println!("If the lid starts after {lid_start} ticks:");
+        let report = folding.report()?;
+        if let Some(obstruction) = report.first_obstruction()? {
+            println!("  {obstruction}");
+        }
+        for missed in &report.missed {
+            println!("  {missed}");
+        }
+        for bonded in &report.bonded {
+            println!("  joint {} bonded in tick {}", bonded.joint, bonded.tick);
+        }
+        for stacking in folding.stackings()? {
+            println!("  panel {} lies on panel {}", stacking.upper, stacking.lower);
+        }
+    }
     Ok(())
 }
 ```
 
-hosts/rust/ is a small caller that folds a shipping case by two good plans, one of which closes it by pushing, and two bad ones:
+Then run it:
+
+```sh
+cargo run --quiet --manifest-path tmp/sleeve/Cargo.toml
+```
+
+It prints this:
+
+```text
+If the lid starts after 10 ticks:
+  fold 3 stopped at 81.0 degrees in tick 20: panel 4 blocks panel 2, unless this fold comes after fold 2
+  the patches of joint 0 never touched
+If the lid starts after 30 ticks:
+  joint 0 bonded in tick 45
+  panel 2 lies on panel 4
+```
+
+`Folding::new` checks the design and its folds, and fails with a `DesignError` that names any part that's at fault. `finish` runs ticks until the folds are over, the springs have settled and the glue has set. A viewer can instead call `step` until `is_finished`, and `tick` says how many ticks have run. At any time, `poses` gives a 4 by 4 matrix for each panel, which takes it from the flat sheet to the carton. `crease_angles` gives each crease's angle, and `stackings` says which panel lies on which, and by which faces.
+
+src/design.stet and src/report.stet describe every field, and so does `cargo doc`. For a crate that you ship, use `stet release` in place of `stet build`.
+
+hosts/rust/ has a larger example. It folds a shipping case by two good plans, one of which closes it by pushing, and by two bad ones:
 
     cargo run --release --manifest-path hosts/rust/Cargo.toml
 
-| Call | What it does |
-|-|-|
-| `Folding::new` | Checks the design and its folds. A `DesignError` names the part at fault |
-| `step`, `finish`, `is_finished`, `tick` | Run one tick, or all of them until the folds are over, the springs have settled and the glue has set |
-| `poses`, `crease_angles` | A 4 by 4 matrix for each panel, from the flat sheet to the carton, and each crease's angle |
-| `poses_at`, `crease_angles_at` | The same, at a moment from 0 to 1 of the latest tick |
-| `stackings` | Which panel lies on which, and by which faces |
-| `report` | Bonded joints, missed joints, pushed creases, and each stopped fold with its cause: `Collision`, `WrongOrder`, `TooSoon` or `Glued` |
+## Reading the report
 
-src/design.stet and src/report.stet describe every field, and so does `cargo doc`.
+A plan has worked if the finished folding's report has no obstructions and no missed joints.
 
-## Folds in the wrong order
+`obstructions` lists the folds that were stopped, earliest first. Start with `first_obstruction`, since it may have caused the others. Each gives the fold, the tick, the angle that it stopped at, and one of four causes:
 
-A stopped fold is in the wrong order if another order would have cleared its two panels. `WrongOrder` names a fold that it should come before, and `TooSoon` one that it should wait for:
+- `Collision` means that a panel which the fold carries would have passed through another.
+- `WrongOrder` is a collision whose two panels would have cleared each other if the fold had come before the one that it names.
+- `TooSoon` is a collision whose two panels would have cleared each other if the fold had waited for the one that it names. To follow that advice, leave the fold unturned until the other has arrived, and then turn it alone, as the example's second plan does.
+- `Glued` means that the fold would have torn a joint that had bonded.
 
-    fold 3 stopped at 72.0 degrees in tick 19: panel 4 blocks panel 2, unless this fold comes after fold 2
+`bonded` lists the joints that have bonded, each with its tick. `missed` lists all the others, each with the most ticks in a row that its patches touched for, if they ever met.
 
-To follow that advice, leave the fold unturned until the other has arrived, and then turn it alone. Only the two panels are judged, without springs or pushes, so check either kind of advice by running the new plan.
+`pushes` lists the loose flaps that a fold has pushed out of its way, which isn't an obstruction. A flap is only loose if you give its crease a push limit, as "Loose flaps" explains below.
 
-- **Advice can go round in a circle.** Each of two folds may be told to come before the other, though changing a third would work.
-- **An order is only tried as far as the stopped fold's own target.** So a flap that closes in two folds may get a plain `Collision`, where one fold would get a `WrongOrder`.
+## What's proved, and what's only tested
 
-## Showing a tick in slow motion
+The proofs cover what each tick does with the answers that it gets from the geometry, whatever those are. They rest on three things that are only tested:
 
-A viewer can draw as many frames of a tick as it likes, in any order, and the folding isn't changed by it:
+- The geometry is only tested. It searches for collisions and torn bonds, and it decides whether two patches touch, whether two panels are stacked or unfolded, and which creases lie between two panels or are held by a bond.
+- The reading of your design is only tested. That covers the checks on it, and the making of its panels, springs and patches.
+- It's only tested that no call panics, and that `finish` ends, and not before the folds, springs and glue are done.
 
-```rust
-const FRAMES: u32 = 20;
+Each paragraph below gives what is proved of one rule, given those three, and then what is only tested.
 
-draw(&folding.poses()?);
-while !folding.is_finished()? {
-    folding.step()?;
-    for frame in 1..=FRAMES {
-        draw(&folding.poses_at(f64::from(frame) / f64::from(FRAMES))?);
-    }
-}
-```
+**Poses.** It's only tested that panels keep their shape and stay on their creases.
 
-Moment 0 is exactly what the tick began with, and moment 1 is exactly the present. Any number outside that range, or a NaN, is refused with a `BadMoment`, and the folding can go on. Stacks and the report go by whole ticks.
+**Collisions and tears.** It's proved that every move that a fold, a push or a spring makes has passed the search, for all the panels and every bond. The search runs in every tick, so what's proved is that no move gets around it. It's only tested that the search misses nothing, and that a bond holds its patches in the right place.
 
-In between, the carton follows the route that was searched for collisions. The folds turn together at an even speed, and a loose flap moves once it's met, quickly if that's nearly end on. Then the springs move. So in a tick that has both, the folds arrive early and the springs start late. They share the tick by how far they turn.
+**Folds.** It's proved that a fold is at its target from when it's due until it lets go, unless it's reported as stopped. Once it's stopped, it leaves its crease as it was. No fold is stopped in a tick whose planned move passes the search, and the formula for a fold's angle never overshoots. It's only tested that a fold turns evenly from where its crease was, that what's found is really in the way, and that the right folds are stopped for it.
 
-## Loose flaps
+**Obstructions.** It's proved that each gives the tick that it happened in, a fold that had its crease then, and the angle that the crease kept. `Glued` names a joint that had already bonded. Later ticks don't change an obstruction, so the first stays the first. It's only tested that an obstruction names the right panels or joint, and that those of one tick are in order. All advice about the order of folds is only tested too, including that a wait really clears its panels.
 
-Give a crease a `push_limit`, and a fold may push it toward that angle whenever no fold or bond holds it. So a plan needn't hold a dust flap down until its lid arrives:
+**Glue.** It's proved that a joint bonds as soon as its patches have touched for its full count of ticks in a row, and no sooner, and that it stays bonded. The report gives that tick, or else lists the joint as missed, with its longest touch. A tick doesn't count if it pushes a crease between the two panels and the patches are apart before the springs move. The count then starts again, and the longest touch doesn't run through that tick.
 
-```rust
-design.creases[flap].push_limit = Some(90 * DEGREE);
-```
+**Stacks.** It's proved that two stacked panels keep their order, unless a crease between them turns and they're found to be unfolded. After a tick that changes any angle, each pair that's found stacked is listed, and no other is added. No pair is listed twice, or both ways round. It's only tested that the right one of the two is on top.
 
-The flap gives only while it's pressed, and only as far as it has to. It pushes other loose flaps in turn, and a tip that slides over a loose crease doesn't bend it if another can give. If it's pressed away from its limit, is met end on, or runs out of room, the fold is stopped as by any other panel.
+**Springs.** It's proved that a crease doesn't spring while a fold turns or holds it, or while a bond holds it. A spring goes toward its rest angle, never past it, and by no more than its rate in a tick. It's only tested that the rest angle follows each fold and push. It's also only tested that a free spring takes its whole step or ends touching what's in its way, doesn't creep, and has no room left at the finish.
 
-A push isn't an obstruction. Each crease that has had one is in `report.pushes`, whose entries print like this:
+**Pushes.** It's proved that a crease is only pushed if it has a push limit and no fold or bond holds it, and that it ends up between where it was and that limit. The report lists each pushed crease once, and no other. The entry gives its first tick, its angle before that tick, a fold that was under way then, and the angle of its latest push. It's only tested that a flap gives when it can, only while it's pressed and only as far as it has to, at nearly any pace. It's also only tested that the right crease goes first, that the listed fold is one that pushed it, that the entries of one tick are in order, and that a stopped fold's pushes are undone.
 
-    crease 5 was pushed from 82.0 to 90.0 degrees, first by fold 6 in tick 105
+**Moments within a tick.** It's proved that just the numbers from 0 to 1 are accepted, and that asking changes nothing. Moment 0 gives the angles and poses from before the tick, and moment 1 gives the present ones. In between, each crease's angle stays within the range that it covers in that tick, and a stopped fold's doesn't change. Before the first tick, every angle is 0. It's only tested that the creases keep in step between 0 and 1, so that no panel is shown inside another. It's also only tested that they move evenly and without a jump, and that the poses there go with the angles.
 
-A push that parts a joint's patches starts its count again, even if the tab springs back in the same tick. Glue is only looked at when a tick ends and, if it pushed a crease between the joint's panels, once its folds and pushes are done. So a tab that lifts and comes back at any other time within one tick keeps its count.
+## Limits and finer points
 
-Pushing has these limits:
-
-- **Pace can decide a close call.** A corner that's caught by between 1/40 and 1/20 of the thickness may jam at one pace and get by at another, with results that are far apart and no warning. A flap that's met nearly end on swings a long way for a tolerance.
-- **A bond doesn't give to a push at all.** So a slow cover can be stopped by a hem whose glue set just before it was pressed flat.
-- **The base can decide whether a push gets through,** since it decides which of several loose creases goes first.
-
-## Which flap is on top
-
-The upper of two stacked panels is the one that's folded toward the other, and never one that the other hangs from. A crease within 30 degrees of flat counts as flat, so a lip is on the same side as its lid. If there are only such slight bends between two panels, each panel's are added up and count as one fold.
-
-## Drawing for thick board
+### Drawing for thick board
 
 Panels are solid, so a design needs the allowances that real board does. Each crease hinges on the inside of its bend.
 
@@ -128,9 +165,63 @@ Panels are solid, so a design needs the allowances that real board does. Each cr
 
 A springy flap that's let go rises until it meets something, at any `spring_rate`. So a cover only keeps it on its glue if it leaves no more room than glue bridges.
 
-## Speed
+### Advice about the order of folds
 
-A moment costs about what `poses` does, which is a microsecond for the shipping case. Folding that case takes about 10 ms in all, or 50 ms if it's closed by pushing. These take longer:
+Advice is judged on just the two panels that collided, with no further springing or pushing. So check either kind by running the new plan.
+
+- **A wait is judged with each crease that has come to rest where it is at the stop,** whether a spring or another fold's push left it there. In a real wait, that crease may be somewhere else at the time. For the same reason, a fold isn't told to wait for a flap that has arrived and sprung back into its way, and gets a plain `Collision`.
+- **Advice can go round in a circle.** Each of two folds may be told to come before the other, though changing a third would work.
+- **An order is only tried as far as the stopped fold's own target.** So a flap that closes in two folds may get a plain `Collision`, where one fold would get a `WrongOrder`.
+
+### Loose flaps
+
+Give a crease a `push_limit`, and a fold may push it toward that angle whenever no fold or bond holds it. So a plan needn't hold a dust flap down until its lid arrives:
+
+```rust
+design.creases[flap].push_limit = Some(90 * DEGREE);
+```
+
+The flap gives only while it's pressed, and only as far as it has to. It pushes other loose flaps in turn, and a tip that slides over a loose crease doesn't bend it if another can give. If it's pressed away from its limit, is met end on, or runs out of room, the fold is stopped as by any other panel.
+
+Each crease that has been pushed is in `report.pushes` once, in order of first tick and then of crease. Its entry gives its angle before that tick, and its angle after its latest push, before it sprang back. It prints like this:
+
+    crease 5 was pushed from 82.0 to 90.0 degrees, first by fold 6 in tick 105
+
+A push that parts a joint's patches starts its count again, even if the tab springs back in the same tick. Glue is only looked at when a tick ends and, if it pushed a crease between the joint's panels, once its folds and pushes are done. So a tab that lifts and comes back at any other time within one tick keeps its count.
+
+Pushing has these limits:
+
+- **Pace can decide a close call.** A corner that's caught by between 1/40 and 1/20 of the thickness may jam at one pace and get by at another, with results that are far apart and no warning. A flap that's met nearly end on swings a long way for a tolerance.
+- **A bond doesn't give to a push at all.** So a slow cover can be stopped by a hem whose glue set just before it was pressed flat.
+- **The base can decide whether a push gets through,** since it decides which of several loose creases goes first.
+
+### Which flap is on top
+
+The upper of two stacked panels is the one that's folded toward the other, and never one that the other hangs from. A crease within 30 degrees of flat counts as flat, so a lip is on the same side as its lid. If there are only such slight bends between two panels, each panel's are added up and count as one fold.
+
+### Showing a tick in slow motion
+
+`poses_at` and `crease_angles_at` take a moment of the latest tick, from 0 to 1. A viewer can draw as many frames of a tick as it likes, in any order, and the folding isn't changed by it:
+
+```rust
+const FRAMES: u32 = 20;
+
+draw(&folding.poses()?);
+while !folding.is_finished()? {
+    folding.step()?;
+    for frame in 1..=FRAMES {
+        draw(&folding.poses_at(f64::from(frame) / f64::from(FRAMES))?);
+    }
+}
+```
+
+Moment 0 is exactly what the tick began with, and moment 1 is exactly the present. Any number outside that range, or a NaN, is refused with a `BadMoment`, and the folding can go on. Stacks and the report go by whole ticks.
+
+In between, the carton follows the route that was searched for collisions. The folds turn together at an even speed, and a loose flap moves once it's met, quickly if that's nearly end on. Then the springs move. So in a tick that has both, the folds arrive early and the springs start late. They share the tick by how far they turn.
+
+### Speed
+
+A moment costs about what `poses` does, however much was pushed in its tick, and that's a microsecond for the shipping case. Folding that case takes about 10 ms in all, or 50 ms if it's closed by pushing. These take longer:
 
 - **Finely drawn curves.** Its flaps take 0.3 s with 64 corners each, 3 s with 180 and 20 s with 500. There's no gain in drawing a curve closer than 1/40 of the thickness.
 - **Long chains of creases that all turn at once.** A concertina takes 0.3 s with 100 panels and 2 s with 200. A chain of 100 that's told to coil through itself many times in one tick takes half a minute.
@@ -138,27 +229,9 @@ A moment costs about what `poses` does, which is a microsecond for the shipping 
 - **Long waits.** Every tick is run, even if nothing moves. A million take 2 s, so `finish` would need hours for a `hold` of `u32::MAX`. While a spring leans on a panel, a million take about a minute, but if the flaps have 180 corners, just a thousand take two minutes.
 - **Many short folds that are blocked.** Each one that's stopped has its own search for a better order, so the case with its long flaps first takes 5 s with 300 folds to a crease, and four minutes with 1,500.
 
-## What's proved, and what isn't
+### How far the tests go
 
-The proofs cover what each tick does with the geometry's answers, whatever those are. So every rule below rests on these, which are only tested:
-
-- **The geometry:** the search for collisions and torn bonds, whether two patches touch, whether two panels are stacked or unfolded, and which creases lie between two panels or are held by a bond.
-- **Reading your design:** the checks on it, and the making of its panels, springs and patches.
-- **Getting to the end:** that no call panics, and that `finish` ends, and not before the folds, springs and glue are done.
-
-| Rule | Proved | Only tested |
-|-|-|-|
-| Poses | Nothing | That panels keep their shape, and stay on their creases |
-| Collisions and tears | Every move that a fold, a push or a spring makes has passed the search, for all the panels and every bond. The search runs in every tick, and what's proved is that no move gets around it | That the search misses nothing, and where a bond holds its patches |
-| Folds | A fold is at its target from when it's due until it lets go, unless it's reported as stopped. Once stopped, it leaves its crease as it was. No fold is stopped in a tick whose planned move passes the search. The formula for a fold's angle never overshoots | That a fold turns evenly from where its crease was, that what's found is really in the way, and which folds are stopped for it |
-| Pushes | A crease is only pushed if it has a push limit, and no fold or bond holds it. It ends up between where it was and that limit. The report lists each pushed crease once, and no other. The entry gives its first tick, its angle before that tick, a fold that was under way then, and the angle of its latest push | That a flap gives when it can, only while it's pressed and only as far as it has to, at nearly any pace. Which crease goes first, that the listed fold is one that pushed it, the list's order within a tick, and that a stopped fold's pushes are undone |
-| Obstructions | Each gives the tick that it happened in, a fold that had its crease then, and the angle that the crease kept. `Glued` names a joint that had already bonded. Later ticks don't change an obstruction, so the first stays the first | Which panels or which bonded joint it names, the order within a tick, and the finding of a wrong order, including that a wait really clears its panels |
-| Glue | A joint bonds as soon as its patches have touched for its full count of ticks in a row, and no sooner. It stays bonded. The report gives that tick, or else lists the joint as missed, with its longest touch. A tick doesn't count if it pushes a crease between the two panels, and the patches are apart before the springs move. The count and the longest touch then start again | Nothing more |
-| Stacks | Two stacked panels keep their order, unless a crease between them turns and they're found to be unfolded. After a tick that changes any angle, each pair that's found stacked is listed, and no other is added. None is listed twice, or both ways round | Which of the two is on top |
-| Springs | A crease doesn't spring while a fold turns or holds it, or while a bond holds it. A spring goes toward its rest angle, never past it, and by no more than its rate in a tick | That the rest angle follows each fold and push. That a free spring takes its whole step or ends touching what's in its way, doesn't creep, and has no room left at the finish |
-| Moments | Just the numbers from 0 to 1 are accepted, and asking changes nothing. Moment 0 gives the angles and poses from before the tick, and moment 1 the present ones. In between, each crease's angle stays within the range that it covers in that tick, and a stopped fold's doesn't change. Before the first tick, every angle is 0 | That the creases keep in step between 0 and 1, so that no panel is shown inside another. That they move evenly and without a jump, and that the poses there go with the angles |
-
-Beside the examples in the .tests files, hosts/rust/tests/rules/ folds 14,000 random designs, less the quarter whose panels overlap when flat, and compares every tick with separate, plain geometry. They vary in thickness, base, outlines, patches and numbering, and 4,000 have push limits. Each rule is checked both ways: what's reported really happened, and what happened is reported. A wrong order's swap or wait is tried on its two panels, and carton.tests runs the new plan too, for a lid and a flap. The plain geometry samples moments of a step, so a brief graze can slip past it, and src/collision.tests has examples of those.
+The examples are in tests/, and in the .tests files in src/. Beside those, hosts/rust/tests/rules/ folds 14,000 random designs, less the quarter whose panels overlap when flat, and compares every tick with separate, plain geometry. They vary in thickness, base, outlines, patches and numbering, and 4,000 have push limits. Each rule is checked both ways: what's reported really happened, and what happened is reported. A wrong order's swap or wait is tried on its two panels, and tests/order.tests runs the new plan too, for a lid and a flap. The plain geometry samples moments of a step, so a brief graze can slip past it, and src/collision.tests has examples of those.
 
 One in twenty of those designs is also checked at 33 moments of each tick, pushes and all. slow/moments.sh does that for all of them.
 
