@@ -167,7 +167,7 @@ A springy flap that's let go rises until it meets something, at any `spring_rate
 
 ### Advice about the order of folds
 
-Advice is judged on just the two panels that collided, with no further springing or pushing. So check either kind by running the new plan.
+Advice is judged on just the two panels that collided, with no further springing or pushing. The library works out the order for itself, and doesn't run the whole plan again. So the order that it suggests may still meet an obstruction, and you should check either kind by running the new plan.
 
 - **A wait is judged with each crease that has come to rest where it is at the stop,** whether a spring or another fold's push left it there. In a real wait, that crease may be somewhere else at the time. For the same reason, a fold isn't told to wait for a flap that has arrived and sprung back into its way, and gets a plain `Collision`.
 - **Advice can go round in a circle.** Each of two folds may be told to come before the other, though changing a third would work.
