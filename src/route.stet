@@ -18,8 +18,9 @@ pub data Partway { from: [Angle], to: [Angle], time: F64 }
 // Rounding toward the start makes a leg shorter, however near its end the time is.
 pub type Rounding = nearest | toward_start
 
-// Each crease's angle, in whole units.
-pub fn Partway.angles(self, rounding: Rounding) -> List<Angle> {
+// Each crease's angle, in whole units. It's inline so that each caller only pays for its own
+// rounding.
+pub inline fn Partway.angles(self, rounding: Rounding) -> List<Angle> {
   require @from.size == @to.size
 
   claim is_between(@from, @to, result)
